@@ -1,0 +1,51 @@
+# Notes
+
+## Open questions
+The brief leaves these open. Each has the answer that the app gives today.
+
+- **What is an answer worth?** A right one is 20 points, and a bench bonus is 10. A wrong one costs nothing, and honors add nothing. The numbers are in share/rulebook.stet. Scores are worked out from the answers, so changing a number would rescore old matches too.
+- **Does a missed question pass to another team?** No. Each question has one answer, or none.
+- **Can a decision be challenged in turn?** No. A ruling is challenged once, and the quizmaster's decision is final. A coach may challenge any number of rulings, including another team's.
+- **What if the question itself was bad?** Besides letting a ruling stand or overturning it, the quizmaster may throw the question out. It then counts for nothing, and another is asked in its place.
+
+## Rules that must always hold
+
+### Who may see and do what
+| Person | May |
+|-|-|
+| A visitor, or someone who has joined and is waiting | See nothing of the league, since its quizzers are children |
+| A member | See every team, match and standing |
+| A team's coach | Also keep that team's roster, and challenge the latest ruling in its matches |
+| A match's scorekeeper | Also start it, seat a late arrival, record its answers, and take back a slip |
+| A match's quizmaster | Also start it, seat a late arrival, decide its challenges, and make its result final |
+| An organizer | Let people in, see their email addresses, keep the teams and rosters, schedule matches and name their officials |
+| An admin | Do what an organizer may, and give out roles |
+
+An organizer or an admin has no say in a match unless they're named as one of its officials. Quizzers don't have accounts.
+
+### In a match
+1. Four right answers retire a quizzer with honors, and three wrong ones end their match.
+2. A retired quizzer can't score.
+3. A team earns a bonus when its third different member gets one right, and again for each later one.
+4. Only the scorekeeper records an answer or takes one back.
+5. Only the coach of a team in the match can challenge, and only the latest ruling.
+6. No answer is recorded or taken back while a challenge is open.
+7. Only the quizmaster decides a challenge, and nobody can undo that decision.
+8. Overturning an answer also reverses any bonus or retirement that it caused.
+9. Only the quizmaster makes a result final, never during a challenge, and it doesn't change after that.
+10. Nobody is an official of an unfinished match in which they coach.
+11. Nothing is recorded, challenged or decided from a screen that's out of date.
+
+## Other rules
+- A match has two or three teams, and from 1 to 50 questions. One person may be both of its officials.
+- A match can start once it has both officials and each team has a quizzer who is playing. Those quizzers are seated, and stay seated whatever happens to the roster.
+- After the last question, teams that are tied for the lead may take tie-breakers until one is ahead. The quizmaster may instead let the tie stand, or end a match early once a question has been asked.
+- An overturned answer counts as if it had been ruled the other way, so it can also bring a bonus or a retirement.
+- Once "no answer" is recorded, the ruling before it can't be challenged. When a slip is taken back, the one before it is the latest again.
+- A score sheet holds 200 entries, counting tie-breakers and questions that were thrown out.
+- A match's teams and its number of questions are fixed when it starts. Its officials can be replaced until it's final, so a dead phone can't leave a challenge open for good.
+- A match's day and time are those on the wall where it's played. They may be in the past, so that a paper sheet can be entered later.
+- An organizer can delete a match, even a final one, unless a challenge is open.
+- No two teams have the same name, and nor do two quizzers on one team. A roster holds 20.
+- A team that's in a match can't be deleted. A quizzer who has been seated can't be removed, but can be renamed or sit out.
+- Standings count only final matches. Teams rank by wins, then ties, then points. Quizzers rank by right answers, then by fewest wrong ones. Bench bonuses belong to the team.
