@@ -17,6 +17,8 @@
 .brand { font-family: var(--font-heading); font-size: 1.2rem }
 .me { display: flex; align-items: center; gap: 0.5rem; color: inherit; text-decoration: none }
 .single-form { max-width: 26rem }
+.form-dialog { width: 32rem }
+.row-actions { flex-wrap: nowrap; justify-content: end; --gap: 0.25rem }
 
 .notice {
   display: grid;

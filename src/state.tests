@@ -1,7 +1,7 @@
 // These tests break each rule in `State.rules` on purpose. The mutations never do, so nothing else
 // would notice if a rule were weakened or removed.
 
-const organizer = Role.staff.rank()
+const organizer = Role.organizer.rank()
 
 fn eagles(coach_id: Str = "cora") -> Team { Team { name: "Eagles", church: "", coach_id } }
 

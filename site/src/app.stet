@@ -18,6 +18,11 @@ view ErrorPage(error: CallError) at else in Layout {
   if error.kind is :signed_out and not Server.session_ended {
     <Welcome/>
   } else {
-    <Notice title={error.message}><a href="/">"Back to the league"</a></Notice>
+    <Notice title={error.message}>
+      <div class="row">
+        <a class="button" href="/">"Back to the league"</a>
+        <button class="ghost" on.click={Server.sign_out("/")}>"Sign out"</button>
+      </div>
+    </Notice>
   }
 }

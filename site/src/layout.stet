@@ -25,7 +25,7 @@ pub view Plain(children: view()) in Layout { <main class="flow narrow">children(
 // Goes around the screens of someone who is signed in.
 pub view Shell(children: view()) in Layout {
   live name = await Server.account.my_name()
-  live is_staff = await Server.account.is_staff()
+  live is_organizer = await Server.account.is_organizer()
   live section = router.segments().first() else ""
 
   // Every screen follows what the others in the league do.
@@ -38,7 +38,7 @@ pub view Shell(children: view()) in Layout {
         <a href="/" aria-current={if @section == "" { "page" }}>
           <Icon name={icons.shield}/>"Teams"
         </a>
-        if @is_staff {
+        if @is_organizer {
           <a href="/people" aria-current={if @section == "people" { "page" }}>
             <Icon name={icons.users}/>"People"
           </a>
@@ -59,7 +59,3 @@ pub view Shell(children: view()) in Layout {
 pub view Notice(title: Str, children: view()) {
   <main class="notice"><Icon name={icons.book_open}/><h1>{title}</h1>children()</main>
 }
-
-// An input and its label. If what's typed is refused, Stet puts the reason after the label, inside
-// the div.
-pub view Field(label: Str, ...input) {<div><label>{label} <input .../></label></div>}
