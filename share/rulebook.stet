@@ -1,0 +1,10 @@
+// The numbers that a match is played by. The server scores with them, and the page explains them.
+
+pub const rights_for_honors = 4
+pub const wrongs_to_go_out = 3
+
+// This many members of a team get one right before the next earns a bench bonus.
+pub const members_before_bonus = 2
+
+pub const points_for_right = 20
+pub const points_for_bonus = 10

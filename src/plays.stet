@@ -1,0 +1,37 @@
+// What's written on a score sheet for each question.
+
+pub type Ruling = right | wrong
+
+// `seat` is the quizzer's position among the sheet's seats.
+pub data Answer { seat: Size, ruling: Ruling }
+
+pub type Remark = Text where it.char_count() <= 200, "Keep it to 200 characters."
+
+pub type Decision = stands | overturned | thrown_out
+pub data Verdict { decision: Decision, quizmaster_id: Text, note: Remark }
+
+// A challenge is open until it has a verdict.
+pub data Challenge { coach_id: Text, reason: Remark, verdict: Verdict? = none }
+
+// One question. `answer` is none if nobody responded, and keeps the ruling as it was first made.
+pub data Play { answer: Answer?, challenge: Challenge? = none }
+
+pub fn Play.decision(self) -> Decision? { @challenge?.verdict?.decision }
+
+pub fn Play.is_under_challenge(self) -> Bool { @challenge is not none and @decision() is none }
+
+// The answer as it counts, after any decision. Every score and retirement is worked out from this
+// and none is saved, so an overturned answer leaves nothing behind.
+pub fn Play.outcome(self) -> Answer? {
+  answer = try @answer
+  match @decision() {
+    none | some(:stands) => answer
+    some(:overturned) => Answer { seat: answer.seat, ruling: opposite(answer.ruling) }
+    some(:thrown_out) => none
+  }
+}
+
+pub table opposite(ruling: Ruling) -> Ruling {
+  :right => :wrong
+  :wrong => :right
+}

@@ -1,0 +1,56 @@
+// How the plays of a match add up, for each quizzer and each team.
+import ../share/rulebook {
+  members_before_bonus, points_for_bonus, points_for_right, rights_for_honors, wrongs_to_go_out,
+}
+import ./plays { Answer, Play, Ruling }
+
+// A quizzer's place in a match. `side` is their team's position among the match's teams.
+pub data Seat { quizzer_id: Text, side: Size }
+
+// The last two are the ways to be retired.
+pub type Status = eligible | honors | out
+
+// How many of this seat's answers count as `ruling`.
+pub fn count(plays: [Play], seat: Int, ruling: Ruling) -> Size {
+  plays.count(
+    play => play.outcome() is some(answer) and answer.seat == seat and answer.ruling == ruling
+  )
+}
+
+pub fn status(plays: [Play], seat: Int) -> Status {
+  claim (result is :honors) == (count(plays, seat, :right) >= 4)
+  claim (result is :eligible) == (count(plays, seat, :right) < 4 and count(plays, seat, :wrong) < 3)
+
+  if count(plays, seat, :right) >= rights_for_honors { return :honors }
+  if count(plays, seat, :wrong) >= wrongs_to_go_out { return :out }
+  :eligible
+}
+
+// What a team has to show for its right answers. `members` is how many different quizzers gave
+// them.
+pub data Tally { right: Size = 0, members: Size = 0 }
+
+pub fn tally(seats: [Seat], plays: [Play], side: Int) -> Tally {
+  var total = Tally {}
+  for position, seat in seats {
+    right = count(plays, position, :right)
+    if seat.side != side or right == 0 { continue }
+    total.right += right
+    total.members += 1
+  }
+
+  total
+}
+
+pub fn Tally.bonuses(self) -> Size { max(0, @members - members_before_bonus) }
+
+pub fn Tally.score(self) -> Int { @right * points_for_right + @bonuses() * points_for_bonus }
+
+// Whether `answer` earns its team a bench bonus, if it comes after the plays in `earlier`.
+pub fn earns_bonus(seats: [Seat], earlier: [Play], answer: Answer) -> Bool {
+  require answer.seat < seats.size
+
+  answer.ruling is :right
+    and count(earlier, answer.seat, :right) == 0
+    and tally(seats, earlier, seats[answer.seat].side).members >= members_before_bonus
+}
