@@ -3,6 +3,7 @@ import ../share/rulebook {
   members_before_bonus, points_for_bonus, points_for_right, rights_for_honors, wrongs_to_go_out,
 }
 import ./plays { Answer, Play, Ruling }
+import ./scoring_proofs { members_right }
 
 // A quizzer's place in a match. `side` is their team's position among the match's teams.
 pub data Seat { quizzer_id: Text, side: Size }
@@ -28,18 +29,29 @@ pub fn status(plays: [Play], seat: Int) -> Status {
 
 // What a team has to show for its right answers. `members` is how many different quizzers gave
 // them.
-pub data Tally { right: Size = 0, members: Size = 0 }
+pub data Tally { right: Size, members: Size }
 
 pub fn tally(seats: [Seat], plays: [Play], side: Int) -> Tally {
-  var total = Tally {}
+  right = plays.count(play => {
+    answer = play.outcome() else return false
+    answer.ruling is :right and seats.get(answer.seat)?.side == side
+  })
+
+  Tally { right, members: count_members(seats, plays, side) }
+}
+
+fn count_members(seats: [Seat], plays: [Play], side: Int) -> Size {
+  claim never panics
+  claim result == members_right(seats, plays, side, seats.size)
+
+  var members = 0
   for position, seat in seats {
-    right = count(plays, position, :right)
-    if seat.side != side or right == 0 { continue }
-    total.right += right
-    total.members += 1
+    invariant members == members_right(seats, plays, side, position)
+
+    if seat.side == side and count(plays, position, :right) > 0 { members += 1 }
   }
 
-  total
+  members
 }
 
 pub fn Tally.bonuses(self) -> Size { max(0, @members - members_before_bonus) }

@@ -1,0 +1,108 @@
+// What's proved about scores. The numbers are written out here, so that a slip in the rulebook or
+// in scoring.stet can't change both a rule and its claim.
+import ./plays { Answer, Play }
+import ./scoring { Seat, count, earns_bonus, status, tally }
+
+// How many of a team's quizzers in the first `end` seats have a right answer.
+pub spec fn members_right(seats: [Seat], plays: [Play], side: Int, end: Int) -> Int {
+  decreases end
+  claim 0 <= result <= max(end, 0)
+
+  if end <= 0 or end > seats.size { return 0 }
+  has_one = seats[end - 1].side == side and count(plays, end - 1, :right) > 0
+  members_right(seats, plays, side, end - 1) + if has_one { 1 } else { 0 }
+}
+
+// A team gains 20 for a right answer, and 10 more if it's the first from a member when two others
+// already have one. No other play changes its score.
+pub proof fn each_play_scores(
+  seats: [Seat],
+  earlier: [Play],
+  play: Play,
+  later: [Play],
+  side: Int,
+) {
+  require later == earlier + [play]
+
+  spec gain = tally(seats, later, side).score() - tally(seats, earlier, side).score()
+  claim if play.outcome() is some(answer)
+      and answer.seat < seats.size
+      and seats[answer.seat].side == side {
+    is_bonus = answer.ruling is :right
+      and count(earlier, answer.seat, :right) == 0
+      and members_right(seats, earlier, side, seats.size) >= 2
+    earns_bonus(seats, earlier, answer) == is_bonus
+      and gain == if is_bonus { 30 } else if answer.ruling is :right { 20 } else { 0 }
+  } else {
+    gain == 0
+  }
+
+  adds_to_one_seat(seats, earlier, play, later, side, seats.size)
+}
+
+proof fn adds_to_one_seat(
+  seats: [Seat],
+  earlier: [Play],
+  play: Play,
+  later: [Play],
+  side: Int,
+  end: Int,
+) {
+  require later == earlier + [play] and 0 <= end <= seats.size
+  decreases end
+
+  spec is_new_member = play.outcome() is some(answer)
+    and answer.ruling is :right
+    and answer.seat < end
+    and seats[answer.seat].side == side
+    and count(earlier, answer.seat, :right) == 0
+  claim members_right(seats, later, side, end)
+    == members_right(seats, earlier, side, end) + if is_new_member { 1 } else { 0 }
+
+  if end > 0 { adds_to_one_seat(seats, earlier, play, later, side, end - 1) }
+}
+
+// Once an answer is overturned, every score and every quizzer's status is just what it would have
+// been if the answer had been ruled the other way.
+pub proof fn overturning_leaves_nothing(
+  seats: [Seat],
+  earlier: [Play],
+  play: Play,
+  actual: [Play],
+  as_if: [Play],
+  side: Int,
+  seat: Int,
+) {
+  require play.decision() == :overturned and actual == earlier + [play]
+  require play.answer is some(answer)
+    and as_if
+      == earlier + [
+        Play {
+          answer: Answer {
+            seat: answer.seat,
+            ruling: if answer.ruling is :right { :wrong } else { :right },
+          },
+        },
+      ]
+  claim tally(seats, actual, side) == tally(seats, as_if, side)
+  claim status(actual, seat) == status(as_if, seat)
+
+  adds_to_one_seat(seats, earlier, play, actual, side, seats.size)
+  adds_to_one_seat(seats, earlier, as_if[earlier.size], as_if, side, seats.size)
+}
+
+// A question that's thrown out counts for nothing.
+pub proof fn throwing_out_leaves_nothing(
+  seats: [Seat],
+  earlier: [Play],
+  play: Play,
+  actual: [Play],
+  side: Int,
+  seat: Int,
+) {
+  require play.decision() == :thrown_out and actual == earlier + [play]
+  claim tally(seats, actual, side) == tally(seats, earlier, side)
+  claim status(actual, seat) == status(earlier, seat)
+
+  adds_to_one_seat(seats, earlier, play, actual, side, seats.size)
+}
