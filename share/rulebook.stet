@@ -8,3 +8,9 @@ pub const members_before_bonus = 2
 
 pub const points_for_right = 20
 pub const points_for_bonus = 10
+
+pub const usual_questions = 20
+pub const max_questions = 50
+
+// This counts tie-breakers and questions that were thrown out, so that a sheet can't grow forever.
+pub const max_plays = 200

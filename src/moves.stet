@@ -1,0 +1,107 @@
+// The steps of a match, and when each is refused. access.stet says who may take them. The page
+// asks the `why_not` functions too, so it offers only what would be accepted.
+part of sheet
+
+fn check(refusal: Refusal?) {
+  if refusal is some(reason) { fail calls.invalid(reason.message).with_code(reason.name) }
+}
+
+table why_not_playing(phase: Phase) -> Refusal? {
+  :scheduled => :not_started
+  :playing   => none
+  :final     => :is_final
+}
+
+// Nearly every step needs a match that's under way, and isn't waiting for a decision.
+fn Sheet.why_halted(self) -> Refusal? {
+  if why_not_playing(@phase) is some(reason) { return reason }
+  if @has_open_challenge() { :challenge_is_open } else { none }
+}
+
+// ## Seating
+
+pub fn Sheet.start(edit self, seats: [Seat]) {
+  if @phase != :scheduled { check(:already_started) }
+  for side in 0..@team_ids.size {
+    if not seats.any(seat => seat.side == side) { check(:empty_bench) }
+  }
+
+  @seats.extend(seats)
+  @phase = :playing
+}
+
+// A quizzer has one seat, so a retired one can't come back in another.
+pub fn Sheet.seat_late_arrival(edit self, take seat: Seat) {
+  check(why_not_playing(@phase))
+  if @is_seated(seat.quizzer_id) { check(:already_seated) }
+  @seats.push(seat)
+}
+
+// ## Recording
+
+pub fn Sheet.why_not_ask(self) -> Refusal? {
+  if @why_halted() is some(reason) { return reason }
+  if @has_asked_all() and not @is_tied() { return :no_questions_left }
+  if @plays.size >= max_plays { :sheet_is_full } else { none }
+}
+
+pub fn Sheet.why_not_answer(self, seat: Size) -> Refusal? {
+  if @why_not_ask() is some(reason) { return reason }
+  if seat >= @seats.size { return :not_seated }
+  if scoring.status(@plays, seat) != :eligible { return :retired }
+  if @has_asked_all() and not @leads(@seats[seat].side) { :not_in_tie } else { none }
+}
+
+// `answer` is none if nobody responded.
+pub fn Sheet.record(edit self, answer: Answer?) {
+  check(if answer is some(given) { @why_not_answer(given.seat) } else { @why_not_ask() })
+  @plays.push(Play { answer })
+}
+
+// The latest play can be taken back or challenged, until the quizmaster has had a say in it.
+pub fn Sheet.why_not_take_back(self) -> Refusal? {
+  if @why_halted() is some(reason) { return reason }
+  latest = @plays.last() else return :nothing_recorded
+  if latest.challenge is none { none } else { :already_decided }
+}
+
+pub fn Sheet.take_back(edit self) {
+  check(@why_not_take_back())
+  _ = @plays.pop()
+}
+
+// ## Challenges
+
+pub fn Sheet.why_not_challenge(self) -> Refusal? {
+  if @why_not_take_back() is some(reason) { return reason }
+  if @plays.last()?.answer is none { :no_ruling } else { none }
+}
+
+pub fn Sheet.challenge(edit self, coach_id: Str, reason: plays.Remark) {
+  check(@why_not_challenge())
+  @plays[@plays.size - 1].challenge = Challenge { coach_id, reason }
+}
+
+pub fn Sheet.why_not_decide(self) -> Refusal? {
+  if why_not_playing(@phase) is some(reason) { return reason }
+  if @plays.last() is some(latest) and latest.is_under_challenge() { none } else { :no_challenge }
+}
+
+pub fn Sheet.decide(edit self, take verdict: Verdict) {
+  check(@why_not_decide())
+  latest = @plays.size - 1
+  challenge = copy (@plays[latest].challenge else panic("the latest play is under challenge"))
+  @plays[latest].challenge = Challenge { ..challenge, verdict }
+}
+
+// ## Finishing
+
+pub fn Sheet.why_not_finish(self) -> Refusal? {
+  if @why_halted() is some(reason) { return reason }
+  if count_asked(@plays) == 0 { :nothing_recorded } else { none }
+}
+
+pub fn Sheet.finish(edit self) {
+  check(@why_not_finish())
+  @phase = :final
+}

@@ -1,0 +1,55 @@
+// A match's score sheet, and what it says about where the match stands. moves.stet has the ways to
+// change one.
+part moves
+
+import calls
+import ../share/rulebook { max_plays, max_questions }
+import ./plays { Answer, Challenge, Play, Verdict }
+import ./refusals { Refusal }
+import ./scoring { Seat, Tally }
+
+pub type Phase = scheduled | playing | final
+
+pub type Questions = Int where 1 <= it <= max_questions, "Choose from 1 to 50 questions."
+
+// No sheet can be made or read from the disk in which a retired quizzer has answered.
+pub data Sheet {
+  team_ids: List<Text>,
+  questions: Questions,
+  phase: Phase = :scheduled,
+  seats: List<Seat> = [],
+  plays: List<Play> = [],
+} where every i in 0..plays.size { may_answer(seats, plays[..i], plays[i].answer) }
+
+// Whether an answer comes from a quizzer who is seated, and wasn't retired by the `earlier` plays.
+fn may_answer(seats: [Seat], earlier: [Play], given: Answer?) -> Bool {
+  answer = given else return true
+  answer.seat < seats.size and scoring.status(earlier, answer.seat) is :eligible
+}
+
+pub fn Sheet.tally(self, side: Int) -> Tally { scoring.tally(@seats, @plays, side) }
+
+pub fn Sheet.scores(self) -> List<Int> {
+  List.filled_by(@team_ids.size, side => @tally(side).score())
+}
+
+// Whether no team has more points than this one.
+pub fn Sheet.leads(self, side: Int) -> Bool { @tally(side).score() == @scores().max() }
+
+pub fn Sheet.is_tied(self) -> Bool {
+  scores = @scores()
+  best = scores.max()
+  scores.count(score => score == best) > 1
+}
+
+// A question that was thrown out is replaced, so it doesn't count.
+pub fn count_asked(plays: [Play]) -> Size { plays.count(play => play.decision() != :thrown_out) }
+
+// From then on, only tie-breakers may be asked.
+pub fn Sheet.has_asked_all(self) -> Bool { count_asked(@plays) >= @questions }
+
+pub fn Sheet.has_open_challenge(self) -> Bool { @plays.any(play => play.is_under_challenge()) }
+
+pub fn Sheet.is_seated(self, quizzer_id: Str) -> Bool {
+  @seats.any(seat => seat.quizzer_id == quizzer_id)
+}

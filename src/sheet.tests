@@ -1,0 +1,97 @@
+import ./plays { Decision }
+import ./scoring { right, seven_seats, wrong }
+
+pub fn sheet_after(played: [Play], questions: Questions = 20) -> Sheet {
+  var sheet = Sheet { team_ids: ["eagles", "lions"], questions }
+  sheet.start(seven_seats())
+  for play in played { sheet.record(play.answer) }
+  sheet
+}
+
+pub fn verdict(decision: Decision) -> Verdict {
+  Verdict { decision, quizmaster_id: "quinn", note: "" }
+}
+
+fn challenge_and(edit sheet: Sheet, decision: Decision) {
+  sheet.challenge("cora", "")
+  sheet.decide(verdict(decision))
+}
+
+test "a match starts once, and needs a quizzer on each bench" {
+  var sheet = Sheet { team_ids: ["eagles", "lions"], questions: 20 }
+  expect sheet.record(none) fails e and e.code == "not_started"
+  expect sheet.start(seven_seats()[..4]) fails e and e.code == "empty_bench"
+  sheet.start(seven_seats())
+  expect sheet.start(seven_seats()) fails e and e.code == "already_started"
+}
+
+test "a retired quizzer can't answer, or come back in another seat" {
+  var sheet = sheet_after(each(List.filled(4, right(0)), List.filled(3, wrong(0))))
+  expect sheet.record(each(right(0), wrong(0)).answer) fails e and e.code == "retired"
+  expect sheet.seat_late_arrival(seven_seats()[0]) fails e and e.code == "already_seated"
+  expect sheet.record(right(7).answer) fails e and e.code == "not_seated"
+  sheet.record(right(1).answer)
+}
+
+test "an open challenge stops everything but a decision" {
+  var sheet = sheet_after([right(0)])
+  sheet.challenge("cora", "She left out a word.")
+  expect sheet.record(each(right(1).answer, none)) fails e and e.code == "challenge_is_open"
+  expect sheet.take_back() fails e and e.code == "challenge_is_open"
+  expect sheet.challenge("cal", "") fails e and e.code == "challenge_is_open"
+  expect sheet.finish() fails e and e.code == "challenge_is_open"
+  sheet.decide(verdict(:stands))
+  sheet.record(right(1).answer)
+  expect sheet.scores() == [40, 0]
+}
+
+test "a decision can't be changed, challenged or taken back" {
+  var sheet = sheet_after([right(0)])
+  challenge_and(edit sheet, each(:stands, :overturned, :thrown_out))
+  sheet.record(none)
+  expect sheet.challenge("cal", "") fails e and e.code == "no_ruling"
+  sheet.take_back()
+  expect sheet.take_back() fails e and e.code == "already_decided"
+  expect sheet.challenge("cal", "") fails e and e.code == "already_decided"
+  expect sheet.decide(verdict(:stands)) fails e and e.code == "no_challenge"
+}
+
+test "overturning a fourth right answer can turn honors into a third wrong one" {
+  var sheet = sheet_after([wrong(0), wrong(0)] + List.filled(4, right(0)))
+  challenge_and(edit sheet, :overturned)
+  expect scoring.status(sheet.plays, 0) is :out and sheet.scores() == [60, 0]
+}
+
+test "a question that's thrown out is asked again" {
+  var sheet = sheet_after([right(0), right(1)], questions: 2)
+  expect sheet.record(none) fails e and e.code == "no_questions_left"
+  challenge_and(edit sheet, :thrown_out)
+  sheet.record(right(1).answer)
+}
+
+test "tie-breakers are for the teams that share the lead, until one is ahead" {
+  var sheet = Sheet { team_ids: ["eagles", "lions", "rams"], questions: 2 }
+  sheet.start(seven_seats() + [Seat { quizzer_id: "ram", side: 2 }])
+  for play in [right(0), right(4), wrong(0)] { sheet.record(play.answer) }
+  expect sheet.record(right(7).answer) fails e and e.code == "not_in_tie"
+  sheet.record(right(5).answer)
+  expect sheet.record(right(0).answer) fails e and e.code == "no_questions_left"
+}
+
+test "a tie that nobody breaks fills the sheet, and can still be made final" {
+  var sheet = sheet_after(List.filled(200, Play { answer: none }))
+  expect sheet.record(none) fails e and e.code == "sheet_is_full"
+  sheet.finish()
+}
+
+test "a result needs a question, and doesn't change once it's final" {
+  var sheet = sheet_after([])
+  expect sheet.finish() fails e and e.code == "nothing_recorded"
+  sheet.record(right(0).answer)
+  sheet.finish()
+  expect sheet.record(none) fails e and e.code == "is_final"
+  expect sheet.take_back() fails e and e.code == "is_final"
+  expect sheet.challenge("cora", "") fails e and e.code == "is_final"
+  expect sheet.seat_late_arrival(Seat { quizzer_id: "new", side: 0 }) fails e
+    and e.code == "is_final"
+}
