@@ -54,7 +54,21 @@ pub fn Sheet.why_not_answer(self, seat: Size) -> Refusal? {
 
 // `answer` is none if nobody responded.
 pub fn Sheet.record(edit self, answer: Answer?) {
+  spec was = old self
+  spec is_ready = was.phase is :playing and not was.has_open_challenge()
+
+  // The rules would all hold if every answer were refused, so this says when one is accepted.
+  claim if count_asked(was.plays) < was.questions and was.plays.size < max_plays {
+    succeeds == (is_ready and may_answer(was.seats, was.plays, answer))
+  }
+
+  claim if succeeds {
+    self == Sheet { ..was, plays: @plays } and @plays == was.plays + [Play { answer }]
+  }
+
   check(if answer is some(given) { @why_not_answer(given.seat) } else { @why_not_ask() })
+
+  // allow(slow-guard): a sheet has at most 200 plays.
   @plays.push(Play { answer })
 }
 
@@ -78,6 +92,14 @@ pub fn Sheet.why_not_challenge(self) -> Refusal? {
 }
 
 pub fn Sheet.challenge(edit self, coach_id: Str, reason: plays.Remark) {
+  spec was = old self
+  claim succeeds
+    == (was.phase is :playing
+      and was.plays.last() is some(latest)
+      and latest.answer is not none
+      and latest.challenge is none)
+  claim if succeeds { @has_open_challenge() }
+
   check(@why_not_challenge())
   @plays[@plays.size - 1].challenge = Challenge { coach_id, reason }
 }
@@ -87,7 +109,15 @@ pub fn Sheet.why_not_decide(self) -> Refusal? {
   if @plays.last() is some(latest) and latest.is_under_challenge() { none } else { :no_challenge }
 }
 
-pub fn Sheet.decide(edit self, take verdict: Verdict) {
+pub fn Sheet.decide(edit self, verdict: Verdict) {
+  spec was = old self
+
+  // An open challenge can always be decided, so it can't hold a match up for good.
+  claim succeeds == (was.phase is :playing and was.has_open_challenge())
+  claim if succeeds {
+    not @has_open_challenge() and @plays.last()?.decision() == verdict.decision
+  }
+
   check(@why_not_decide())
   latest = @plays.size - 1
   challenge = copy (@plays[latest].challenge else panic("the latest play is under challenge"))

@@ -12,14 +12,17 @@ pub type Phase = scheduled | playing | final
 
 pub type Questions = Int where 1 <= it <= max_questions, "Choose from 1 to 50 questions."
 
-// No sheet can be made or read from the disk in which a retired quizzer has answered.
+// No sheet can be made, or read from the disk, in which a retired quizzer has answered, or play has
+// gone on past an open challenge.
 pub data Sheet {
   team_ids: List<Text>,
   questions: Questions,
   phase: Phase = :scheduled,
   seats: List<Seat> = [],
   plays: List<Play> = [],
-} where every i in 0..plays.size { may_answer(seats, plays[..i], plays[i].answer) }
+}
+  where every i in 0..plays.size { may_answer(seats, plays[..i], plays[i].answer) }
+    and every i in 0..plays.size - 1 { not plays[i].is_under_challenge() }
 
 // Whether an answer comes from a quizzer who is seated, and wasn't retired by the `earlier` plays.
 fn may_answer(seats: [Seat], earlier: [Play], given: Answer?) -> Bool {
@@ -52,4 +55,25 @@ pub fn Sheet.has_open_challenge(self) -> Bool { @plays.any(play => play.is_under
 
 pub fn Sheet.is_seated(self, quizzer_id: Str) -> Bool {
   @seats.any(seat => seat.quizzer_id == quizzer_id)
+}
+
+// Whatever was challenged or taken back, no quizzer ever has more than four right answers or three
+// wrong ones, and nobody is retired both ways.
+pub proof fn nobody_plays_on(sheet: Sheet, seat: Int) {
+  claim is_within_limits(sheet.plays, seat)
+
+  stays_within_limits(sheet, seat, sheet.plays.size)
+}
+
+spec fn is_within_limits(plays: [Play], seat: Int) -> Bool {
+  (right, wrong) = (scoring.count(plays, seat, :right), scoring.count(plays, seat, :wrong))
+  right <= 4 and wrong <= 3 and (right < 4 or wrong < 3)
+}
+
+proof fn stays_within_limits(sheet: Sheet, seat: Int, end: Int) {
+  require 0 <= end <= sheet.plays.size
+  decreases end
+  claim is_within_limits(sheet.plays[..end], seat)
+
+  if end > 0 { stays_within_limits(sheet, seat, end - 1) }
 }
