@@ -20,6 +20,13 @@
 .form-dialog { width: 32rem }
 .row-actions { flex-wrap: nowrap; justify-content: end; --gap: 0.25rem }
 
+/* Cards that are links, side by side */
+.tiles { display: grid; grid-template-columns: repeat(auto-fill, minmax(min(19rem, 100%), 1fr)); gap: 1rem }
+.tile { display: grid; align-content: start; gap: 0.5rem; color: inherit; text-decoration: none; overflow-wrap: anywhere }
+.tile:hover { border-color: var(--primary-text) }
+.tile h2 { margin: 0; font: 700 1.3rem var(--font-heading) }
+.tile p { display: flex; align-items: center; gap: 0.5rem; margin: 0; color: var(--muted-foreground) }
+
 .notice {
   display: grid;
   place-content: center;

@@ -1,7 +1,7 @@
 // Who may see and do what. Queries and mutations get their rows from these functions, and don't
 // test the user themselves.
 import calls
-import server/backend { User }
+import server/backend { Tx, User }
 import ./roles { Role }
 import ./state { State, Team }
 
@@ -10,6 +10,9 @@ pub check Member { pub readonly id: Text, pub readonly is_organizer: Bool }
 
 // The member who is making a query.
 pub fn viewer(user: User) -> Member { admit(user.id, user.role) }
+
+// The member who is making a change. It's taken from `tx`, which is what `State.rules` goes by.
+pub fn author(tx: Tx) -> Member { admit(tx.user_id, tx.role) }
 
 fn admit(id: Str, rank: Int) -> Member {
   claim succeeds == (rank >= Role.member.rank())
@@ -21,6 +24,21 @@ fn admit(id: Str, rank: Int) -> Member {
   Member { id, is_organizer: rank >= Role.organizer.rank() }
 }
 
+pub fn check_organizer(member: Member) {
+  if not member.is_organizer { fail calls.forbidden("Only an organizer can do that.") }
+}
+
 // ## Teams
 
 pub fn teams(db: State, _member: Member) -> List<(Text, Team)> { db.teams.all().to_list() }
+
+pub fn team(db: State, _member: Member, id: Str) -> Team {
+  db.teams.get(id) else fail calls.not_found("There's no such team. It may have been deleted.")
+}
+
+pub fn team_to_change(db: State, member: Member, id: Str) -> Team {
+  check_organizer(member)
+  team(db, member, id)
+}
+
+pub fn coaches(member: Member, coached: Team) -> Bool { coached.coach_id == member.id }

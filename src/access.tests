@@ -12,7 +12,7 @@ test "each route keeps users apart" with scenarios {
   access_test.run(play, set_up_users, [
     :shared("/_calls/account/join"),
     :shared("/_calls/reset/*"),
-    :shared("/_calls/teams/list"),
+    :shared("/_calls/teams/*"),
   ])
 }
 
@@ -37,6 +37,10 @@ const only_for_admins = """
   /_calls/people/let_in /_calls/people/set_disabled
   """
 
+const only_for_organizers = """
+  /_calls/people/* /_calls/teams/* except /_calls/teams/list /_calls/teams/one
+  """
+
 const only_for_members = """
   /_calls/* except /_calls/account/* /_calls/reset/* /_calls/session /_calls/sign_out
   """
@@ -52,7 +56,7 @@ fn set_up_users(name: Str) -> Customer {
   Customer {
     people: [user],
     staff: [copy admin, copy clerk],  // They may see every user's data.
-    staff_only: ["/_calls/people/*"],
+    staff_only: [only_for_organizers],
     refused: [
       (signed_out, "/_calls/account/my_name"),
       (waiting, only_for_members),

@@ -53,6 +53,14 @@ export query list(staff: Staff) -> List<Person> {
   })
 }
 
+// Refuses to name someone as a coach or an official if they couldn't do the job.
+pub fn check_can_serve(tx: Tx, person_id: Text?, field: Str) {
+  id = person_id else return
+  person = tx.members.get(id)
+  if person is some(found) and found.role >= Role.member.rank() and not found.disabled { return }
+  fail calls.invalid("Choose someone who is a member of the league.", field: field)
+}
+
 // Adds a member, and mails them a link. Until they've used it, inviting them again sends a new one.
 // Checking the mail settings needs a port, which a transaction can't use. So this returns `After`,
 // and Invitation's `save` is the transaction.

@@ -64,7 +64,7 @@ test "an admin can disable another, even the first, but not themselves" with sce
 
 test "someone who joins sees the league once an organizer lets them in" with scenarios, test_tabs {
   play(() => {
-    newcomer = open_tab("/")
+    newcomer = open_tab("/teams")
     join_by_form(newcomer, "bo")
     expect newcomer.is_visible("You've joined. Now ask an organizer to let you in.")
     invited("olga", :organizer).0.open_tab("/people").click("Let in bo@example.com")

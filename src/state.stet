@@ -1,5 +1,6 @@
 // What the server saves, and the rules that it follows. Rows are held in memory, and each change is
 // synced to a log on disk before the reply is sent.
+import unicode
 import server/members
 import server/saved_state
 import server/store
@@ -16,10 +17,16 @@ pub type Church = Text where it.char_count() <= 60, "Keep the church's name to 6
 
 pub data Team { name: TeamName, church: Church, coach_id: Text? }
 
+pub data TeamIndexes { name: store.Index<Text> }
+
+pub TeamIndexes is store.Indexes<Text, Team> {
+  fn add_keys(edit self, _id: Text, team: Team) { @name.add_unique(unicode.name_key(team.name)) }
+}
+
 pub type State {
   // By user id. Show these to others, and not email addresses.
   pub names: store.Table<Text, UserName> = store.Table(),
-  pub teams: store.Table<Text, Team> = store.Table(),  // by id
+  pub teams: store.Table<Text, Team, store.InMemory, TeamIndexes> = store.Table(),  // by id
 }
 
 pub State is store.Tables

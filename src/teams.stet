@@ -1,11 +1,76 @@
-// The league's teams.
-import server/backend { User }
+// The league's teams, which organizers keep.
+import calls { Edit, Seen }
+import unicode
+import server/backend { Staff, Tx, User }
 import ./access
-import ./state { State }
+import ./account
+import ./people
+import ./state { Church, State, Team, TeamName }
 
-pub data ListedTeam { key id: Text, name: Text, church: Text }
+// What an organizer fills in.
+pub data TeamDetails { name: TeamName, church: Church, coach_id: Text? }
 
-export query list(user: User, db: State) -> List<ListedTeam> {
-  access.teams(db, access.viewer(user))
-    .map(((id, team)) => ListedTeam { id, name: team.name, church: team.church })
+pub data ShownTeam { key id: Text, details: TeamDetails, coach: Text?, is_mine: Bool }
+
+fn details_of(team: Team) -> TeamDetails {
+  TeamDetails { name: team.name, church: team.church, coach_id: team.coach_id }
+}
+
+fn shown(db: State, member: access.Member, id: Str, team: Team) -> ShownTeam {
+  ShownTeam {
+    id,
+    details: details_of(team),
+    coach: team.coach_id.map(coach_id => account.name_of(db, coach_id)),
+    is_mine: access.coaches(member, team),
+  }
+}
+
+export query list(user: User, db: State) -> List<ShownTeam> {
+  member = access.viewer(user)
+  access.teams(db, member).map(((id, team)) => shown(db, member, id, team))
+}
+
+export query one(user: User, db: State, id: Text) -> ShownTeam {
+  member = access.viewer(user)
+  shown(db, member, id, access.team(db, member, id))
+}
+
+export mutation add(_: Staff, edit db: State, edit tx: Tx, details: TeamDetails) -> Text {
+  access.check_organizer(access.author(tx))
+  people.check_can_serve(tx, details.coach_id, field: "coach_id")
+  id = tx.new_id()
+  save(edit db, id, details)
+  id
+}
+
+export mutation update(
+  _: Staff,
+  edit db: State,
+  edit tx: Tx,
+  id: Text,
+  change: Edit<TeamDetails>,
+) -> TeamDetails {
+  saved = access.team_to_change(db, access.author(tx), id)
+  details = change.over(details_of(saved))
+  if details.coach_id != saved.coach_id {
+    people.check_can_serve(tx, details.coach_id, field: "coach_id")
+  }
+
+  save(edit db, id, details)
+  details
+}
+
+fn save(edit db: State, id: Str, details: TeamDetails) {
+  TeamDetails { name, church, coach_id } = details
+  if db.teams.find(it => it.name, unicode.name_key(name)) is some((other_id, _))
+      and other_id != id {
+    fail calls.invalid("Another team has that name.", field: "name")
+  }
+
+  db.teams.put(id, Team { name, church, coach_id })
+}
+
+export mutation delete(_: Staff, edit db: State, edit tx: Tx, id: Text, seen: Seen<TeamDetails>) {
+  seen.check_unchanged(details_of(access.team_to_change(db, access.author(tx), id)))
+  db.teams.remove(id)
 }

@@ -6,10 +6,13 @@ import ./layout { Layout, Notice }
 import ./account_screen
 import ./people_screen
 import ./reset_screens
+import ./team_screen
 import ./teams_screen
 import ./welcome { Welcome }
 
 const config = site.Config {}
+
+view Home() at "/" in layout.Shell { <a href="/teams">"See the teams"</a> }
 
 // This takes a screen's place if there's no such address, or if a query that the screen awaits is
 // refused.

@@ -35,7 +35,7 @@ pub view Shell(children: view()) in Layout {
     <header>
       <a class="brand" href="/"><Icon name={icons.book_open}/>"Whole Bench"</a>
       <nav>
-        <a href="/" aria-current={if @section == "" { "page" }}>
+        <a href="/teams" aria-current={if @section == "teams" { "page" }}>
           <Icon name={icons.shield}/>"Teams"
         </a>
         if @is_organizer {
@@ -59,3 +59,6 @@ pub view Shell(children: view()) in Layout {
 pub view Notice(title: Str, children: view()) {
   <main class="notice"><Icon name={icons.book_open}/><h1>{title}</h1>children()</main>
 }
+
+// Puts the parts that aren't blank on one line, as in "Round 2 · Chapel".
+pub fn dotted(parts: [Text]) -> Text { parts.filter(part => not part.is_blank()).join(" · ") }
