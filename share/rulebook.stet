@@ -14,3 +14,5 @@ pub const max_questions = 50
 
 // This counts tie-breakers and questions that were thrown out, so that a sheet can't grow forever.
 pub const max_plays = 200
+
+pub const max_roster = 20

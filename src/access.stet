@@ -2,8 +2,9 @@
 // test the user themselves.
 import calls
 import server/backend { Tx, User }
+import server/private_rows
 import ./roles { Role }
-import ./state { State, Team }
+import ./state { Quizzer, State, Team }
 
 // Someone who has been let in to the league. Only this module can make one.
 pub check Member { pub readonly id: Text, pub readonly is_organizer: Bool }
@@ -42,3 +43,23 @@ pub fn team_to_change(db: State, member: Member, id: Str) -> Team {
 }
 
 pub fn coaches(member: Member, coached: Team) -> Bool { coached.coach_id == member.id }
+
+// ## Rosters
+
+// This is the only way to a quizzer's name, and any member may take it.
+pub fn roster(db: State, _member: Member, team_id: Str) -> List<Quizzer> {
+  stored = db.rosters.get(team_id) else return []
+  stored.read(private_rows.read_as(team_id))?.quizzers else panic("a team owns its roster")
+}
+
+pub fn keeps_roster(member: Member, kept: Team) -> Bool {
+  member.is_organizer or coaches(member, kept)
+}
+
+pub fn roster_to_change(db: State, member: Member, team_id: Str) -> List<Quizzer> {
+  if not keeps_roster(member, team(db, member, team_id)) {
+    fail calls.forbidden("Only this team's coach or an organizer can change its roster.")
+  }
+
+  roster(db, member, team_id)
+}

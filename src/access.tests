@@ -4,6 +4,8 @@ import server/two_worlds
 import ./account { joined, signed_in }
 import ./main { play }
 import ./people { invited }
+import ./teams { add_team }
+import ./rosters
 
 // This fails if a user can see or change what's another's, or use what's only for staff. It finds
 // each export by itself, apart from what's listed here as shared by the whole league.
@@ -13,6 +15,7 @@ test "each route keeps users apart" with scenarios {
     :shared("/_calls/account/join"),
     :shared("/_calls/reset/*"),
     :shared("/_calls/teams/*"),
+    :shared("/_calls/rosters/of_team"),
   ])
 }
 
@@ -27,6 +30,20 @@ test "only staff can tell what a member's email address is" with scenarios {
       outsiders: [bo, anonymous()],
       () => admin.post_call(Server.people.invite("Ann", "ann@example.com", :member)),
       () => admin.post_call(Server.people.invite("Ann", "amy@example.com", :member)),
+    )
+  })
+}
+
+test "only members can tell what a quizzer's name is" with scenarios {
+  set_time_limit(5m)
+  two_worlds.run(play, worlds => {
+    (admin, waiting) = (signed_in("admin"), joined("mal"))
+    team_id = add_team(admin, "Eagles")
+    _ = worlds.secretly_either(
+      owner: admin,
+      outsiders: [waiting, anonymous()],
+      () => admin.post_call(Server.rosters.add(team_id, "Abby")),
+      () => admin.post_call(Server.rosters.add(team_id, "Beth")),
     )
   })
 }
@@ -48,11 +65,13 @@ const only_for_members = """
 // This is called for each of two users, on one server. If the test can't make an export work, it
 // prints a line to add here, and a release waits for that.
 fn set_up_users(name: Str) -> Customer {
-  ((user, _), waiting) = (invited(name), joined("new-{name}"))
+  ((user, user_id), waiting) = (invited(name), joined("new-{name}"))
   (signed_out, admin) = (joined("old-{name}"), signed_in("admin"))
   expect signed_out.post("/_calls/sign_out", "").status() == 204
   ((clerk, _), (leaver, leaver_id)) =
     (invited("clerk-{name}", :organizer), invited("left-{name}", :organizer))
+  team_id = add_team(admin, "{name} team", user_id)
+  user.send(Server.rosters.add(team_id, "{name} junior"))
   Customer {
     people: [user],
     staff: [copy admin, copy clerk],  // They may see every user's data.

@@ -31,3 +31,10 @@ test "only an organizer can change a team" {
   expect not is_allowed(each("bo", "cora"), current => current.teams.put("eagles", eagles("bo")))
   expect not is_allowed("cora", current => current.teams.remove("eagles"))
 }
+
+test "only its coach or an organizer can change a roster" {
+  roster = Private("eagles", Roster { quizzers: [Quizzer { id: "abby", name: "Abby" }] })
+  expect is_allowed("cora", current => current.rosters.put("eagles", roster))
+  expect is_allowed("bo", organizer, current => current.rosters.put("eagles", roster))
+  expect not is_allowed("bo", current => current.rosters.put("eagles", roster))
+}

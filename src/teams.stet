@@ -73,4 +73,5 @@ fn save(edit db: State, id: Str, details: TeamDetails) {
 export mutation delete(_: Staff, edit db: State, edit tx: Tx, id: Text, seen: Seen<TeamDetails>) {
   seen.check_unchanged(details_of(access.team_to_change(db, access.author(tx), id)))
   db.teams.remove(id)
+  db.rosters.remove(id)
 }

@@ -3,13 +3,16 @@ import calls
 import router
 import widgets/dialog
 import ../../src/account
+import ../../src/rosters
 import ../../src/teams { ShownTeam }
 import ./layout { Shell, dotted }
+import ./roster { Roster }
 import ./team_forms { TeamEditor }
 import ./teams_screen { coach_line }
 
 view TeamScreen(id: Text) at "/teams/{id}" in Shell {
   live team = await Server.teams.one(id)
+  live quizzers = await Server.rosters.of_team(id)
   live is_organizer = await Server.account.is_organizer()
 
   <title>{@team.details.name}</title>
@@ -20,6 +23,10 @@ view TeamScreen(id: Text) at "/teams/{id}" in Shell {
     </hgroup>
     if @is_organizer { <OrganizerButtons team={@team}/> }
   </header>
+  <section>
+    <h2>"Quizzers"</h2>
+    <Roster team_id={id} roster={@quizzers}/>
+  </section>
 }
 
 view OrganizerButtons(team: ShownTeam) {

@@ -1,0 +1,101 @@
+// Each team's quizzers, whom its coach or an organizer keeps in the order that they sit.
+import calls { Edit, Seen }
+import unicode
+import server/backend { Tx, User }
+import server/private_rows { Private }
+import ../share/rulebook { max_roster }
+import ./access
+import ./state { Quizzer, Roster, State }
+
+pub type QuizzerName = state.QuizzerName
+
+pub data ListedQuizzer { key id: Text, name: QuizzerName, is_playing: Bool }
+pub data ShownRoster { quizzers: List<ListedQuizzer>, may_change: Bool }
+
+export query of_team(user: User, db: State, team_id: Text) -> ShownRoster {
+  member = access.viewer(user)
+  ShownRoster {
+    may_change: access.keeps_roster(member, access.team(db, member, team_id)),
+    quizzers: access.roster(db, member, team_id).map(quizzer => ListedQuizzer {
+      id: quizzer.id,
+      name: quizzer.name,
+      is_playing: quizzer.is_playing,
+    }),
+  }
+}
+
+export mutation add(edit db: State, edit tx: Tx, team_id: Text, name: QuizzerName) {
+  var quizzers = access.roster_to_change(db, access.author(tx), team_id)
+  id = tx.new_id()
+  check_name_is_free(quizzers, id, name)
+  quizzers.push(Quizzer { id, name })
+  save(edit db, team_id, quizzers)
+}
+
+export mutation rename(
+  edit db: State,
+  edit tx: Tx,
+  id: Text,
+  team_id: Text,
+  change: Edit<QuizzerName>,
+) -> QuizzerName {
+  var quizzers = access.roster_to_change(db, access.author(tx), team_id)
+  position = position_of(quizzers, id)
+  name = change.over(quizzers[position].name)
+  check_name_is_free(quizzers, id, name)
+  quizzers[position].name = name
+  save(edit db, team_id, quizzers)
+  name
+}
+
+export mutation set_playing(
+  edit db: State,
+  edit tx: Tx,
+  id: Text,
+  team_id: Text,
+  is_playing: Bool,
+) {
+  var quizzers = access.roster_to_change(db, access.author(tx), team_id)
+  position = position_of(quizzers, id)
+  quizzers[position].is_playing = is_playing
+  save(edit db, team_id, quizzers)
+}
+
+// Puts a quizzer just before another, or else last.
+export mutation move(edit db: State, edit tx: Tx, id: Text, team_id: Text, before_id: Text?) {
+  var quizzers = access.roster_to_change(db, access.author(tx), team_id)
+  moved = quizzers.remove(position_of(quizzers, id))
+  quizzers.insert(quizzers.find_where(other => other.id == before_id) else quizzers.size, moved)
+  save(edit db, team_id, quizzers)
+}
+
+export mutation remove(
+  edit db: State,
+  edit tx: Tx,
+  id: Text,
+  team_id: Text,
+  seen: Seen<QuizzerName>,
+) {
+  var quizzers = access.roster_to_change(db, access.author(tx), team_id)
+  removed = quizzers.remove(position_of(quizzers, id))
+  seen.check_unchanged(removed.name)
+  save(edit db, team_id, quizzers)
+}
+
+pub fn position_of(quizzers: [Quizzer], id: Str) -> Size {
+  quizzers.find_where(quizzer => quizzer.id == id)
+    else fail calls.not_found("That quizzer is no longer on the roster.")
+}
+
+// A scorekeeper has to be able to tell the quizzers on a bench apart.
+fn check_name_is_free(quizzers: [Quizzer], id: Str, name: Str) {
+  key = unicode.name_key(name)
+  if quizzers.any(other => other.id != id and unicode.name_key(other.name) == key) {
+    fail calls.invalid("This team already has a quizzer with that name.", field: "name")
+  }
+}
+
+fn save(edit db: State, team_id: Str, take quizzers: List<Quizzer>) {
+  if quizzers.size > max_roster { fail calls.invalid("A roster holds {max_roster} quizzers.") }
+  db.rosters.put(team_id, Private(team_id, Roster { quizzers }))
+}

@@ -1,0 +1,87 @@
+import test_tabs { css }
+import server/scenarios { TestClient, anonymous }
+import ./account { joined, signed_in }
+import ./main { play }
+import ./people { invited }
+import ./teams { add_team, set_coach }
+
+with scenarios
+
+pub fn quizzer_id(member: TestClient, team_id: Str, name: Str) -> Text {
+  listed = member.send(Server.rosters.of_team(team_id)).quizzers
+  copy (listed.first_where(quizzer => quizzer.name == name) else panic("not on the roster")).id
+}
+
+// Returns a coach, and the id of their team.
+fn coach_with_team(name: Str) -> (TestClient, Text) {
+  (coach, coach_id) = invited(name)
+  (coach, add_team(signed_in("admin"), "{name}'s team", coach_id))
+}
+
+test "a coach keeps a roster, and another member can only read it" with test_tabs {
+  play(() => {
+    (cora, team_id) = coach_with_team("cora")
+    tab = cora.open_tab("/teams/{team_id}")
+    expect tab.is_visible("This team has no quizzers yet.")
+    for name in ["Abby", "Ben", "Calbe", "Dina"] {
+      tab.type("New quizzer", name)
+      tab.click("Add quizzer")
+    }
+
+    tab.click("Rename Calbe")
+    tab.type("Name", "Caleb")
+    tab.click("Save")
+    tab.click("Ben is playing")
+    tab.click("Remove Dina")
+    tab.click("Remove")
+    tab.click("Move Caleb")
+    for key in ["up", "up", "enter"] { tab.press(key) }
+
+    reader = invited("fay").0.open_tab("/teams/{team_id}")
+    expect reader.texts(css(".roster .name, .roster .badge"))
+      == ["Caleb", "Abby", "Ben", "Sitting out"]
+    expect not reader.is_visible("Add quizzer")
+  })
+}
+
+test "a roster refuses a second quizzer with the same name, and a twenty-first" {
+  play(() => {
+    (cora, team_id) = coach_with_team("cora")
+    for number in 1..=20 { cora.send(Server.rosters.add(team_id, "Kid {number}")) }
+    expect cora.send(Server.rosters.add(team_id, "Abby")) fails e
+      and e.message == "A roster holds 20 quizzers."
+
+    renaming =
+      Server.rosters.rename(quizzer_id(cora, team_id, "Kid 1"), team_id, Edit.of("Kid 1", "kid 2"))
+    for refused in [
+      cora.post_call(renaming),
+      cora.post_call(Server.rosters.add(team_id, "KID 3")),
+    ] {
+      expect refused.contains("already has a quizzer with that name")
+    }
+  })
+}
+
+test "a stranger can't read a roster, and only its present coach or an organizer changes it" {
+  play(() => {
+    ((cora, team_id), (cal, cal_id)) = (coach_with_team("cora"), invited("cal"))
+    signed_in("admin").send(Server.rosters.add(team_id, "Abby"))
+    reading = Server.rosters.of_team(team_id)
+    expect anonymous().send(reading) fails e and e.kind is :signed_out
+    expect joined("mal").send(reading) fails e and e.kind is :forbidden
+
+    set_coach(signed_in("admin"), team_id, cal_id)
+    abby = quizzer_id(cora, team_id, "Abby")
+    expect cora.send(Server.rosters.rename(abby, team_id, Edit.of("Abby", "Ab"))) fails e
+      and e.kind is :forbidden
+    for call in [
+      Server.rosters.add(team_id, "Ben"),
+      Server.rosters.set_playing(abby, team_id, false),
+      Server.rosters.move(abby, team_id, none),
+      Server.rosters.remove(abby, team_id, Seen.of("Abby")),
+    ] {
+      expect cora.send(call) fails e and e.kind is :forbidden
+      cal.send(call)
+    }
+  })
+}
