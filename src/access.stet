@@ -3,8 +3,10 @@
 import calls
 import server/backend { Tx, User }
 import server/private_rows
+import server/store
 import ./roles { Role }
-import ./state { Quizzer, State, Team }
+import ./sheet { Phase }
+import ./state { Match, Quizzer, State, Team, Timetable }
 
 // Someone who has been let in to the league. Only this module can make one.
 pub check Member { pub readonly id: Text, pub readonly is_organizer: Bool }
@@ -62,4 +64,37 @@ pub fn roster_to_change(db: State, member: Member, team_id: Str) -> List<Quizzer
   }
 
   roster(db, member, team_id)
+}
+
+// ## Matches
+
+pub type Duty = quizmaster | scorekeeper | coach
+
+pub fn has_duty(db: State, member: Member, saved: Match, duty: Duty) -> Bool {
+  match duty {
+    :quizmaster => saved.quizmaster_id == member.id
+    :scorekeeper => saved.scorekeeper_id == member.id
+    :coach => db.coaches_in(member.id, saved)
+  }
+}
+
+// The matches in one phase, from the earliest.
+pub fn matches_in(
+  db: State,
+  _member: Member,
+  phase: Phase,
+) -> store.Iter<Text, Match, store.InMemory, store.ByIndex<Timetable>> {
+  from db
+  claim not result.has_started
+
+  db.matches.all_by(it => it.timetable).under(Int(phase))
+}
+
+pub fn match_to_watch(db: State, _member: Member, id: Str) -> Match {
+  db.matches.get(id) else fail calls.not_found("There's no such match. It may have been deleted.")
+}
+
+pub fn match_to_arrange(db: State, member: Member, id: Str) -> Match {
+  check_organizer(member)
+  match_to_watch(db, member, id)
 }

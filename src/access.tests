@@ -1,11 +1,14 @@
+import calls { Edit }
 import server/access_test { Customer }
 import server/scenarios { anonymous }
 import server/two_worlds
 import ./account { joined, signed_in }
+import ./league { round_one }
 import ./main { play }
 import ./people { invited }
 import ./teams { add_team }
 import ./rosters
+import ./schedule { MatchDetails }
 
 // This fails if a user can see or change what's another's, or use what's only for staff. It finds
 // each export by itself, apart from what's listed here as shared by the whole league.
@@ -16,6 +19,7 @@ test "each route keeps users apart" with scenarios {
     :shared("/_calls/reset/*"),
     :shared("/_calls/teams/*"),
     :shared("/_calls/rosters/of_team"),
+    :shared("/_calls/matches/*"),
   ])
 }
 
@@ -55,7 +59,7 @@ const only_for_admins = """
   """
 
 const only_for_organizers = """
-  /_calls/people/* /_calls/teams/* except /_calls/teams/list /_calls/teams/one
+  /_calls/people/* /_calls/schedule/* /_calls/teams/* except /_calls/teams/list /_calls/teams/one
   """
 
 const only_for_members = """
@@ -72,6 +76,14 @@ fn set_up_users(name: Str) -> Customer {
     (invited("clerk-{name}", :organizer), invited("left-{name}", :organizer))
   team_id = add_team(admin, "{name} team", user_id)
   user.send(Server.rosters.add(team_id, "{name} junior"))
+  rivals_id = add_team(admin, "{name} rivals")
+  details = round_one([team_id, rivals_id], leaver_id, leaver_id)
+  id = admin.send(Server.schedule.add(details))
+  _ = admin.send(Server.schedule.update(id, Edit.of(details, MatchDetails {
+    ..details,
+    room: name,
+  })))
+
   Customer {
     people: [user],
     staff: [copy admin, copy clerk],  // They may see every user's data.

@@ -1,5 +1,6 @@
 // What the server saves, and the rules that it follows. Rows are held in memory, and each change is
 // synced to a log on disk before the reply is sent.
+import time
 import unicode
 import server/members
 import server/private_rows { Private }
@@ -7,6 +8,7 @@ import server/saved_state
 import server/store
 import ../share/rulebook { max_roster }
 import ./roles { Role }
+import ./sheet { Sheet }
 
 // A form shows the message that follows each `where`.
 pub type UserName = Text
@@ -31,6 +33,40 @@ pub type QuizzerName = Text
 pub data Quizzer { id: Text, name: QuizzerName, is_playing: Bool = true }
 pub data Roster { quizzers: List<Quizzer> } where quizzers.size <= max_roster
 
+pub type MatchTitle = Text
+  where not it.is_blank() and it.char_count() <= 60, "Enter a title of up to 60 characters."
+
+pub type Room = Text where it.char_count() <= 40, "Keep the room's name to 40 characters."
+
+// `revision` goes up with each change, so a screen that's out of date can be told from one that
+// only looks the same, as after an answer is taken back.
+pub data Match {
+  title: MatchTitle,
+  day: time.Date,
+  starts: time.TimeOfDay,
+  room: Room,
+  quizmaster_id: Text?,
+  scorekeeper_id: Text?,
+  sheet: Sheet,
+  revision: Int,
+}
+
+pub fn Match.has_officials(self) -> Bool {
+  @quizmaster_id is not none and @scorekeeper_id is not none
+}
+
+// A match's phase, and then when it starts.
+pub type Timetable = (Int, time.Date, time.TimeOfDay)
+
+pub data MatchIndexes { timetable: store.Index<Timetable>, team: store.Index<Text> }
+
+pub MatchIndexes is store.Indexes<Text, Match> {
+  fn add_keys(edit self, _id: Text, saved: Match) {
+    @timetable.add((Int(saved.sheet.phase), saved.day, saved.starts))
+    for team_id in saved.sheet.team_ids { @team.add(team_id) }
+  }
+}
+
 pub type State {
   // By user id. Show these to others, and not email addresses.
   pub names: store.Table<Text, UserName> = store.Table(),
@@ -38,6 +74,7 @@ pub type State {
 
   // By team id. The quizzers are children, so their names are saved only here, and are private.
   pub rosters: store.Table<Text, Private<Roster>> = store.Table(),
+  pub matches: store.Table<Text, Match, store.InMemory, MatchIndexes> = store.Table(),  // by id
 }
 
 pub State is store.Tables
@@ -63,7 +100,7 @@ pub State is saved_state.Stored {
   // This runs after every change, whichever mutation, job or sign-up made it. If a rule is broken,
   // nothing is saved.
   fn rules(before: State, after: State, edit tx: saved_state.Tx) {
-    State { names, teams, rosters } = after
+    State { names, teams, rosters, matches: _ } = after
     is_organizer = tx.role >= Role.organizer.rank()
 
     only_own_name = names.all_changes(before.names, (member_id, _, _) => member_id == tx.user_id)
@@ -78,4 +115,47 @@ pub State is saved_state.Stored {
 
     tx.guard_rule("only its coach or an organizer can change a roster", rosters_by_coach)
   }
+
+  // These run after every change too, and on all the rows when a new release starts.
+  fn invariants(before: State, after: State, edit checks: saved_state.Checks) {
+    State { teams, matches, .. } = after
+
+    teams_exist = matches.all_new_values(
+      before.matches,
+      saved => saved.sheet.team_ids,
+      ids => ids.all(id => teams.has(id)),
+    )
+      and teams.all_changes(
+        before.teams,
+        (id, _, _) => teams.has(id) or matches.count_by(it => it.team, id) == 0,
+      )
+    checks.guard_rule("a match's teams exist", teams_exist)
+
+    is_impartial = matches.all_changes(before.matches, (_, _, changed) => {
+      after.is_impartial(changed else return true)
+    })
+      and teams.all_changes(before.teams, (id, _, _) => {
+        matches.all_with_key(it => it.team, id).values().all(saved => after.is_impartial(saved))
+      })
+
+    checks.guard_rule(
+      "officials don't coach",
+      is_impartial,
+      message: "Nobody can be an official of a match in which they coach.",
+    )
+  }
+}
+
+pub fn State.coaches_in(self, user_id: Str, saved: Match) -> Bool {
+  // The rules and access.stet both call this, so only this claim would notice a mistake in it.
+  claim result == any id in saved.sheet.team_ids { @teams.row(id)?.coach_id == user_id }
+
+  saved.sheet.team_ids.any(id => @teams.get(id)?.coach_id == user_id)
+}
+
+// Once a match is over, its officials are free to coach.
+fn State.is_impartial(self, saved: Match) -> Bool {
+  saved.sheet.phase is :final or [saved.quizmaster_id, saved.scorekeeper_id].all(official => {
+    not @coaches_in(official else return true, saved)
+  })
 }

@@ -72,6 +72,10 @@ fn save(edit db: State, id: Str, details: TeamDetails) {
 
 export mutation delete(_: Staff, edit db: State, edit tx: Tx, id: Text, seen: Seen<TeamDetails>) {
   seen.check_unchanged(details_of(access.team_to_change(db, access.author(tx), id)))
+  if db.matches.count_by(it => it.team, id) > 0 {
+    fail calls.invalid("This team is in a match, so it can't be deleted.")
+  }
+
   db.teams.remove(id)
   db.rosters.remove(id)
 }

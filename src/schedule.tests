@@ -1,0 +1,77 @@
+import server/scenarios
+import ./league { day, new_league }
+import ./main { play }
+import ./matches
+import ./people { id_of }
+import ./teams { set_coach }
+
+with scenarios
+
+test "matches are listed by when they start, even if that has passed" {
+  play(() => {
+    league = new_league()
+    for (title, date) in [("B", "2027-03-06"), ("C", "9999-12-31"), ("A", "1999-01-01")] {
+      _ = league.schedule(MatchDetails { ..league.details, title, day: day(date) })
+    }
+
+    listed = league.cal.send(Server.matches.overview(none)).scheduled
+    expect listed.map(summary => copy summary.title) == ["A", "B", "C"]
+    expect listed[0].my_duties == [:coach]
+  })
+}
+
+test "a match needs two or three different teams that exist" {
+  play(() => {
+    league = new_league()
+    (eagles, lions) = (league.eagles, league.lions)
+    choices: List<List<Text>> = [
+      [],
+      [eagles],
+      [eagles, eagles],
+      [eagles, "gone"],
+      [eagles, lions, "3", "4"],
+    ]
+    for team_ids in choices {
+      expect league.schedule(MatchDetails { ..league.details, team_ids }) fails e
+        and e.field == "team_ids"
+    }
+  })
+}
+
+test "nobody is an official of a match in which they coach, whichever they were first" {
+  play(() => {
+    league = new_league()
+    cora_id = id_of(league.admin, "cora")
+    expect league.schedule(MatchDetails { ..league.details, quizmaster_id: cora_id }) fails e
+      and e.message == "Nobody can be an official of a match in which they coach."
+
+    id = league.schedule()
+    expect league.reschedule(id, MatchDetails { ..league.details, scorekeeper_id: cora_id }) fails e
+      and e.message.contains("in which they coach")
+    expect set_coach(league.admin, league.lions, id_of(league.admin, "quinn")) fails e
+      and e.message.contains("in which they coach")
+  })
+}
+
+test "a team can be deleted once its matches have been" {
+  play(() => {
+    league = new_league()
+    (admin, id) = (league.admin, league.schedule())
+    details = admin.send(Server.teams.one(league.lions)).details
+    deleting = Server.teams.delete(league.lions, Seen.of(details))
+    expect admin.send(deleting) fails e and e.message.contains("is in a match")
+    admin.send(Server.schedule.delete(id, Seen.of(0)))
+    admin.send(deleting)
+  })
+}
+
+test "a match isn't edited or deleted from a screen that's out of date" {
+  play(() => {
+    league = new_league()
+    id = league.schedule()
+    league.reschedule(id, MatchDetails { ..league.details, room: "Gym" })
+    expect league.reschedule(id, league.details) fails e and e.code == "changed_elsewhere"
+    expect league.admin.send(Server.schedule.delete(id, Seen.of(0))) fails e
+      and e.code == "changed_elsewhere"
+  })
+}
