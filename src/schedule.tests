@@ -1,11 +1,38 @@
+import test_tabs { css, role }
 import server/scenarios
 import ./league { day, new_league }
 import ./main { play }
 import ./matches
 import ./people { id_of }
-import ./teams { set_coach }
+import ./teams { pick_person, set_coach }
 
 with scenarios
+
+test "an organizer schedules a match, and each person is shown their part in it" with test_tabs {
+  play(() => {
+    league = new_league()
+    watching = league.quinn.open_tab("/")
+    expect watching.is_visible("No matches have been scheduled yet.")
+    expect not watching.is_visible("Schedule a match")
+
+    tab = league.admin.open_tab("/")
+    tab.click(role(:button, "Schedule a match"))
+    tab.type("Title", "Round 1")
+    tab.type("Time", "09:30")
+    pick_person(tab, "Quizmaster", "quinn")
+    for team in ["Lions", "Eagles"] {
+      tab.click("Schedule")
+      expect tab.is_visible("Choose two or three different teams.")
+      tab.type("Teams (two or three)", team)
+      tab.click(role(:option, team))
+    }
+
+    tab.click("Schedule")
+    expect tab.texts(css(".tile small, .tile .side, .tile .badge"))
+      == ["Mar 1, 2027 · 9:30 AM", "Lions", "Eagles", "Needs officials"]
+    expect scenarios.becomes_true(5s, () => watching.is_visible("You're quizmaster"))
+  })
+}
 
 test "matches are listed by when they start, even if that has passed" {
   play(() => {

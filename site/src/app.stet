@@ -4,6 +4,7 @@ import calls { CallError }
 import site
 import ./layout { Layout, Notice }
 import ./account_screen
+import ./matches_screen
 import ./people_screen
 import ./reset_screens
 import ./team_screen
@@ -11,8 +12,6 @@ import ./teams_screen
 import ./welcome { Welcome }
 
 const config = site.Config {}
-
-view Home() at "/" in layout.Shell { <a href="/teams">"See the teams"</a> }
 
 // This takes a screen's place if there's no such address, or if a query that the screen awaits is
 // refused.
