@@ -78,6 +78,27 @@ pub fn has_duty(db: State, member: Member, saved: Match, duty: Duty) -> Bool {
   }
 }
 
+pub type Step = start | seat_late_arrival | record | take_back | challenge | decide | finish
+
+table is_job_of(duty: Duty, step: Step) -> Bool {
+  :quizmaster or :scorekeeper | :start or :seat_late_arrival => true
+  :scorekeeper                | :record or :take_back        => true
+  :coach                      | :challenge                   => true
+  :quizmaster                 | :decide or :finish           => true
+  _                           | _                            => false
+}
+
+table whose_job(step: Step) -> Str {
+  :start or :seat_late_arrival => "Only this match's quizmaster or scorekeeper can do that."
+  :record or :take_back        => "Only this match's scorekeeper can do that."
+  :challenge                   => "Only the coach of a team in this match can challenge a ruling."
+  :decide or :finish           => "Only this match's quizmaster can do that."
+}
+
+pub fn may_take(db: State, member: Member, saved: Match, step: Step) -> Bool {
+  Duty.all.any(duty => is_job_of(duty, step) and has_duty(db, member, saved, duty))
+}
+
 // The matches in one phase, from the earliest.
 pub fn matches_in(
   db: State,
@@ -97,4 +118,10 @@ pub fn match_to_watch(db: State, _member: Member, id: Str) -> Match {
 pub fn match_to_arrange(db: State, member: Member, id: Str) -> Match {
   check_organizer(member)
   match_to_watch(db, member, id)
+}
+
+pub fn match_to_play(db: State, member: Member, id: Str, step: Step) -> Match {
+  saved = match_to_watch(db, member, id)
+  if not may_take(db, member, saved, step) { fail calls.forbidden(whose_job(step)) }
+  saved
 }

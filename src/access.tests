@@ -1,13 +1,14 @@
-import calls { Edit }
+import calls { Edit, Seen }
 import server/access_test { Customer }
-import server/scenarios { anonymous }
+import server/scenarios { TestClient, anonymous }
 import server/two_worlds
 import ./account { joined, signed_in }
 import ./league { round_one }
 import ./main { play }
+import ./officiating { answer_of }
 import ./people { invited }
 import ./teams { add_team }
-import ./rosters
+import ./rosters { quizzer_id }
 import ./schedule { MatchDetails }
 
 // This fails if a user can see or change what's another's, or use what's only for staff. It finds
@@ -76,16 +77,12 @@ fn set_up_users(name: Str) -> Customer {
     (invited("clerk-{name}", :organizer), invited("left-{name}", :organizer))
   team_id = add_team(admin, "{name} team", user_id)
   user.send(Server.rosters.add(team_id, "{name} junior"))
-  rivals_id = add_team(admin, "{name} rivals")
-  details = round_one([team_id, rivals_id], leaver_id, leaver_id)
-  id = admin.send(Server.schedule.add(details))
-  _ = admin.send(Server.schedule.update(id, Edit.of(details, MatchDetails {
-    ..details,
-    room: name,
-  })))
-
+  rivals_id = add_team(admin, "{name} rivals", leaver_id)
+  (official, official_id) = invited("official-{name}")
+  hold_a_match(admin, user, round_one([team_id, rivals_id], official_id, official_id), official)
+  user.send(Server.rosters.add(team_id, "{name} spare"))
   Customer {
-    people: [user],
+    people: [user, official],
     staff: [copy admin, copy clerk],  // They may see every user's data.
     staff_only: [only_for_organizers],
     refused: [
@@ -95,4 +92,27 @@ fn set_up_users(name: Str) -> Customer {
     ],
     leavers: [(leaver, admin.new_call(Server.people.set_disabled(leaver_id, true)))],
   }
+}
+
+// Takes every step of a match once, so that the test has a request that works for each.
+fn hold_a_match(admin: TestClient, coach: TestClient, details: MatchDetails, official: TestClient) {
+  (team_id, rivals_id) = (details.team_ids[0], details.team_ids[1])
+  id = admin.send(Server.schedule.add(details))
+  _ = admin.send(Server.schedule.update(id, Edit.of(details, MatchDetails {
+    ..details,
+    room: "Gym",
+  })))
+
+  admin.send(Server.rosters.add(rivals_id, "Rival"))
+  official.send(Server.officiating.start(id))
+  coach.send(Server.rosters.add(team_id, "Late"))
+  official.send(
+    Server.officiating.seat_late_arrival(id, team_id, quizzer_id(coach, team_id, "Late"))
+  )
+  official.send(Server.officiating.record(id, Seen.of(3), answer_of("Abby+")))
+  official.send(Server.officiating.record(id, Seen.of(4), none))
+  official.send(Server.officiating.take_back(id, Seen.of(5)))
+  coach.send(Server.officiating.challenge(id, Seen.of(6), "It was incomplete."))
+  official.send(Server.officiating.decide(id, Seen.of(7), :stands, ""))
+  official.send(Server.officiating.finish(id, Seen.of(8)))
 }

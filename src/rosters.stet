@@ -79,6 +79,13 @@ export mutation remove(
   var quizzers = access.roster_to_change(db, access.author(tx), team_id)
   removed = quizzers.remove(position_of(quizzers, id))
   seen.check_unchanged(removed.name)
+  if db.matches
+      .all_with_key(it => it.team, team_id)
+      .values()
+      .any(played => played.sheet.is_seated(id)) {
+    fail calls.invalid("{removed.name} has been in a match, so can sit out but can't be removed.")
+  }
+
   save(edit db, team_id, quizzers)
 }
 

@@ -4,6 +4,7 @@ import server/http
 import ./account
 import ./account_mail
 import ./matches
+import ./officiating
 import ./people
 import ./reset
 import ./rosters
@@ -22,6 +23,7 @@ pub fn config() -> http.Config {
 pub fn add(edit router: backend.Router) {
   account.add_routes(edit router)
   matches.add_routes(edit router)
+  officiating.add_routes(edit router)
   people.add_routes(edit router)
   reset.add_routes(edit router)
   rosters.add_routes(edit router)

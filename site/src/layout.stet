@@ -35,10 +35,16 @@ pub view Shell(children: view()) in Layout {
     <header>
       <a class="brand" href="/"><Icon name={icons.book_open}/>"Whole Bench"</a>
       <nav>
-        <a href="/" aria-current={if @section is "" | "matches" { "page" }}><Icon name={icons.calendar_days}/>"Matches"</a>
-        <a href="/teams" aria-current={if @section == "teams" { "page" }}><Icon name={icons.shield}/>"Teams"</a>
+        <a href="/" aria-current={if @section is "" | "matches" { "page" }}>
+          <Icon name={icons.calendar_days}/>"Matches"
+        </a>
+        <a href="/teams" aria-current={if @section == "teams" { "page" }}>
+          <Icon name={icons.shield}/>"Teams"
+        </a>
         if @is_organizer {
-          <a href="/people" aria-current={if @section == "people" { "page" }}><Icon name={icons.users}/>"People"</a>
+          <a href="/people" aria-current={if @section == "people" { "page" }}>
+            <Icon name={icons.users}/>"People"
+          </a>
         }
       </nav>
       <div class="row">

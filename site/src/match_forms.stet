@@ -12,7 +12,8 @@ import ./teams_screen { by_name }
 
 pub view NewMatch(on.close) {
   var today = locale.local_date(Clock.now())
-  var draft = Draft<MatchDetails>.blank().preset((edit new) => if @today is some(day) { new.day.set(day) })
+  var draft =
+    Draft<MatchDetails>.blank().preset((edit new) => if @today is some(day) { new.day.set(day) })
 
   <FormDialog title="Schedule a match" on.close={on.close()}>
     <form
@@ -56,20 +57,38 @@ view MatchFields(edit details: Draft<MatchDetails>, saved: MatchDetails?, has_st
     <Field label="Day" type="date" value={edit @details.day} required/>
     <Field label="Time" type="time" value={edit @details.starts} required/>
     <Field label="Room" value={edit @details.room}/>
-    <Field label="Questions" type="number" value={edit @details.questions} disabled={has_started} required/>
+    <Field
+      label="Questions"
+      type="number"
+      value={edit @details.questions}
+      disabled={has_started}
+      required
+    />
   </div>
   if @everyone is some(everyone) {
-    <PersonField label="Quizmaster" everyone={everyone} saved_id={saved?.quizmaster_id} person_id={edit @details.quizmaster_id}/>
-    <PersonField label="Scorekeeper" everyone={everyone} saved_id={saved?.scorekeeper_id} person_id={edit @details.scorekeeper_id}/>
+    <PersonField
+      label="Quizmaster"
+      everyone={everyone}
+      saved_id={saved?.quizmaster_id}
+      person_id={edit @details.quizmaster_id}
+    />
+    <PersonField
+      label="Scorekeeper"
+      everyone={everyone}
+      saved_id={saved?.scorekeeper_id}
+      person_id={edit @details.scorekeeper_id}
+    />
   }
 }
 
 view TeamsField(edit team_ids: Draft<List<Text>>) {
   live league = Server.teams.list()
-  live options = by_name(@league else []).map(team => Option { value: team.id, label: team.details.name })
+  live options =
+    by_name(@league else []).map(team => Option { value: team.id, label: team.details.name })
   live chosen = (@team_ids.value() else []).map(id => {
     @options.first_where(option => option.value == id) else Option { value: id, label: "…" }
   })
+
   var search = ""
 
   <div class="teams-field">

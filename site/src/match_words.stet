@@ -17,8 +17,15 @@ pub fn progress(summary: MatchSummary) -> Text {
   if summary.phase is :scheduled { return "Not started" }
   if summary.phase is :final { return outcome(summary) }
   if summary.has_open_challenge { return "Challenge open" }
-  if summary.asked < summary.questions { return "Question {summary.asked + 1} of {summary.questions}" }
-  if summary.is_tied { "Tie-breaker {summary.asked - summary.questions + 1}" } else { "Awaiting the result" }
+  if summary.asked < summary.questions {
+    return "Question {summary.asked + 1} of {summary.questions}"
+  }
+
+  if summary.is_tied {
+    "Tie-breaker {summary.asked - summary.questions + 1}"
+  } else {
+    "Awaiting the result"
+  }
 }
 
 // Who has won, or would if the match ended now.

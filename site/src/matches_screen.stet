@@ -14,11 +14,17 @@ view MatchesScreen(before: Text? = none) at "/" in Shell {
   <title>"Matches"</title>
   <header>
     <h1>"Matches"</h1>
-    if @is_organizer { <button class="primary" on.click={@is_scheduling = true}>"Schedule a match"</button> }
+    if @is_organizer {
+      <button class="primary" on.click={@is_scheduling = true}>"Schedule a match"</button>
+    }
   </header>
   if before is none {
     if [@overview.playing, @overview.scheduled, @overview.results].all(it => it.is_empty()) {
-      if @is_organizer { <FirstSteps/> } else { <p class="empty">"No matches have been scheduled yet."</p> }
+      if @is_organizer {
+        <FirstSteps/>
+      } else {
+        <p class="empty">"No matches have been scheduled yet."</p>
+      }
     }
     <Group title="Under way" listed={@overview.playing}/>
     <Group title="Coming up" listed={@overview.scheduled}/>
@@ -60,7 +66,11 @@ view Group(title: Str, listed: [MatchSummary]) {
 }
 
 view MatchTile(summary: MatchSummary) {
-  <a class="card tile" href="/matches/{summary.id}" aria-label="{summary.title}: {teams_line(summary)}">
+  <a
+    class="card tile"
+    href="/matches/{summary.id}"
+    aria-label="{summary.title}: {teams_line(summary)}"
+  >
     <div class="heading">
       <strong>{summary.title}</strong>
       <small class="muted">{when_and_where(summary)}</small>
@@ -73,14 +83,20 @@ view MatchTile(summary: MatchSummary) {
     }
     <div class="row badges">
       if summary.phase != :scheduled {
-        <span class="badge" class.success={summary.phase is :playing and not summary.has_open_challenge} class.warning={summary.has_open_challenge}>
+        <span
+          class="badge"
+          class.success={summary.phase is :playing and not summary.has_open_challenge}
+          class.warning={summary.has_open_challenge}
+        >
           {progress(summary)}
         </span>
       } else if not summary.has_officials {
         <span class="badge warning">"Needs officials"</span>
       }
       if summary.phase != :final {
-        for duty in summary.my_duties key duty { <span class="badge primary">{duty_label(duty)}</span> }
+        for duty in summary.my_duties key duty {
+          <span class="badge primary">{duty_label(duty)}</span>
+        }
       }
     </div>
   </a>

@@ -1,0 +1,165 @@
+import tasks
+import server/scenarios { TestClient, anonymous }
+import ./account { joined }
+import ./league { League, new_league }
+import ./main { play }
+import ./matches { MatchSummary }
+import ./people { id_of, invited }
+import ./rosters { quizzer_id }
+import ./schedule { MatchDetails }
+
+with scenarios
+
+// The league's quizzers, by seat.
+pub const bench_order: List<Text> = ["Abby", "Ben", "Caleb", "Dina", "Eli", "Faith", "Gabe"]
+
+// Reads "Abby+" as a right answer, "Abby-" as a wrong one, and "none" as no answer.
+pub fn answer_of(word: Str) -> Answer? {
+  seat = try bench_order.find(word[..word.size - 1])
+  Answer { seat, ruling: if word.ends_with("+") { :right } else { :wrong } }
+}
+
+// Starts a match and records the answers in `script`. Its revision is then one more than their
+// number.
+pub fn started(league: League, script: Str = "", details: MatchDetails? = none) -> Text {
+  id = league.schedule(details)
+  league.sam.send(Server.officiating.start(id))
+  for earlier, word in script.split(' ').list().filter(it => not it.is_empty()) {
+    league.sam.send(Server.officiating.record(id, Seen.of(earlier + 1), answer_of(word)))
+  }
+
+  id
+}
+
+fn under_way(league: League) -> MatchSummary {
+  copy league.cora.send(Server.matches.overview(none)).playing[0]
+}
+
+fn scores(league: League) -> List<Int> { under_way(league).sides.map(side => side.score) }
+
+test "each step is refused to everyone but the people whose job it is" {
+  play(() => {
+    league = new_league()
+    League { admin, cora, cal, quinn, sam, .. } = league
+    (id, outsiders) = (league.schedule(), [copy admin, invited("fay").0, joined("mal")])
+    steps: List<(calls.ExportCall<()>, TestClient, List<TestClient>)> = [
+      (Server.officiating.start(id), quinn, [cora]),
+      (Server.officiating.record(id, Seen.of(1), answer_of("Abby+")), sam, [cora, quinn]),
+      (Server.officiating.record(id, Seen.of(2), none), sam, [cal, quinn]),
+      (Server.officiating.take_back(id, Seen.of(3)), sam, [cora, quinn]),
+      (Server.officiating.challenge(id, Seen.of(4), ""), cal, [sam, quinn]),
+      (Server.officiating.decide(id, Seen.of(5), :stands, ""), quinn, [cal, cora, sam]),
+      (Server.officiating.finish(id, Seen.of(6)), quinn, [cora, sam]),
+    ]
+
+    for (call, allowed, others) in steps {
+      for other in others + outsiders { expect other.send(call) fails e and e.kind is :forbidden }
+      expect anonymous().send(call) fails e and e.kind is :signed_out
+      allowed.send(call)
+    }
+  })
+}
+
+test "a match can't start without both officials" {
+  play(() => {
+    league = new_league()
+    id = league.schedule(MatchDetails { ..league.details, quizmaster_id: none })
+    expect league.sam.send(Server.officiating.start(id)) fails e
+      and e.message.contains("has to name")
+  })
+}
+
+test "a challenge from a screen that's behind doesn't land on a later ruling" {
+  play(() => {
+    league = new_league()
+    id = started(league, "Abby+")
+    league.sam.send(Server.officiating.take_back(id, Seen.of(2)))
+    league.sam.send(Server.officiating.record(id, Seen.of(3), answer_of("Eli+")))
+    expect league.cal.send(Server.officiating.challenge(id, Seen.of(2), "")) fails e
+      and e.message.contains("changed just before you pressed")
+  })
+}
+
+test "of an answer and two challenges that are sent at once, just one is accepted" {
+  play(() => {
+    simulate(only: [], () => {
+      league = new_league()
+      id = started(league, "Abby+")
+      challenging = Server.officiating.challenge(id, Seen.of(2), "")
+      recording = Server.officiating.record(id, Seen.of(2), answer_of("Eli+"))
+      racers = [(league.sam, recording), (league.cora, challenging), (league.cal, challenging)]
+      saved = tasks.map_index(3, i => racers[i].0.post_call(racers[i].1).status() == 200)
+      expect saved.count(it => it) == 1
+      expect scores(league) == [20, if saved[0] { 20 } else { 0 }]
+      expect under_way(league).has_open_challenge != saved[0]
+    })
+  })
+}
+
+test "an answer is recorded once, even if the server crashes or its disk fails" {
+  play(() => {
+    league = new_league()
+    recording = Server.officiating.record(started(league), Seen.of(1), answer_of("Abby+"))
+    same_press = league.sam.with_header("idempotency-key", "first-answer")
+    _ = simulate(() => same_press.post_call(recording))
+    same_press.send(recording)
+    expect scores(league) == [20, 0]
+  })
+}
+
+test "a challenge stays open through a restart, and passes to a new quizmaster" {
+  play(() => {
+    league = new_league()
+    id = started(league, "Abby+")
+    league.cal.send(Server.officiating.challenge(id, Seen.of(2), ""))
+    scenarios.kill()
+    scenarios.start([])
+    expect league.sam.send(Server.officiating.record(id, Seen.of(3), none)) fails e
+      and e.code == "challenge_is_open"
+    expect league.admin.send(Server.schedule.delete(id, Seen.of(3))) fails e
+      and e.message.contains("A challenge is open")
+
+    league.reschedule(id, MatchDetails {
+      ..league.details,
+      quizmaster_id: id_of(league.admin, "admin"),
+    })
+
+    deciding = Server.officiating.decide(id, Seen.of(4), :overturned, "")
+    expect league.quinn.send(deciding) fails e and e.kind is :forbidden
+    league.admin.send(deciding)
+    expect scores(league) == [0, 0]
+  })
+}
+
+test "a match that has started keeps its teams, its length, its officials and its quizzers" {
+  play(() => {
+    league = new_league()
+    (id, details) = (started(league), league.details)
+    for changed in [
+      MatchDetails { ..details, team_ids: details.team_ids.reversed() },
+      MatchDetails { ..details, questions: 5 },
+      MatchDetails { ..details, quizmaster_id: none },
+    ] {
+      expect league.reschedule(id, changed) fails e and e.message.contains("This match has started")
+    }
+
+    abby = quizzer_id(league.cora, league.eagles, "Abby")
+    expect league.cora.send(Server.rosters.remove(abby, league.eagles, Seen.of("Abby"))) fails e
+      and e.message.contains("has been in a match")
+  })
+}
+
+test "only an official seats a late arrival, and only on their own team's bench" {
+  play(() => {
+    league = new_league()
+    id = started(league)
+    league.cal.send(Server.rosters.add(league.lions, "Hope"))
+    hope = quizzer_id(league.cal, league.lions, "Hope")
+    seating = Server.officiating.seat_late_arrival(id, league.lions, hope)
+    expect league.cal.send(seating) fails e and e.kind is :forbidden
+    expect league.sam.send(Server.officiating.seat_late_arrival(id, league.eagles, hope)) fails e
+      and e.kind is :not_found
+    league.sam.send(seating)
+    expect league.quinn.send(seating) fails e and e.code == "already_seated"
+  })
+}
