@@ -26,8 +26,8 @@ pub fn Sheet.start(edit self, seats: [Seat]) {
     if not seats.any(seat => seat.side == side) { check(:empty_bench) }
   }
 
-  @seats.extend(seats)
   @phase = :playing
+  @seats.extend(seats)
 }
 
 // A quizzer has one seat, so a retired one can't come back in another.

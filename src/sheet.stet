@@ -21,7 +21,8 @@ pub data Sheet {
   seats: List<Seat> = [],
   plays: List<Play> = [],
 }
-  where every i in 0..plays.size { may_answer(seats, plays[..i], plays[i].answer) }
+  where (phase != :scheduled or (seats.is_empty() and plays.is_empty()))
+    and every i in 0..plays.size { may_answer(seats, plays[..i], plays[i].answer) }
     and every i in 0..plays.size - 1 { not plays[i].is_under_challenge() }
 
 // Whether an answer comes from a quizzer who is seated, and wasn't retired by the `earlier` plays.

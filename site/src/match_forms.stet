@@ -48,7 +48,7 @@ pub view MatchEditor(id: Text, saved: MatchDetails, has_started: Bool, on.close)
   </FormDialog>
 }
 
-view MatchFields(edit details: Draft<MatchDetails>, saved: MatchDetails?, has_started: Bool) {
+view MatchFields(edit details: Draft<MatchDetails>, saved: read MatchDetails?, has_started: Bool) {
   live everyone = Server.people.list()
 
   <Field label="Title" placeholder="Round 1" value={edit @details.title} required autofocus/>
