@@ -1,0 +1,80 @@
+// The story of a match: what each play did, for the page to tell.
+import ../share/rulebook { points_for_bonus, points_for_right }
+import ./account
+import ./plays { Answer, Challenge, Decision, Play, Ruling }
+import ./scoring { Status }
+import ./sheet { Sheet }
+import ./state { State }
+
+// What a ruling does. `points` includes any bonus, and `status` is the quizzer's afterward.
+pub data Effect { ruling: Ruling, points: Int, is_bonus: Bool, status: Status }
+
+// Both effects are given, so that a quizmaster can see what a decision would do, and everyone can
+// see what one did.
+pub data LoggedAnswer { seat: Int, side: Int, name: Text, as_ruled: Effect, if_overturned: Effect }
+
+pub data LoggedVerdict { decision: Decision, quizmaster: Text, note: Text }
+pub data LoggedChallenge { coach: Text, reason: Text, verdict: LoggedVerdict? }
+
+// A question that's thrown out has the same `number` as the one that replaces it. `counted` is the
+// effect that stands, if any does.
+pub data LoggedPlay {
+  key position: Int,
+  number: Int,
+  answer: LoggedAnswer?,
+  challenge: LoggedChallenge?,
+  counted: Effect?,
+}
+
+// `names` has the name of the quizzer in each seat.
+pub fn of_sheet(db: State, played: Sheet, names: [Text]) -> List<LoggedPlay> {
+  List.filled_by(played.plays.size, position => {
+    play = played.plays[position]
+    LoggedPlay {
+      position,
+      number: sheet.count_asked(played.plays[..position]) + 1,
+      answer: play.answer.map(
+        answer => logged_answer(played, position, answer, names[answer.seat])
+      ),
+      challenge: play.challenge.map(challenge => logged_challenge(db, challenge)),
+      counted: play.outcome().map(answer => effect_of(played, position, answer)),
+    }
+  })
+}
+
+fn logged_answer(played: Sheet, position: Size, answer: Answer, name: Str) -> LoggedAnswer {
+  LoggedAnswer {
+    seat: answer.seat,
+    side: played.seats[answer.seat].side,
+    name,
+    as_ruled: effect_of(played, position, answer),
+    if_overturned: effect_of(played, position, Answer {
+      ..answer,
+      ruling: plays.opposite(answer.ruling),
+    }),
+  }
+}
+
+fn effect_of(played: Sheet, position: Size, answer: Answer) -> Effect {
+  earlier = played.plays[..position]
+  is_bonus = scoring.earns_bonus(played.seats, earlier, answer)
+  Effect {
+    ruling: answer.ruling,
+    points: (if answer.ruling is :right { points_for_right } else { 0 })
+      + (if is_bonus { points_for_bonus } else { 0 }),
+    is_bonus,
+    status: scoring.status(earlier + [Play { answer }], answer.seat),
+  }
+}
+
+fn logged_challenge(db: State, challenge: Challenge) -> LoggedChallenge {
+  LoggedChallenge {
+    coach: account.name_of(db, challenge.coach_id),
+    reason: challenge.reason,
+    verdict: challenge.verdict.map(verdict => LoggedVerdict {
+      decision: verdict.decision,
+      quizmaster: account.name_of(db, verdict.quizmaster_id),
+      note: verdict.note,
+    }),
+  }
+}
