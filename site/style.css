@@ -8,6 +8,9 @@
   --radius: 0.625rem;
   --night: #1d1a4b;
 
+  --right: light-dark(#1c8a47, #58cf87);
+  --wrong: light-dark(#c2352b, #f58a80);
+
   /* Gold is kept for honors and bonuses. */
   --gold: light-dark(#855b00, #f3c65a);
   --gold-bright: #f3c65a;
@@ -20,6 +23,7 @@
 .side-2 { --side: light-dark(#17735a, #6fd0b0); --side-fill: #17735a }
 
 .brand { font-family: var(--font-heading); font-size: 1.2rem }
+.badge.gold { background: var(--gold-wash); color: var(--gold) }
 .me { display: flex; align-items: center; gap: 0.5rem; color: inherit; text-decoration: none }
 .single-form { max-width: 26rem }
 .form-dialog { width: 32rem }

@@ -1,4 +1,5 @@
 import calls { Seen }
+import test_tabs { BrowserTab, css }
 import server/scenarios { TestClient }
 import ./league { new_league }
 import ./main { play }
@@ -38,5 +39,56 @@ test "the benches follow the rosters until the match starts, and then only the n
     eagles = copy cora.send(Server.board.of_match(id)).benches[0]
     expect eagles.seats.map(seat => copy seat.name) == ["Abigail", "Caleb", "Dina"]
     expect eagles.reserves.map(reserve => copy reserve.name) == ["Ben"]
+  })
+}
+
+// ## Through the page
+
+pub fn shown_scores(tab: BrowserTab) -> List<Text> { tab.texts(css(".bench .score")) }
+
+// Each quizzer's name and status, and how many right and wrong marks are filled in, as in
+// "Abby Eligible 2/1".
+pub fn shown_seats(tab: BrowserTab, side: Int) -> List<Text> {
+  List.filled_by(tab.count(css(".bench.side-{side} li")), position => {
+    seat: Text = ".bench.side-{side} li:nth-of-type({position + 1})"
+    words = tab.texts(css("{seat} .name, {seat} .standing")).join(" ")
+    "{words} {tab.count(css("{seat} .right.on"))}/{tab.count(css("{seat} .wrong.on"))}"
+  })
+}
+
+test "a coach sees the scores, who is still eligible, and what each question did" with test_tabs {
+  play(() => {
+    league = new_league()
+    id = started(league, "Abby+ Eli- Abby+ Ben+ none Eli- Abby- Faith+ Caleb+ Abby+ Eli- Abby+")
+    tab = league.cal.open_tab("/matches/{id}")
+    expect shown_scores(tab) == ["130", "20"] and tab.is_visible("Question 13 of 20")
+    expect shown_seats(tab, 0)
+      == ["Abby Honors 4/1", "Ben Eligible 1/0", "Caleb Eligible 1/0", "Dina Eligible 0/0"]
+    expect shown_seats(tab, 1) == ["Eli Out 0/3", "Faith Eligible 1/0", "Gabe Eligible 0/0"]
+    expect tab.texts(css(".contributors, .earned"))
+      == ["3 of 4 have scored", "Bench bonus +10", "1 of 3 have scored"]
+    expect tab.count(css(".figures .on")) == 4 and tab.count(css(".figures .on.bonus")) == 1
+    expect tab.texts(css(".plays .question, .plays .play > *"))[..15].join(" | ")
+      == "12 | Abby (Eagles) | Right +20 | Retires with honors | 11 | Eli (Lions) | Wrong | Out of the match | "
+        + "10 | Abby (Eagles) | Right +20 | 9 | Caleb (Eagles) | Right +30 | Bench bonus"
+    expect not tab.is_visible("Arrange the match")
+  })
+}
+
+test "an organizer edits a match, and then deletes it" with test_tabs {
+  play(() => {
+    league = new_league()
+    tab = league.admin.open_tab("/matches/{started(league, "Abby+")}")
+    tab.click("Arrange the match")
+    tab.click("Edit the match")
+    tab.type("Room", "Gym")
+    tab.click("Save")
+    expect tab.is_visible("Mar 6, 2027 · 9:30 AM · Gym · Quizmaster: quinn · Scorekeeper: sam")
+    expect shown_scores(tab) == ["20", "0"]
+
+    tab.click("Arrange the match")
+    tab.click("Delete the match")
+    tab.click("Delete")
+    expect tab.address() == "/" and tab.count(css(".tile")) == 0
   })
 }

@@ -4,6 +4,7 @@ import calls { CallError }
 import site
 import ./layout { Layout, Notice }
 import ./account_screen
+import ./match_screen
 import ./matches_screen
 import ./people_screen
 import ./reset_screens

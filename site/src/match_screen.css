@@ -1,0 +1,3 @@
+.match { --gap: 0.75rem }
+header { flex-wrap: nowrap; align-items: start; --gap: 0.25rem }
+hgroup { flex: 1; overflow-wrap: anywhere }

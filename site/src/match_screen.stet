@@ -1,0 +1,74 @@
+// One match. Everyone sees the same scores, and each has the controls for their own job.
+import calls
+import icons { Icon }
+import router
+import widgets/dialog
+import widgets/menus { MenuItem }
+import ../../src/account
+import ../../src/board { Board }
+import ../../src/schedule
+import ./benches { Benches }
+import ./layout { Shell, dotted }
+import ./match_forms { MatchEditor }
+import ./match_status { MatchStatus }
+import ./match_words { teams_line, when_and_where }
+import ./play_by_play { PlayByPlay }
+
+view MatchScreen(id: Text) at "/matches/{id}" in Shell {
+  live board = await Server.board.of_match(id)
+  live is_organizer = await Server.account.is_organizer()
+
+  <title>"{@board.summary.title}: {teams_line(@board.summary)}"</title>
+  <div class="stack match">
+    <header class="row">
+      <hgroup>
+        <h1>{@board.summary.title}</h1>
+        <p>{dotted([when_and_where(@board.summary), officials_line(@board)])}</p>
+      </hgroup>
+      if @is_organizer { <OrganizerMenu board={@board}/> }
+    </header>
+    <MatchStatus board={@board}></MatchStatus>
+    <Benches benches={@board.benches}/>
+  </div>
+  if @board.summary.phase != :scheduled { <PlayByPlay board={@board}/> }
+}
+
+fn officials_line(board: Board) -> Text {
+  "Quizmaster: {board.quizmaster else "nobody yet"} · Scorekeeper: {board.scorekeeper else "nobody yet"}"
+}
+
+view OrganizerMenu(board: Board) {
+  live decision = calls.deciding_on(board.revision)
+  var is_editing = false
+
+  fn delete() {
+    detail = "Its answers go with it, and it won't count in the standings."
+    if await dialog.confirm(
+      "Delete this match?",
+      detail: detail,
+      accept: "Delete",
+      is_destructive: true,
+    ) {
+      await Server.schedule.delete(board.summary.id, @decision.seen)
+      router.replace("/")
+    }
+  }
+
+  <menus.Menu class="ghost icon" aria-label="Arrange the match">
+    view label() { <Icon name={icons.ellipsis}/> }
+    if board.summary.phase != :final {
+      <MenuItem on.click={@is_editing = true}>"Edit the match"</MenuItem>
+    }
+    if not board.summary.has_open_challenge {
+      <MenuItem on.click={await delete()}>"Delete the match"</MenuItem>
+    }
+  </menus.Menu>
+  if @is_editing {
+    <MatchEditor
+      id={board.summary.id}
+      saved={board.details}
+      has_started={board.summary.phase != :scheduled}
+      on.close={@is_editing = false}
+    />
+  }
+}

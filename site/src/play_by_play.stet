@@ -1,0 +1,67 @@
+// Every question of a match, from the latest, with its challenge if it had one.
+import icons { Icon }
+import ../../src/board { Board }
+import ../../src/play_log { Effect, LoggedChallenge, LoggedPlay }
+import ./play_words { decision_words, short_name, who_answered }
+
+pub view PlayByPlay(board: Board) {
+  if board.plays.is_empty() { <p class="empty">"Each question will be listed here."</p> }
+  <ol class="plays">
+    for play in board.plays.reversed() {
+      <li>
+        <span class="question">{short_name(board, play)}</span>
+        <div>
+          <PlayLine board={board} play={play}/>
+          if play.challenge is some(challenge) { <ChallengeLines challenge={challenge}/> }
+        </div>
+      </li>
+    }
+  </ol>
+}
+
+pub view PlayLine(board: Board, play: LoggedPlay) {
+  <p class="play">
+    if play.answer is some(answer) {
+      <strong class="side-{answer.side}">{who_answered(board, answer)}</strong>
+      if play.challenge?.verdict is some(verdict) and verdict.decision != :stands {
+        <del class="muted">{answer.as_ruled.ruling.name}</del>
+      }
+      if play.counted is some(effect) {
+        <Badges effect={effect}/>
+      } else {
+        <span class="badge">"Thrown out"</span>
+      }
+    } else {
+      <span class="muted">"No answer"</span>
+    }
+  </p>
+}
+
+view Badges(effect: Effect) {
+  if effect.ruling is :right {
+    <span class="badge success"><Icon name={icons.check}/>"Right +{effect.points}"</span>
+  } else {
+    <span class="badge danger"><Icon name={icons.x}/>"Wrong"</span>
+  }
+  if effect.is_bonus {
+    <span class="badge gold"><Icon name={icons.star}/>"Bench bonus"</span>
+  }
+  match effect.status {
+    :eligible => {}
+    :honors => <span class="badge gold"><Icon name={icons.award}/>"Retires with honors"</span>
+    :out => <span class="badge">"Out of the match"</span>
+  }
+}
+
+pub view ChallengeLines(challenge: LoggedChallenge) {
+  <p class="remark">{quoting("{challenge.coach} challenged", challenge.reason)}</p>
+  if challenge.verdict is some(verdict) {
+    <p class="remark">
+      {quoting("{verdict.quizmaster} {decision_words(verdict.decision)}", verdict.note)}
+    </p>
+  }
+}
+
+fn quoting(what: Str, remark: Str) -> Text {
+  if remark.is_blank() { "{what}." } else { "{what}: “{remark.trim()}”" }
+}
