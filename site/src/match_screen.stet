@@ -13,10 +13,14 @@ import ./match_forms { MatchEditor }
 import ./match_status { MatchStatus }
 import ./match_words { teams_line, when_and_where }
 import ./play_by_play { PlayByPlay }
+import ./scoring_desk { ScoringDesk }
+import ./seating { LateArrivals, StartButton }
 
 view MatchScreen(id: Text) at "/matches/{id}" in Shell {
   live board = await Server.board.of_match(id)
   live is_organizer = await Server.account.is_organizer()
+  live desk = scoring_desk.desk(@board)
+  live keeps_score = @board.summary.phase is :playing and @board.summary.my_duties.has(:scorekeeper)
 
   <title>"{@board.summary.title}: {teams_line(@board.summary)}"</title>
   <div class="stack match">
@@ -25,10 +29,17 @@ view MatchScreen(id: Text) at "/matches/{id}" in Shell {
         <h1>{@board.summary.title}</h1>
         <p>{dotted([when_and_where(@board.summary), officials_line(@board)])}</p>
       </hgroup>
+      if @board.steps.has(:seat_late_arrival) { <LateArrivals board={@board}/> }
       if @is_organizer { <OrganizerMenu board={@board}/> }
     </header>
-    <MatchStatus board={@board}></MatchStatus>
-    <Benches benches={@board.benches}/>
+    <MatchStatus board={@board}>
+      if @board.steps.has(:start) { <StartButton id={id}/> }
+    </MatchStatus>
+    if @keeps_score {
+      <ScoringDesk board={@board} controls={@desk}/>
+    } else {
+      <Benches benches={@board.benches}/>
+    }
   </div>
   if @board.summary.phase != :scheduled { <PlayByPlay board={@board}/> }
 }

@@ -1,0 +1,103 @@
+// Scenes at the scorekeeper's desk.
+import test_tabs { BrowserTab, css }
+import server/scenarios { becomes_true, wait }
+import ./board { shown_scores, shown_seats }
+import ./league { new_league }
+import ./main { play }
+import ./officiating { started }
+import ./rosters { quizzer_id }
+import ./schedule { MatchDetails }
+
+with scenarios, test_tabs
+
+pub fn rule(tab: BrowserTab, name: Str, ruling: Str) {
+  tab.click(name)
+  tab.click(ruling)
+}
+
+test "a scorekeeper starts a match and records it, and a coach's screen follows" {
+  play(() => {
+    league = new_league()
+    address: Text = "/matches/{league.schedule()}"
+    (tab, coach) = (league.sam.open_tab("/"), league.cal.open_tab(address))
+    expect not coach.is_visible("Start the match")
+    tab.click("Round 1: Eagles vs. Lions")
+    tab.click("Start the match")
+    expect tab.is_disabled("Right") and tab.is_disabled("Take back")
+
+    for _ in 0..4 { rule(tab, "Abby", "Right") }
+    rule(tab, "Eli", "Wrong")
+    tab.click("No answer")
+    expect tab.is_disabled("Abby") and tab.is_disabled("Right")
+    expect becomes_true(5s, () => coach.is_visible("Question 7 of 20"))
+    expect shown_scores(coach) == ["80", "0"] and shown_seats(coach, 1)[0] == "Eli Eligible 0/1"
+    expect not coach.is_visible("Take back")
+  })
+}
+
+test "taking back a slip takes its bonus with it" {
+  play(() => {
+    league = new_league()
+    tab = league.sam.open_tab("/matches/{started(league, "Abby+ Ben+ Caleb+")}")
+    tab.click("Take back")
+    expect tab.is_visible("Take back question 3?")
+    tab.click("Take it back")
+    expect shown_scores(tab) == ["40", "0"] and tab.is_visible("Question 3 of 20")
+  })
+}
+
+test "an answer is recorded once, whatever the network does" {
+  play(() => {
+    league = new_league()
+    tab = league.sam.open_tab("/matches/{started(league)}")
+    tab.click("Abby")
+    tab.set_network(each(:lost_request(1), :lost_reply(1), :repeat(5s)))
+    tab.click("Right")
+    wait(45s)
+    expect shown_scores(tab) == ["20", "0"] and tab.is_visible("Question 2 of 20")
+  })
+}
+
+test "a scorekeeper with two devices can't record one question twice" {
+  play(() => {
+    league = new_league()
+    address: Text = "/matches/{started(league)}"
+    (laptop, phone) = (league.sam.open_tab(address), league.sam.open_tab(address, browser: "phone"))
+    phone.set_network(:late_request(2s))
+    rule(phone, "Abby", "Right")
+    rule(laptop, "Abby", "Right")
+    expect becomes_true(
+      10s,
+      () => phone.has_text(css("body"), "The match changed just before you pressed"),
+    )
+    expect shown_scores(laptop) == ["20", "0"]
+  })
+}
+
+test "a tie goes to tie-breakers, and then the desk closes" {
+  play(() => {
+    league = new_league()
+    id = started(league, "Abby+ Eli+ none", MatchDetails { ..league.details, questions: 2 })
+    tab = league.sam.open_tab("/matches/{id}")
+    expect tab.is_visible("Tie-breaker 2")
+    rule(tab, "Faith", "Right")
+    expect tab.texts(css(".plays .question")) == ["T2", "T1", "2", "1"]
+    expect tab.is_visible("Awaiting the result")
+      and tab.is_disabled("Ben")
+      and tab.is_disabled("No answer")
+  })
+}
+
+test "a quizzer who arrives late is seated, and can earn the bonus" {
+  play(() => {
+    league = new_league()
+    league.cal.send(
+      Server.rosters.set_playing(quizzer_id(league.cal, league.lions, "Gabe"), league.lions, false)
+    )
+    tab = league.sam.open_tab("/matches/{started(league, "Eli+ Faith+")}")
+    tab.click("Seat a late arrival")
+    tab.click("Gabe (Lions)")
+    rule(tab, "Gabe", "Right")
+    expect shown_scores(tab) == ["0", "70"] and not tab.is_visible("Seat a late arrival")
+  })
+}
