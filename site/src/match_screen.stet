@@ -8,6 +8,8 @@ import ../../src/account
 import ../../src/board { Board }
 import ../../src/schedule
 import ./benches { Benches }
+import ./challenging { ChallengeForm, DecisionForm }
+import ./finishing { FinishButton }
 import ./layout { Shell, dotted }
 import ./match_forms { MatchEditor }
 import ./match_status { MatchStatus }
@@ -33,7 +35,7 @@ view MatchScreen(id: Text) at "/matches/{id}" in Shell {
       if @is_organizer { <OrganizerMenu board={@board}/> }
     </header>
     <MatchStatus board={@board}>
-      if @board.steps.has(:start) { <StartButton id={id}/> }
+      <NextStep board={@board}/>
     </MatchStatus>
     if @keeps_score {
       <ScoringDesk board={@board} controls={@desk}/>
@@ -42,6 +44,21 @@ view MatchScreen(id: Text) at "/matches/{id}" in Shell {
     }
   </div>
   if @board.summary.phase != :scheduled { <PlayByPlay board={@board}/> }
+}
+
+// What this person can do about the latest ruling, or about the match as a whole.
+view NextStep(board: Board) {
+  if board.steps.has(:start) { <StartButton id={board.summary.id}/> }
+  if board.steps.has(:finish) { <FinishButton key={board.revision} board={board}/> }
+
+  latest = board.plays.last() else return
+
+  if board.steps.has(:challenge) {
+    <ChallengeForm key={board.revision} board={board} play={latest}/>
+  }
+  if board.steps.has(:decide) and latest.answer is some(answer) {
+    <DecisionForm board={board} answer={answer}/>
+  }
 }
 
 fn officials_line(board: Board) -> Text {

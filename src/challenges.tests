@@ -1,0 +1,139 @@
+// Scenes in which a coach challenges and the quizmaster decides, each on their own screen.
+import test_tabs { BrowserTab, css }
+import server/scenarios { becomes_true, wait }
+import ./board { shown_scores, shown_seats }
+import ./league { League, new_league }
+import ./main { play }
+import ./officiating { started }
+import ./schedule { MatchDetails }
+import ./scorekeeping { rule }
+
+with scenarios, test_tabs
+
+// Returns the screens of the Lions' coach, the quizmaster and the scorekeeper.
+fn screens(league: League, id: Str) -> (BrowserTab, BrowserTab, BrowserTab) {
+  address: Text = "/matches/{id}"
+  (league.cal.open_tab(address), league.quinn.open_tab(address), league.sam.open_tab(address))
+}
+
+fn decide(quizmaster: BrowserTab, choice: Str) {
+  expect becomes_true(5s, () => quizmaster.is_visible("Decide"))
+  quizmaster.click(choice)
+  quizmaster.click("Decide")
+  wait(3s)
+}
+
+test "a challenge stops the match, and overturning the answer takes back its bonus" {
+  play(() => {
+    league = new_league()
+    (coach, quizmaster, desk) = screens(league, started(league, "Abby+ Ben+ Caleb+"))
+    coach.type("Reason", "He named the wrong king.")
+    coach.click("Challenge question 3")
+    expect becomes_true(5s, () => desk.is_visible("Challenge open"))
+    for control in ["Eli", "Right", "No answer", "Take back"] { expect desk.is_disabled(control) }
+    expect not coach.is_visible("Decide") and not desk.is_visible("Decide")
+
+    expect quizmaster.texts(css(".choice small"))[..2]
+      == ["Caleb is right, 30 points with a bench bonus.", "Caleb is wrong."]
+    quizmaster.type("Note", "It was Darius.")
+    decide(quizmaster, "Overturn it")
+    expect shown_scores(coach) == ["40", "0"] and shown_seats(coach, 0)[2] == "Caleb Eligible 0/1"
+    expect coach.count(css(".earned")) == 0 and not coach.is_visible("Challenge question 3")
+    expect coach.texts(css(".plays .remark")) == [
+      "cal challenged: “He named the wrong king.”",
+      "quinn overturned the ruling: “It was Darius.”",
+    ]
+
+    rule(desk, "Dina", "Right")
+    expect shown_scores(desk) == ["70", "0"]
+  })
+}
+
+test "overturning a retirement, with honors or without, brings the quizzer back" {
+  play(() => {
+    league = new_league()
+    (coach, quizmaster, desk) =
+      screens(league, started(league, "Eli- Eli- Abby+ Abby+ Abby+ Abby+"))
+    coach.click("Challenge question 6")
+    decide(quizmaster, "Overturn it")
+    expect shown_seats(coach, 0)[0] == "Abby Eligible 3/1" and desk.is_enabled("Abby")
+
+    rule(desk, "Eli", "Wrong")
+    expect becomes_true(5s, () => shown_seats(coach, 1)[0] == "Eli Out 0/3")
+    coach.click("Challenge question 7")
+    decide(quizmaster, "Overturn it")
+    expect shown_seats(coach, 1)[0] == "Eli Eligible 1/2" and desk.is_enabled("Eli")
+    expect shown_scores(coach) == ["60", "20"]
+  })
+}
+
+test "a ruling that stands is kept, and a question that's thrown out is asked again" {
+  play(() => {
+    league = new_league()
+    (coach, quizmaster, desk) = screens(league, started(league, "Abby+"))
+    coach.click("Challenge question 1")
+    decide(quizmaster, "Let it stand")
+    rule(desk, "Ben", "Right")
+    expect becomes_true(5s, () => coach.is_visible("Challenge question 2"))
+    coach.click("Challenge question 2")
+    decide(quizmaster, "Throw the question out")
+    expect shown_scores(desk) == ["20", "0"] and desk.is_visible("Question 2 of 20")
+
+    rule(desk, "Eli", "Right")
+    expect desk.texts(css(".plays .question, .plays .badge"))
+      == ["2", "Right +20", "2", "Thrown out", "1", "Right +20"]
+  })
+}
+
+test "an answer that's on its way when a challenge opens is refused, and the scorekeeper is told why" {
+  play(() => {
+    league = new_league()
+    (coach, _, desk) = screens(league, started(league, "Abby+"))
+    desk.set_network(:late_request(2s))
+    rule(desk, "Ben", "Right")
+    coach.click("Challenge question 1")
+    expect becomes_true(
+      10s,
+      () => desk.has_text(css("body"), "the quizmaster has to decide it first"),
+    )
+    expect shown_scores(desk) == ["20", "0"]
+  })
+}
+
+test "a challenge that's overtaken by the next answer is refused, and the coach is told why" {
+  play(() => {
+    league = new_league()
+    (coach, _, desk) = screens(league, started(league, "Abby+"))
+    coach.type("Reason", "Too slow.")
+    coach.set_network(:late_request(2s))
+    coach.click("Challenge question 1")
+    rule(desk, "Eli", "Right")
+    expect becomes_true(
+      10s,
+      () => coach.has_text(css("body"), "The match changed just before you pressed"),
+    )
+    expect becomes_true(10s, () => coach.is_visible("Challenge question 2"))
+      and coach.value("Reason") == ""
+  })
+}
+
+test "the quizmaster makes the result final, which ends the challenges" {
+  play(() => {
+    league = new_league()
+    id = started(league, "Eli+ Eli+ Eli+ Eli+", MatchDetails { ..league.details, questions: 5 })
+    (coach, quizmaster, desk) = screens(league, id)
+    quizmaster.click("End the match early")
+    expect quizmaster.has_text(css("dialog"), "Won by Lions, with 1 question not asked.")
+
+    rule(desk, "Abby", "Right")
+    expect becomes_true(5s, () => quizmaster.count(css("dialog")) == 0)
+    quizmaster.click("Make the result final")
+    quizmaster.click("Make it final")
+    expect becomes_true(5s, () => coach.is_visible("The result is final. Honors go to Eli."))
+    expect coach.count(css("form")) == 0 and not desk.is_visible("Take back")
+
+    coach.click("Matches")
+    expect coach.texts(css("h2, .side > *, .badge"))
+      == ["Results", "Eagles", "20", "Lions", "80", "Won by Lions"]
+  })
+}
