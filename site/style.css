@@ -17,16 +17,20 @@
   --gold-wash: light-dark(#fdf3d5, #3a2f10);
 }
 
-/* Each team has a color for the length of a match. White text can be read on a --side-fill. */
-.side-0 { --side: light-dark(#b4293a, #f58e9a); --side-fill: #b4293a }
-.side-1 { --side: light-dark(#1b62b8, #85b8f7); --side-fill: #1b62b8 }
-.side-2 { --side: light-dark(#17735a, #6fd0b0); --side-fill: #17735a }
+/* Each team has a color for the length of a match. None is the red or the green of a ruling. White
+   text can be read on a --side-fill. */
+.side-0 { --side: light-dark(#1b5cb0, #8dbbf7); --side-fill: #1b5cb0 }
+.side-1 { --side: light-dark(#8b2a7d, #e9a0dd); --side-fill: #8b2a7d }
+.side-2 { --side: light-dark(#0d6a78, #6fcfdd); --side-fill: #0d6a78 }
 
+main section { border-top: 1px solid var(--border) }
+main hgroup p { max-width: none }
 .brand { font-family: var(--font-heading); font-size: 1.2rem }
 .badge.gold { background: var(--gold-wash); color: var(--gold) }
 .me { display: flex; align-items: center; gap: 0.5rem; color: inherit; text-decoration: none }
 .single-form { max-width: 26rem }
 .form-dialog { width: 32rem }
+.form-dialog [role=combobox]:not(.multi-select *) { width: 100% }
 .pair { display: grid; grid-template-columns: repeat(2, minmax(0, 1fr)); gap: 1rem }
 .teams-field { display: grid; gap: 0.375rem }
 .row-actions { flex-wrap: nowrap; justify-content: end; --gap: 0.25rem }

@@ -5,6 +5,7 @@
   container-type: inline-size;
   display: flex;
   flex-direction: column;
+  gap: 0;
   overflow: hidden;
   border: 1px solid var(--border);
   border-radius: var(--radius);
@@ -28,8 +29,7 @@ li { margin: 0; border-bottom: 1px solid var(--border) }
 .nobody { padding: 1em }
 
 .seat { display: flex; flex: 1; align-items: center; gap: 0.3em 0.75em; padding: 0.8em 1em }
-.who { display: flex; flex: 1; flex-wrap: wrap; align-items: center; gap: 0 0.6em }
-.name { font-size: 1.15em; font-weight: 600; overflow-wrap: anywhere }
+.name { flex: 1; font-size: 1.15em; font-weight: 600; overflow-wrap: anywhere }
 .standing { display: flex; align-items: center; gap: 0.2em; color: var(--muted-foreground); font-size: 0.85em }
 .standing > :global(svg) { width: 1.2em; height: 1.2em }
 .honors { background: var(--gold-wash) }
@@ -51,18 +51,19 @@ i.on { border-color: var(--mark); background: var(--mark) }
 .figures > span { display: flex }
 .figures :global(svg) { width: 1.25em; height: 1.25em }
 .figures .on { color: var(--side) }
-.figures .on.bonus { color: var(--gold) }
+.figures .on.bonus { color: light-dark(#d99a00, var(--gold)) }
 .figures .on :global(svg) { fill: currentColor }
 .contributors { color: var(--muted-foreground); font-size: 0.9em }
 .earned { margin-inline-start: auto; color: var(--gold); font-size: 0.9em }
 
 @container (width < 19em) {
-  .banner, .seat { flex-direction: column; align-items: stretch }
+  .banner { flex-direction: column; align-items: stretch }
+  .seat { flex-wrap: wrap; justify-content: space-between; gap: 0.2em }
   .banner, .seat, .meter { padding: 0.5em 0.7em }
   h2 { font-size: 1.2em }
   .score { font-size: 2.2em }
-  .who { justify-content: space-between }
-  .name { font-size: 1em }
-  .marks { font-size: 0.85em }
+  .name { flex-basis: 100%; font-size: 1em }
+  .standing { order: 1; font-size: 0.8em }
+  .marks { gap: 0.5em; font-size: 0.75em }
   .earned { margin: 0 }
 }

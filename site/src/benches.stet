@@ -29,12 +29,10 @@ pub view Benches(benches: [Bench], seat: view(BenchSeat) = Quizzer) {
 
 pub view Quizzer(seat: BenchSeat) {
   <span class="seat {seat.status.name}">
-    <span class="who">
-      <span class="name">{seat.name}</span>
-      <span class="standing">
-        if seat.status is :honors { <Icon name={icons.award}/> }
-        {status_label(seat.status)}
-      </span>
+    <span class="name">{seat.name}</span>
+    <span class="standing">
+      if seat.status is :honors { <Icon name={icons.award}/> }
+      {status_label(seat.status)}
     </span>
     <span class="marks" role="img" aria-label="{seat.right} right, {seat.wrong} wrong">
       <span>

@@ -60,7 +60,7 @@ pub view DecisionForm(board: Board, answer: LoggedAnswer) {
         <input
           name="note"
           aria-label="Note"
-          placeholder="A note for the coaches (optional)"
+          placeholder="Your reason (optional)"
           autocomplete="off"
           data-never-store=""
         />

@@ -8,7 +8,7 @@
   border-radius: var(--radius);
   background: var(--card);
 }
-.halted { border-color: var(--warning); outline: 2px solid var(--warning) }
+.halted { border-color: #e8821a; outline: 2px solid #e8821a; background: light-dark(#fff4e8, #33200c) }
 .over { border-color: var(--gold-bright); background: var(--gold-wash) }
 
 /* The least height keeps the benches still from one question to the next. */
