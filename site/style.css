@@ -42,6 +42,9 @@ main hgroup p { max-width: none }
 .tile h2 { margin: 0; font: 700 1.3rem var(--font-heading) }
 .tile p { display: flex; align-items: center; gap: 0.5rem; margin: 0; color: var(--muted-foreground) }
 
+.score-sheet :is(th, td):not(:first-child, :last-child) { padding-inline: 0.3rem; border-inline-end: 1px solid var(--border); text-align: center }
+.score-sheet tr:has(.team) { --row-background: var(--muted) }
+
 .notice {
   display: grid;
   place-content: center;

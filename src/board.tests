@@ -75,6 +75,30 @@ test "a coach sees the scores, who is still eligible, and what each question did
   })
 }
 
+test "the score sheet has each answer under its question, and each team's running score"
+    with test_tabs {
+  play(() => {
+    league = new_league()
+    id = started(league, "Abby+ Eli- Ben+ none Faith+ Abby+ Dina-")
+    league.cora.send(Server.officiating.challenge(id, Seen.of(8), ""))
+    league.quinn.send(Server.officiating.decide(id, Seen.of(9), :overturned, ""))
+    tab = league.cora.open_tab("/matches/{id}")
+    tab.click("Score sheet")
+    expect tab.texts(css("th")).join("|") == "Quizzer|1|2|3|4|5|6|7|Total"
+    expect tab.texts(css("td")).chunks(9).map(row => row.join("|")) == [
+      "Eagles|20||40|||60|90|90",
+      "Abby|20|||||20||40",
+      "Ben|||20|||||20",
+      "Caleb||||||||0",
+      "Dina|||||||30★|30",
+      "Lions|||||20|||20",
+      "Eli||✕||||||0",
+      "Faith|||||20|||20",
+      "Gabe||||||||0",
+    ]
+  })
+}
+
 test "an organizer edits a match, and then deletes it" with test_tabs {
   play(() => {
     league = new_league()

@@ -4,6 +4,7 @@ import icons { Icon }
 import router
 import widgets/dialog
 import widgets/menus { MenuItem }
+import widgets/tabs
 import ../../src/account
 import ../../src/board { Board }
 import ../../src/schedule
@@ -15,6 +16,7 @@ import ./match_forms { MatchEditor }
 import ./match_status { MatchStatus }
 import ./match_words { teams_line, when_and_where }
 import ./play_by_play { PlayByPlay }
+import ./score_sheet { ScoreSheet }
 import ./scoring_desk { ScoringDesk }
 import ./seating { LateArrivals, StartButton }
 
@@ -43,7 +45,7 @@ view MatchScreen(id: Text) at "/matches/{id}" in Shell {
       <Benches benches={@board.benches}/>
     }
   </div>
-  if @board.summary.phase != :scheduled { <PlayByPlay board={@board}/> }
+  if @board.summary.phase != :scheduled { <History board={@board}/> }
 }
 
 // What this person can do about the latest ruling, or about the match as a whole.
@@ -59,6 +61,33 @@ view NextStep(board: Board) {
   if board.steps.has(:decide) and latest.answer is some(answer) {
     <DecisionForm board={board} answer={answer}/>
   }
+}
+
+table Telling  | label: Str {
+  play_by_play | "Play by play"
+  score_sheet  | "Score sheet"
+}
+
+view History(board: Board) {
+  var telling = Telling.play_by_play
+
+  <div class="stack">
+    <tabs.Tabs
+      id="history"
+      aria-label="The match so far"
+      items={Telling.all}
+      selected={@telling}
+      on.select={@telling = value}
+    >
+      view label(choice) { {choice.label} }
+    </tabs.Tabs>
+    <tabs.Panel id="history">
+      match @telling {
+        :play_by_play => <PlayByPlay board={board}/>
+        :score_sheet => <ScoreSheet board={board}/>
+      }
+    </tabs.Panel>
+  </div>
 }
 
 fn officials_line(board: Board) -> Text {

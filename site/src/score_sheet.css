@@ -1,0 +1,5 @@
+.entry { font-variant-numeric: tabular-nums; white-space: nowrap }
+.team { color: var(--side); font-weight: 700 }
+.right { color: var(--right) }
+.bonus { color: var(--gold) }
+.wrong { color: var(--wrong) }
