@@ -99,6 +99,18 @@ test "the score sheet has each answer under its question, and each team's runnin
   })
 }
 
+test "the projector follows the match, and has no controls even for an official" with test_tabs {
+  play(() => {
+    league = new_league()
+    id = started(league, "Eli+")
+    tab = league.quinn.open_tab("/matches/{id}")
+    tab.click("Projector")
+    league.cora.send(Server.officiating.challenge(id, Seen.of(2), ""))
+    expect scenarios.becomes_true(5s, () => tab.is_visible("Challenge open"))
+    expect shown_scores(tab) == ["0", "20"] and tab.count(css("button")) == 0
+  })
+}
+
 test "an organizer edits a match, and then deletes it" with test_tabs {
   play(() => {
     league = new_league()

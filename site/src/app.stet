@@ -7,6 +7,7 @@ import ./account_screen
 import ./match_screen
 import ./matches_screen
 import ./people_screen
+import ./projector_screen
 import ./reset_screens
 import ./team_screen
 import ./teams_screen

@@ -34,6 +34,9 @@ view MatchScreen(id: Text) at "/matches/{id}" in Shell {
         <p>{dotted([when_and_where(@board.summary), officials_line(@board)])}</p>
       </hgroup>
       if @board.steps.has(:seat_late_arrival) { <LateArrivals board={@board}/> }
+      <a class="button ghost wide-only" href="/matches/{id}/projector">
+        <Icon name={icons.presentation}/>"Projector"
+      </a>
       if @is_organizer { <OrganizerMenu board={@board}/> }
     </header>
     <MatchStatus board={@board}>

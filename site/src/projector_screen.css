@@ -1,0 +1,10 @@
+.projector {
+  display: grid;
+  align-content: start;
+  gap: 0.75em;
+  min-height: 100dvh;
+  padding: 1em 1.5em;
+  background: var(--night);
+}
+.top { display: flex; align-items: center; justify-content: space-between }
+h1 { margin: 0; color: var(--gold-bright); font-size: 1.7em }

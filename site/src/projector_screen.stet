@@ -1,0 +1,27 @@
+// A match's scores for the whole room to read, with no controls.
+import icons { Icon }
+import ../../src/board
+import ./benches { Benches }
+import ./layout { Layout }
+import ./match_status { MatchStatus }
+
+view ProjectorScreen(id: Text) at "/matches/{id}/projector" in Layout {
+  live shown = await Server.board.of_match(id)
+  live longest_bench = @shown.benches.map(bench => bench.seats.size).max() else 0
+
+  task live { await Server.follow_changes() }
+
+  <title>{@shown.summary.title}</title>
+
+  // The type is as large as will fit the longest bench, since nobody can scroll a wall.
+  <main class="projector dark" style.font-size="min(1.75vw, 100dvh / {22 + @longest_bench * 4})">
+    <div class="top">
+      <h1>{@shown.summary.title}</h1>
+      <a class="button ghost icon" href="/matches/{id}" aria-label="Leave the projector">
+        <Icon name={icons.x}/>
+      </a>
+    </div>
+    <MatchStatus board={@shown}></MatchStatus>
+    <Benches benches={@shown.benches}/>
+  </main>
+}
