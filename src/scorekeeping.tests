@@ -35,6 +35,22 @@ test "a scorekeeper starts a match and records it, and a coach's screen follows"
   })
 }
 
+test "a scorekeeper can work by the keys, which do nothing for a retired quizzer or a coach" {
+  play(() => {
+    league = new_league()
+    address: Text = "/matches/{started(league, "Eli- Eli- Eli-")}"
+    (tab, coach) = (league.sam.open_tab(address), league.cal.open_tab(address))
+    for key in "a 2 r r b 1 r b 3 w".split(' ') { tab.press(key) }
+    tab.key_down("n")
+    tab.key_repeat("n")
+    tab.key_up("n")
+    coach.press("n")
+    expect tab.texts(css(".plays .play > *"))[..5]
+      == ["No answer", "Gabe (Lions)", "Wrong", "Ben (Eagles)", "Right +20"]
+    expect tab.is_visible("Question 7 of 20")
+  })
+}
+
 test "taking back a slip takes its bonus with it" {
   play(() => {
     league = new_league()

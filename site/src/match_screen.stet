@@ -10,6 +10,7 @@ import ../../src/board { Board }
 import ../../src/schedule
 import ./benches { Benches }
 import ./challenging { ChallengeForm, DecisionForm }
+import ./desk_keys { KeysHelp }
 import ./finishing { FinishButton }
 import ./layout { Shell, dotted }
 import ./match_forms { MatchEditor }
@@ -24,31 +25,31 @@ view MatchScreen(id: Text) at "/matches/{id}" in Shell {
   live board = await Server.board.of_match(id)
   live is_organizer = await Server.account.is_organizer()
   live desk = scoring_desk.desk(@board)
-  live keeps_score = @board.summary.phase is :playing and @board.summary.my_duties.has(:scorekeeper)
 
-  <title>"{@board.summary.title}: {teams_line(@board.summary)}"</title>
-  <div class="stack match">
-    <header class="row">
-      <hgroup>
-        <h1>{@board.summary.title}</h1>
-        <p>{dotted([when_and_where(@board.summary), officials_line(@board)])}</p>
-      </hgroup>
-      if @board.steps.has(:seat_late_arrival) { <LateArrivals board={@board}/> }
-      <a class="button ghost wide-only" href="/matches/{id}/projector">
-        <Icon name={icons.presentation}/>"Projector"
-      </a>
-      if @is_organizer { <OrganizerMenu board={@board}/> }
-    </header>
-    <MatchStatus board={@board}>
-      <NextStep board={@board}/>
-    </MatchStatus>
-    if @keeps_score {
-      <ScoringDesk board={@board} controls={@desk}/>
-    } else {
-      <Benches benches={@board.benches}/>
-    }
+  <div class="stack screen" on.keydown={@desk.press(event)}>
+    <title>"{@board.summary.title}: {teams_line(@board.summary)}"</title>
+    <div class="stack match">
+      <header class="row">
+        <hgroup>
+          <h1>{@board.summary.title}</h1>
+          <p>{dotted([when_and_where(@board.summary), officials_line(@board)])}</p>
+        </hgroup>
+        if @board.steps.has(:seat_late_arrival) { <LateArrivals board={@board}/> }
+        if @desk.is_staffed { <KeysHelp board={@board}/> }
+        <a class="button ghost wide-only" href="/matches/{id}/projector">
+          <Icon name={icons.presentation}/>"Projector"
+        </a>
+        if @is_organizer { <OrganizerMenu board={@board}/> }
+      </header>
+      <MatchStatus board={@board}><NextStep board={@board}/></MatchStatus>
+      if @desk.is_staffed {
+        <ScoringDesk board={@board} controls={@desk}/>
+      } else {
+        <Benches benches={@board.benches}/>
+      }
+    </div>
+    if @board.summary.phase != :scheduled { <History board={@board}/> }
   </div>
-  if @board.summary.phase != :scheduled { <History board={@board}/> }
 }
 
 // What this person can do about the latest ruling, or about the match as a whole.

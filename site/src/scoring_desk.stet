@@ -2,10 +2,12 @@
 import calls { Seen }
 import icons { Icon }
 import widgets/dialog
+import widgets/shortcuts
 import ../../src/board { BenchSeat, Board }
 import ../../src/officiating
 import ../../src/plays { Answer, Ruling }
 import ./benches { Benches, Quizzer }
+import ./desk_keys
 import ./play_words { question_name }
 
 // A pick lasts only until the match changes, so a second press can't record a second answer.
@@ -13,6 +15,10 @@ data Pick { seat: Size, revision: Int }
 
 pub helper desk(board: Board) {
   var pick: Pick? = none
+  var listener = shortcuts.Listener()
+
+  pub live is_staffed =
+    board.summary.phase is :playing and board.summary.my_duties.has(:scorekeeper)
 
   // allow(unchecked-edit): the scorekeeper watches the match move on, so needn't be told each time.
   live shown = Seen.of(board.revision)
@@ -26,6 +32,18 @@ pub helper desk(board: Board) {
 
   pub fn toggle(seat: Size) {
     @pick = if @picked?.seat == seat { none } else { Pick { seat, revision: board.revision } }
+  }
+
+  pub fn press(key: KeyEvent) {
+    // A key that's held down would otherwise run through the questions.
+    if key.repeat or not @is_staffed { return }
+    command = @listener.press(key, desk_keys.commands(board)) else return
+    match command {
+      :pick(seat) => toggle(seat)
+      :rule(ruling) => rule(ruling)
+      :no_answer => if board.steps.has(:record) { record_no_answer() }
+      :take_back => if board.steps.has(:take_back) { take_back() }
+    }
   }
 
   pub action rule(ruling: Ruling) {
