@@ -22,6 +22,7 @@ test "each route keeps users apart" with scenarios {
     :shared("/_calls/rosters/of_team"),
     :shared("/_calls/matches/*"),
     :shared("/_calls/board/*"),
+    :shared("/_calls/standings/*"),
   ])
 }
 

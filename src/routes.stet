@@ -10,6 +10,7 @@ import ./people
 import ./reset
 import ./rosters
 import ./schedule
+import ./standings
 import ./state { database }
 import ./teams
 
@@ -30,6 +31,7 @@ pub fn add(edit router: backend.Router) {
   reset.add_routes(edit router)
   rosters.add_routes(edit router)
   schedule.add_routes(edit router)
+  standings.add_routes(edit router)
   teams.add_routes(edit router)
   backend.add_sign_out(edit router, database)
   router.background(() => account_mail.send_codes(database))

@@ -41,6 +41,9 @@ pub view Shell(children: view()) in Layout {
         <a href="/teams" aria-current={if @section == "teams" { "page" }}>
           <Icon name={icons.shield}/>"Teams"
         </a>
+        <a href="/standings" aria-current={if @section == "standings" { "page" }}>
+          <Icon name={icons.trophy}/>"Standings"
+        </a>
         if @is_organizer {
           <a href="/people" aria-current={if @section == "people" { "page" }}>
             <Icon name={icons.users}/>"People"
