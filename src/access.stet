@@ -111,6 +111,10 @@ pub fn matches_in(
   db.matches.all_by(it => it.timetable).under(Int(phase))
 }
 
+pub fn matches_of(db: State, _member: Member, team_id: Str) -> List<(Text, Match)> {
+  db.matches.all_with_key(it => it.team, team_id).to_list()
+}
+
 pub fn match_to_watch(db: State, _member: Member, id: Str) -> Match {
   db.matches.get(id) else fail calls.not_found("There's no such match. It may have been deleted.")
 }

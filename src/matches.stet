@@ -47,6 +47,15 @@ export query overview(user: User, db: State, before: Text?) -> Overview {
   }
 }
 
+// A team's matches, from the latest.
+export query of_team(user: User, db: State, team_id: Text) -> List<MatchSummary> {
+  member = access.viewer(user)
+  var listed =
+    access.matches_of(db, member, team_id).map(((id, saved)) => summary(db, member, id, saved))
+  listed.sort_by(it => (it.day, it.starts))
+  listed.reversed()
+}
+
 fn summaries(db: State, member: Member, phase: Phase) -> List<MatchSummary> {
   access.matches_in(db, member, phase)
     .to_list()

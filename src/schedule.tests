@@ -4,7 +4,7 @@ import ./league { day, new_league }
 import ./main { play }
 import ./matches
 import ./people { id_of }
-import ./teams { pick_person, set_coach }
+import ./teams { add_team, pick_person, set_coach }
 
 with scenarios
 
@@ -44,6 +44,18 @@ test "matches are listed by when they start, even if that has passed" {
     listed = league.cal.send(Server.matches.overview(none)).scheduled
     expect listed.map(summary => copy summary.title) == ["A", "B", "C"]
     expect listed[0].my_duties == [:coach]
+  })
+}
+
+test "a team's screen has its own matches, from the latest" with test_tabs {
+  play(() => {
+    league = new_league()
+    (details, rams) = (league.details, add_team(league.admin, "Rams"))
+    _ = league.schedule(MatchDetails { ..details, title: "Final", day: day("2027-04-03") })
+    _ = league.schedule(MatchDetails { ..details, title: "Bye", team_ids: [league.lions, rams] })
+    _ = league.schedule()
+    expect league.cal.open_tab("/teams/{league.eagles}").texts(css(".tile strong"))
+      == ["Final", "Round 1"]
   })
 }
 

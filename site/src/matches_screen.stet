@@ -65,7 +65,7 @@ view Group(title: Str, listed: [MatchSummary]) {
   </section>
 }
 
-view MatchTile(summary: MatchSummary) {
+pub view MatchTile(summary: MatchSummary) {
   <a
     class="card tile"
     href="/matches/{summary.id}"

@@ -1,11 +1,13 @@
-// One team.
+// One team, with its roster and its matches.
 import calls
 import router
 import widgets/dialog
 import ../../src/account
+import ../../src/matches
 import ../../src/rosters
 import ../../src/teams { ShownTeam }
 import ./layout { Shell, dotted }
+import ./matches_screen { MatchTile }
 import ./roster { Roster }
 import ./team_forms { TeamEditor }
 import ./teams_screen { coach_line }
@@ -13,6 +15,7 @@ import ./teams_screen { coach_line }
 view TeamScreen(id: Text) at "/teams/{id}" in Shell {
   live team = await Server.teams.one(id)
   live quizzers = await Server.rosters.of_team(id)
+  live fixtures = await Server.matches.of_team(id)
   live is_organizer = await Server.account.is_organizer()
 
   <title>{@team.details.name}</title>
@@ -23,10 +26,19 @@ view TeamScreen(id: Text) at "/teams/{id}" in Shell {
     </hgroup>
     if @is_organizer { <OrganizerButtons team={@team}/> }
   </header>
-  <section>
-    <h2>"Quizzers"</h2>
-    <Roster team_id={id} roster={@quizzers}/>
-  </section>
+  <div class="columns">
+    <section class="wide">
+      <h2>"Quizzers"</h2>
+      <Roster team_id={id} roster={@quizzers}/>
+    </section>
+    <section>
+      <h2>"Matches"</h2>
+      if @fixtures.is_empty() { <p class="empty">"This team has no matches yet."</p> }
+      <div class="tiles">
+        for summary in @fixtures { <MatchTile summary={summary}/> }
+      </div>
+    </section>
+  </div>
 }
 
 view OrganizerButtons(team: ShownTeam) {
