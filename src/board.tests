@@ -111,6 +111,24 @@ test "the projector follows the match, and has no controls even for an official"
   })
 }
 
+test "the bar leads from a match to the rules that it's scored by, and back" with test_tabs {
+  play(() => {
+    league = new_league()
+    tab = league.cal.open_tab("/matches/{league.schedule()}")
+    expect tab.texts(css("[aria-current]")) == ["Matches"]
+    tab.click("Rules")
+    expect tab.texts(css("[aria-current]")) == ["Rules"]
+    for words in [
+      "worth 20 points", "4 right answers", "3 wrong ones", "Once 2 members", "10 extra",
+    ] {
+      expect tab.has_text(css("main"), words)
+    }
+
+    tab.click("Matches")
+    expect tab.address() == "/"
+  })
+}
+
 test "an organizer edits a match, and then deletes it" with test_tabs {
   play(() => {
     league = new_league()

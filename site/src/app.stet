@@ -9,6 +9,7 @@ import ./matches_screen
 import ./people_screen
 import ./projector_screen
 import ./reset_screens
+import ./rules_screen
 import ./standings_screen
 import ./team_screen
 import ./teams_screen

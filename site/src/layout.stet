@@ -26,7 +26,6 @@ pub view Plain(children: view()) in Layout { <main class="flow narrow">children(
 pub view Shell(children: view()) in Layout {
   live name = await Server.account.my_name()
   live is_organizer = await Server.account.is_organizer()
-  live section = router.segments().first() else ""
 
   // Every screen follows what the others in the league do.
   task live { await Server.follow_changes() }
@@ -35,19 +34,14 @@ pub view Shell(children: view()) in Layout {
     <header>
       <a class="brand" href="/"><Icon name={icons.book_open}/>"Whole Bench"</a>
       <nav>
-        <a href="/" aria-current={if @section is "" | "matches" { "page" }}>
-          <Icon name={icons.calendar_days}/>"Matches"
-        </a>
-        <a href="/teams" aria-current={if @section == "teams" { "page" }}>
-          <Icon name={icons.shield}/>"Teams"
-        </a>
-        <a href="/standings" aria-current={if @section == "standings" { "page" }}>
-          <Icon name={icons.trophy}/>"Standings"
-        </a>
+        <Place href="/" section="matches" label="Matches"><Icon name={icons.calendar_days}/></Place>
+        <Place href="/teams" section="teams" label="Teams"><Icon name={icons.shield}/></Place>
+        <Place href="/standings" section="standings" label="Standings">
+          <Icon name={icons.trophy}/>
+        </Place>
+        <Place href="/rules" section="rules" label="Rules"><Icon name={icons.scroll_text}/></Place>
         if @is_organizer {
-          <a href="/people" aria-current={if @section == "people" { "page" }}>
-            <Icon name={icons.users}/>"People"
-          </a>
+          <Place href="/people" section="people" label="People"><Icon name={icons.users}/></Place>
         }
       </nav>
       <div class="row">
@@ -59,6 +53,15 @@ pub view Shell(children: view()) in Layout {
     </header>
     <main class="flow">children()</main>
   </div>
+}
+
+// A link in the bar. It's marked as current on every screen whose address begins with `section`.
+view Place(section: Str, label: Str, children: view(), ...a) {
+  live current = router.segments().first() else "matches"
+
+  <a aria-current={if @current == section { "page" }} ...>
+    children() {label}
+  </a>
 }
 
 // A message that takes the whole window.
