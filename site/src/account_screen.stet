@@ -1,20 +1,39 @@
 // A user's own account.
+import editing { Draft }
+import widgets/toasts
 import ../../src/account
 import ./forms { Field }
 import ./layout { Shell }
 
 view AccountScreen() at "/account" in Shell {
-  var is_changed = false
+  live name = await Server.account.my_name()
+  var draft = Draft.of(@name)
 
   <title>"Your account"</title>
   <h1>"Your account"</h1>
   <form
     class="card single-form"
+    edits={edit @draft}
+    key="name"
     on.submit={
-      @is_changed = false
+      await Server.account.rename(form)
+      toasts.show("Your name has been changed.", kind: :success)
+    }
+  >
+    <Field
+      label="Your name, as the league sees it"
+      value={edit @draft}
+      required
+      autocomplete="name"
+    />
+    <button>"Change name"</button>
+  </form>
+  <form
+    class="card single-form"
+    on.submit={
       await Server.account.change_password(form)
       form.reset()
-      @is_changed = true
+      toasts.show("Your password has been changed.", kind: :success)
     }
   >
     <Field
@@ -31,9 +50,6 @@ view AccountScreen() at "/account" in Shell {
       required
       autocomplete="new-password"
     />
-    <button class="primary">"Change password"</button>
-    <p role="status">
-      if @is_changed { "Your password has been changed." }
-    </p>
+    <button>"Change password"</button>
   </form>
 }
