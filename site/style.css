@@ -25,9 +25,10 @@
 
 main section { border-top: 1px solid var(--border) }
 main hgroup p { max-width: none }
-.brand { font-family: var(--font-heading); font-size: 1.2rem }
+.brand { font-family: var(--font-heading); font-size: 1.2rem; white-space: nowrap }
 .badge.gold { background: var(--gold-wash); color: var(--gold) }
 .me { display: flex; align-items: center; gap: 0.5rem; color: inherit; text-decoration: none }
+@media (width < 66rem) { .my-name { display: none } }
 .single-form { max-width: 26rem }
 .form-dialog { width: 32rem }
 .form-dialog [role=combobox]:not(.multi-select *) { width: 100% }
@@ -42,19 +43,22 @@ main hgroup p { max-width: none }
 .tile h2 { margin: 0; font: 700 1.3rem var(--font-heading) }
 .tile p { display: flex; align-items: center; gap: 0.5rem; margin: 0; color: var(--muted-foreground) }
 
-.score-sheet :is(th, td):not(:first-child, :last-child) { padding-inline: 0.3rem; border-inline-end: 1px solid var(--border); text-align: center }
+.score-sheet :is(th, td):not(:first-child, :last-child) { min-width: 2.5rem; padding-inline: 0.25rem; border-inline-end: 1px solid var(--border); text-align: center }
 .score-sheet tr:has(.team) { --row-background: var(--muted) }
+
+.standings :is(th, td):first-child { width: 4rem }
+@media (width < 48rem) { .standings :is(th, td) { padding-inline: 0.3rem } }
 
 .notice {
   display: grid;
   place-content: center;
   justify-items: center;
   gap: 1rem;
-  min-height: 100dvh;
+  min-height: 60dvh;
   padding: 1.5rem;
   text-align: center;
 }
-.notice > * { max-width: 32rem }
+.notice > * { max-width: 32rem; margin: 0 }
 .notice > svg { width: 3rem; height: 3rem; color: var(--primary-text) }
 
 /* Signing in */

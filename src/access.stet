@@ -21,7 +21,7 @@ fn admit(id: Str, rank: Int) -> Member {
   claim succeeds == (rank >= Role.member.rank())
 
   if rank < Role.member.rank() {
-    fail calls.forbidden("You've joined. Now ask an organizer to let you in.")
+    fail calls.forbidden("You've joined. Now ask an organizer to let you in.").with_code("waiting")
   }
 
   Member { id, is_organizer: rank >= Role.organizer.rank() }

@@ -68,7 +68,7 @@ test "someone who joins sees the league once an organizer lets them in" with sce
     join_by_form(newcomer, "bo")
     expect newcomer.is_visible("You've joined. Now ask an organizer to let you in.")
     invited("olga", :organizer).0.open_tab("/people").click("Let in bo@example.com")
-    expect becomes_true(15s, () => newcomer.is_visible("Your account"))
+    expect becomes_true(15s, () => newcomer.is_visible("There are no teams yet."))
   })
 }
 

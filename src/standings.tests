@@ -31,20 +31,20 @@ test "the standings count final matches only, and put wins before points" {
     hold_match(league, "2027-03-06", "Faith+ Abby+")
     _ = started(league, "Dina+")
     tab.reload()
-    expect rows(tab, "teams", 8) == ["Lions 1 2 1 1 110 1 1", "Eagles 2 1 1 2 170 1 0"]
+    expect rows(tab, "teams", 8) == ["1 Lions 2 1 1 110 1 1", "2 Eagles 1 1 2 170 1 0"]
     expect rows(tab, "quizzers", 7) == [
-      "Abby 1 Eagles 4 6 0 1",
-      "Faith 2 Lions 4 2 0 0",
-      "Eli 3 Lions 4 2 1 0",
-      "Caleb 4 Eagles 4 1 0 0",
-      "Gabe 4 Lions 4 1 0 0",
-      "Ben 6 Eagles 4 1 1 0",
-      "Dina 7 Eagles 4 0 0 0",
+      "1 Abby 6 0 1 4 Eagles",
+      "2 Faith 2 0 0 4 Lions",
+      "3 Eli 2 1 0 4 Lions",
+      "4 Caleb 1 0 0 4 Eagles",
+      "4 Gabe 1 0 0 4 Lions",
+      "6 Ben 1 1 0 4 Eagles",
+      "7 Dina 0 0 0 4 Eagles",
     ]
 
     tab.type("From", "2027-02-06")
     tab.type("To", "2027-02-07")
-    expect rows(tab, "teams", 8) == ["Lions 1 2 0 0 90 1 1", "Eagles 2 0 0 2 20 0 0"]
+    expect rows(tab, "teams", 8) == ["1 Lions 2 0 0 90 1 1", "2 Eagles 0 0 2 20 0 0"]
     tab.type("From", "2027-02-08")
     expect tab.is_visible("There are no results from those days.")
   })

@@ -1,8 +1,9 @@
 // The page. Each screen is a view with an address. To add one, write it in a file of its own and
 // import that file here.
 import calls { CallError }
+import icons { Icon }
 import site
-import ./layout { Layout, Notice }
+import ./layout { Layout }
 import ./account_screen
 import ./match_screen
 import ./matches_screen
@@ -24,11 +25,14 @@ view ErrorPage(error: CallError) at else in Layout {
   if error.kind is :signed_out and not Server.session_ended {
     <Welcome/>
   } else {
-    <Notice title={error.message}>
-      <div class="row">
-        <a class="button" href="/">"Back to the league"</a>
-        <button class="ghost" on.click={Server.sign_out("/")}>"Sign out"</button>
-      </div>
-    </Notice>
+    <div class="notice">
+      <Icon name={icons.book_open}/>
+      <h1>{error.message}</h1>
+      if error.code == "waiting" {
+        <p class="muted">"This page opens by itself once they have."</p>
+      } else {
+        <a class="button" href="/">"Go to the matches"</a>
+      }
+    </div>
   }
 }

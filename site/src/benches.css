@@ -1,11 +1,11 @@
 /* Sizes are in ems, so that the projector's screen can scale a bench by its font size. */
-.benches { display: grid; grid-template-columns: repeat(auto-fit, minmax(9.5em, 1fr)); gap: 0.75em }
+.benches { display: flex; flex-wrap: wrap; gap: 0.75em }
 
 .bench {
   container-type: inline-size;
   display: flex;
+  flex: 1 1 9.5em;
   flex-direction: column;
-  gap: 0;
   overflow: hidden;
   border: 1px solid var(--border);
   border-radius: var(--radius);
@@ -22,16 +22,17 @@
   color: white;
 }
 h2 { margin: 0; color: inherit; font: 700 1.6em/1.1 var(--font-heading); overflow-wrap: anywhere }
-.score { font-size: 2.8em; font-weight: 700; line-height: 1.1; font-variant-numeric: tabular-nums }
+.score { font-size: var(--score-size, 2.8em); font-weight: 700; line-height: 1.1; font-variant-numeric: tabular-nums }
 
-ul { margin: 0; padding: 0; list-style: none }
-li { margin: 0; border-bottom: 1px solid var(--border) }
+ul { display: flex; flex: 1; flex-direction: column; margin: 0; padding: 0; list-style: none }
+li { display: flex; flex: 1 0 auto; margin: 0; border-bottom: 1px solid var(--border) }
 .nobody { padding: 1em }
 
-.seat { display: flex; flex: 1; align-items: center; gap: 0.3em 0.75em; padding: 0.8em 1em }
+.seat { display: flex; flex: 1; align-items: center; gap: 0.3em 0.75em; padding: 0.65em 1em }
 .name { flex: 1; font-size: 1.15em; font-weight: 600; overflow-wrap: anywhere }
 .standing { display: flex; align-items: center; gap: 0.2em; color: var(--muted-foreground); font-size: 0.85em }
 .standing > :global(svg) { width: 1.2em; height: 1.2em }
+.over .eligible .standing { display: none }
 .honors { background: var(--gold-wash) }
 .honors .standing { color: var(--gold); font-weight: 700 }
 .out { background: var(--muted) }

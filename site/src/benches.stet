@@ -3,14 +3,14 @@ import icons { Icon }
 import ../../share/rulebook {
   members_before_bonus, points_for_bonus, rights_for_honors, wrongs_to_go_out,
 }
-import ../../src/board { Bench, BenchSeat }
+import ../../src/board { Bench, BenchSeat, Board }
 import ../../src/scoring { Status }
 
 // `seat` draws what's in each seat.
-pub view Benches(benches: [Bench], seat: view(BenchSeat) = Quizzer) {
-  <div class="benches">
-    for bench in benches {
-      <article class="bench side-{bench.side}" aria-label={bench.name}>
+pub view Benches(board: Board, seat: view(BenchSeat) = Quizzer) {
+  <div class="benches" class.over={board.summary.phase is :final}>
+    for bench in board.benches {
+      <div class="bench side-{bench.side}" role="group" aria-label={bench.name}>
         <div class="banner">
           <h2>{bench.name}</h2>
           <b class="score">"{bench.score}"</b>
@@ -22,7 +22,7 @@ pub view Benches(benches: [Bench], seat: view(BenchSeat) = Quizzer) {
           <p class="nobody muted">"Nobody on this team is playing."</p>
         }
         <BonusMeter bench={bench}/>
-      </article>
+      </div>
     }
   </div>
 }

@@ -48,7 +48,7 @@ pub view Shell(children: view()) in Layout {
       </nav>
       <div class="row">
         <a class="me" href="/account" aria-label="Your account">
-          <Avatar name={@name}/><span class="wide-only">{@name}</span>
+          <Avatar name={@name}/><span class="my-name">{@name}</span>
         </a>
         <button class="ghost small" on.click={Server.sign_out("/")}>"Sign out"</button>
       </div>
@@ -64,11 +64,6 @@ view Place(section: Str, label: Str, children: view(), ...a) {
   <a aria-current={if @current == section { "page" }} ...>
     children() {label}
   </a>
-}
-
-// A message that takes the whole window.
-pub view Notice(title: Str, children: view()) {
-  <main class="notice"><Icon name={icons.book_open}/><h1>{title}</h1>children()</main>
 }
 
 // Puts the parts that aren't blank on one line, as in "Round 2 · Chapel".

@@ -95,6 +95,7 @@ view TeamsField(edit team_ids: Draft<List<Text>>) {
     <label for="match-teams">"Teams (two or three)"</label>
     <MultiSelect
       id="match-teams"
+      placeholder="Find a team"
       form-part={edit @team_ids}
       chosen={@chosen}
       options={@options.filter(option => text_search.contains(option.label, @search))}

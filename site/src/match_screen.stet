@@ -45,7 +45,7 @@ view MatchScreen(id: Text) at "/matches/{id}" in Shell {
       if @desk.is_staffed {
         <ScoringDesk board={@board} controls={@desk}/>
       } else {
-        <Benches benches={@board.benches}/>
+        <Benches board={@board}/>
       }
     </div>
     if @board.summary.phase != :scheduled { <History board={@board}/> }

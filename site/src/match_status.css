@@ -15,7 +15,7 @@
 .news { display: flex; flex: 1 1 26em; flex-wrap: wrap; align-items: center; gap: 0.5em 2em; min-height: 3.2em }
 .stage { display: grid; gap: 0.35em; min-width: 13em }
 h2 { margin: 0; font: 700 1.6em/1.15 var(--font-heading); overflow-wrap: anywhere }
-progress { width: 100%; height: 0.35em }
+progress { width: 100% }
 .latest { flex: 1 1 14em; font-size: 1.05em }
 .latest > p { margin: 0 }
 small { font-size: 0.85em }

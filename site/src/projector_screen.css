@@ -1,6 +1,10 @@
 .projector {
+  --card: #12103a;
+  --muted: #1d1a4b;
+  --border: #322e70;
+  --score-size: 4.2em;
   display: grid;
-  align-content: start;
+  grid-template-rows: auto auto 1fr;
   gap: 0.75em;
   min-height: 100dvh;
   padding: 1em 1.5em;

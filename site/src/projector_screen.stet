@@ -9,12 +9,15 @@ view ProjectorScreen(id: Text) at "/matches/{id}/projector" in Layout {
   live shown = await Server.board.of_match(id)
   live longest_bench = @shown.benches.map(bench => bench.seats.size).max() else 0
 
+  // The type is as large as will fit, since nobody can scroll a wall.
+  live ems_wide = 4 + @shown.benches.size * 25
+  live ems_high = 23 + @longest_bench * 3
+
   task live { await Server.follow_changes() }
 
   <title>{@shown.summary.title}</title>
 
-  // The type is as large as will fit the longest bench, since nobody can scroll a wall.
-  <main class="projector dark" style.font-size="min(1.75vw, 100dvh / {22 + @longest_bench * 4})">
+  <main class="projector dark" style.font-size="min(100vw / {@ems_wide}, 100dvh / {@ems_high})">
     <div class="top">
       <h1>{@shown.summary.title}</h1>
       <a class="button ghost icon" href="/matches/{id}" aria-label="Leave the projector">
@@ -22,6 +25,6 @@ view ProjectorScreen(id: Text) at "/matches/{id}/projector" in Layout {
       </a>
     </div>
     <MatchStatus board={@shown}></MatchStatus>
-    <Benches benches={@shown.benches}/>
+    <Benches board={@shown}/>
   </main>
 }

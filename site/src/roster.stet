@@ -31,7 +31,7 @@ pub view Roster(team_id: Text, roster: ShownRoster) {
 }
 
 view Name(quizzer: ListedQuizzer) {
-  <Avatar name={quizzer.name}/>
+  <Avatar class="wide-only" name={quizzer.name}/>
   <span class="name">{quizzer.name}</span>
 }
 

@@ -15,7 +15,7 @@ view RulesScreen() at "/rules" in Shell {
     </Rule>
     <Rule title="Retiring">
       view icon() { <Icon name={icons.award}/> }
-      "{rights_for_honors} right answers retire a quizzer with honors, and {wrongs_to_go_out} wrong ones also end their match. A retired quizzer can't score, so the rest of the bench has to step up."
+      "A quizzer retires with honors after {rights_for_honors} right answers, and is out after {wrongs_to_go_out} wrong ones. A retired quizzer can't score, so the rest of the bench has to step up."
     </Rule>
     <Rule title="The bench bonus">
       view icon() { <Icon name={icons.star}/> }
@@ -37,9 +37,9 @@ view RulesScreen() at "/rules" in Shell {
 }
 
 view Rule(title: Str, icon: view(), children: view()) {
-  <article class="card rule">
+  <div class="card rule">
     icon()
     <h2>{title}</h2>
     <p>children()</p>
-  </article>
+  </div>
 }

@@ -3,3 +3,4 @@
 .right { color: var(--right) }
 .bonus { color: var(--gold) }
 .wrong { color: var(--wrong) }
+.legend { margin-top: 0.75rem }

@@ -21,8 +21,14 @@ pub view ScoreSheet(board: Board) {
       play => data_table.column("{play.position}", short_name(board, play), has_data: false)
     )
     + [data_table.column("total", "Total", numeric: true, has_data: false)]
-  live table =
-    data_table.table(@lines, line => "{line.side}/{line.seat else -1}", @columns, is_paged: false)
+
+  // One page holds every bench.
+  live table = data_table.table(
+    @lines,
+    line => "{line.side}/{line.seat else -1}",
+    @columns,
+    data_table.Query { page_size: 100 },
+  )
 
   <data_table.Table table={@table} label="Score sheet" cards={false} class="score-sheet pin-first">
     view cell(line, field) {
@@ -35,7 +41,7 @@ pub view ScoreSheet(board: Board) {
       </span>
     }
   </data_table.Table>
-  <p class="muted">
+  <p class="muted legend">
     "★ includes a bench bonus, and ✕ is a wrong answer. A team's row has its running score."
   </p>
 }

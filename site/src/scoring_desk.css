@@ -1,4 +1,4 @@
-.pick { display: flex; width: 100%; padding: 0; border-radius: 0; font: inherit; text-align: start }
+.pick { display: flex; align-items: stretch; width: 100%; height: auto; padding: 0; border-radius: 0; font: inherit; text-align: start }
 .pick:disabled { opacity: 1 }
 .pick:enabled:hover { background: color-mix(in oklab, var(--side) 7%, transparent) }
 .pick[aria-pressed=true]:enabled {

@@ -73,7 +73,7 @@ pub helper desk(board: Board) {
 }
 
 pub view ScoringDesk(board: Board, controls: desk) {
-  <Benches benches={board.benches}>
+  <Benches board={board}>
     view seat(quizzer) {
       <button
         class="plain pick"

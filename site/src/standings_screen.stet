@@ -38,8 +38,8 @@ view StandingsScreen(
 
 view Teams(teams: List<TeamStanding>) {
   live columns = [
-    column("name", "Team"),
     column("place", "Place"),
+    column("name", "Team"),
     column("won", "Won"),
     column("tied", "Tied"),
     column("lost", "Lost"),
@@ -47,15 +47,14 @@ view Teams(teams: List<TeamStanding>) {
     column("bonuses", "Bench bonuses"),
     column("whole_bench", "Whole bench"),
   ]
-  live table =
-    data_table.table(teams, team => team.id, @columns, default_sort: "place", is_paged: false)
+  live table = data_table.table(teams, team => team.id, @columns, default_sort: "place")
 
   <section class="teams">
     <h2>"Teams"</h2>
     <p class="muted">
       "“Whole bench” counts the matches in which every one of a team's quizzers got one right."
     </p>
-    <data_table.Table table={@table} label="Teams" cards={false} class="pin-first">
+    <data_table.Table table={@table} label="Teams" cards={false} class="standings">
       view cell(team, field) {
         match field {
           "name" => <a href="/teams/{team.id}">{team.name}</a>
@@ -64,24 +63,25 @@ view Teams(teams: List<TeamStanding>) {
         }
       }
     </data_table.Table>
+    if @table.page_count > 1 { <data_table.Footer table={@table} label="Teams"/> }
   </section>
 }
 
 view Quizzers(quizzers: List<QuizzerStanding>) {
   live columns = [
-    column("name", "Quizzer"),
     column("place", "Place"),
-    column("team", "Team", filter: true),
-    column("matches", "Matches"),
+    column("name", "Quizzer"),
     column("right", "Right"),
     column("wrong", "Wrong"),
     column("honors", "Honors"),
+    column("matches", "Matches"),
+    column("team", "Team", filter: true),
   ]
   live table = data_table.table(quizzers, quizzer => quizzer.id, @columns, default_sort: "place")
 
   <section class="quizzers">
     <h2>"Quizzers"</h2>
-    <data_table.DataTable table={@table} label="Quizzers" cards={false} class="pin-first">
+    <data_table.DataTable table={@table} label="Quizzers" cards={false} class="standings">
       view cell(quizzer, field) {
         if field == "place" {
           <Place place={quizzer.place}/>

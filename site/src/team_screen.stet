@@ -27,7 +27,7 @@ view TeamScreen(id: Text) at "/teams/{id}" in Shell {
     if @is_organizer { <OrganizerButtons team={@team}/> }
   </header>
   <div class="columns">
-    <section class="wide">
+    <section>
       <h2>"Quizzers"</h2>
       <Roster team_id={id} roster={@quizzers}/>
     </section>
