@@ -61,7 +61,7 @@ export query of_match(user: User, db: State, id: Text) -> Board {
     benches: List.filled_by(played.team_ids.size, side => bench(db, member, played, side, names)),
     plays: play_log.of_sheet(db, played, names),
     steps: Step.all.filter(
-      step => access.may_take(db, member, saved, step) and is_possible(saved.sheet, step)
+      step => access.may_take(db, member, saved, step) and is_possible(saved, step)
     ),
   }
 }
@@ -72,9 +72,10 @@ fn sheet_to_show(db: State, member: Member, saved: Match) -> Sheet {
   Sheet { ..saved.sheet, phase: :playing, seats: officiating.lineup(db, member, saved) }
 }
 
-fn is_possible(played: Sheet, step: Step) -> Bool {
+fn is_possible(saved: Match, step: Step) -> Bool {
+  played = saved.sheet
   match step {
-    :start => played.phase is :scheduled
+    :start => played.phase is :scheduled and saved.has_officials()
     :seat_late_arrival => played.phase is :playing
     :record => played.why_not_ask() is none
     :take_back => played.why_not_take_back() is none

@@ -7,6 +7,7 @@ import ./main { play }
 import ./officiating { started }
 import ./rosters { quizzer_id }
 import ./schedule { MatchDetails }
+import ./teams { add_team }
 
 with scenarios, test_tabs
 
@@ -32,6 +33,22 @@ test "a scorekeeper starts a match and records it, and a coach's screen follows"
     expect becomes_true(5s, () => coach.is_visible("Question 7 of 20"))
     expect shown_scores(coach) == ["80", "0"] and shown_seats(coach, 1)[0] == "Eli Eligible 0/1"
     expect not coach.is_visible("Take back")
+  })
+}
+
+test "a match that can't start yet says why" {
+  play(() => {
+    league = new_league()
+    id = league.schedule(MatchDetails { ..league.details, quizmaster_id: none })
+    tab = league.sam.open_tab("/matches/{id}")
+    expect tab.has_text(css("main"), "An organizer has to name")
+      and not tab.is_visible("Start the match")
+
+    team_ids: List<Text> = [league.eagles, add_team(league.admin, "Rams")]
+    tab.visit("/matches/{league.schedule(MatchDetails { ..league.details, team_ids })}")
+    tab.click("Start the match")
+    expect tab.is_visible("Nobody on this team is playing.")
+    expect tab.has_text(css("body"), "Each team needs at least one quizzer who is playing.")
   })
 }
 

@@ -31,7 +31,9 @@ pub view MatchStatus(board: Board, children: view()) {
 }
 
 view Latest(board: Board) {
-  if board.summary.phase is :scheduled {
+  if not board.summary.has_officials {
+    <p>"An organizer has to name the quizmaster and the scorekeeper before it can start."</p>
+  } else if board.summary.phase is :scheduled {
     <p>"The quizmaster or the scorekeeper starts the match when the benches are ready."</p>
   } else if board.summary.phase is :final {
     <p>{closing_words(board)}</p>
