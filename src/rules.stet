@@ -1,0 +1,142 @@
+// The rules that every change to the saved data has to follow. Those with a `proved require` are
+// proved for every mutation, including any that's added later.
+part of state
+
+pub State is saved_state.Stored {
+  keeps_members = true
+  keeps_jobs = true
+  staff_role = Role.organizer.rank()  // The lowest rank for an export that takes `Staff`.
+
+  // This runs after every change, whichever mutation, job or sign-up made it. If a rule is broken,
+  // nothing is saved.
+  fn rules(before: State, after: State, edit tx: saved_state.Tx) {
+    State { names, teams, rosters, matches } = after
+    is_organizer = tx.role >= Role.organizer.rank()
+
+    only_own_name = names.all_changes(before.names, (member_id, _, _) => member_id == tx.user_id)
+    tx.guard_rule("only an organizer can set someone else's name", only_own_name or is_organizer)
+
+    teams_by_organizer = teams.all_changes(before.teams, (_, _, _) => is_organizer)
+    kept_teams_by_organizer =
+      tx.keeps_rule("only an organizer can change a team", teams_by_organizer)
+    proved require kept_teams_by_organizer
+
+    rosters_by_coach = rosters.all_changes(before.rosters, (team_id, _, _) => {
+      is_organizer or before.teams.get(team_id)?.coach_id == tx.user_id
+    })
+
+    kept_rosters_by_coach =
+      tx.keeps_rule("only its coach or an organizer can change a roster", rosters_by_coach)
+    proved require kept_rosters_by_coach
+
+    arranged_by_organizer = matches.all_changes(before.matches, (_, old_match, new_match) => {
+      match (old_match, new_match) {
+        (some(was), some(now)) => is_organizer or match_rules.is_arranged_alike(was, now)
+        (some(was), none) => is_organizer and not was.sheet.has_open_challenge()
+        (none, some(now)) => is_organizer and now.sheet.plays.is_empty()
+        (none, none) => true
+      }
+    })
+
+    kept_arranged_by_organizer =
+      tx.keeps_rule("only an organizer can arrange a match", arranged_by_organizer)
+    proved require kept_arranged_by_organizer
+
+    recorded_by_scorekeeper = all_edits(before, after, (was, now) => {
+      was.scorekeeper_id == tx.user_id or has_same_answers(was.sheet, now.sheet)
+    })
+
+    kept_recorded_by_scorekeeper =
+      tx.keeps_rule("only the scorekeeper records answers", recorded_by_scorekeeper)
+    proved require kept_recorded_by_scorekeeper
+
+    waits_for_decision = all_edits(before, after, (was, now) => {
+      not was.sheet.has_open_challenge() or has_same_answers(was.sheet, now.sheet)
+    })
+
+    kept_waits_for_decision =
+      tx.keeps_rule("no answer is recorded while a challenge is open", waits_for_decision)
+    proved require kept_waits_for_decision
+
+    challenged_by_coach = all_edits(before, after, (was, now) => {
+      match_rules.challenges_are_in_order(was.sheet, now.sheet, before.coaches_in(tx.user_id, was))
+    })
+
+    kept_challenged_by_coach =
+      tx.keeps_rule("only a coach can challenge, and only the latest ruling", challenged_by_coach)
+    proved require kept_challenged_by_coach
+
+    decided_by_quizmaster = all_edits(before, after, (was, now) => {
+      was.quizmaster_id == tx.user_id or not match_rules.has_new_decision(was.sheet, now.sheet)
+    })
+
+    kept_decided_by_quizmaster =
+      tx.keeps_rule("only the quizmaster decides a challenge", decided_by_quizmaster)
+    proved require kept_decided_by_quizmaster
+
+    nothing_undone = all_edits(before, after, (was, now) => {
+      match_rules.keeps_challenges(was.sheet, now.sheet)
+        and match_rules.keeps_seats(was.sheet, now.sheet)
+    })
+
+    kept_nothing_undone =
+      tx.keeps_rule("no challenge, decision or seat is taken away", nothing_undone)
+    proved require kept_nothing_undone
+
+    final_is_final = all_edits(
+      before,
+      after,
+      (was, now) => match (was.sheet.phase, now.sheet.phase) {
+        (:final, _) => now == was
+        (_, :final) => was.quizmaster_id == tx.user_id and not now.sheet.has_open_challenge()
+        else => true
+      },
+    )
+    kept_final_is_final =
+      tx.keeps_rule("only the quizmaster makes a result final, and then it's fixed", final_is_final)
+    proved require kept_final_is_final
+  }
+
+  // These run after every change too, and on all the rows when a new release starts.
+  fn invariants(before: State, after: State, edit checks: saved_state.Checks) {
+    State { teams, matches, .. } = after
+
+    teams_exist = matches.all_new_values(
+      before.matches,
+      saved => saved.sheet.team_ids,
+      ids => ids.all(id => teams.has(id)),
+    )
+      and teams.all_changes(
+        before.teams,
+        (id, _, _) => teams.has(id) or matches.count_by(it => it.team, id) == 0,
+      )
+    checks.guard_rule("a match's teams exist", teams_exist)
+
+    is_impartial = matches.all_changes(before.matches, (_, _, changed) => {
+      after.is_impartial(changed else return true)
+    })
+      and teams.all_changes(before.teams, (id, _, _) => {
+        matches.all_with_key(it => it.team, id).values().all(saved => after.is_impartial(saved))
+      })
+
+    checks.guard_rule(
+      "officials don't coach",
+      is_impartial,
+      message: "Nobody can be an official of a match in which they coach.",
+    )
+  }
+}
+
+// Tests each match that a change has edited, as it was and as it is now.
+fn all_edits(before: State, after: State, rule: fn(Match, Match) -> Bool) -> Bool {
+  after.matches.all_changes(before.matches, (_, old_match, new_match) => {
+    rule(old_match else return true, new_match else return true)
+  })
+}
+
+// Once a match is over, its officials are free to coach.
+fn State.is_impartial(self, saved: Match) -> Bool {
+  saved.sheet.phase is :final or [saved.quizmaster_id, saved.scorekeeper_id].all(official => {
+    not @coaches_in(official else return true, saved)
+  })
+}
