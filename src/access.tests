@@ -38,6 +38,7 @@ test "only staff can tell what a member's email address is" with scenarios {
       () => admin.post_call(Server.people.invite("Ann", "ann@example.com", :member)),
       () => admin.post_call(Server.people.invite("Ann", "amy@example.com", :member)),
     )
+    for outsider in [bo, anonymous()] { try_scheduling(outsider, []) }
   })
 }
 
@@ -52,7 +53,15 @@ test "only members can tell what a quizzer's name is" with scenarios {
       () => admin.post_call(Server.rosters.add(team_id, "Abby")),
       () => admin.post_call(Server.rosters.add(team_id, "Beth")),
     )
+    for outsider in [waiting, anonymous()] { try_scheduling(outsider, [team_id]) }
   })
+}
+
+// two_worlds can't make up these calls by itself.
+fn try_scheduling(outsider: TestClient, team_ids: [Text]) {
+  details = round_one(team_ids, none, none)
+  _ = outsider.post_call(Server.schedule.add(details))
+  _ = outsider.post_call(Server.schedule.update("any", Edit.of(details, details)))
 }
 
 // List what a lower role may use after `except`, so that a route that's added later is refused too.
@@ -99,22 +108,20 @@ fn set_up_users(name: Str) -> Customer {
 // Takes every step of a match once, so that the test has a request that works for each.
 fn hold_a_match(admin: TestClient, coach: TestClient, details: MatchDetails, official: TestClient) {
   (team_id, rivals_id) = (details.team_ids[0], details.team_ids[1])
-  id = admin.send(Server.schedule.add(details))
-  _ = admin.send(Server.schedule.update(id, Edit.of(details, MatchDetails {
-    ..details,
-    room: "Gym",
-  })))
-
+  (id, next_id) =
+    (admin.send(Server.schedule.add(details)), admin.send(Server.schedule.add(details)))
+  moved = MatchDetails { ..details, room: "Gym" }
+  _ = admin.send(Server.schedule.update(next_id, Edit.of(details, moved)))
   admin.send(Server.rosters.add(rivals_id, "Rival"))
   official.send(Server.officiating.start(id))
   coach.send(Server.rosters.add(team_id, "Late"))
   official.send(
     Server.officiating.seat_late_arrival(id, team_id, quizzer_id(coach, team_id, "Late"))
   )
-  official.send(Server.officiating.record(id, Seen.of(3), answer_of("Abby+")))
-  official.send(Server.officiating.record(id, Seen.of(4), none))
-  official.send(Server.officiating.take_back(id, Seen.of(5)))
-  coach.send(Server.officiating.challenge(id, Seen.of(6), "It was incomplete."))
-  official.send(Server.officiating.decide(id, Seen.of(7), :stands, ""))
-  official.send(Server.officiating.finish(id, Seen.of(8)))
+  official.send(Server.officiating.record(id, Seen.of(2), answer_of("Abby+")))
+  official.send(Server.officiating.record(id, Seen.of(3), none))
+  official.send(Server.officiating.take_back(id, Seen.of(4)))
+  coach.send(Server.officiating.challenge(id, Seen.of(5), "It was incomplete."))
+  official.send(Server.officiating.decide(id, Seen.of(6), :stands, ""))
+  official.send(Server.officiating.finish(id, Seen.of(7)))
 }
