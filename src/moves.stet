@@ -56,6 +56,7 @@ pub fn Sheet.why_not_answer(self, seat: Size) -> Refusal? {
 pub fn Sheet.record(edit self, answer: Answer?) {
   spec was = old self
   spec is_ready = was.phase is :playing and not was.has_open_challenge()
+  claim if succeeds { is_ready and may_answer(was.seats, was.plays, answer) }
 
   // The rules would all hold if every answer were refused, so this says when one is accepted.
   claim if count_asked(was.plays) < was.questions and was.plays.size < max_plays {

@@ -18,11 +18,17 @@ pub data Play { answer: Answer?, challenge: Challenge? = none }
 
 pub fn Play.decision(self) -> Decision? { @challenge?.verdict?.decision }
 
-pub fn Play.is_under_challenge(self) -> Bool { @challenge is not none and @decision() is none }
+pub fn Play.is_under_challenge(self) -> Bool {
+  claim result == (@challenge is some(made) and made.verdict is none)
+
+  @challenge is not none and @decision() is none
+}
 
 // The answer as it counts, after any decision. Every score and retirement is worked out from this
 // and none is saved, so an overturned answer leaves nothing behind.
 pub fn Play.outcome(self) -> Answer? {
+  claim if @decision() is none | some(:stands) { result == @answer }
+
   answer = try @answer
   match @decision() {
     none | some(:stands) => answer

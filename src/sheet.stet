@@ -12,8 +12,8 @@ pub type Phase = scheduled | playing | final
 
 pub type Questions = Int where 1 <= it <= max_questions, "Choose from 1 to 50 questions."
 
-// No sheet can be made, or read from the disk, in which a retired quizzer has answered, or play has
-// gone on past an open challenge.
+// No sheet can be made, or read from the disk, in which a quizzer has two seats, a retired one has
+// answered, or play has gone on past an open challenge.
 pub data Sheet {
   team_ids: List<Text>,
   questions: Questions,
@@ -22,6 +22,9 @@ pub data Sheet {
   plays: List<Play> = [],
 }
   where (phase != :scheduled or (seats.is_empty() and plays.is_empty()))
+    and every i in 0..seats.size {
+      every j in 0..i { seats[i].quizzer_id != seats[j].quizzer_id }
+    }
     and every i in 0..plays.size { may_answer(seats, plays[..i], plays[i].answer) }
     and every i in 0..plays.size - 1 { not plays[i].is_under_challenge() }
 
