@@ -34,6 +34,8 @@ pub fn Sheet.start(edit self, seats: [Seat]) {
 pub fn Sheet.seat_late_arrival(edit self, take seat: Seat) {
   check(why_not_playing(@phase))
   if @is_seated(seat.quizzer_id) { check(:already_seated) }
+
+  // allow(slow-guard): a sheet has at most 60 seats.
   @seats.push(seat)
 }
 
