@@ -67,6 +67,26 @@ test "overturning a retirement, with honors or without, brings the quizzer back"
   })
 }
 
+test "the quizmaster is told of a retirement either way, and overturning can bring a bonus" {
+  play(() => {
+    league = new_league()
+    id = started(league, "Eli+ Eli- Eli+ Eli- Eli+ Eli-")
+    (coach, quizmaster, desk) = screens(league, id)
+    coach.click("Challenge question 6")
+    expect becomes_true(5s, () => quizmaster.is_visible("Eli is wrong, and is out of the match."))
+    expect quizmaster.is_visible("Eli is right, 20 points, and retires with honors.")
+    decide(quizmaster, "Overturn it")
+    expect shown_seats(coach, 1)[0] == "Eli Honors 4/2"
+
+    for name in ["Abby", "Ben", "Caleb"] { rule(desk, name, "Right") }
+    rule(desk, "Dina", "Wrong")
+    expect becomes_true(5s, () => coach.is_visible("Challenge question 10"))
+    coach.click("Challenge question 10")
+    decide(quizmaster, "Overturn it")
+    expect shown_scores(coach) == ["100", "80"] and coach.is_visible("Bench bonus +20")
+  })
+}
+
 test "a ruling that stands is kept, and a question that's thrown out is asked again" {
   play(() => {
     league = new_league()

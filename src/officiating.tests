@@ -10,8 +10,8 @@ import ./schedule { MatchDetails }
 
 with scenarios
 
-// The league's quizzers, by seat.
-pub const bench_order: List<Text> = ["Abby", "Ben", "Caleb", "Dina", "Eli", "Faith", "Gabe"]
+// The league's quizzers, by seat. Hope is for a scene that adds a third team.
+pub const bench_order: List<Text> = ["Abby", "Ben", "Caleb", "Dina", "Eli", "Faith", "Gabe", "Hope"]
 
 // Reads "Abby+" as a right answer, "Abby-" as a wrong one, and "none" as no answer.
 pub fn answer_of(word: Str) -> Answer? {

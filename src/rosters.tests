@@ -62,6 +62,17 @@ test "a roster refuses a second quizzer with the same name, and a twenty-first" 
   })
 }
 
+test "a quizzer who has been renamed isn't removed from a screen that's out of date" {
+  play(() => {
+    (cora, team_id) = coach_with_team("cora")
+    cora.send(Server.rosters.add(team_id, "Abby"))
+    id = quizzer_id(cora, team_id, "Abby")
+    _ = signed_in("admin").send(Server.rosters.rename(id, team_id, Edit.of("Abby", "Anna")))
+    expect cora.send(Server.rosters.remove(id, team_id, Seen.of("Abby"))) fails e
+      and e.code == "changed_elsewhere"
+  })
+}
+
 test "a stranger can't read a roster, and only its present coach or an organizer changes it" {
   play(() => {
     ((cora, team_id), (cal, cal_id)) = (coach_with_team("cora"), invited("cal"))

@@ -77,6 +77,21 @@ test "a match needs two or three different teams that exist" {
   })
 }
 
+test "someone who has been disabled can't be named as either official" {
+  play(() => {
+    league = new_league()
+    (id, (_, left_id)) = (league.schedule(), people.invited("lee"))
+    league.admin.send(Server.people.set_disabled(left_id, true))
+    for (field, details) in [
+      ("quizmaster_id", MatchDetails { ..league.details, quizmaster_id: left_id }),
+      ("scorekeeper_id", MatchDetails { ..league.details, scorekeeper_id: left_id }),
+    ] {
+      expect league.schedule(details) fails e and e.field == field
+      expect league.reschedule(id, details) fails e and e.field == field
+    }
+  })
+}
+
 test "nobody is an official of a match in which they coach, whichever they were first" {
   play(() => {
     league = new_league()

@@ -4,7 +4,9 @@ import server/scenarios
 import ./league { League, day, new_league }
 import ./main { play }
 import ./officiating { started }
+import ./rosters
 import ./schedule { MatchDetails }
+import ./teams { add_team }
 
 with scenarios, test_tabs
 
@@ -47,6 +49,23 @@ test "the standings count final matches only, and put wins before points" {
     expect rows(tab, "teams", 8) == ["1 Lions 2 0 0 90 1 1", "2 Eagles 0 0 2 20 0 0"]
     tab.type("From", "2027-02-08")
     expect tab.is_visible("There are no results from those days.")
+  })
+}
+
+test "of three teams, only those that share the lead have tied, and a tie ranks above points" {
+  play(() => {
+    var league = new_league()
+    rams = add_team(league.admin, "Rams")
+    league.admin.send(Server.rosters.add(rams, "Hope"))
+    league.details.team_ids.push(rams)
+    hold_match(league, "2027-01-09", "Abby+ Eli+")
+    hold_match(league, "2027-01-16", "Eli+ Hope+ Eli+ Hope+ Eli+")
+
+    tab = league.cora.open_tab("/")
+    expect tab.texts(css(".badge")) == ["Won by Lions", "A tie between Eagles and Lions"]
+    tab.click("Standings")
+    expect rows(tab, "teams", 8)
+      == ["1 Lions 1 1 0 80 0 0", "2 Eagles 0 1 1 20 0 0", "3 Rams 0 0 2 40 0 1"]
   })
 }
 
