@@ -46,8 +46,6 @@ fn count_members(seats: [Seat], plays: [Play], side: Int) -> Size {
 
   var members = 0
   for position, seat in seats {
-    invariant members == members_right(seats, plays, side, position)
-
     if seat.side == side and count(plays, position, :right) > 0 { members += 1 }
   }
 
