@@ -22,7 +22,7 @@ Open http://127.0.0.1:8081 and sign in, and the first screen lists what to set u
 - Only an organizer changes a team or arranges a match, and only its coach or an organizer changes a roster.
 
 **Proved of the scoring** (src/scoring_proofs.stet, src/sheet.stet and src/moves.stet):
-- A right answer adds 20 points to its team, or 30 if it's the first from a third or later member. Nothing else adds or takes any.
+- A right answer adds 20 points to its team, or 30 if it's the first from a third or later member. A wrong answer or no answer changes no score, and nor does another team's.
 - A quizzer with four right answers or three wrong ones has any further answer refused, so nobody ever has more. That's also checked whenever a sheet is changed or loaded, as is that no quizzer has two seats.
 - After an answer is overturned, each score and retirement is what it would be had the ruling gone the other way. A question that's thrown out counts for nothing.
 - A sheet that's under way accepts any eligible quizzer's answer, unless a challenge is open, the questions have run out or it's full. It accepts a challenge of any latest ruling that hasn't had one, and a decision on any open challenge.

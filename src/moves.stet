@@ -56,6 +56,7 @@ pub fn Sheet.why_not_answer(self, seat: Size) -> Refusal? {
 
 // `answer` is none if nobody responded.
 pub fn Sheet.record(edit self, answer: Answer?) {
+  claim never panics
   spec was = old self
   spec is_ready = was.phase is :playing and not was.has_open_challenge()
   claim if succeeds { is_ready and may_answer(was.seats, was.plays, answer) }
@@ -95,6 +96,7 @@ pub fn Sheet.why_not_challenge(self) -> Refusal? {
 }
 
 pub fn Sheet.challenge(edit self, coach_id: Str, reason: plays.Remark) {
+  claim never panics
   spec was = old self
   claim succeeds
     == (was.phase is :playing
@@ -113,6 +115,7 @@ pub fn Sheet.why_not_decide(self) -> Refusal? {
 }
 
 pub fn Sheet.decide(edit self, verdict: Verdict) {
+  claim never panics
   spec was = old self
 
   // An open challenge can always be decided, so it can't hold a match up for good.

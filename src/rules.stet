@@ -33,7 +33,7 @@ pub State is saved_state.Stored {
       match (old_match, new_match) {
         (some(was), some(now)) => is_organizer or match_rules.is_arranged_alike(was, now)
         (some(was), none) => is_organizer and not was.sheet.has_open_challenge()
-        (none, some(now)) => is_organizer and now.sheet.plays.is_empty()
+        (none, some(now)) => is_organizer and now.sheet.phase is :scheduled
         (none, none) => true
       }
     })

@@ -80,11 +80,16 @@ test "only its coach or an organizer can change a roster" {
 
 test "only an organizer can arrange a match" {
   usurped = Match { ..match_with(sheet_after([])), quizmaster_id: "sam" }
-  expect is_allowed("bo", organizer, current => current.matches.put(each("match", "new"), usurped))
-  expect not is_allowed("sam", current => current.matches.put(each("match", "new"), usurped))
+  expect is_allowed("bo", organizer, current => current.matches.put("match", usurped))
+  expect not is_allowed("sam", current => current.matches.put("match", usurped))
+
+  fresh = match_with(Sheet { team_ids: ["eagles", "lions"], questions: 20 })
+  expect is_allowed("bo", organizer, current => current.matches.put("new", fresh))
+  expect not is_allowed("sam", current => current.matches.put("new", fresh))
   expect not is_allowed("quinn", current => current.matches.remove("match"))
 
-  (rigged, open) = (match_with(with_plays([right(0)])), with_plays([challenged(right(0))]))
+  rigged = match_with(each(with_plays([right(0)]), with_plays([], :final)))
+  open = with_plays([challenged(right(0))])
   expect not is_allowed("bo", organizer, current => current.matches.put("new", rigged))
   expect not is_allowed("bo", organizer, open, current => current.matches.remove("match"))
 }
