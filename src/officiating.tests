@@ -82,9 +82,9 @@ test "a challenge from a screen that's behind doesn't land on a later ruling" {
 
 test "of an answer and two challenges that are sent at once, just one is accepted" {
   play(() => {
+    league = new_league()
+    id = started(league, "Abby+")
     simulate(only: [], () => {
-      league = new_league()
-      id = started(league, "Abby+")
       challenging = Server.officiating.challenge(id, Seen.of(2), "")
       recording = Server.officiating.record(id, Seen.of(2), answer_of("Eli+"))
       racers = [(league.sam, recording), (league.cora, challenging), (league.cal, challenging)]
