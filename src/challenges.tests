@@ -1,10 +1,11 @@
 // Scenes in which a coach challenges and the quizmaster decides, each on their own screen.
+import calls { Seen }
 import test_tabs { BrowserTab, css }
 import server/scenarios { becomes_true, wait }
 import ./board { shown_scores, shown_seats }
 import ./league { League, new_league }
 import ./main { play }
-import ./officiating { started }
+import ./officiating { answer_of, started }
 import ./schedule { MatchDetails }
 import ./scorekeeping { rule }
 
@@ -134,6 +135,25 @@ test "a challenge that's overtaken by the next answer is refused, and the coach 
     )
     expect becomes_true(10s, () => coach.is_visible("Challenge question 2"))
       and coach.value("Reason") == ""
+  })
+}
+
+test "a decision that arrives late doesn't land on the next challenge" {
+  play(() => {
+    league = new_league()
+    id = started(league, "Abby+")
+    league.cal.send(Server.officiating.challenge(id, Seen.of(2), ""))
+    quizmaster = league.quinn.open_tab("/matches/{id}")
+    quizmaster.click("Overturn it")
+    quizmaster.set_network(:late_request(2s))
+    quizmaster.click("Decide")
+
+    league.quinn.send(Server.officiating.decide(id, Seen.of(3), :stands, ""))
+    league.sam.send(Server.officiating.record(id, Seen.of(4), answer_of("Eli+")))
+    league.cora.send(Server.officiating.challenge(id, Seen.of(5), ""))
+    wait(10s)
+    summary = league.cal.send(Server.board.of_match(id)).summary
+    expect summary.has_open_challenge and summary.sides.map(side => side.score) == [20, 20]
   })
 }
 

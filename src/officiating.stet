@@ -57,12 +57,16 @@ export mutation record(
   revision: Seen<Int>,
   answer: Answer?,
 ) {
+  claim if succeeds { is_up_to_date(old db, id, revision) }
+
   var current = access.match_to_play(db, access.author(tx), id, :record)
   current.sheet.record(answer)
   save_if_seen(edit db, id, current, revision)
 }
 
 export mutation take_back(edit db: State, edit tx: Tx, id: Text, revision: Seen<Int>) {
+  claim if succeeds { is_up_to_date(old db, id, revision) }
+
   var current = access.match_to_play(db, access.author(tx), id, :take_back)
   current.sheet.take_back()
   save_if_seen(edit db, id, current, revision)
@@ -75,6 +79,8 @@ export mutation challenge(
   revision: Seen<Int>,
   reason: Remark,
 ) {
+  claim if succeeds { is_up_to_date(old db, id, revision) }
+
   var current = access.match_to_play(db, access.author(tx), id, :challenge)
   current.sheet.challenge(tx.user_id, reason)
   save_if_seen(edit db, id, current, revision)
@@ -88,15 +94,25 @@ export mutation decide(
   decision: Decision,
   note: Remark,
 ) {
+  claim if succeeds { is_up_to_date(old db, id, revision) }
+
   var current = access.match_to_play(db, access.author(tx), id, :decide)
   current.sheet.decide(Verdict { decision, quizmaster_id: tx.user_id, note })
   save_if_seen(edit db, id, current, revision)
 }
 
 export mutation finish(edit db: State, edit tx: Tx, id: Text, revision: Seen<Int>) {
+  claim if succeeds { is_up_to_date(old db, id, revision) }
+
   var current = access.match_to_play(db, access.author(tx), id, :finish)
   current.sheet.finish()
   save_if_seen(edit db, id, current, revision)
+}
+
+// Every change to a match raises its revision (rules.stet), so this one hasn't changed since it was
+// seen.
+spec fn is_up_to_date(db: State, id: Str, seen: Seen<Int>) -> Bool {
+  db.matches.row(id)?.revision == seen.value
 }
 
 // This comes after the step is tried, since the sheet's own reason for refusing it says more.

@@ -7,6 +7,7 @@ import ./matches { MatchSummary }
 import ./people { id_of, invited }
 import ./rosters { quizzer_id }
 import ./schedule { MatchDetails }
+import ./board
 
 with scenarios
 
@@ -77,6 +78,35 @@ test "a challenge from a screen that's behind doesn't land on a later ruling" {
     league.sam.send(Server.officiating.record(id, Seen.of(3), answer_of("Eli+")))
     expect league.cal.send(Server.officiating.challenge(id, Seen.of(2), "")) fails e
       and e.message.contains("changed just before you pressed")
+  })
+}
+
+// Each step could be taken just as well at another revision, so only that can be why it's refused.
+test "each step is refused at any revision but the match's own, and then saves nothing" {
+  play(() => {
+    league = new_league()
+    League { cal, quinn, sam, .. } = league
+    id = started(league, "Abby+")
+    for earlier, step in [access.Step.record, :take_back, :challenge, :decide, :finish] {
+      (current, shown) = (earlier + 2, cal.send(Server.board.of_match(id)))
+      for revision in [0, current - 1, current + 1, current] {
+        seen = Seen.of(revision)
+        (person, call) = match step {
+          :record => (sam, Server.officiating.record(id, seen, answer_of("Eli+")))
+          :take_back => (sam, Server.officiating.take_back(id, seen))
+          :challenge => (cal, Server.officiating.challenge(id, seen, ""))
+          :decide => (quinn, Server.officiating.decide(id, seen, :overturned, ""))
+          else => (quinn, Server.officiating.finish(id, seen))
+        }
+
+        if revision == current {
+          person.send(call)
+        } else {
+          expect person.send(call) fails e and e.code == "changed_elsewhere"
+          expect cal.send(Server.board.of_match(id)) == shown
+        }
+      }
+    }
   })
 }
 

@@ -42,6 +42,11 @@ pub State is saved_state.Stored {
       tx.keeps_rule("only an organizer can arrange a match", arranged_by_organizer)
     proved require kept_arranged_by_organizer
 
+    revision_rises = all_edits(before, after, (was, now) => now.revision > was.revision)
+    kept_revision_rises =
+      tx.keeps_rule("every change to a match raises its revision", revision_rises)
+    proved require kept_revision_rises
+
     recorded_by_scorekeeper = all_edits(before, after, (was, now) => {
       was.scorekeeper_id == tx.user_id or has_same_answers(was.sheet, now.sheet)
     })

@@ -92,6 +92,8 @@ fn blank_sheet(db: State, details: MatchDetails) -> Sheet {
 }
 
 export mutation delete(_: Staff, edit db: State, edit tx: Tx, id: Text, revision: Seen<Int>) {
+  claim if succeeds { (old db).matches.row(id)?.revision == revision.value }
+
   saved = access.match_to_arrange(db, access.author(tx), id)
   revision.check_unchanged(saved.revision)
   if saved.sheet.has_open_challenge() {

@@ -1,10 +1,11 @@
 // Scenes at the scorekeeper's desk.
+import calls { Seen }
 import test_tabs { BrowserTab, css }
 import server/scenarios { becomes_true, wait }
 import ./board { shown_scores, shown_seats }
 import ./league { new_league }
 import ./main { play }
-import ./officiating { started }
+import ./officiating { answer_of, started }
 import ./rosters { quizzer_id }
 import ./schedule { MatchDetails }
 import ./teams { add_team }
@@ -76,6 +77,20 @@ test "taking back a slip takes its bonus with it" {
     expect tab.is_visible("Take back question 3?")
     tab.click("Take it back")
     expect shown_scores(tab) == ["40", "0"] and tab.is_visible("Question 3 of 20")
+  })
+}
+
+test "an answer that's recorded while the scorekeeper is asked to confirm isn't taken back" {
+  play(() => {
+    league = new_league()
+    id = started(league, "Abby+")
+    tab = league.sam.open_tab("/matches/{id}")
+    tab.click("Take back")
+    league.sam.send(Server.officiating.record(id, Seen.of(2), answer_of("Eli+")))
+    expect becomes_true(5s, () => shown_scores(tab) == ["20", "20"])
+    tab.click("Take it back")
+    expect tab.has_text(css("body"), "The match changed just before you pressed")
+    expect shown_scores(tab) == ["20", "20"]
   })
 }
 

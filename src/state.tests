@@ -15,10 +15,11 @@ fn sample_state(played: Sheet) -> State {
   var sample = State {}
   sample.teams.insert("eagles", eagles())
   sample.teams.insert("lions", Team { name: "Lions", church: "", coach_id: none })
-  sample.matches.insert("match", match_with(played))
+  sample.matches.insert("match", Match { ..match_with(played), revision: 4 })
   sample
 }
 
+// The sample's match, as it is after one more change.
 fn match_with(played: Sheet) -> Match {
   Match {
     title: "Round 1",
@@ -28,7 +29,7 @@ fn match_with(played: Sheet) -> Match {
     quizmaster_id: "quinn",
     scorekeeper_id: "sam",
     sheet: played,
-    revision: 0,
+    revision: 5,
   }
 }
 
@@ -92,6 +93,15 @@ test "only an organizer can arrange a match" {
   open = with_plays([challenged(right(0))])
   expect not is_allowed("bo", organizer, current => current.matches.put("new", rigged))
   expect not is_allowed("bo", organizer, open, current => current.matches.remove("match"))
+}
+
+test "every change to a match raises its revision" {
+  revision = each(3, 4, 5)
+  moved = Match { ..match_with(sheet_after([])), room: "Gym", revision }
+  answered = Match { ..match_with(with_plays([right(0)])), revision }
+  changed = each(moved, answered)
+  expect is_allowed("sam", organizer, current => current.matches.put("match", changed))
+    == (revision == 5)
 }
 
 test "only the scorekeeper records answers" {
