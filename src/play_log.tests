@@ -84,6 +84,8 @@ test "any match is refereed and scored as it would be by hand" (
       expect played.scores() == paper.totals.scores
     }
 
+    expect scoring.count(played.plays, seat, :right) == paper.totals.right[seat]
+    expect scoring.count(played.plays, seat, :wrong) == paper.totals.wrong[seat]
     expect paper.totals.is_retired(seat) == (scoring.status(played.plays, seat) != :eligible)
   }
 

@@ -16,7 +16,15 @@ pub data Challenge { coach_id: Text, reason: Remark, verdict: Verdict? = none }
 // One question. `answer` is none if nobody responded, and keeps the ruling as it was first made.
 pub data Play { answer: Answer?, challenge: Challenge? = none }
 
-pub fn Play.decision(self) -> Decision? { @challenge?.verdict?.decision }
+pub fn Play.decision(self) -> Decision? {
+  claim if @challenge is some(made) and made.verdict is some(verdict) {
+    result == verdict.decision
+  } else {
+    result is none
+  }
+
+  @challenge?.verdict?.decision
+}
 
 pub fn Play.is_under_challenge(self) -> Bool {
   claim result == (@challenge is some(made) and made.verdict is none)

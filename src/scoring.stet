@@ -3,7 +3,7 @@ import ../share/rulebook {
   members_before_bonus, points_for_bonus, points_for_right, rights_for_honors, wrongs_to_go_out,
 }
 import ./plays { Answer, Play, Ruling }
-import ./scoring_proofs { members_right }
+import ./scoring_proofs { counts_as, members_right }
 
 // A quizzer's place in a match. `side` is their team's position among the match's teams.
 pub data Seat { quizzer_id: Text, side: Size }
@@ -13,12 +13,16 @@ pub type Status = eligible | honors | out
 
 // How many of this seat's answers count as `ruling`.
 pub fn count(plays: [Play], seat: Int, ruling: Ruling) -> Size {
+  claim never panics
+  claim result == plays.count(play => counts_as(play, seat, ruling))
+
   plays.count(
     play => play.outcome() is some(answer) and answer.seat == seat and answer.ruling == ruling
   )
 }
 
 pub fn status(plays: [Play], seat: Int) -> Status {
+  claim never panics
   claim (result is :honors) == (count(plays, seat, :right) >= 4)
   claim (result is :eligible) == (count(plays, seat, :right) < 4 and count(plays, seat, :wrong) < 3)
 

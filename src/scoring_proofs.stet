@@ -1,7 +1,24 @@
 // What's proved about scores. The numbers are written out here, so that a slip in the rulebook or
 // in scoring.stet can't change both a rule and its claim.
-import ./plays { Answer, Play }
+import ./plays { Answer, Play, Ruling }
 import ./scoring { Seat, count, earns_bonus, status, tally }
+
+// Whether a play counts as `ruling` for this seat. It reads only what's written on the sheet, and
+// calls none of the code.
+pub spec fn counts_as(play: Play, seat: Int, ruling: Ruling) -> Bool {
+  answer = play.answer else return false
+  answer.seat == seat and match play.challenge?.verdict?.decision {
+    none | some(:stands) => answer.ruling == ruling
+    some(:overturned) => answer.ruling != ruling
+    some(:thrown_out) => false
+  }
+}
+
+// Until a question has been asked, no team has a point and no quizzer is retired.
+pub proof fn starts_from_nothing(seats: [Seat], plays: [Play], side: Int, seat: Int) {
+  require plays.is_empty()
+  claim tally(seats, plays, side).score() == 0 and status(plays, seat) is :eligible
+}
 
 // How many of a team's quizzers in the first `end` seats have a right answer.
 pub spec fn members_right(seats: [Seat], plays: [Play], side: Int, end: Int) -> Int {

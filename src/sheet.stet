@@ -37,27 +37,51 @@ fn may_answer(seats: [Seat], earlier: [Play], given: Answer?) -> Bool {
 pub fn Sheet.tally(self, side: Int) -> Tally { scoring.tally(@seats, @plays, side) }
 
 pub fn Sheet.scores(self) -> List<Int> {
+  claim result.size == @team_ids.size
+  claim every side, score in result { score == @tally(side).score() }
+
   List.filled_by(@team_ids.size, side => @tally(side).score())
 }
 
 // Whether no team has more points than this one.
-pub fn Sheet.leads(self, side: Int) -> Bool { @tally(side).score() == @scores().max() }
+pub fn Sheet.leads(self, side: Int) -> Bool {
+  claim if 0 <= side < @team_ids.size {
+    result == every other in 0..@team_ids.size { @tally(other).score() <= @tally(side).score() }
+  }
+
+  @tally(side).score() == @scores().max()
+}
 
 pub fn Sheet.is_tied(self) -> Bool {
+  claim result == any side in 0..@team_ids.size {
+    any other in 0..side { @leads(side) and @leads(other) }
+  }
+
   scores = @scores()
   best = scores.max()
   scores.count(score => score == best) > 1
 }
 
 // A question that was thrown out is replaced, so it doesn't count.
-pub fn count_asked(plays: [Play]) -> Size { plays.count(play => play.decision() != :thrown_out) }
+pub fn count_asked(plays: [Play]) -> Size {
+  claim result == plays.size - plays.count(play => play.decision() == :thrown_out)
+
+  plays.count(play => play.decision() != :thrown_out)
+}
 
 // From then on, only tie-breakers may be asked.
 pub fn Sheet.has_asked_all(self) -> Bool { count_asked(@plays) >= @questions }
 
-pub fn Sheet.has_open_challenge(self) -> Bool { @plays.any(play => play.is_under_challenge()) }
+pub fn Sheet.has_open_challenge(self) -> Bool {
+  // The rules and the moves both call this, so only this claim would notice a mistake in it.
+  claim result == any play in @plays { play.challenge is some(made) and made.verdict is none }
+
+  @plays.any(play => play.is_under_challenge())
+}
 
 pub fn Sheet.is_seated(self, quizzer_id: Str) -> Bool {
+  claim result == any seat in @seats { seat.quizzer_id == quizzer_id }
+
   @seats.any(seat => seat.quizzer_id == quizzer_id)
 }
 
