@@ -21,6 +21,11 @@ fn Sheet.why_halted(self) -> Refusal? {
 // ## Seating
 
 pub fn Sheet.start(edit self, seats: [Seat]) {
+  spec was = old self
+  claim succeeds == move_specs.can_start(was, seats)
+  claim if fails { self == was } else { self == Sheet { ..was, phase: :playing, seats: @seats } }
+  claim if succeeds { @seats == seats and @plays.is_empty() }
+
   if @phase != :scheduled { check(:already_started) }
   for side in 0..@team_ids.size {
     if not seats.any(seat => seat.side == side) { check(:empty_bench) }
@@ -32,6 +37,12 @@ pub fn Sheet.start(edit self, seats: [Seat]) {
 
 // A quizzer has one seat, so a retired one can't come back in another.
 pub fn Sheet.seat_late_arrival(edit self, take seat: Seat) {
+  claim never panics
+  spec was = old self
+  claim succeeds == move_specs.can_seat(was, seat.quizzer_id)
+  claim if fails { self == was } else { @seats == was.seats + [seat] }
+  claim self == Sheet { ..was, seats: @seats }
+
   check(why_not_playing(@phase))
   if @is_seated(seat.quizzer_id) { check(:already_seated) }
 
@@ -60,15 +71,9 @@ pub fn Sheet.record(edit self, answer: Answer?) {
   spec was = old self
   spec is_ready = was.phase is :playing and not was.has_open_challenge()
   claim if succeeds { is_ready and may_answer(was.seats, was.plays, answer) }
-
-  // The rules would all hold if every answer were refused, so this says when one is accepted.
-  claim if count_asked(was.plays) < was.questions and was.plays.size < max_plays {
-    succeeds == (is_ready and may_answer(was.seats, was.plays, answer))
-  }
-
-  claim if succeeds {
-    self == Sheet { ..was, plays: @plays } and @plays == was.plays + [Play { answer }]
-  }
+  claim succeeds == move_specs.can_record(was, answer)
+  claim if fails { self == was } else { @plays == was.plays + [Play { answer }] }
+  claim self == Sheet { ..was, plays: @plays }
 
   check(if answer is some(given) { @why_not_answer(given.seat) } else { @why_not_ask() })
 
@@ -84,6 +89,12 @@ pub fn Sheet.why_not_take_back(self) -> Refusal? {
 }
 
 pub fn Sheet.take_back(edit self) {
+  claim never panics
+  spec was = old self
+  claim succeeds == move_specs.can_take_back(was)
+  claim if fails { self == was } else { @plays == was.plays[..was.plays.size - 1] }
+  claim self == Sheet { ..was, plays: @plays }
+
   check(@why_not_take_back())
   _ = @plays.pop()
 }
@@ -98,11 +109,8 @@ pub fn Sheet.why_not_challenge(self) -> Refusal? {
 pub fn Sheet.challenge(edit self, coach_id: Str, reason: plays.Remark) {
   claim never panics
   spec was = old self
-  claim succeeds
-    == (was.phase is :playing
-      and was.plays.last() is some(latest)
-      and latest.answer is not none
-      and latest.challenge is none)
+  claim succeeds == move_specs.can_challenge(was)
+  claim if fails { self == was } else { move_specs.adds_challenge(was, self, coach_id, reason) }
   claim if succeeds { @has_open_challenge() }
 
   check(@why_not_challenge())
@@ -117,9 +125,8 @@ pub fn Sheet.why_not_decide(self) -> Refusal? {
 pub fn Sheet.decide(edit self, verdict: Verdict) {
   claim never panics
   spec was = old self
-
-  // An open challenge can always be decided, so it can't hold a match up for good.
-  claim succeeds == (was.phase is :playing and was.has_open_challenge())
+  claim succeeds == move_specs.can_decide(was)
+  claim if fails { self == was } else { move_specs.adds_verdict(was, self, verdict) }
   claim if succeeds {
     not @has_open_challenge() and @plays.last()?.decision() == verdict.decision
   }
@@ -138,6 +145,11 @@ pub fn Sheet.why_not_finish(self) -> Refusal? {
 }
 
 pub fn Sheet.finish(edit self) {
+  claim never panics
+  spec was = old self
+  claim succeeds == move_specs.can_finish(was)
+  claim if fails { self == was } else { self == Sheet { ..was, phase: :final } }
+
   check(@why_not_finish())
   @phase = :final
 }

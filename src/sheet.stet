@@ -4,6 +4,7 @@ part moves
 
 import calls
 import ../share/rulebook { max_plays, max_questions }
+import ./move_specs
 import ./plays { Answer, Challenge, Play, Verdict }
 import ./refusals { Refusal }
 import ./scoring { Seat, Tally }

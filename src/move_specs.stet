@@ -1,0 +1,76 @@
+// What the claims say of each step of a match. These are written from NOTES.md, and don't use
+// moves.stet or the rulebook.
+import ./plays { Answer, Challenge, Remark, Verdict }
+import ./scoring { Seat, count }
+import ./sheet { Sheet, count_asked }
+
+// ## When a step is accepted
+// The rules would all hold if every step were refused, so these say exactly when one isn't.
+
+pub spec fn can_start(played: Sheet, seats: [Seat]) -> Bool {
+  played.phase is :scheduled and every side in 0..played.team_ids.size {
+    any seat in seats { seat.side == side }
+  }
+}
+
+pub spec fn can_seat(played: Sheet, quizzer_id: Str) -> Bool {
+  played.phase is :playing and every seat in played.seats { seat.quizzer_id != quizzer_id }
+}
+
+// After the last question there are only tie-breakers, for the teams that share the lead.
+pub spec fn can_record(played: Sheet, given: Answer?) -> Bool {
+  is_extra = count_asked(played.plays) >= played.questions
+  if played.phase != :playing or played.has_open_challenge() { return false }
+  if played.plays.size >= 200 or (is_extra and not played.is_tied()) { return false }
+
+  answer = given else return true
+  answer.seat < played.seats.size
+    and count(played.plays, answer.seat, :right) < 4
+    and count(played.plays, answer.seat, :wrong) < 3
+    and (not is_extra or played.leads(played.seats[answer.seat].side))
+}
+
+pub spec fn can_take_back(played: Sheet) -> Bool {
+  played.phase is :playing and played.plays.last() is some(latest) and latest.challenge is none
+}
+
+pub spec fn can_challenge(played: Sheet) -> Bool {
+  played.phase is :playing
+    and played.plays.last() is some(latest)
+    and latest.answer is not none
+    and latest.challenge is none
+}
+
+// An open challenge can always be decided, so it can't hold a match up for good.
+pub spec fn can_decide(played: Sheet) -> Bool {
+  played.phase is :playing and played.has_open_challenge()
+}
+
+pub spec fn can_finish(played: Sheet) -> Bool {
+  played.phase is :playing and not played.has_open_challenge() and count_asked(played.plays) > 0
+}
+
+// ## What a challenge and its decision write
+
+pub spec fn adds_challenge(was: Sheet, now: Sheet, coach_id: Str, reason: Remark) -> Bool {
+  keeps_all_but_latest_challenge(was, now)
+    and now.plays.last()?.challenge is some(made)
+    and made.coach_id == coach_id
+    and made.reason == reason
+    and made.verdict is none
+}
+
+pub spec fn adds_verdict(was: Sheet, now: Sheet, verdict: Verdict) -> Bool {
+  keeps_all_but_latest_challenge(was, now)
+    and was.plays.last()?.challenge is some(open)
+    and now.plays.last()?.challenge == Challenge { ..open, verdict }
+}
+
+spec fn keeps_all_but_latest_challenge(was: Sheet, now: Sheet) -> Bool {
+  latest = was.plays.size - 1
+  (now.team_ids, now.questions, now.phase) == (was.team_ids, was.questions, was.phase)
+    and now.seats == was.seats
+    and now.plays.size == was.plays.size > 0
+    and now.plays[..latest] == was.plays[..latest]
+    and now.plays[latest].answer == was.plays[latest].answer
+}
