@@ -11,33 +11,78 @@ pub fn is_arranged_alike(was: Match, now: Match) -> Bool {
     and (was.sheet.team_ids, was.sheet.questions) == (now.sheet.team_ids, now.sheet.questions)
 }
 
+// Whether a match that had started still has its teams, its length and two officials.
+pub fn keeps_its_terms(was: Match, now: Match) -> Bool {
+  was.sheet.phase is :scheduled
+    or (now.sheet.phase != :scheduled
+      and (was.sheet.team_ids, was.sheet.questions) == (now.sheet.team_ids, now.sheet.questions)
+      and (was.quizmaster_id is none or now.quizmaster_id is not none)
+      and (was.scorekeeper_id is none or now.scorekeeper_id is not none))
+}
+
+// Whether the match hasn't just started, or did so with both officials and nobody's bench empty.
+pub fn starts_ready(was: Match, now: Match) -> Bool {
+  if was.sheet.phase != :scheduled or now.sheet.phase is :scheduled { return true }
+  now.sheet.phase is :playing
+    and now.sheet.plays.is_empty()
+    and now.quizmaster_id is not none
+    and now.scorekeeper_id is not none
+    and every side in 0..now.sheet.team_ids.size { now.sheet.seats.any(seat => seat.side == side) }
+}
+
+// Whether the match has just started, or has gained a seat.
+pub fn has_new_seating(was: Sheet, now: Sheet) -> Bool {
+  (was.phase is :scheduled and now.phase != :scheduled) or now.seats.size != was.seats.size
+}
+
 // Whether the same answers are on both sheets, whatever has been challenged or decided.
 pub fn has_same_answers(was: Sheet, now: Sheet) -> Bool {
   was.plays.size == now.plays.size
     and every i in 0..now.plays.size { now.plays[i].answer == was.plays[i].answer }
 }
 
-// Whether every challenge that's new is of the play that was the latest, and is made by a coach.
-pub fn challenges_are_in_order(was: Sheet, now: Sheet, is_coach: Bool) -> Bool {
+// Whether the answers are the same, apart from one that was added at the end or taken from it.
+pub fn keeps_earlier_answers(was: Sheet, now: Sheet) -> Bool {
+  was.plays.size - 1 <= now.plays.size <= was.plays.size + 1
+    and every i in 0..min(was.plays.size, now.plays.size) {
+      now.plays[i].answer == was.plays[i].answer
+    }
+}
+
+// Whether every challenge that's new is of the ruling that was the latest, and is made by a coach
+// in their own name.
+pub fn challenges_are_in_order(was: Sheet, now: Sheet, user_id: Str, is_coach: Bool) -> Bool {
   every i in 0..now.plays.size {
-    is_new = now.plays[i].challenge is not none and was.plays.get(i)?.challenge is none
-    not is_new or (is_coach and i == was.plays.size - 1)
+    if now.plays[i].challenge is some(made) and was.plays.get(i)?.challenge is none {
+      is_coach
+        and made.coach_id == user_id
+        and i == was.plays.size - 1
+        and was.plays[i].answer is not none
+    } else {
+      true
+    }
   }
 }
 
-// Whether any challenge has been decided that hadn't been.
-pub fn has_new_decision(was: Sheet, now: Sheet) -> Bool {
-  any i in 0..now.plays.size { now.plays[i].decision() != was.plays.get(i)?.decision() }
+// Whether every decision that's new is made by the quizmaster, in their own name.
+pub fn decisions_are_in_order(was: Sheet, now: Sheet, user_id: Str, is_quizmaster: Bool) -> Bool {
+  every i in 0..now.plays.size {
+    verdict = now.plays[i].challenge?.verdict
+    verdict == was.plays.get(i)?.challenge?.verdict
+      or (is_quizmaster and verdict?.quizmaster_id == user_id)
+  }
 }
 
-// Whether every challenge is still there, and every play that had been decided is just as it was.
+// Whether every challenge is still there as it was made, and every play that had been decided is
+// just as it was.
 pub fn keeps_challenges(was: Sheet, now: Sheet) -> Bool {
   every i in 0..was.plays.size { keeps_challenge(was.plays[i], now.plays.get(i)) }
 }
 
 fn keeps_challenge(was: Play, now: Play?) -> Bool {
   if was.decision() is not none { return now == was }
-  was.challenge is none or now?.challenge is not none
+  made = was.challenge else return true
+  now?.challenge is some(kept) and (kept.coach_id, kept.reason) == (made.coach_id, made.reason)
 }
 
 // Whether everyone who was seated still has the same seat, on the same team.

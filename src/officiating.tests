@@ -1,6 +1,6 @@
 import tasks
 import server/scenarios { TestClient, anonymous }
-import ./account { joined }
+import ./account { joined, signed_in }
 import ./league { League, new_league }
 import ./main { play }
 import ./matches { MatchSummary }
@@ -191,5 +191,20 @@ test "only an official seats a late arrival, and only on their own team's bench"
       and e.kind is :not_found
     league.sam.send(seating)
     expect league.quinn.send(seating) fails e and e.code == "already_seated"
+  })
+}
+
+test "an official or a coach who has been sent back to waiting can't take a step" {
+  play(() => {
+    league = new_league()
+    id = started(league, "Abby+")
+    for (name, call) in [
+      ("sam", Server.officiating.record(id, Seen.of(2), none)),
+      ("cal", Server.officiating.challenge(id, Seen.of(2), "")),
+      ("quinn", Server.officiating.finish(id, Seen.of(2))),
+    ] {
+      league.admin.send(Server.people.set_role(id_of(league.admin, name), :waiting))
+      expect signed_in(name).send(call) fails e and e.code == "waiting"
+    }
   })
 }

@@ -29,6 +29,14 @@ pub State is saved_state.Stored {
       tx.keeps_rule("only its coach or an organizer can change a roster", rosters_by_coach)
     proved require kept_rosters_by_coach
 
+    // A coach or an official keeps that title if an admin sends them back to waiting.
+    is_member = tx.role >= Role.member.rank()
+    changed_by_member = rosters.all_changes(before.rosters, (_, _, _) => is_member)
+      and matches.all_changes(before.matches, (_, _, _) => is_member)
+    kept_changed_by_member =
+      tx.keeps_rule("only a member can change a roster or a match", changed_by_member)
+    proved require kept_changed_by_member
+
     arranged_by_organizer = matches.all_changes(before.matches, (_, old_match, new_match) => {
       match (old_match, new_match) {
         (some(was), some(now)) => is_organizer or match_rules.is_arranged_alike(was, now)
@@ -47,6 +55,28 @@ pub State is saved_state.Stored {
       tx.keeps_rule("every change to a match raises its revision", revision_rises)
     proved require kept_revision_rises
 
+    terms_are_fixed = all_edits(before, after, match_rules.keeps_its_terms)
+    kept_terms_are_fixed = tx.keeps_rule(
+      "a match that has started keeps its teams, length and officials",
+      terms_are_fixed,
+    )
+    proved require kept_terms_are_fixed
+
+    starts_ready = all_edits(before, after, match_rules.starts_ready)
+    kept_starts_ready =
+      tx.keeps_rule("a match starts with both officials and a quizzer on each bench", starts_ready)
+    proved require kept_starts_ready
+
+    seated_by_official = all_edits(before, after, (was, now) => {
+      was.quizmaster_id == tx.user_id
+        or was.scorekeeper_id == tx.user_id
+        or not match_rules.has_new_seating(was.sheet, now.sheet)
+    })
+
+    kept_seated_by_official =
+      tx.keeps_rule("only an official starts a match or seats a quizzer", seated_by_official)
+    proved require kept_seated_by_official
+
     recorded_by_scorekeeper = all_edits(before, after, (was, now) => {
       was.scorekeeper_id == tx.user_id or has_same_answers(was.sheet, now.sheet)
     })
@@ -63,8 +93,19 @@ pub State is saved_state.Stored {
       tx.keeps_rule("no answer is recorded while a challenge is open", waits_for_decision)
     proved require kept_waits_for_decision
 
+    one_answer_at_a_time = all_edits(before, after, (was, now) => {
+      match_rules.keeps_earlier_answers(was.sheet, now.sheet)
+    })
+
+    kept_one_answer_at_a_time = tx.keeps_rule(
+      "an answer is only added or taken back, and only at the end",
+      one_answer_at_a_time,
+    )
+    proved require kept_one_answer_at_a_time
+
     challenged_by_coach = all_edits(before, after, (was, now) => {
-      match_rules.challenges_are_in_order(was.sheet, now.sheet, before.coaches_in(tx.user_id, was))
+      is_coach = before.coaches_in(tx.user_id, was)
+      match_rules.challenges_are_in_order(was.sheet, now.sheet, tx.user_id, is_coach)
     })
 
     kept_challenged_by_coach =
@@ -72,7 +113,8 @@ pub State is saved_state.Stored {
     proved require kept_challenged_by_coach
 
     decided_by_quizmaster = all_edits(before, after, (was, now) => {
-      was.quizmaster_id == tx.user_id or not match_rules.has_new_decision(was.sheet, now.sheet)
+      is_quizmaster = was.quizmaster_id == tx.user_id
+      match_rules.decisions_are_in_order(was.sheet, now.sheet, tx.user_id, is_quizmaster)
     })
 
     kept_decided_by_quizmaster =
@@ -85,7 +127,7 @@ pub State is saved_state.Stored {
     })
 
     kept_nothing_undone =
-      tx.keeps_rule("no challenge, decision or seat is taken away", nothing_undone)
+      tx.keeps_rule("no challenge, decision or seat is taken away or rewritten", nothing_undone)
     proved require kept_nothing_undone
 
     final_is_final = all_edits(
@@ -93,7 +135,9 @@ pub State is saved_state.Stored {
       after,
       (was, now) => match (was.sheet.phase, now.sheet.phase) {
         (:final, _) => now == was
-        (_, :final) => was.quizmaster_id == tx.user_id and not now.sheet.has_open_challenge()
+        (_, :final) => was.quizmaster_id == tx.user_id
+          and not was.sheet.has_open_challenge()
+          and now.sheet == Sheet { ..was.sheet, phase: :final }
         else => true
       },
     )

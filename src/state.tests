@@ -1,11 +1,13 @@
 // These tests break each rule in `State.rules` on purpose. The mutations never do, so nothing else
-// would notice if a rule were weakened or removed.
+// would notice if a rule were weakened or removed. Each names the rule that it expects to break,
+// since a change that two rules refuse would otherwise hide the loss of one.
 
 import ./league { day }
-import ./plays { Challenge, Play }
-import ./scoring { decided, right, wrong }
+import ./plays { Challenge, Play, Verdict }
+import ./scoring { decided, right, seven_seats, wrong }
 import ./sheet { sheet_after }
 
+const member = Role.member.rank()
 const organizer = Role.organizer.rank()
 
 fn eagles(coach_id: Str = "cora") -> Team { Team { name: "Eagles", church: "", coach_id } }
@@ -33,138 +35,242 @@ fn match_with(played: Sheet) -> Match {
   }
 }
 
-// Returns whether the rules let `user_id` make this edit.
-fn is_allowed(
+// Returns the first rule that `user_id` would break by making this edit, if any.
+fn refusal(
   user_id: Str,
-  role: Int = 0,
+  role: Int = member,
   played: Sheet = sheet_after([]),
   make_edit: fn(edit State),
-) -> Bool {
+) -> Text? {
   before = sample_state(played)
   var after = copy before, tx = saved_state.fake_tx(user_id, Moment.epoch(), role)
   make_edit(edit after)
   saved_state.run_rules(before, after, edit tx)
-  tx.broken_rule is none
+  tx.broken_rule.map(broken => Text(broken.text()))
 }
 
 // Everyone here is an organizer too, which mustn't give them a say in the match.
-fn may_change(user_id: Str, was: Sheet, now: Sheet) -> Bool {
-  is_allowed(user_id, organizer, was, current => current.matches.put("match", match_with(now)))
+fn saving(user_id: Str, was: Sheet, now: Match) -> Text? {
+  refusal(user_id, organizer, was, current => current.matches.put("match", now))
 }
+
+fn changing(user_id: Str, was: Sheet, now: Sheet) -> Text? { saving(user_id, was, match_with(now)) }
+
+fn blank() -> Sheet { Sheet { team_ids: ["eagles", "lions"], questions: 20 } }
 
 fn with_plays(played: [Play], phase: sheet.Phase = :playing) -> Sheet {
   Sheet { ..sheet_after([]), phase, plays: played }
 }
 
-fn challenged(play: Play) -> Play {
-  Play { ..play, challenge: Challenge { coach_id: "cora", reason: "" } }
+fn challenged(play: Play, coach_id: Str = "cora", reason: plays.Remark = "") -> Play {
+  Play { ..play, challenge: Challenge { coach_id, reason } }
+}
+
+fn roster_of(ids: [Text]) -> Private<Roster> {
+  Private("eagles", Roster { quizzers: ids.map(id => Quizzer { id, name: "Abby" }) })
 }
 
 test "only an organizer can set someone else's name" {
-  expect is_allowed("ann", current => current.names.put("ann", "Ann"))
-  expect not is_allowed("bo", current => current.names.put("ann", "Ann"))
-  expect is_allowed("bo", organizer, current => current.names.put("ann", "Ann"))
+  expect refusal("ann", current => current.names.put("ann", "Ann")) is none
+  expect refusal("bo", current => current.names.put("ann", "Ann"))
+    == "only an organizer can set someone else's name"
+  expect refusal("bo", organizer, current => current.names.put("ann", "Ann")) is none
 }
 
 test "only an organizer can change a team" {
-  expect is_allowed("bo", organizer, current => current.teams.put("eagles", eagles("bo")))
-  expect not is_allowed(each("bo", "cora"), current => current.teams.put("eagles", eagles("bo")))
-  expect not is_allowed("cora", current => current.teams.remove("eagles"))
+  rule = "only an organizer can change a team"
+  expect refusal("bo", organizer, current => current.teams.put("eagles", eagles("bo"))) is none
+  expect refusal(each("bo", "cora"), current => current.teams.put("eagles", eagles("bo"))) == rule
+  expect refusal("cora", current => current.teams.remove("eagles")) == rule
 }
 
 test "only its coach or an organizer can change a roster" {
-  roster = Private("eagles", Roster { quizzers: [Quizzer { id: "abby", name: "Abby" }] })
-  expect is_allowed("cora", current => current.rosters.put("eagles", roster))
-  expect is_allowed("bo", organizer, current => current.rosters.put("eagles", roster))
-  expect not is_allowed("bo", current => current.rosters.put("eagles", roster))
+  roster = roster_of(["abby"])
+  expect refusal("cora", current => current.rosters.put("eagles", roster)) is none
+  expect refusal("bo", organizer, current => current.rosters.put("eagles", roster)) is none
+  expect refusal("bo", current => current.rosters.put("eagles", roster))
+    == "only its coach or an organizer can change a roster"
+}
+
+test "a coach or an official who has been sent back to waiting can change nothing" {
+  (rule, waiting) = ("only a member can change a roster or a match", Role.waiting.rank())
+  (roster, answered) = (roster_of(["abby"]), match_with(with_plays([right(0)])))
+  expect refusal("cora", waiting, current => current.rosters.put("eagles", roster)) == rule
+  expect refusal("sam", waiting, current => current.matches.put("match", answered)) == rule
+  expect refusal("sam", current => current.matches.put("match", answered)) is none
 }
 
 test "only an organizer can arrange a match" {
+  rule = "only an organizer can arrange a match"
   usurped = Match { ..match_with(sheet_after([])), quizmaster_id: "sam" }
-  expect is_allowed("bo", organizer, current => current.matches.put("match", usurped))
-  expect not is_allowed("sam", current => current.matches.put("match", usurped))
+  expect refusal("bo", organizer, current => current.matches.put("match", usurped)) is none
+  expect refusal("sam", current => current.matches.put("match", usurped)) == rule
 
-  fresh = match_with(Sheet { team_ids: ["eagles", "lions"], questions: 20 })
-  expect is_allowed("bo", organizer, current => current.matches.put("new", fresh))
-  expect not is_allowed("sam", current => current.matches.put("new", fresh))
-  expect not is_allowed("quinn", current => current.matches.remove("match"))
+  fresh = match_with(blank())
+  expect refusal("bo", organizer, current => current.matches.put("new", fresh)) is none
+  expect refusal("sam", current => current.matches.put("new", fresh)) == rule
+  expect refusal("quinn", current => current.matches.remove("match")) == rule
 
   rigged = match_with(each(with_plays([right(0)]), with_plays([], :final)))
   open = with_plays([challenged(right(0))])
-  expect not is_allowed("bo", organizer, current => current.matches.put("new", rigged))
-  expect not is_allowed("bo", organizer, open, current => current.matches.remove("match"))
+  expect refusal("bo", organizer, current => current.matches.put("new", rigged)) == rule
+  expect refusal("bo", organizer, open, current => current.matches.remove("match")) == rule
+}
+
+test "an official can't change any of a match's details" {
+  was = match_with(blank())
+  now = each(
+    Match { ..was, title: "Final" },
+    Match { ..was, day: day("2027-03-07") },
+    Match { ..was, starts: time.TimeOfDay.parse("10:00") else never },
+    Match { ..was, room: "Gym" },
+    Match { ..was, scorekeeper_id: "quinn" },
+    match_with(Sheet { ..blank(), team_ids: ["lions", "eagles"] }),
+    match_with(Sheet { ..blank(), questions: 5 }),
+  )
+  expect refusal("quinn", member, blank(), current => current.matches.put("match", now))
+    == "only an organizer can arrange a match"
+  expect saving("bo", blank(), now) is none
 }
 
 test "every change to a match raises its revision" {
-  revision = each(3, 4, 5)
-  moved = Match { ..match_with(sheet_after([])), room: "Gym", revision }
-  answered = Match { ..match_with(with_plays([right(0)])), revision }
-  changed = each(moved, answered)
-  expect is_allowed("sam", organizer, current => current.matches.put("match", changed))
-    == (revision == 5)
+  revision = each(3, 4)
+  now = each(Match { ..match_with(with_plays([])), room: "Gym" }, match_with(with_plays([
+    right(0),
+  ])))
+  expect saving("sam", with_plays([]), now) is none
+  expect saving("sam", with_plays([]), Match { ..now, revision })
+    == "every change to a match raises its revision"
+}
+
+test "a match that has started keeps its teams, length and officials" {
+  was = with_plays([])
+  now = each(
+    match_with(Sheet { ..was, team_ids: ["lions", "eagles"] }),
+    match_with(Sheet { ..was, questions: 5 }),
+    match_with(blank()),
+    Match { ..match_with(was), quizmaster_id: none },
+    Match { ..match_with(was), scorekeeper_id: none },
+  )
+  expect saving("bo", was, now) == "a match that has started keeps its teams, length and officials"
+}
+
+test "a match starts with both officials and a quizzer on each bench" {
+  ready = with_plays([])
+  now = each(
+    match_with(Sheet { ..ready, seats: seven_seats()[..4] }),
+    match_with(with_plays([right(0)])),
+    match_with(with_plays([], :final)),
+    Match { ..match_with(ready), quizmaster_id: none },
+    Match { ..match_with(ready), scorekeeper_id: none },
+  )
+  expect saving("sam", blank(), now)
+    == "a match starts with both officials and a quizzer on each bench"
+}
+
+test "only an official starts a match or seats a quizzer" {
+  (was, now) =
+    (each(blank(), Sheet { ..with_plays([]), seats: seven_seats()[..6] }), with_plays([]))
+  expect changing(each("quinn", "sam"), was, now) is none
+  expect changing(each("cora", "bo"), was, now)
+    == "only an official starts a match or seats a quizzer"
 }
 
 test "only the scorekeeper records answers" {
-  was = with_plays([right(0)])
-  now = each(with_plays([]), with_plays([wrong(0)]), with_plays([right(0), right(1)]))
-  expect may_change("sam", was, now) and not may_change(each("quinn", "cora", "bo"), was, now)
+  rule = "only the scorekeeper records answers"
+  (was, other) = (with_plays([right(0)]), each("quinn", "cora", "bo"))
+  now = each(with_plays([]), with_plays([right(0), right(1)]))
+  expect changing("sam", was, now) is none and changing(other, was, now) == rule
+  expect changing(other, was, with_plays([wrong(0)])) == rule
 }
 
 test "no answer is recorded while a challenge is open, even along with its decision" {
+  rule = "no answer is recorded while a challenge is open"
   (was, settled) = (with_plays([challenged(right(0))]), decided(right(0), :stands))
-  expect not may_change("sam", was, with_plays([challenged(right(1))]))
-  expect not may_change(each("sam", "quinn"), was, with_plays([settled, right(1)]))
+  expect changing("sam", was, with_plays([challenged(right(1))])) == rule
+  expect changing("sam", was, with_plays([settled, right(1)])) == rule
+  expect changing("quinn", was, with_plays([settled, right(1)]))
+    == "only the scorekeeper records answers"
 }
 
-test "only a coach can challenge, and only the latest ruling" {
-  (was, now) = (with_plays([right(0)]), with_plays([challenged(right(0))]))
-  expect may_change("cora", was, now) and not may_change(each("quinn", "sam", "bo"), was, now)
-  earlier = with_plays([decided(right(0), :stands), right(1)])
-  expect not match_rules.challenges_are_in_order(
-    with_plays([right(0), right(1)]),
-    earlier,
-    is_coach: true,
+test "not even the scorekeeper rewrites an answer, or makes two entries at once" {
+  now = each(
+    with_plays([wrong(0), right(1)]),
+    with_plays([right(0), right(2)]),
+    with_plays([right(1)]),
+    with_plays([]),
+    with_plays([right(0), right(1), right(2), right(3)]),
   )
+  expect changing("sam", with_plays([right(0), right(1)]), now)
+    == "an answer is only added or taken back, and only at the end"
 }
 
-test "only the quizmaster decides a challenge" {
-  was = with_plays([challenged(right(0))])
-  now = with_plays([decided(right(0), each(:stands, :overturned, :thrown_out))])
-  expect may_change("quinn", was, now) and not may_change(each("cora", "sam", "bo"), was, now)
+test "only a coach can challenge, in their own name, and only the latest ruling" {
+  rule = "only a coach can challenge, and only the latest ruling"
+  (was, other) = (with_plays([right(0)]), each("quinn", "sam", "bo"))
+  expect changing("cora", was, with_plays([challenged(right(0))])) is none
+  expect changing(other, was, with_plays([challenged(right(0), other)])) == rule
+  expect changing("cora", was, with_plays([challenged(right(0), "cal")])) == rule
+
+  unanswered = Play { answer: none }
+  expect changing("cora", with_plays([unanswered]), with_plays([challenged(unanswered)])) == rule
+  earlier = with_plays([decided(right(0), :stands), right(1)])
+  expect changing("cora", with_plays([right(0), right(1)]), earlier) == rule
 }
 
-test "no challenge, decision or seat is taken away" {
-  (anyone, overturned) =
-    (each("cora", "quinn", "sam"), with_plays([decided(right(0), :overturned)]))
-  expect not may_change(anyone, with_plays([challenged(right(0))]), with_plays([right(0)]))
-  expect not may_change(anyone, overturned, with_plays([]))
-  expect not may_change(anyone, overturned, with_plays([decided(right(0), :stands)]))
-  expect not may_change(anyone, overturned, Sheet {
-    ..overturned,
-    seats: overturned.seats.reversed(),
-  })
+test "only the quizmaster decides a challenge, in their own name" {
+  rule = "only the quizmaster decides a challenge"
+  (was, decision) =
+    (with_plays([challenged(right(0))]), each(plays.Decision.stands, :overturned, :thrown_out))
+  expect changing("quinn", was, with_plays([decided(right(0), decision)])) is none
+
+  other = each("cora", "sam", "bo")
+  verdict = Verdict { decision, quizmaster_id: other, note: "" }
+  now = with_plays([
+    Play { ..right(0), challenge: Challenge { coach_id: "cora", reason: "", verdict } },
+  ])
+  expect changing(other, was, now) == rule and changing("quinn", was, now) == rule
+}
+
+test "no challenge, decision or seat is taken away or rewritten" {
+  rule = "no challenge, decision or seat is taken away or rewritten"
+  (anyone, open) = (each("cora", "quinn", "sam"), with_plays([challenged(right(0))]))
+  for now in [right(0), challenged(right(0), "cal"), challenged(right(0), reason: "Too slow.")] {
+    expect changing(anyone, open, with_plays([now])) == rule
+  }
+
+  overturned = with_plays([decided(right(0), :overturned)])
+  expect changing("sam", overturned, with_plays([])) == rule
+  expect changing("quinn", overturned, with_plays([decided(right(0), :stands)])) == rule
+  expect changing(anyone, overturned, with_plays([])) is not none
+  expect changing(anyone, overturned, with_plays([decided(right(0), :stands)])) is not none
+  expect changing(anyone, overturned, Sheet { ..overturned, seats: overturned.seats.reversed() })
+    == rule
 }
 
 test "only the quizmaster makes a result final, and then it's fixed" {
+  rule = "only the quizmaster makes a result final, and then it's fixed"
   (playing, final) = (with_plays([right(0)]), with_plays([right(0)], :final))
-  expect may_change("quinn", playing, final) and not may_change("sam", playing, final)
-  expect not may_change("quinn", final, playing)
-  expect not may_change("sam", final, with_plays([wrong(0)], :final))
+  expect changing("quinn", playing, final) is none and changing("sam", playing, final) == rule
+  expect changing("quinn", final, playing) == rule
+  expect changing("sam", final, with_plays([right(0), wrong(0)], :final)) == rule
+  expect changing("sam", final, with_plays([wrong(0)], :final)) is not none
+  expect saving("bo", final, Match { ..match_with(final), room: "Gym" }) == rule
 
   open = [challenged(right(0))]
-  expect not may_change("quinn", with_plays(open), with_plays(open, :final))
+  expect changing("quinn", with_plays(open), with_plays(open, :final)) == rule
+  expect changing("quinn", Sheet { ..playing, seats: seven_seats()[..6] }, final) == rule
 }
 
 test "a match's teams exist" {
-  expect not is_allowed("bo", organizer, current => current.teams.remove("lions"))
-  expect not may_change("bo", with_plays([]), Sheet {
-    ..with_plays([]),
-    team_ids: ["eagles", "gone"],
-  })
+  rule = "a match's teams exist"
+  expect refusal("bo", organizer, current => current.teams.remove("lions")) == rule
+  expect changing("bo", blank(), Sheet { ..blank(), team_ids: ["eagles", "gone"] }) == rule
 }
 
 test "an official may coach a team once its match is over" {
-  final = with_plays([right(0)], :final)
-  expect is_allowed("bo", organizer, final, current => current.teams.put("eagles", eagles("quinn")))
-  expect not is_allowed("bo", organizer, current => current.teams.put("eagles", eagles("quinn")))
+  (final, coached) = (with_plays([right(0)], :final), eagles(each("quinn", "sam")))
+  expect refusal("bo", organizer, final, current => current.teams.put("eagles", coached)) is none
+  expect refusal("bo", organizer, current => current.teams.put("eagles", coached))
+    == "Nobody can be an official of a match in which they coach."
 }
