@@ -18,8 +18,9 @@ import ./people
 import ./routes
 import ./state { database }
 
-// A roster can only be read through access.roster, which takes a member who has been let in.
-claim never uses private_rows.read_as except [access.roster]
+// A roster can only be read through access.roster, which takes a member who has been let in. The
+// invariants look inside one too, but can only refuse a change.
+claim never uses private_rows.read_as except [access.roster, state.State.invariants]
 
 fn main() {
   system.private_file_modes()  // so that this machine's other users can't read what it saves

@@ -23,6 +23,11 @@ export mutation start(edit db: State, edit tx: Tx, id: Text) {
 
 // The seats that a match would have if it started now.
 pub fn lineup(db: State, member: Member, scheduled: Match) -> List<Seat> {
+  spec team_ids = scheduled.sheet.team_ids
+  claim every seat in result {
+    seat.side < team_ids.size and db.lists(team_ids[seat.side], seat.quizzer_id)
+  }
+
   var seats = List<Seat>()
   for side, team_id in scheduled.sheet.team_ids {
     for quizzer in access.roster(db, member, team_id) {

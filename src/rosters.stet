@@ -64,9 +64,18 @@ export mutation set_playing(
 // Puts a quizzer just before another, or else last.
 export mutation move(edit db: State, edit tx: Tx, id: Text, team_id: Text, before_id: Text?) {
   var quizzers = access.roster_to_change(db, access.author(tx), team_id)
+  move_before(edit quizzers, id, before_id)
+  save(edit db, team_id, quizzers)
+}
+
+fn move_before(edit quizzers: List<Quizzer>, id: Str, before_id: Text?) {
+  claim is_permutation(quizzers, old quizzers)
+  claim every quizzer in old quizzers {
+    any kept in quizzers { kept.id == quizzer.id }
+  }
+
   moved = quizzers.remove(position_of(quizzers, id))
   quizzers.insert(quizzers.find_where(other => other.id == before_id) else quizzers.size, moved)
-  save(edit db, team_id, quizzers)
 }
 
 export mutation remove(
@@ -79,10 +88,7 @@ export mutation remove(
   var quizzers = access.roster_to_change(db, access.author(tx), team_id)
   removed = quizzers.remove(position_of(quizzers, id))
   seen.check_unchanged(removed.name)
-  if db.matches
-      .all_with_key(it => it.team, team_id)
-      .values()
-      .any(played => played.sheet.is_seated(id)) {
+  if db.has_seated(team_id, id) {
     fail calls.invalid("{removed.name} has been in a match, so can sit out but can't be removed.")
   }
 
@@ -103,6 +109,10 @@ fn check_name_is_free(quizzers: [Quizzer], id: Str, name: Str) {
 }
 
 fn save(edit db: State, team_id: Str, take quizzers: List<Quizzer>) {
+  claim if succeeds {
+    every quizzer in old quizzers { db.lists(team_id, quizzer.id) }
+  }
+
   if quizzers.size > max_roster { fail calls.invalid("A roster holds {max_roster} quizzers.") }
   db.rosters.put(team_id, Private(team_id, Roster { quizzers }))
 }

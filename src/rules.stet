@@ -144,11 +144,16 @@ pub State is saved_state.Stored {
     kept_final_is_final =
       tx.keeps_rule("only the quizmaster makes a result final, and then it's fixed", final_is_final)
     proved require kept_final_is_final
+
+    // No mutation leaves a match without a team or a quizzer, even before the invariants test that.
+    if not tx.skips_proof {
+      proved require if before.is_valid() { after.is_valid() }
+    }
   }
 
   // These run after every change too, and on all the rows when a new release starts.
   fn invariants(before: State, after: State, edit checks: saved_state.Checks) {
-    State { teams, matches, .. } = after
+    State { teams, rosters, matches, .. } = after
 
     teams_exist = matches.all_new_values(
       before.matches,
@@ -160,6 +165,35 @@ pub State is saved_state.Stored {
         (id, _, _) => teams.has(id) or matches.count_by(it => it.team, id) == 0,
       )
     checks.guard_rule("a match's teams exist", teams_exist)
+
+    has_rivals = matches.all_new_values(
+      before.matches,
+      saved => saved.sheet.team_ids,
+      ids => 2 <= ids.size <= 3 and every i in 0..ids.size {
+        every j in 0..i { ids[i] != ids[j] }
+      },
+    )
+    kept_has_rivals = checks.keeps_rule("a match has two or three different teams", has_rivals)
+    proved require kept_has_rivals
+
+    teams_own_rosters = rosters.all_changes(before.rosters, (team_id, _, changed) => {
+      changed is none or changed?.owner == team_id
+    })
+
+    checks.guard_rule("a team owns its roster", teams_own_rosters)
+
+    seats_on_rosters = matches.all_new_values(
+      before.matches,
+      saved => (saved.sheet.team_ids, saved.sheet.seats),
+      ((team_ids, seats)) => after.are_on_rosters(team_ids, seats),
+    )
+    checks.guard_rule("a seat is for a quizzer of the team on that side", seats_on_rosters)
+
+    seated_stay = rosters.all_changes(before.rosters, (team_id, _, _) => {
+      after.keeps_seated_quizzers(before, team_id)
+    })
+
+    checks.guard_rule("a quizzer who has been seated stays on the roster", seated_stay)
 
     is_impartial = matches.all_changes(before.matches, (_, _, changed) => {
       after.is_impartial(changed else return true)
@@ -173,6 +207,11 @@ pub State is saved_state.Stored {
       is_impartial,
       message: "Nobody can be an official of a match in which they coach.",
     )
+
+    // The prover can't follow the rules above through a start, so that tests the rows plainly too.
+    is_start = before.matches.size() == 0 and before.rosters.size() == 0
+    checks.guard_rule("the saved rows are valid", not is_start or after.has_valid_rows())
+    proved require if before.is_valid() and checks.have_passed() { after.is_valid() }
   }
 }
 

@@ -1,5 +1,6 @@
 // What the server saves. Rows are held in memory, and each change is synced to a log on disk before
 // the reply is sent. rules.stet says how they may change.
+part references
 part rules
 
 import time
@@ -11,6 +12,7 @@ import server/store
 import ../share/rulebook { max_roster }
 import ./match_rules { has_same_answers }
 import ./roles { Role }
+import ./scoring { Seat }
 import ./sheet { Sheet }
 
 // A form shows the message that follows each `where`.
@@ -65,6 +67,10 @@ pub data MatchIndexes { timetable: store.Index<Timetable>, team: store.Index<Tex
 
 pub MatchIndexes is store.Indexes<Text, Match> {
   fn add_keys(edit self, _id: Text, saved: Match) {
+    claim every team_id: Text {
+      @team.has(team_id) == ((old @team).has(team_id) or saved.sheet.team_ids.has(team_id))
+    }
+
     @timetable.add((Int(saved.sheet.phase), saved.day, saved.starts))
     for team_id in saved.sheet.team_ids { @team.add(team_id) }
   }

@@ -4,7 +4,7 @@
 
 import ./league { day }
 import ./plays { Challenge, Play, Verdict }
-import ./scoring { decided, right, seven_seats, wrong }
+import ./scoring { Seat, decided, right, seven_seats, wrong }
 import ./sheet { sheet_after }
 
 const member = Role.member.rank()
@@ -17,6 +17,8 @@ fn sample_state(played: Sheet) -> State {
   var sample = State {}
   sample.teams.insert("eagles", eagles())
   sample.teams.insert("lions", Team { name: "Lions", church: "", coach_id: none })
+  sample.rosters.insert("eagles", roster_of(["q0", "q1", "q2", "q3", "spare"]))
+  sample.rosters.insert("lions", roster_of(["q4", "q5", "q6"], "lions"))
   sample.matches.insert("match", Match { ..match_with(played), revision: 4 })
   sample
 }
@@ -66,8 +68,8 @@ fn challenged(play: Play, coach_id: Str = "cora", reason: plays.Remark = "") -> 
   Play { ..play, challenge: Challenge { coach_id, reason } }
 }
 
-fn roster_of(ids: [Text]) -> Private<Roster> {
-  Private("eagles", Roster { quizzers: ids.map(id => Quizzer { id, name: "Abby" }) })
+fn roster_of(ids: [Text], owner: Str = "eagles") -> Private<Roster> {
+  Private(owner, Roster { quizzers: ids.map(id => Quizzer { id, name: "Abby" }) })
 }
 
 test "only an organizer can set someone else's name" {
@@ -85,7 +87,7 @@ test "only an organizer can change a team" {
 }
 
 test "only its coach or an organizer can change a roster" {
-  roster = roster_of(["abby"])
+  roster = roster_of(["q0", "q1", "q2", "q3"])
   expect refusal("cora", current => current.rosters.put("eagles", roster)) is none
   expect refusal("bo", organizer, current => current.rosters.put("eagles", roster)) is none
   expect refusal("bo", current => current.rosters.put("eagles", roster))
@@ -94,7 +96,7 @@ test "only its coach or an organizer can change a roster" {
 
 test "a coach or an official who has been sent back to waiting can change nothing" {
   (rule, waiting) = ("only a member can change a roster or a match", Role.waiting.rank())
-  (roster, answered) = (roster_of(["abby"]), match_with(with_plays([right(0)])))
+  (roster, answered) = (roster_of(["q0", "q1", "q2", "q3"]), match_with(with_plays([right(0)])))
   expect refusal("cora", waiting, current => current.rosters.put("eagles", roster)) == rule
   expect refusal("sam", waiting, current => current.matches.put("match", answered)) == rule
   expect refusal("sam", current => current.matches.put("match", answered)) is none
@@ -266,6 +268,37 @@ test "a match's teams exist" {
   rule = "a match's teams exist"
   expect refusal("bo", organizer, current => current.teams.remove("lions")) == rule
   expect changing("bo", blank(), Sheet { ..blank(), team_ids: ["eagles", "gone"] }) == rule
+}
+
+test "a match has two or three different teams" {
+  team_ids = each<List<Text>>([], ["eagles"], ["eagles", "eagles"], ["eagles", "lions", "eagles"])
+  expect changing("bo", blank(), Sheet { ..blank(), team_ids })
+    == "a match has two or three different teams"
+}
+
+test "a team owns its roster" {
+  misfiled = roster_of([], "lions")
+  expect refusal("cora", member, blank(), current => current.rosters.put("eagles", misfiled))
+    == "a team owns its roster"
+}
+
+fn seating(quizzer_id: Str, side: Size) -> Text? {
+  was = with_plays([])
+  changing("sam", was, Sheet { ..was, seats: was.seats + [Seat { quizzer_id, side }] })
+}
+
+test "a seat is for a quizzer of the team on that side" {
+  rule = "a seat is for a quizzer of the team on that side"
+  expect seating("spare", 0) is none
+  expect seating("spare", each(1, 2)) == rule and seating("stranger", 0) == rule
+}
+
+test "a quizzer who has been seated stays on the roster" {
+  rule = "a quizzer who has been seated stays on the roster"
+  (played, fewer) = (with_plays([], each(:playing, :final)), roster_of(["q1", "q2", "q3", "spare"]))
+  expect refusal("cora", member, played, current => current.rosters.put("eagles", fewer)) == rule
+  expect refusal("cora", member, played, current => current.rosters.remove("eagles")) == rule
+  expect refusal("cora", member, blank(), current => current.rosters.put("eagles", fewer)) is none
 }
 
 test "an official may coach a team once its match is over" {
