@@ -5,19 +5,46 @@
 import calls { Seen }
 import server/backend { Tx }
 import ./access { Member }
-import ./plays { Answer, Decision, Remark, Verdict }
+import ./move_specs
+import ./officiating_specs { finds, is_lineup, is_official, is_up_to_date, plays_for, saves }
+import ./plays { Answer, Decision, Play, Remark, Verdict }
 import ./rosters
 import ./scoring { Seat }
+import ./sheet { Sheet }
 import ./state { Match, State }
 
 export mutation start(edit db: State, edit tx: Tx, id: Text) {
+  claim succeeds == finds(old db, tx, id, saved => {
+    is_official(saved, tx)
+      and saved.quizmaster_id is not none
+      and saved.scorekeeper_id is not none
+      and saved.sheet.phase is :scheduled
+      and every team_id in saved.sheet.team_ids {
+        any quizzer_id: Text { plays_for(old db, team_id, quizzer_id) }
+      }
+  })
+
+  claim if succeeds {
+    saves(old db, db, id, (was, now) => {
+      now == Sheet { ..was, phase: :playing, seats: now.seats }
+        and is_lineup(old db, was, now.seats)
+    })
+  }
+
   member = access.author(tx)
   var current = access.match_to_play(db, member, id, :start)
   if not current.has_officials() {
     fail calls.invalid("An organizer has to name the quizmaster and the scorekeeper first.")
   }
 
-  current.sheet.start(lineup(db, member, current))
+  seats = lineup(db, member, current)
+  prove every side, team_id in current.sheet.team_ids {
+    every quizzer_id: Text {
+      if plays_for(db, team_id, quizzer_id) { seats.has(Seat { quizzer_id, side }) }
+    }
+  }
+
+  current.sheet.start(seats)
   save(edit db, id, current)
 }
 
@@ -28,9 +55,24 @@ pub fn lineup(db: State, member: Member, scheduled: Match) -> List<Seat> {
     seat.side < team_ids.size and db.lists(team_ids[seat.side], seat.quizzer_id)
   }
 
+  claim is_lineup(db, scheduled.sheet, result)
+
   var seats = List<Seat>()
   for side, team_id in scheduled.sheet.team_ids {
-    for quizzer in access.roster(db, member, team_id) {
+    invariant every seat: Seat {
+      seats.has(seat) == (seat.side < side and plays_for(db, team_ids[seat.side], seat.quizzer_id))
+    }
+
+    spec earlier = seats
+    quizzers = access.roster(db, member, team_id)
+    for at, quizzer in quizzers {
+      invariant every seat: Seat {
+        seats.has(seat)
+          == (earlier.has(seat)
+            or (seat.side == side
+              and any i in 0..at { quizzers[i].id == seat.quizzer_id and quizzers[i].is_playing }))
+      }
+
       if quizzer.is_playing { seats.push(Seat { quizzer_id: quizzer.id, side }) }
     }
   }
@@ -45,6 +87,21 @@ export mutation seat_late_arrival(
   team_id: Text,
   quizzer_id: Text,
 ) {
+  claim succeeds == finds(old db, tx, id, saved => {
+    is_official(saved, tx)
+      and saved.sheet.team_ids.has(team_id)
+      and (old db).lists(team_id, quizzer_id)
+      and move_specs.can_seat(saved.sheet, quizzer_id)
+  })
+
+  claim if succeeds {
+    saves(old db, db, id, (was, now) => {
+      now == Sheet { ..was, seats: now.seats }
+        and was.team_ids.find(team_id) is some(side)
+        and now.seats == was.seats + [Seat { quizzer_id, side }]
+    })
+  }
+
   member = access.author(tx)
   var current = access.match_to_play(db, member, id, :seat_late_arrival)
   side =
@@ -62,7 +119,16 @@ export mutation record(
   revision: Seen<Int>,
   answer: Answer?,
 ) {
-  claim if succeeds { is_up_to_date(old db, id, revision) }
+  claim succeeds
+    == (is_up_to_date(old db, id, revision) and finds(old db, tx, id, saved => {
+      saved.scorekeeper_id == tx.user_id and move_specs.can_record(saved.sheet, answer)
+    }))
+
+  claim if succeeds {
+    saves(old db, db, id, (was, now) => {
+      now == Sheet { ..was, plays: now.plays } and now.plays == was.plays + [Play { answer }]
+    })
+  }
 
   var current = access.match_to_play(db, access.author(tx), id, :record)
   current.sheet.record(answer)
@@ -70,7 +136,18 @@ export mutation record(
 }
 
 export mutation take_back(edit db: State, edit tx: Tx, id: Text, revision: Seen<Int>) {
-  claim if succeeds { is_up_to_date(old db, id, revision) }
+  claim succeeds
+    == (is_up_to_date(old db, id, revision) and finds(old db, tx, id, saved => {
+      saved.scorekeeper_id == tx.user_id and move_specs.can_take_back(saved.sheet)
+    }))
+
+  claim if succeeds {
+    saves(old db, db, id, (was, now) => {
+      now == Sheet { ..was, plays: now.plays }
+        and was.plays.size > 0
+        and now.plays == was.plays[..was.plays.size - 1]
+    })
+  }
 
   var current = access.match_to_play(db, access.author(tx), id, :take_back)
   current.sheet.take_back()
@@ -84,7 +161,14 @@ export mutation challenge(
   revision: Seen<Int>,
   reason: Remark,
 ) {
-  claim if succeeds { is_up_to_date(old db, id, revision) }
+  claim succeeds
+    == (is_up_to_date(old db, id, revision) and finds(old db, tx, id, saved => {
+      (old db).coaches_in(tx.user_id, saved) and move_specs.can_challenge(saved.sheet)
+    }))
+
+  claim if succeeds {
+    saves(old db, db, id, (was, now) => { move_specs.adds_challenge(was, now, tx.user_id, reason) })
+  }
 
   var current = access.match_to_play(db, access.author(tx), id, :challenge)
   current.sheet.challenge(tx.user_id, reason)
@@ -99,7 +183,16 @@ export mutation decide(
   decision: Decision,
   note: Remark,
 ) {
-  claim if succeeds { is_up_to_date(old db, id, revision) }
+  claim succeeds
+    == (is_up_to_date(old db, id, revision) and finds(old db, tx, id, saved => {
+      saved.quizmaster_id == tx.user_id and move_specs.can_decide(saved.sheet)
+    }))
+
+  claim if succeeds {
+    saves(old db, db, id, (was, now) => {
+      move_specs.adds_verdict(was, now, Verdict { decision, quizmaster_id: tx.user_id, note })
+    })
+  }
 
   var current = access.match_to_play(db, access.author(tx), id, :decide)
   current.sheet.decide(Verdict { decision, quizmaster_id: tx.user_id, note })
@@ -107,17 +200,18 @@ export mutation decide(
 }
 
 export mutation finish(edit db: State, edit tx: Tx, id: Text, revision: Seen<Int>) {
-  claim if succeeds { is_up_to_date(old db, id, revision) }
+  claim succeeds
+    == (is_up_to_date(old db, id, revision) and finds(old db, tx, id, saved => {
+      saved.quizmaster_id == tx.user_id and move_specs.can_finish(saved.sheet)
+    }))
+
+  claim if succeeds {
+    saves(old db, db, id, (was, now) => { now == Sheet { ..was, phase: :final } })
+  }
 
   var current = access.match_to_play(db, access.author(tx), id, :finish)
   current.sheet.finish()
   save_if_seen(edit db, id, current, revision)
-}
-
-// Every change to a match raises its revision (rules.stet), so this one hasn't changed since it was
-// seen.
-spec fn is_up_to_date(db: State, id: Str, seen: Seen<Int>) -> Bool {
-  db.matches.row(id)?.revision == seen.value
 }
 
 // This comes after the step is tried, since the sheet's own reason for refusing it says more.
