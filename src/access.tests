@@ -3,9 +3,9 @@ import server/access_test { Customer }
 import server/scenarios { TestClient, anonymous }
 import server/two_worlds
 import ./account { joined, signed_in }
-import ./league { round_one }
+import ./league { new_league, round_one }
 import ./main { play }
-import ./officiating { answer_of }
+import ./officiating { answer_of, started }
 import ./people { invited }
 import ./teams { add_team }
 import ./rosters { quizzer_id }
@@ -46,7 +46,7 @@ test "only members can tell what a quizzer's name is" with scenarios {
   set_time_limit(5m)
   two_worlds.run(play, worlds => {
     (admin, waiting) = (signed_in("admin"), joined("mal"))
-    team_id = add_team(admin, "Eagles")
+    team_id = add_team(admin, "Eagles", invited("cora").1)
     _ = worlds.secretly_either(
       owner: admin,
       outsiders: [waiting, anonymous()],
@@ -54,6 +54,21 @@ test "only members can tell what a quizzer's name is" with scenarios {
       () => admin.post_call(Server.rosters.add(team_id, "Beth")),
     )
     for outsider in [waiting, anonymous()] { try_scheduling(outsider, [team_id]) }
+  })
+}
+
+test "only members can tell how a match is going" with scenarios {
+  set_time_limit(5m)
+  two_worlds.run(play, worlds => {
+    (league, waiting) = (new_league(), joined("mal"))
+    id = started(league, "Abby+")
+    _ = worlds.secretly_either(
+      owner: league.sam,
+      outsiders: [waiting, anonymous()],
+      () => league.sam.post_call(Server.officiating.record(id, Seen.of(2), answer_of("Eli+"))),
+      () => league.sam.post_call(Server.officiating.take_back(id, Seen.of(2))),
+    )
+    for outsider in [waiting, anonymous()] { try_scheduling(outsider, league.details.team_ids) }
   })
 }
 
