@@ -3,6 +3,7 @@ import ../share/rulebook { points_for_bonus, points_for_right }
 import ./account
 import ./plays { Answer, Challenge, Decision, Play, Ruling }
 import ./scoring { Status }
+import ./scoring_proofs
 import ./sheet { Sheet }
 import ./state { State }
 
@@ -65,6 +66,24 @@ fn effect_of(played: Sheet, position: Size, answer: Answer) -> Effect {
     is_bonus,
     status: scoring.status(earlier + [Play { answer }], answer.seat),
   }
+}
+
+// The points beside a play are just what it added to its team's score.
+pub proof fn shows_what_was_gained(played: Sheet, position: Size, answer: Answer) {
+  require position < played.plays.size and played.plays[position].outcome() == answer
+
+  spec side = played.seats[answer.seat].side
+  claim effect_of(played, position, answer).points
+    == scoring.tally(played.seats, played.plays[..position + 1], side).score()
+      - scoring.tally(played.seats, played.plays[..position], side).score()
+
+  scoring_proofs.each_play_scores(
+    played.seats,
+    played.plays[..position],
+    played.plays[position],
+    played.plays[..position + 1],
+    side,
+  )
 }
 
 fn logged_challenge(db: State, challenge: Challenge) -> LoggedChallenge {

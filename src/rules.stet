@@ -224,6 +224,13 @@ fn all_edits(before: State, after: State, rule: fn(Match, Match) -> Bool) -> Boo
 
 // Once a match is over, its officials are free to coach.
 fn State.is_impartial(self, saved: Match) -> Bool {
+  claim result
+    == (saved.sheet.phase is :final or every team_id in saved.sheet.team_ids {
+      if @teams.row(team_id)?.coach_id is some(coach_id) {
+        saved.quizmaster_id != coach_id and saved.scorekeeper_id != coach_id
+      }
+    })
+
   saved.sheet.phase is :final or [saved.quizmaster_id, saved.scorekeeper_id].all(official => {
     not @coaches_in(official else return true, saved)
   })

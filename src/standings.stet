@@ -72,6 +72,20 @@ fn rank_teams(db: State, member: Member, sheets: [Sheet]) -> List<TeamStanding> 
 }
 
 fn TeamStanding.add(edit self, played: Sheet, side: Int) {
+  spec was = old self
+  spec score = played.tally(side).score()
+  spec is_beaten = any other in 0..played.team_ids.size { played.tally(other).score() > score }
+  spec is_matched = any other in 0..played.team_ids.size {
+    other != side and played.tally(other).score() == score
+  }
+
+  claim if 0 <= side < played.team_ids.size {
+    (@won - was.won, @tied - was.tied, @lost - was.lost)
+      == if is_beaten { (0, 0, 1) } else if is_matched { (0, 1, 0) } else { (1, 0, 0) }
+  }
+
+  claim @points == was.points + score
+
   if not played.leads(side) {
     @lost += 1
   } else if played.is_tied() {
