@@ -126,6 +126,45 @@ test "of an answer and two challenges that are sent at once, just one is accepte
   })
 }
 
+test "of a challenge, a taking back and a final result that are sent at once, just one is accepted" {
+  play(() => {
+    league = new_league()
+    id = started(league, "Abby+ Eli+")
+    simulate(only: [], () => {
+      racers = [
+        (league.cora, Server.officiating.challenge(id, Seen.of(3), "")),
+        (league.sam, Server.officiating.take_back(id, Seen.of(3))),
+        (league.quinn, Server.officiating.finish(id, Seen.of(3))),
+      ]
+
+      saved = tasks.map_index(3, i => racers[i].0.post_call(racers[i].1).status() == 200)
+      summary = league.cal.send(Server.board.of_match(id)).summary
+      expect saved.count(it => it) == 1
+      expect saved == [summary.has_open_challenge, summary.asked == 1, summary.phase is :final]
+    })
+  })
+}
+
+test "a quizzer who is seated and removed at once is either in the match or off the roster" {
+  play(() => {
+    league = new_league()
+    id = started(league)
+    league.cal.send(Server.rosters.add(league.lions, "Hope"))
+    hope = quizzer_id(league.cal, league.lions, "Hope")
+    simulate(only: [], () => {
+      racers = [
+        (league.sam, Server.officiating.seat_late_arrival(id, league.lions, hope)),
+        (league.cal, Server.rosters.remove(hope, league.lions, Seen.of("Hope"))),
+      ]
+
+      saved = tasks.map_index(2, i => racers[i].0.post_call(racers[i].1).status() == 200)
+      lions = copy league.cal.send(Server.board.of_match(id)).benches[1]
+      expect saved[0] != saved[1] and lions.reserves.is_empty()
+      expect lions.seats.any(seat => seat.name == "Hope") == saved[0]
+    })
+  })
+}
+
 test "an answer is recorded once, even if the server crashes or its disk fails" {
   play(() => {
     league = new_league()
