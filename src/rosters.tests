@@ -44,6 +44,20 @@ test "a coach keeps a roster, and another member can only read it" with test_tab
   })
 }
 
+test "a quizzer is moved to just before another, or else last" {
+  play(() => {
+    (cora, team_id) = coach_with_team("cora")
+    for name in ["Abby", "Ben", "Caleb"] { cora.send(Server.rosters.add(team_id, name)) }
+    (abby, caleb) = (quizzer_id(cora, team_id, "Abby"), quizzer_id(cora, team_id, "Caleb"))
+    moves: List<(Text?, Text)> = [(caleb, "Ben Abby Caleb"), (none, "Ben Caleb Abby")]
+    for (before_id, order) in moves {
+      cora.send(Server.rosters.move(abby, team_id, before_id))
+      listed = cora.send(Server.rosters.of_team(team_id)).quizzers
+      expect listed.map(quizzer => Text(quizzer.name)).join(" ") == order
+    }
+  })
+}
+
 test "a roster refuses a second quizzer with the same name, and a twenty-first" {
   play(() => {
     (cora, team_id) = coach_with_team("cora")
