@@ -27,14 +27,15 @@ An organizer or an admin has no say in a match unless they're named as one of it
 1. Four right answers retire a quizzer with honors, and three wrong ones end their match.
 2. A retired quizzer can't score.
 3. A team earns a bonus when its third different member gets one right, and again for each later one.
-4. Only the scorekeeper records an answer or takes one back.
-5. Only the coach of a team in the match can challenge, and only the latest ruling.
+4. Only the scorekeeper records an answer or takes one back, and only at the end of the sheet. No answer is rewritten.
+5. Only the coach of a team in the match can challenge, and only the latest ruling. A challenge stays as it was made.
 6. No answer is recorded or taken back while a challenge is open.
 7. Only the quizmaster decides a challenge, and nobody can undo that decision.
 8. Overturning an answer also reverses any bonus or retirement that it caused.
 9. Only the quizmaster makes a result final, never during a challenge, and it doesn't change after that.
 10. Nobody is an official of an unfinished match in which they coach.
-11. Nothing is recorded, challenged or decided from a screen that's out of date.
+11. Nothing is recorded, challenged or decided from a screen that's out of date. Nor is an answer taken back, a result made final or a match deleted.
+12. Each seat is for a quizzer on the roster of one of the match's teams.
 
 ## Other rules
 - A match has two or three teams, and from 1 to 50 questions. One person may be both of its officials.

@@ -14,26 +14,41 @@ Open http://127.0.0.1:8081 and sign in, and the first screen lists what to set u
     stet accept            # records the saved types, after they change
 
 ## What's proved, and what's only tested
+The proofs take the library's word for who is calling, and that rows are read back as they were saved. Most say nothing of a call that panics, which saves nothing.
+
 **Proved for every mutation,** including any that's added later, and checked again on each save (src/rules.stet):
-- No answer is recorded, changed or taken back while a challenge is open, and the match isn't deleted or made final.
-- Only the scorekeeper changes a match's answers, only a coach in the match challenges, and only the quizmaster decides.
-- A challenge is of the latest play. It's never withdrawn, and its decision never changes.
+- Only an organizer changes a team or arranges a match, and only its coach or an organizer changes a roster. Someone who is waiting changes none of them.
+- A match has two or three different teams. Only its officials start it or add a seat, and it starts with both officials and a quizzer on each bench. From then on it keeps its teams, its length and its seats, and neither official's post is left empty.
+- Only the scorekeeper changes a match's answers, by adding one at the end or taking back the last. None is rewritten.
+- No answer is recorded or taken back while a challenge is open, and the match isn't deleted or made final.
+- Only a coach in the match challenges, only the latest ruling, and only the quizmaster decides. Each does so in their own name. A challenge is never withdrawn or reworded, and its decision never changes.
 - Only the quizmaster makes a result final. It's never edited after that, though an organizer can delete the match.
-- Only an organizer changes a team or arranges a match, and only its coach or an organizer changes a roster.
+- Every change to a match raises its revision.
+- A match's teams exist, and each seat is for a quizzer on the roster of the team on that side. So a match's screen and the standings find a team and a name for every saved seat. A new release won't start on rows that break this (src/references.stet).
 
-**Proved of the scoring** (src/scoring_proofs.stet, src/sheet.stet and src/moves.stet):
-- A right answer adds 20 points to its team, or 30 if it's the first from a third or later member. A wrong answer or no answer changes no score, and nor does another team's.
-- A quizzer with four right answers or three wrong ones has any further answer refused, so nobody ever has more. That's also checked whenever a sheet is changed or loaded, as is that no quizzer has two seats.
-- After an answer is overturned, each score and retirement is what it would be had the ruling gone the other way. A question that's thrown out counts for nothing.
-- A sheet that's under way accepts any eligible quizzer's answer, unless a challenge is open, the questions have run out or it's full. It accepts a challenge of any latest ruling that hasn't had one, and a decision on any open challenge.
+**Proved of today's seven steps,** which are starting, seating a late arrival, recording, taking back, challenging, deciding and finishing (src/officiating.stet and src/moves.stet). A step that's added later needs claims of its own.
+- A step is accepted exactly when the caller is a member whose job it is and the rules allow it, including those for tie-breakers and a full sheet. So an eligible quizzer's answer isn't refused without cause, and an open challenge can always be decided.
+- The last five are refused unless they name the match's present revision, and so is deleting a match. That the page sends the revision that it showed is only tested.
+- Each saves just what was sent, and changes nothing else but the revision. Starting seats the quizzers who are playing, and nobody else. Taking back removes just the latest entry.
 
-**Checked on every save, but not proved:** no official coaches in their own unfinished match, and a match's teams exist.
+**Proved of the scoring** (src/move_proofs.stet, scoring_proofs.stet, scoring.stet and sheet.stet):
+- A quizzer's right and wrong answers are counted from what's on the sheet, as the quizmaster decided them.
+- A team starts at 0. A right answer adds 20 points, or 30 if it's the first from a third or later member. A wrong answer or no answer changes no score, and nor does another team's.
+- A quizzer with four right answers or three wrong ones has any further answer refused, so nobody ever has more. That's also checked whenever a sheet is changed or loaded.
+- After the quizmaster overturns an answer, each score and retirement is what it would be had the ruling gone the other way. A question that's thrown out counts for nothing.
+- A late arrival, an open challenge and a ruling that stands change no score or retirement. Taking back an answer that's just been recorded leaves the sheet as it was.
+- The functions that give a play's points and a team's win, tie or loss agree with those scores. Putting them on the screen and into the standings is only tested.
 
-**Only tested:** everything that the page shows, including the points beside each play; that a mutation saves the answer or decision that it was sent; counting a quizzer's answers, which the scoring proofs rely on; tie-breakers and standings; refusing a screen that's out of date; and that strangers see nothing. For that last one, the compiler also checks that quizzers' names are read through just one function, which takes a member who has been let in. The tests compare random matches with scoring by hand, and play scenes with several people at once, lost replies and crashes.
+**Proved of privacy** (src/privacy.stet): someone who is waiting is refused each export that's listed there, in the same way whatever the league holds. The list has all of today's that read a team, a roster or a match, apart from the organizers' own, which the library guards. The proof doesn't cover timing. The compiler also checks that a roster is read only by one function, which takes a member who has been let in, and by the checks on saved rows.
+
+**Checked on every save, but not proved:** no official coaches in their own unfinished match, no two teams share a name, a roster holds at most 20, no quizzer has two seats, and only an organizer sets someone else's name. That no two quizzers have the same id rests on the library's ids.
+
+**Only tested:** everything that the page shows, including which steps it offers; adding up and ranking the standings; that a team, a roster or a match's details are saved as they were sent; that no two quizzers on a team share a name; accounts; and that visitors see nothing, and only organizers see email addresses. The tests compare random matches and seasons with scoring by hand, look for leaks in every route, and play scenes with several people at once, lost replies and crashes.
 
 ## Finding your way
 - **A match:** src/plays.stet, scoring.stet, sheet.stet and moves.stet are plain functions. No score is saved, since each is worked out from the plays.
 - **The server:** src/state.stet has the data, rules.stet how it may change, and access.stet who may do what. routes.stet lists the files that the page calls.
+- **What's claimed:** the files that end in _specs say what the claims mean, and those that end in _proofs prove more. None of them runs.
 - **The page** starts in site/src/app.stet. It uses Stet's look, data tables, sortable list, comboboxes, dialogs, menus, tabs, toasts and shortcuts. It leaves out tooltips, since coaches are mostly on phones, which can't hover. The benches and the play by play are plain lists, since they have no columns to sort or filter.
 
 ## Putting it online
