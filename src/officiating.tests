@@ -218,6 +218,28 @@ test "a match that has started keeps its teams, its length, its officials and it
   })
 }
 
+test "a retired quizzer can't come back by swapping names with a teammate" {
+  play(() => {
+    league = new_league()
+    (cora, eagles, id) = (league.cora, league.eagles, started(league, "Abby+ Abby+ Abby+ Abby+"))
+    (abby, dina) = (quizzer_id(cora, eagles, "Abby"), quizzer_id(cora, eagles, "Dina"))
+    swap = [
+      Server.rosters.rename(abby, eagles, calls.Edit.of("Abby", "Someone")),
+      Server.rosters.rename(dina, eagles, calls.Edit.of("Dina", "Abby")),
+    ]
+
+    for step in swap {
+      expect cora.send(step) fails e and e.message.contains("is in a match that's under way")
+    }
+
+    seats = copy league.sam.send(Server.board.of_match(id)).benches[0].seats
+    expect seats.filter(it => it.may_answer).map(it => copy it.name) == ["Ben", "Caleb", "Dina"]
+
+    league.quinn.send(Server.officiating.finish(id, Seen.of(5)))
+    for step in swap { _ = cora.send(step) }
+  })
+}
+
 test "only an official seats a late arrival, and only on their own team's bench" {
   play(() => {
     league = new_league()
