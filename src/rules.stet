@@ -195,6 +195,16 @@ pub State is saved_state.Stored {
 
     checks.guard_rule("a quizzer who has been seated stays on the roster", seated_stay)
 
+    // The scorekeeper goes by names, so a retired quizzer could score under a teammate's. This is
+    // here because `rules` may not look inside a roster.
+    names_stay = rosters.all_changes(before.rosters, (team_id, _, _) => {
+      after.keeps_names_in_play(before, team_id)
+    })
+
+    kept_names_stay =
+      checks.keeps_rule("a quizzer keeps their name while their match is under way", names_stay)
+    proved require kept_names_stay
+
     is_impartial = matches.all_changes(before.matches, (_, _, changed) => {
       after.is_impartial(changed else return true)
     })

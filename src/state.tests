@@ -301,6 +301,25 @@ test "a quizzer who has been seated stays on the roster" {
   expect refusal("cora", member, blank(), current => current.rosters.put("eagles", fewer)) is none
 }
 
+fn renaming(quizzer_id: Str, user_id: Str, played: Sheet) -> Text? {
+  quizzers = ["q0", "q1", "q2", "q3", "spare"].map(id => Quizzer {
+    id,
+    name: if id == quizzer_id { "Anna" } else { "Abby" },
+  })
+
+  refusal(user_id, organizer, played, current => {
+    current.rosters.put("eagles", Private("eagles", Roster { quizzers }))
+  })
+}
+
+test "a quizzer keeps their name while their match is under way" {
+  anyone = each("cora", "bo", "quinn")
+  expect renaming(each("q0", "q3"), anyone, with_plays([]))
+    == "a quizzer keeps their name while their match is under way"
+  expect renaming("spare", anyone, with_plays([])) is none
+  expect renaming("q0", anyone, each(blank(), with_plays([right(0)], :final))) is none
+}
+
 test "an official may coach a team once its match is over" {
   (final, coached) = (with_plays([right(0)], :final), eagles(each("quinn", "sam")))
   expect refusal("bo", organizer, final, current => current.teams.put("eagles", coached)) is none
