@@ -25,7 +25,7 @@ An organizer or an admin has no say in a match unless they're named as one of it
 
 ### In a match
 1. Four right answers retire a quizzer with honors, and three wrong ones end their match.
-2. A retired quizzer can't score.
+2. A retired quizzer can't score. The scorekeeper goes by names, so nobody who is seated is renamed until the match is final.
 3. A team earns a bonus when its third different member gets one right, and again for each later one.
 4. Only the scorekeeper records an answer or takes one back, and only at the end of the sheet. No answer is rewritten.
 5. Only the coach of a team in the match can challenge, and only the latest ruling. A challenge stays as it was made.
@@ -48,5 +48,5 @@ An organizer or an admin has no say in a match unless they're named as one of it
 - A match's day and time are those on the wall where it's played. They may be in the past, so that a paper sheet can be entered later.
 - An organizer can delete a match, even a final one, unless a challenge is open.
 - No two teams have the same name, and nor do two quizzers on one team. A roster holds 20.
-- A team that's in a match can't be deleted. A quizzer who has been seated can't be removed, but can be renamed or sit out.
+- A team that's in a match can't be deleted. A quizzer who has been seated can't be removed, but can sit out, or be renamed between matches.
 - Standings count only final matches. Teams rank by wins, then ties, then points. Quizzers rank by right answers, then by fewest wrong ones. Bench bonuses belong to the team.

@@ -24,6 +24,7 @@ The proofs take the library's word for who is calling, and that rows are read ba
 - Only a coach in the match challenges, only the latest ruling, and only the quizmaster decides. Each does so in their own name. A challenge is never withdrawn or reworded, and its decision never changes.
 - Only the quizmaster makes a result final. It's never edited after that, though an organizer can delete the match.
 - Every change to a match raises its revision.
+- A quizzer who is seated keeps their name while the match is under way.
 - A match's teams exist, and each seat is for a quizzer on the roster of the team on that side. So a match's screen and the standings find a team and a name for every saved seat. A new release won't start on rows that break this (src/references.stet).
 
 **Proved of today's seven steps,** which are starting, seating a late arrival, recording, taking back, challenging, deciding and finishing (src/officiating.stet and src/moves.stet). A step that's added later needs claims of its own.

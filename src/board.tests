@@ -24,7 +24,7 @@ test "each person is offered just the steps that are theirs to take now" {
   })
 }
 
-test "the benches follow the rosters until the match starts, and then only the names do" {
+test "the benches follow the rosters until the match starts, and the names do after it ends" {
   play(() => {
     league = new_league()
     (cora, team_id, id) = (league.cora, league.eagles, league.schedule())
@@ -35,6 +35,8 @@ test "the benches follow the rosters until the match starts, and then only the n
     league.sam.send(Server.officiating.start(id))
     cora.send(Server.rosters.set_playing(abby, team_id, false))
     cora.send(Server.rosters.move(abby, team_id, none))
+    league.sam.send(Server.officiating.record(id, Seen.of(1), none))
+    league.quinn.send(Server.officiating.finish(id, Seen.of(2)))
     _ = cora.send(Server.rosters.rename(abby, team_id, calls.Edit.of("Abby", "Abigail")))
     eagles = copy cora.send(Server.board.of_match(id)).benches[0]
     expect eagles.seats.map(seat => copy seat.name) == ["Abigail", "Caleb", "Dina"]

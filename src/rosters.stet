@@ -42,6 +42,10 @@ export mutation rename(
   var quizzers = access.roster_to_change(db, access.author(tx), team_id)
   position = position_of(quizzers, id)
   name = change.over(quizzers[position].name)
+  if db.is_in_play(team_id, id) {
+    fail calls.invalid("This quizzer is in a match that's under way. Rename them once it's final.")
+  }
+
   check_name_is_free(quizzers, id, name)
   quizzers[position].name = name
   save(edit db, team_id, quizzers)
