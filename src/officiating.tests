@@ -7,6 +7,7 @@ import ./matches { MatchSummary }
 import ./people { id_of, invited }
 import ./rosters { quizzer_id }
 import ./schedule { MatchDetails }
+import ./teams { set_coach }
 import ./board
 
 with scenarios
@@ -197,6 +198,24 @@ test "a challenge stays open through a restart, and passes to a new quizmaster" 
     expect league.quinn.send(deciding) fails e and e.kind is :forbidden
     league.admin.send(deciding)
     expect scores(league) == [0, 0]
+  })
+}
+
+test "a coach who takes over as quizmaster can't decide their own challenge" {
+  play(() => {
+    league = new_league()
+    (cal, cal_id, id) = (league.cal, id_of(league.admin, "cal"), started(league, "Abby+"))
+    league.admin.send(Server.people.set_role(cal_id, :organizer))
+    cal.send(Server.officiating.challenge(id, Seen.of(2), ""))
+    set_coach(cal, league.lions, id_of(cal, "admin"))
+    taking_over = MatchDetails { ..league.details, quizmaster_id: cal_id }
+    _ = cal.send(Server.schedule.update(id, calls.Edit.of(league.details, taking_over)))
+    expect cal.send(Server.officiating.decide(id, Seen.of(4), :overturned, "")) fails e
+      and e.message.contains("You made this challenge")
+
+    _ = cal.send(Server.schedule.update(id, calls.Edit.of(taking_over, league.details)))
+    league.quinn.send(Server.officiating.decide(id, Seen.of(5), :stands, ""))
+    expect scores(league) == [20, 0]
   })
 }
 
