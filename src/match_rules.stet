@@ -73,6 +73,16 @@ pub fn decisions_are_in_order(was: Sheet, now: Sheet, user_id: Str, is_quizmaste
   }
 }
 
+// Whether every decision that's new is made by someone other than whoever challenged.
+pub fn decisions_are_impartial(was: Sheet, now: Sheet) -> Bool {
+  every i in 0..now.plays.size {
+    challenge = now.plays[i].challenge
+    challenge?.verdict == was.plays.get(i)?.challenge?.verdict
+      or challenge?.verdict is none
+      or challenge?.verdict?.quizmaster_id != challenge?.coach_id
+  }
+}
+
 // Whether every challenge is still there as it was made, and every play that had been decided is
 // just as it was.
 pub fn keeps_challenges(was: Sheet, now: Sheet) -> Bool {

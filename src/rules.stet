@@ -121,6 +121,15 @@ pub State is saved_state.Stored {
       tx.keeps_rule("only the quizmaster decides a challenge", decided_by_quizmaster)
     proved require kept_decided_by_quizmaster
 
+    // An organizer can change both a team's coach and the quizmaster while a challenge is open.
+    decided_by_another = all_edits(before, after, (was, now) => {
+      match_rules.decisions_are_impartial(was.sheet, now.sheet)
+    })
+
+    kept_decided_by_another =
+      tx.keeps_rule("nobody decides their own challenge", decided_by_another)
+    proved require kept_decided_by_another
+
     nothing_undone = all_edits(before, after, (was, now) => {
       match_rules.keeps_challenges(was.sheet, now.sheet)
         and match_rules.keeps_seats(was.sheet, now.sheet)

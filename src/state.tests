@@ -234,6 +234,16 @@ test "only the quizmaster decides a challenge, in their own name" {
   expect changing(other, was, now) == rule and changing("quinn", was, now) == rule
 }
 
+test "nobody decides their own challenge" {
+  decision = each(plays.Decision.stands, :overturned, :thrown_out)
+  verdict = Verdict { decision, quizmaster_id: "quinn", note: "" }
+  now = with_plays([
+    Play { ..right(0), challenge: Challenge { coach_id: "quinn", reason: "", verdict } },
+  ])
+  expect changing("quinn", with_plays([challenged(right(0), "quinn")]), now)
+    == "nobody decides their own challenge"
+}
+
 test "no challenge, decision or seat is taken away or rewritten" {
   rule = "no challenge, decision or seat is taken away or rewritten"
   (anyone, open) = (each("cora", "quinn", "sam"), with_plays([challenged(right(0))]))
