@@ -30,7 +30,7 @@ An organizer or an admin has no say in a match unless they're named as one of it
 4. Only the scorekeeper records an answer or takes one back, and only at the end of the sheet. No answer is rewritten.
 5. Only the coach of a team in the match can challenge, and only the latest ruling. A challenge stays as it was made.
 6. No answer is recorded or taken back while a challenge is open.
-7. Only the quizmaster decides a challenge, and nobody can undo that decision.
+7. Only the quizmaster decides a challenge, never their own, and nobody can undo that decision.
 8. Overturning an answer also reverses any bonus or retirement that it caused.
 9. Only the quizmaster makes a result final, never during a challenge, and it doesn't change after that.
 10. Nobody is an official of an unfinished match in which they coach.

@@ -21,14 +21,14 @@ The proofs take the library's word for who is calling, and that rows are read ba
 - A match has two or three different teams. Only its officials start it or add a seat, and it starts with both officials and a quizzer on each bench. From then on it keeps its teams, its length and its seats, and neither official's post is left empty.
 - Only the scorekeeper changes a match's answers, by adding one at the end or taking back the last. None is rewritten.
 - No answer is recorded or taken back while a challenge is open, and the match isn't deleted or made final.
-- Only a coach in the match challenges, only the latest ruling, and only the quizmaster decides. Each does so in their own name. A challenge is never withdrawn or reworded, and its decision never changes.
+- Only a coach in the match challenges, only the latest ruling, and only the quizmaster decides. Each does so in their own name, and nobody decides their own challenge. A challenge is never withdrawn or reworded, and its decision never changes.
 - Only the quizmaster makes a result final. It's never edited after that, though an organizer can delete the match.
 - Every change to a match raises its revision.
 - A quizzer who is seated keeps their name while the match is under way.
 - A match's teams exist, and each seat is for a quizzer on the roster of the team on that side. So a match's screen and the standings find a team and a name for every saved seat. A new release won't start on rows that break this (src/references.stet).
 
 **Proved of today's seven steps,** which are starting, seating a late arrival, recording, taking back, challenging, deciding and finishing (src/officiating.stet and src/moves.stet). A step that's added later needs claims of its own.
-- A step is accepted exactly when the caller is a member whose job it is and the rules allow it, including those for tie-breakers and a full sheet. So an eligible quizzer's answer isn't refused without cause, and an open challenge can always be decided.
+- A step is accepted exactly when the caller is a member whose job it is and the rules allow it, including those for tie-breakers and a full sheet. So an eligible quizzer's answer isn't refused without cause, and the quizmaster can decide any open challenge but their own. If the quizmaster has left, an organizer has to name another.
 - The last five are refused unless they name the match's present revision, and so is deleting a match. That the page sends the revision that it showed is only tested.
 - Each saves just what was sent, and changes nothing else but the revision. Starting seats the quizzers who are playing, and nobody else. Taking back removes just the latest entry.
 

@@ -127,5 +127,13 @@ pub fn match_to_arrange(db: State, member: Member, id: Str) -> Match {
 pub fn match_to_play(db: State, member: Member, id: Str, step: Step) -> Match {
   saved = match_to_watch(db, member, id)
   if not may_take(db, member, saved, step) { fail calls.forbidden(whose_job(step)) }
+
+  // The page still offers this step, so that they're told what to do.
+  if step is :decide
+      and saved.sheet.has_open_challenge()
+      and saved.sheet.plays.last()?.challenge?.coach_id == member.id {
+    fail calls.forbidden("You made this challenge, so an organizer has to name another quizmaster.")
+  }
+
   saved
 }

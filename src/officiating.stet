@@ -185,7 +185,9 @@ export mutation decide(
 ) {
   claim succeeds
     == (is_up_to_date(old db, id, revision) and finds(old db, tx, id, saved => {
-      saved.quizmaster_id == tx.user_id and move_specs.can_decide(saved.sheet)
+      saved.quizmaster_id == tx.user_id
+        and move_specs.can_decide(saved.sheet)
+        and saved.sheet.plays.last()?.challenge?.coach_id != tx.user_id
     }))
 
   claim if succeeds {
