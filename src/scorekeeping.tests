@@ -106,6 +106,21 @@ test "an answer is recorded once, whatever the network does" {
   })
 }
 
+test "the desk says that it's saving an answer, and doesn't take the next until it has" {
+  play(() => {
+    league = new_league()
+    tab = league.sam.open_tab("/matches/{started(league)}")
+    tab.set_network(:late_request(5s))
+    rule(tab, "Abby", "Right")
+    for key in "b 1 r n u".split(' ') { tab.press(key) }
+    expect tab.is_visible("Saving…") and tab.count(css("dialog, [aria-pressed=true]")) == 0
+    for control in ["Eli", "Right", "Wrong", "No answer"] { expect tab.is_disabled(control) }
+
+    expect becomes_true(10s, () => tab.is_visible("Tap the quizzer who responded"))
+    expect shown_scores(tab) == ["20", "0"] and tab.is_visible("Question 2 of 20")
+  })
+}
+
 test "a scorekeeper with two devices can't record one question twice" {
   play(() => {
     league = new_league()
