@@ -121,6 +121,43 @@ test "the desk says that it's saving an answer, and doesn't take the next until 
   })
 }
 
+// Makes an entry as soon as the desk lets them, whatever it's still doing about the last one.
+fn enter_at_once(tab: BrowserTab, word: Str, edit on_paper: List<Text>) {
+  controls: List<Text> = match word {
+    "none" => ["No answer"]
+    "undo" => ["Take back", "Take it back"]
+    else => [word[..word.size - 1], if word.ends_with("+") { "Right" } else { "Wrong" }]
+  }
+
+  wait(1s)  // The page takes anything quicker for a double press.
+  for control in controls {
+    expect becomes_true(45s, () => tab.is_enabled(control))
+    tab.click(control)
+  }
+
+  if word == "undo" { _ = on_paper.pop() } else { on_paper.push(word) }
+}
+
+test "every entry that the desk lets the scorekeeper make is saved, however slow the last one is" {
+  play(() => {
+    league = new_league()
+    id = started(league, "Gabe+ Gabe-")
+    tab = league.sam.open_tab("/matches/{id}")
+    var on_paper: List<Text> = ["Gabe+", "Gabe-"]
+    tab.set_network(each(:late_request(5s), :late_reply(5s), :lost_request(2)))
+    enter_at_once(tab, each("Abby+", "none", "undo"), edit on_paper)
+    enter_at_once(tab, each("Eli-", "none", "undo"), edit on_paper)
+    wait(45s)
+
+    saved = league.cal.send(Server.board.of_match(id)).plays.map(entry => {
+      answer = entry.answer else return Text("none")
+      Text("{answer.name}{if answer.as_ruled.ruling is :right { "+" } else { "-" }}")
+    })
+
+    expect saved == on_paper
+  })
+}
+
 test "a scorekeeper with two devices can't record one question twice" {
   play(() => {
     league = new_league()
