@@ -43,6 +43,7 @@ An organizer or an admin has no say in a match unless they're named as one of it
 - After the last question, teams that are tied for the lead may take tie-breakers until one is ahead. The quizmaster may instead let the tie stand, or end a match early once a question has been asked.
 - An overturned answer counts as if it had been ruled the other way, so it can also bring a bonus or a retirement.
 - Once "no answer" is recorded, the ruling before it can't be challenged. When a slip is taken back, the one before it is the latest again.
+- The scorekeeper's desk takes no entry until the one before it is saved, and says so.
 - A score sheet holds 200 entries, counting tie-breakers and questions that were thrown out.
 - A match's teams and its number of questions are fixed when it starts. Its officials can be replaced until it's final, so a dead phone can't leave a challenge open for good.
 - A match's day and time are those on the wall where it's played. They may be in the past, so that a paper sheet can be entered later.

@@ -116,7 +116,22 @@ test "the desk says that it's saving an answer, and doesn't take the next until 
     expect tab.is_visible("Saving…") and tab.count(css("dialog, [aria-pressed=true]")) == 0
     for control in ["Eli", "Right", "Wrong", "No answer"] { expect tab.is_disabled(control) }
 
-    expect becomes_true(10s, () => tab.is_visible("Tap the quizzer who responded"))
+    wait(10s)
+    expect tab.is_visible("Tap the quizzer who responded")
+    expect shown_scores(tab) == ["20", "0"] and tab.is_visible("Question 2 of 20")
+  })
+}
+
+test "the desk opens again after an outage in which an answer couldn't be saved" {
+  play(() => {
+    league = new_league()
+    tab = league.sam.open_tab("/matches/{started(league)}")
+    tab.set_network(:offline)
+    rule(tab, "Abby", "Right")
+    wait(2m)
+    tab.set_network(:ok)
+    expect becomes_true(30s, () => tab.is_visible("Abby answered"))
+    tab.click("Right")
     expect shown_scores(tab) == ["20", "0"] and tab.is_visible("Question 2 of 20")
   })
 }

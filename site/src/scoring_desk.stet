@@ -20,13 +20,19 @@ pub helper desk(board: Board) {
   pub live is_staffed =
     board.summary.phase is :playing and board.summary.my_duties.has(:scorekeeper)
 
+  // An entry names the revision that it follows, so none can be made until the last is saved.
+  pub live is_saving = not Server.officiating.record.pending.is_empty()
+    or not Server.officiating.take_back.pending.is_empty()
+
   // allow(unchecked-edit): the scorekeeper watches the match move on, so needn't be told each time.
   live shown = Seen.of(board.revision)
 
   pub live picked = {
     seats = board.benches.flat_map(bench => copy bench.seats)
     seats.first_where(
-      it => it.may_answer and @pick == Pick { seat: it.seat, revision: board.revision }
+      it => it.may_answer
+        and not @is_saving
+        and @pick == Pick { seat: it.seat, revision: board.revision }
     )
   }
 
@@ -36,7 +42,7 @@ pub helper desk(board: Board) {
 
   pub fn press(key: KeyEvent) {
     // A key that's held down would otherwise run through the questions.
-    if key.repeat or not @is_staffed { return }
+    if key.repeat or not @is_staffed or @is_saving { return }
     command = @listener.press(key, desk_keys.commands(board)) else return
     match command {
       :pick(seat) => toggle(seat)
@@ -79,7 +85,7 @@ pub view ScoringDesk(board: Board, controls: desk) {
         class="plain pick"
         aria-label={quizzer.name}
         aria-pressed={controls.picked?.seat == quizzer.seat}
-        disabled={not quizzer.may_answer}
+        disabled={controls.is_saving or not quizzer.may_answer}
         on.click={controls.toggle(quizzer.seat)}
       >
         <Quizzer seat={quizzer}/>
@@ -87,7 +93,7 @@ pub view ScoringDesk(board: Board, controls: desk) {
     }
   </Benches>
   <div class="desk" role="group" aria-label="Record the answer">
-    <p class="prompt">{prompt(board, controls.picked)}</p>
+    <p class="prompt">{prompt(board, controls.picked, controls.is_saving)}</p>
     <button
       class="ruling right"
       disabled={controls.picked is none}
@@ -102,12 +108,15 @@ pub view ScoringDesk(board: Board, controls: desk) {
     >
       <Icon name={icons.x}/>"Wrong"
     </button>
-    <button disabled={not board.steps.has(:record)} on.click={controls.record_no_answer()}>
+    <button
+      disabled={controls.is_saving or not board.steps.has(:record)}
+      on.click={controls.record_no_answer()}
+    >
       "No answer"
     </button>
     <button
       class="ghost"
-      disabled={not board.steps.has(:take_back)}
+      disabled={controls.is_saving or not board.steps.has(:take_back)}
       on.click={controls.take_back()}
     >
       <Icon name={icons.undo_2}/>"Take back"
@@ -115,7 +124,8 @@ pub view ScoringDesk(board: Board, controls: desk) {
   </div>
 }
 
-fn prompt(board: Board, picked: read BenchSeat?) -> Text {
+fn prompt(board: Board, picked: read BenchSeat?, is_saving: Bool) -> Text {
+  if is_saving { return "Saving…" }
   if picked is some(quizzer) { return "{quizzer.name} answered" }
   if board.steps.has(:record) { return "Tap the quizzer who responded" }
   if board.summary.has_open_challenge {
