@@ -6,6 +6,7 @@ import ./board { shown_scores, shown_seats }
 import ./league { League, new_league }
 import ./main { play }
 import ./officiating { answer_of, started }
+import ./rosters { quizzer_id }
 import ./schedule { MatchDetails }
 import ./scorekeeping { rule }
 
@@ -154,6 +155,45 @@ test "a decision that arrives late doesn't land on the next challenge" {
     wait(10s)
     summary = league.cal.send(Server.board.of_match(id)).summary
     expect summary.has_open_challenge and summary.sides.map(side => side.score) == [20, 20]
+  })
+}
+
+test "a phone that slept through a decision doesn't offer it for the next challenge" {
+  play(() => {
+    league = new_league()
+    id = started(league, "Abby+")
+    league.cal.send(Server.officiating.challenge(id, Seen.of(2), ""))
+    phone = league.quinn.open_tab("/matches/{id}")
+    phone.click("Overturn it")
+    phone.type("Note", "It was Darius.")
+    phone.hide()
+
+    league.quinn.send(Server.officiating.decide(id, Seen.of(3), :overturned, ""))
+    league.sam.send(Server.officiating.record(id, Seen.of(4), answer_of("Eli+")))
+    league.cora.send(Server.officiating.challenge(id, Seen.of(5), ""))
+    phone.show()
+    expect becomes_true(5s, () => phone.is_visible("Eli is wrong."))
+    expect not phone.is_checked("Overturn it") and phone.value("Note") == ""
+  })
+}
+
+fn seat_hope(league: League, id: Str) {
+  league.cal.send(Server.rosters.add(league.lions, "Hope"))
+  hope = quizzer_id(league.cal, league.lions, "Hope")
+  league.sam.send(Server.officiating.seat_late_arrival(id, league.lions, hope))
+}
+
+test "a coach's reason isn't wiped when a late arrival is seated" {
+  play(() => {
+    league = new_league()
+    id = started(league, "Abby+")
+    coach = league.cal.open_tab("/matches/{id}")
+    coach.type("Reason", "Too slow.")
+    seat_hope(league, id)
+    wait(3s)
+    expect coach.value("Reason") == "Too slow."
+    coach.click("Challenge question 1")
+    expect coach.texts(css(".plays .remark")) == ["cal challenged: “Too slow.”"]
   })
 }
 
