@@ -6,6 +6,7 @@ import ./board { shown_scores, shown_seats }
 import ./league { League, new_league }
 import ./main { play }
 import ./officiating { answer_of, started }
+import ./plays { Decision }
 import ./rosters { quizzer_id }
 import ./schedule { MatchDetails }
 import ./scorekeeping { rule }
@@ -194,6 +195,73 @@ test "a coach's reason isn't wiped when a late arrival is seated" {
     expect coach.value("Reason") == "Too slow."
     coach.click("Challenge question 1")
     expect coach.texts(css(".plays .remark")) == ["cal challenged: “Too slow.”"]
+  })
+}
+
+type Meanwhile = late_arrival | new_room | next_answer | other_quizzer | other_ruling
+
+fn revision_of(league: League, id: Str) -> Seen<Int> {
+  Seen.of(league.sam.send(Server.board.of_match(id)).revision)
+}
+
+// Changes a match whose latest entry is "Abby+", and returns whether that's still the latest.
+fn happen(league: League, id: Str, change: Meanwhile) -> Bool {
+  match change {
+    :late_arrival => seat_hope(league, id)
+    :new_room => league.reschedule(id, MatchDetails { ..league.details, room: "Gym" })
+    else => {
+      if change != :next_answer {
+        league.sam.send(Server.officiating.take_back(id, revision_of(league, id)))
+      }
+
+      word = match change {
+        :other_quizzer => "Ben+"
+        :other_ruling => "Abby-"
+        else => "Abby+"
+      }
+
+      league.sam.send(Server.officiating.record(id, revision_of(league, id), answer_of(word)))
+    }
+  }
+
+  change is :late_arrival | :new_room
+}
+
+test "a coach's reason lasts for just as long as the ruling that it's about" {
+  play(() => {
+    league = new_league()
+    id = started(league, "Abby+")
+    phone = league.cal.open_tab("/matches/{id}")
+    phone.type("Reason", "Too slow.")
+    if each(false, true) { phone.hide() }
+    is_same = happen(league, id, each(Meanwhile.all))
+    phone.show()
+    wait(3s)
+    expect phone.value("Reason") == if is_same { "Too slow." } else { "" }
+  })
+}
+
+test "a quizmaster's choice and note last for just as long as the challenge" {
+  play(() => {
+    league = new_league()
+    id = started(league, "Abby+")
+    league.cal.send(Server.officiating.challenge(id, Seen.of(2), ""))
+    phone = league.quinn.open_tab("/matches/{id}")
+    phone.click("Overturn it")
+    phone.type("Note", "It was Darius.")
+    if each(false, true) { phone.hide() }
+    is_same = happen(league, id, each(:late_arrival, :new_room)) and each(true, false)
+    if not is_same {
+      decision = each(Decision.stands, :overturned, :thrown_out)
+      league.quinn.send(Server.officiating.decide(id, Seen.of(4), decision, ""))
+      _ = happen(league, id, :next_answer)
+      league.cal.send(Server.officiating.challenge(id, Seen.of(6), ""))
+    }
+
+    phone.show()
+    wait(3s)
+    expect phone.is_checked("Overturn it") == is_same
+    expect phone.value("Note") == if is_same { "It was Darius." } else { "" }
   })
 }
 
