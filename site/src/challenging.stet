@@ -1,19 +1,19 @@
-// A coach's challenge, and the quizmaster's decision.
-import calls
+// A coach's challenge, and the quizmaster's decision. Draw each form afresh for each ruling.
+import calls { Seen }
 import icons { Icon }
 import ../../src/board { Board }
 import ../../src/officiating
 import ../../src/play_log { LoggedAnswer, LoggedPlay }
 import ./play_words { describe, question_name }
 
-// It takes just one press, since the next question may be seconds away. Draw it afresh for each
-// ruling, so that a reason isn't carried over to the next.
+// It takes just one press, since the next question may be seconds away.
 pub view ChallengeForm(board: Board, play: LoggedPlay) {
-  live decision = calls.deciding_on(board.revision)
+  // allow(unchecked-edit): a change that leaves the ruling as it was needn't stop the press.
+  live shown = Seen.of(board.revision)
 
   <form
     class="row challenge"
-    on.submit={await Server.officiating.challenge(board.summary.id, @decision.seen, form)}
+    on.submit={await Server.officiating.challenge(board.summary.id, @shown, form)}
   >
     <div>
       <input

@@ -58,12 +58,16 @@ view NextStep(board: Board) {
   if board.steps.has(:finish) { <FinishButton key={board.revision} board={board}/> }
 
   latest = board.plays.last() else return
+  answer = latest.answer else return
+
+  // What's typed in either form is about this ruling, and mustn't be carried over to another.
+  ruling = (latest.position, answer.seat, answer.as_ruled.ruling)
 
   if board.steps.has(:challenge) {
-    <ChallengeForm key={board.revision} board={board} play={latest}/>
+    <ChallengeForm key={ruling} board={board} play={latest}/>
   }
-  if board.steps.has(:decide) and latest.answer is some(answer) {
-    <DecisionForm board={board} answer={answer}/>
+  if board.steps.has(:decide) {
+    <DecisionForm key={ruling} board={board} answer={answer}/>
   }
 }
 
