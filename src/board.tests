@@ -1,9 +1,11 @@
 import calls { Seen }
 import test_tabs { BrowserTab, css }
 import server/scenarios { TestClient }
+import ./account { joined }
 import ./league { new_league }
 import ./main { play }
 import ./officiating { started }
+import ./people { id_of }
 import ./rosters { quizzer_id }
 
 with scenarios
@@ -110,6 +112,16 @@ test "the projector follows the match, and has no controls even for an official"
     league.cora.send(Server.officiating.challenge(id, Seen.of(2), ""))
     expect scenarios.becomes_true(5s, () => tab.is_visible("Challenge open"))
     expect shown_scores(tab) == ["0", "20"] and tab.count(css("button")) == 0
+  })
+}
+
+test "the projector opens by itself once its account has been let in" with test_tabs {
+  play(() => {
+    league = new_league()
+    tab = joined("hall").open_tab("/matches/{started(league, "Eli+")}/projector")
+    expect tab.is_visible("This page opens by itself once they have.")
+    league.admin.send(Server.people.let_in(id_of(league.admin, "hall")))
+    expect scenarios.becomes_true(15s, () => shown_scores(tab) == ["0", "20"])
   })
 }
 
