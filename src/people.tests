@@ -1,7 +1,9 @@
 import test_tabs { open_tab }
 import server/scenarios { TestClient, anonymous, becomes_true, checkpoint }
-import ./account { join_by_form, mailed_code, signed_in }
+import ./account { join_by_form, joined, mailed_code, signed_in }
+import ./league { new_league }
 import ./main { play }
+import ./officiating { started }
 import ./people
 import ./reset
 import ./roles { Role }
@@ -69,6 +71,31 @@ test "someone who joins sees the league once an organizer lets them in" with sce
     expect newcomer.is_visible("You've joined. Now ask an organizer to let you in.")
     invited("olga", :organizer).0.open_tab("/people").click("Let in bo@example.com")
     expect becomes_true(15s, () => newcomer.is_visible("There are no teams yet."))
+  })
+}
+
+test "each of the league's screens opens when someone is let in, and closes if they're sent back"
+    with scenarios, test_tabs {
+  play(() => {
+    league = new_league()
+    (admin, id) = (league.admin, started(league, "Abby+"))
+    tab = joined("bo").open_tab(
+      each<Text>(
+        "/",
+        "/teams",
+        "/teams/{league.eagles}",
+        "/matches/{id}",
+        "/matches/{id}/projector",
+        "/standings",
+      )
+    )
+
+    for role in [Role.member, :waiting, :member] {
+      admin.send(Server.people.set_role(id_of(admin, "bo"), role))
+      expect becomes_true(15s, () => {
+        tab.is_visible("This page opens by itself once they have.") == (role is :waiting)
+      })
+    }
   })
 }
 
