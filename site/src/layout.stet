@@ -9,6 +9,9 @@ import ./sign_in { SignInAgain }
 
 // Goes around every screen, including the sign-in form.
 pub view Layout(children: view()) {
+  // Every screen follows what the others in the league do, even one that has been refused.
+  task live { await Server.follow_changes() }
+
   <title>"Whole Bench Bible Quiz"</title>
   if Server.session_ended { <SignInAgain/> }
 
@@ -28,9 +31,6 @@ pub view Plain(children: view()) in Layout { <main class="flow narrow">children(
 pub view Shell(children: view()) in Layout {
   live name = await Server.account.my_name()
   live is_organizer = await Server.account.is_organizer()
-
-  // Every screen follows what the others in the league do.
-  task live { await Server.follow_changes() }
 
   <div class="shell">
     <header>

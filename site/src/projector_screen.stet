@@ -13,8 +13,6 @@ view ProjectorScreen(id: Text) at "/matches/{id}/projector" in Layout {
   live ems_wide = 4 + @shown.benches.size * 25
   live ems_high = 23 + @longest_bench * 3
 
-  task live { await Server.follow_changes() }
-
   <title>{@shown.summary.title}</title>
 
   <main class="projector dark" style.font-size="min(100vw / {@ems_wide}, 100dvh / {@ems_high})">
