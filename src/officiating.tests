@@ -71,6 +71,18 @@ test "a match can't start without both officials" {
   })
 }
 
+test "a match can't start with a quizmaster whose invitation has been withdrawn" {
+  play(() => {
+    league = new_league()
+    league.admin.send(Server.people.invite("Zed", "zed@example.com", :member))
+    zed_id = id_of(league.admin, "zed")
+    id = league.schedule(MatchDetails { ..league.details, quizmaster_id: zed_id })
+    league.admin.send(Server.people.withdraw(zed_id))
+    expect league.sam.send(Server.officiating.start(id)) fails e
+      and e.message.contains("no longer in the league")
+  })
+}
+
 test "a challenge from a screen that's behind doesn't land on a later ruling" {
   play(() => {
     league = new_league()
