@@ -6,7 +6,9 @@ import calls { Seen }
 import server/backend { Tx }
 import ./access { Member }
 import ./move_specs
-import ./officiating_specs { finds, is_lineup, is_official, is_up_to_date, plays_for, saves }
+import ./officiating_specs {
+  finds, is_in_league, is_lineup, is_official, is_up_to_date, plays_for, saves,
+}
 import ./plays { Answer, Decision, Play, Remark, Verdict }
 import ./rosters
 import ./scoring { Seat }
@@ -16,8 +18,8 @@ import ./state { Match, State }
 export mutation start(edit db: State, edit tx: Tx, id: Text) {
   claim succeeds == finds(old db, tx, id, saved => {
     is_official(saved, tx)
-      and saved.quizmaster_id is not none
-      and saved.scorekeeper_id is not none
+      and is_in_league(old tx, saved.quizmaster_id)
+      and is_in_league(old tx, saved.scorekeeper_id)
       and saved.sheet.phase is :scheduled
       and every team_id in saved.sheet.team_ids {
         any quizzer_id: Text { plays_for(old db, team_id, quizzer_id) }

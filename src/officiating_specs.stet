@@ -17,6 +17,14 @@ pub spec fn is_official(saved: Match, tx: Tx) -> Bool {
   saved.quizmaster_id == tx.user_id or saved.scorekeeper_id == tx.user_id
 }
 
+// Whether a post is held by someone who has an account, has been let in, and isn't disabled.
+pub spec fn is_in_league(tx: Tx, holder_id: Text?) -> Bool {
+  holder_id is some(id)
+    and tx.members.get(id) is some(holder)
+    and holder.role >= Role.member.rank()
+    and not holder.disabled
+}
+
 // Every change to a match raises its revision (rules.stet), so this one hasn't changed since it was
 // seen.
 pub spec fn is_up_to_date(db: State, id: Str, seen: Seen<Int>) -> Bool {
