@@ -39,7 +39,7 @@ An organizer or an admin has no say in a match unless they're named as one of it
 
 ## Other rules
 - A match has two or three teams, and from 1 to 50 questions. One person may be both of its officials.
-- A match can start once it has both officials and each team has a quizzer who is playing. Those quizzers are seated, and stay seated whatever happens to the roster.
+- A match can start once it has both officials, neither has left the league, and each team has a quizzer who is playing. Those quizzers are seated, and stay seated whatever happens to the roster.
 - After the last question, teams that are tied for the lead may take tie-breakers until one is ahead. The quizmaster may instead let the tie stand, or end a match early once a question has been asked.
 - An overturned answer counts as if it had been ruled the other way, so it can also bring a bonus or a retirement.
 - Once "no answer" is recorded, the ruling before it can't be challenged. When a slip is taken back, the one before it is the latest again.

@@ -30,7 +30,7 @@ The proofs take the library's word for who is calling, and that rows are read ba
 **Proved of today's seven steps,** which are starting, seating a late arrival, recording, taking back, challenging, deciding and finishing (src/officiating.stet and src/moves.stet). A step that's added later needs claims of its own.
 - A step is accepted exactly when the caller is a member whose job it is and the rules allow it, including those for tie-breakers and a full sheet. So an eligible quizzer's answer isn't refused without cause, and the quizmaster can decide any open challenge but their own. If the quizmaster has left, an organizer has to name another.
 - The last five are refused unless they name the match's present revision, and so is deleting a match. That the page sends the revision that it showed is only tested.
-- Each saves just what was sent, and changes nothing else but the revision. Starting seats the quizzers who are playing, and nobody else. Taking back removes just the latest entry.
+- Each saves just what was sent, and changes nothing else but the revision. Starting needs both officials to be in the league still, and seats the quizzers who are playing, and nobody else. Taking back removes just the latest entry.
 
 **Proved of the scoring** (src/move_proofs.stet, scoring_proofs.stet, scoring.stet and sheet.stet):
 - A quizzer's right and wrong answers are counted from what's on the sheet, as the quizmaster decided them.

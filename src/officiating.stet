@@ -9,6 +9,7 @@ import ./move_specs
 import ./officiating_specs {
   finds, is_in_league, is_lineup, is_official, is_up_to_date, plays_for, saves,
 }
+import ./people { can_serve }
 import ./plays { Answer, Decision, Play, Remark, Verdict }
 import ./rosters
 import ./scoring { Seat }
@@ -37,6 +38,10 @@ export mutation start(edit db: State, edit tx: Tx, id: Text) {
   var current = access.match_to_play(db, member, id, :start)
   if not current.has_officials() {
     fail calls.invalid("An organizer has to name the quizmaster and the scorekeeper first.")
+  }
+
+  if not can_serve(tx, current.quizmaster_id) or not can_serve(tx, current.scorekeeper_id) {
+    fail calls.invalid("An official is no longer in the league. An organizer has to name another.")
   }
 
   seats = lineup(db, member, current)

@@ -53,11 +53,15 @@ export query list(staff: Staff) -> List<Person> {
   })
 }
 
-// Refuses to name someone as a coach or an official if they couldn't do the job.
+// Whether someone could do the job of a coach or an official.
+pub fn can_serve(tx: Tx, person_id: Text?) -> Bool {
+  person = tx.members.get(person_id else return false) else return false
+  person.role >= Role.member.rank() and not person.disabled
+}
+
+// A post may be left empty, but not given to someone who couldn't do the job.
 pub fn check_can_serve(tx: Tx, person_id: Text?, field: Str) {
-  id = person_id else return
-  person = tx.members.get(id)
-  if person is some(found) and found.role >= Role.member.rank() and not found.disabled { return }
+  if person_id is none or can_serve(tx, person_id) { return }
   fail calls.invalid("Choose someone who is a member of the league.", field: field)
 }
 
