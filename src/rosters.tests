@@ -76,6 +76,14 @@ test "a roster refuses a second quizzer with the same name, and a twenty-first" 
   })
 }
 
+test "a second space doesn't make a second name" {
+  play(() => {
+    (cora, team_id) = coach_with_team("cora")
+    cora.send(Server.rosters.add(team_id, "Ann Lee"))
+    expect cora.send(Server.rosters.add(team_id, "Ann  Lee")) fails e and e.field == "name"
+  })
+}
+
 test "a quizzer who has been renamed isn't removed from a screen that's out of date" {
   play(() => {
     (cora, team_id) = coach_with_team("cora")
