@@ -48,6 +48,6 @@ An organizer or an admin has no say in a match unless they're named as one of it
 - A match's teams and its number of questions are fixed when it starts. Its officials can be replaced until it's final, so a dead phone can't leave a challenge open for good.
 - A match's day and time are those on the wall where it's played. They may be in the past, so that a paper sheet can be entered later.
 - An organizer can delete a match, even a final one, unless a challenge is open.
-- No two teams have the same name, and nor do two quizzers on one team. A roster holds 20.
+- No two teams have the same name, and nor do two quizzers on one team. Case, extra spaces and invisible characters don't make a name different. A roster holds 20.
 - A team that's in a match can't be deleted. A quizzer who has been seated can't be removed, but can sit out, or be renamed between matches.
 - Standings count only final matches. Teams rank by wins, then ties, then points. Quizzers rank by right answers, then by fewest wrong ones. Bench bonuses belong to the team.

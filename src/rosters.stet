@@ -1,10 +1,10 @@
 // Each team's quizzers, whom its coach or an organizer keeps in the order that they sit.
 import calls { Edit, Seen }
-import unicode
 import server/backend { Tx, User }
 import server/private_rows { Private }
 import ../share/rulebook { max_roster }
 import ./access
+import ./names
 import ./state { Quizzer, Roster, State }
 
 pub type QuizzerName = state.QuizzerName
@@ -106,8 +106,7 @@ pub fn position_of(quizzers: [Quizzer], id: Str) -> Size {
 
 // A scorekeeper has to be able to tell the quizzers on a bench apart.
 fn check_name_is_free(quizzers: [Quizzer], id: Str, name: Str) {
-  key = unicode.name_key(name)
-  if quizzers.any(other => other.id != id and unicode.name_key(other.name) == key) {
+  if quizzers.any(other => other.id != id and names.look_alike(other.name, name)) {
     fail calls.invalid("This team already has a quizzer with that name.", field: "name")
   }
 }

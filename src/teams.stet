@@ -1,9 +1,9 @@
 // The league's teams, which organizers keep.
 import calls { Edit, Seen }
-import unicode
 import server/backend { Staff, Tx, User }
 import ./access
 import ./account
+import ./names
 import ./people
 import ./state { Church, State, Team, TeamName }
 
@@ -62,8 +62,8 @@ export mutation update(
 
 fn save(edit db: State, id: Str, details: TeamDetails) {
   TeamDetails { name, church, coach_id } = details
-  if db.teams.find(it => it.name, unicode.name_key(name)) is some((other_id, _))
-      and other_id != id {
+  teams = db.teams.all().to_list()
+  if teams.any(((other_id, other)) => other_id != id and names.look_alike(other.name, name)) {
     fail calls.invalid("Another team has that name.", field: "name")
   }
 
