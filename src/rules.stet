@@ -214,12 +214,19 @@ pub State is saved_state.Stored {
       checks.keeps_rule("a quizzer keeps their name while their match is under way", names_stay)
     proved require kept_names_stay
 
-    is_impartial = matches.all_changes(before.matches, (_, _, changed) => {
-      after.is_impartial(changed else return true)
-    })
-      and teams.all_changes(before.teams, (id, _, _) => {
-        matches.all_with_key(it => it.team, id).values().all(saved => after.is_impartial(saved))
+    // The prover can't follow the rules above through a start, so that tests the rows plainly too.
+    is_start = before.matches.size() == 0 and before.rosters.size() == 0
+    checks.guard_rule("the saved rows are valid", not is_start or after.has_valid_rows())
+    proved require if before.is_valid() and checks.have_passed() { after.is_valid() }
+
+    // Teams seldom change, so such a change tests every match.
+    is_impartial = if is_start or not teams.all_changes(before.teams, (_, _, _) => false) {
+      after.has_impartial_rows()
+    } else {
+      matches.all_changes(before.matches, (_, _, changed) => {
+        after.is_impartial(changed else return true)
       })
+    }
 
     checks.guard_rule(
       "officials don't coach",
@@ -227,10 +234,10 @@ pub State is saved_state.Stored {
       message: "Nobody can be an official of a match in which they coach.",
     )
 
-    // The prover can't follow the rules above through a start, so that tests the rows plainly too.
-    is_start = before.matches.size() == 0 and before.rosters.size() == 0
-    checks.guard_rule("the saved rows are valid", not is_start or after.has_valid_rows())
-    proved require if before.is_valid() and checks.have_passed() { after.is_valid() }
+    // That check misses no change.
+    proved require if before.no_official_coaches() and is_impartial and checks.have_passed() {
+      after.no_official_coaches()
+    }
   }
 }
 
@@ -241,14 +248,29 @@ fn all_edits(before: State, after: State, rule: fn(Match, Match) -> Bool) -> Boo
   })
 }
 
+spec fn State.no_official_coaches(self) -> Bool {
+  every id: Text {
+    if @matches.row(id) is some(saved) { @no_official_coaches_in(saved) }
+  }
+}
+
 // Once a match is over, its officials are free to coach.
+spec fn State.no_official_coaches_in(self, saved: Match) -> Bool {
+  saved.sheet.phase is :final or every team_id in saved.sheet.team_ids {
+    if @teams.row(team_id)?.coach_id is some(coach_id) {
+      saved.quizmaster_id != coach_id and saved.scorekeeper_id != coach_id
+    }
+  }
+}
+
+fn State.has_impartial_rows(self) -> Bool {
+  claim result == @no_official_coaches()
+
+  @matches.all().values().all(saved => @is_impartial(saved))
+}
+
 fn State.is_impartial(self, saved: Match) -> Bool {
-  claim result
-    == (saved.sheet.phase is :final or every team_id in saved.sheet.team_ids {
-      if @teams.row(team_id)?.coach_id is some(coach_id) {
-        saved.quizmaster_id != coach_id and saved.scorekeeper_id != coach_id
-      }
-    })
+  claim result == @no_official_coaches_in(saved)
 
   saved.sheet.phase is :final or [saved.quizmaster_id, saved.scorekeeper_id].all(official => {
     not @coaches_in(official else return true, saved)
