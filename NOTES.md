@@ -7,6 +7,12 @@ The brief leaves these open. Each has the answer that the app gives today.
 - **Does a missed question pass to another team?** No. Each question has one answer, or none.
 - **Can a decision be challenged in turn?** No. A ruling is challenged once, and the quizmaster's decision is final. A coach may challenge any number of rulings, including another team's.
 - **What if the question itself was bad?** Besides letting a ruling stand or overturning it, the quizmaster may throw the question out. It then counts for nothing, and another is asked in its place.
+- **How far should an organizer who coaches be trusted?** As far as any organizer. They can delete a result that their team lost, which leaves no trace on any screen, or hand their team to someone else and become an official of its match. They only can't decide their own challenge. The alternative is to leave such a match to another organizer.
+- **How far back may the scorekeeper go?** To the last question that was challenged, one entry at a time, which can undo a retirement. The sheet doesn't show what was taken back. The alternative is one entry only, or to leave it struck out.
+- **Should a result keep the names that it was played under?** It doesn't. Renaming a quizzer between matches changes the name on their old results too, so a coach could move honors to another child. The alternative is to save the names with the match, and then a misspelling would stay.
+- **Does "whole bench" count those who sit out?** No, only those who were seated, so a team that seats one quizzer can earn it. The alternative is a least size, such as three.
+- **Should starting a match, or deleting a team, be refused if something has just changed?** Starting takes the teams and rosters as they are when the press arrives. Deleting a team takes its roster, even a quizzer who was added while the organizer was being asked. The alternative is to refuse, and have them look again.
+- **Should strangers be able to join and wait?** They can, and see nothing, but each can save up to 100,000 changes a day to their own name, which takes about 20 MB of memory and 30 MB of disk. The alternative is invitations only, which is one line in share/joining.stet.
 
 ## Rules that must always hold
 

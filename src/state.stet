@@ -26,6 +26,7 @@ pub type Church = Text where it.char_count() <= 60, "Keep the church's name to 6
 
 pub data Team { name: TeamName, church: Church, coach_id: Text? }
 
+// No mutation can give two teams one name. teams.stet also refuses names that only look alike.
 pub data TeamIndexes { name: store.Index<Text> }
 
 pub TeamIndexes is store.Indexes<Text, Team> {

@@ -52,7 +52,7 @@ view Teams(teams: List<TeamStanding>) {
   <section class="teams">
     <h2>"Teams"</h2>
     <p class="muted">
-      "“Whole bench” counts the matches in which every one of a team's quizzers got one right."
+      "“Whole bench” counts the matches in which every quizzer that a team seated got one right."
     </p>
     <data_table.Table table={@table} label="Teams" cards={false} class="standings">
       view cell(team, field) {
