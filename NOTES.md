@@ -3,15 +3,6 @@
 ## Open questions
 The brief leaves these open. Each has the answer that the app gives today.
 
-- **What is an answer worth?** A right one is 20 points, and a bench bonus is 10. A wrong one costs nothing, and honors add nothing. The numbers are in share/rulebook.stet. Scores are worked out from the answers, so changing a number would rescore old matches too.
-- **Does a missed question pass to another team?** No. Each question has one answer, or none.
-- **Can a decision be challenged in turn?** No. A ruling is challenged once, and the quizmaster's decision is final. A coach may challenge any number of rulings, including another team's.
-- **What if the question itself was bad?** Besides letting a ruling stand or overturning it, the quizmaster may throw the question out. It then counts for nothing, and another is asked in its place.
-- **How far should an organizer who coaches be trusted?** As far as any organizer. They can delete a result that their team lost, which leaves no trace on any screen, or hand their team to someone else and become an official of its match. They only can't decide their own challenge. The alternative is to leave such a match to another organizer.
-- **How far back may the scorekeeper go?** To the last question that was challenged, one entry at a time, which can undo a retirement. The sheet doesn't show what was taken back. The alternative is one entry only, or to leave it struck out.
-- **Should a result keep the names that it was played under?** It doesn't. Renaming a quizzer between matches changes the name on their old results too, so a coach could move honors to another child. The alternative is to save the names with the match, and then a misspelling would stay.
-- **Does "whole bench" count those who sit out?** No, only those who were seated, so a team that seats one quizzer can earn it. The alternative is a least size, such as three.
-- **Should starting a match, or deleting a team, be refused if something has just changed?** Starting takes the teams and rosters as they are when the press arrives. Deleting a team takes its roster, even a quizzer who was added while the organizer was being asked. The alternative is to refuse, and have them look again.
 - **Should strangers be able to join and wait?** They can, and see nothing, but each can save up to 100,000 changes a day to their own name, which takes about 20 MB of memory and 30 MB of disk. The alternative is invitations only, which is one line in share/joining.stet.
 
 ## Rules that must always hold
@@ -29,6 +20,8 @@ The brief leaves these open. Each has the answer that the app gives today.
 
 An organizer or an admin has no say in a match unless they're named as one of its officials. Quizzers don't have accounts.
 
+An organizer who coaches is trusted like any other, but never decides their own challenge. So they can delete a result that their team lost, or hand their team to someone else and become an official of its match.
+
 ### In a match
 1. Four right answers retire a quizzer with honors, and three wrong ones end their match.
 2. A retired quizzer can't score. The scorekeeper goes by names, so nobody who is seated is renamed until the match is final.
@@ -44,10 +37,16 @@ An organizer or an admin has no say in a match unless they're named as one of it
 12. Each seat is for a quizzer on the roster of one of the match's teams.
 
 ## Other rules
+- A right answer is 20 points, and a bench bonus is 10. A wrong answer costs nothing, and honors add nothing. The numbers are in share/rulebook.stet. Scores are worked out from the answers, so changing a number would rescore old matches too.
+- For now, a missed question doesn't pass to another team. Each question has one answer, or none.
 - A match has two or three teams, and from 1 to 50 questions. One person may be both of its officials.
 - A match can start once it has both officials, neither has left the league, and each team has a quizzer who is playing. Those quizzers are seated, and stay seated whatever happens to the roster.
+- Starting a match and deleting a team take things as they are when the press arrives. So a start seats those who are playing by then, and a team goes with its whole roster, even a quizzer who has just been added.
 - After the last question, teams that are tied for the lead may take tie-breakers until one is ahead. The quizmaster may instead let the tie stand, or end a match early once a question has been asked.
+- A ruling is challenged once, and the quizmaster's decision is final. A coach may challenge any number of rulings, including another team's.
+- Besides letting a ruling stand or overturning it, the quizmaster may throw the question out. It then counts for nothing, and another is asked in its place.
 - An overturned answer counts as if it had been ruled the other way, so it can also bring a bonus or a retirement.
+- The scorekeeper may take entries back, one at a time, as far as the last question that was challenged. That can undo a retirement, and leaves no mark on the sheet.
 - Once "no answer" is recorded, the ruling before it can't be challenged. When a slip is taken back, the one before it is the latest again.
 - The scorekeeper's desk takes no entry until the one before it is saved, and says so.
 - A score sheet holds 200 entries, counting tie-breakers and questions that were thrown out.
@@ -55,5 +54,6 @@ An organizer or an admin has no say in a match unless they're named as one of it
 - A match's day and time are those on the wall where it's played. They may be in the past, so that a paper sheet can be entered later.
 - An organizer can delete a match, even a final one, unless a challenge is open.
 - No two teams have the same name, and nor do two quizzers on one team. Case, extra spaces and invisible characters don't make a name different. A roster holds 20.
-- A team that's in a match can't be deleted. A quizzer who has been seated can't be removed, but can sit out, or be renamed between matches.
+- A team that's in a match can't be deleted. A quizzer who has been seated can't be removed, but can sit out, or be renamed between matches. Renaming a quizzer changes old results too.
 - Standings count only final matches. Teams rank by wins, then ties, then points. Quizzers rank by right answers, then by fewest wrong ones. Bench bonuses belong to the team.
+- "Whole bench" counts only those who were seated, so a team that seats one quizzer can earn it.

@@ -2,7 +2,9 @@
 
 Live scoring for a church youth quiz league. Four right answers retire a star with honors, and a team earns bonuses by bringing more of its bench into play.
 
-Organizers add teams and schedule matches. In a match, the scorekeeper taps who responded and whether they were right, coaches see who is still eligible and can challenge the latest ruling, and the quizmaster decides. Every screen follows along, including one for a projector, and final results go into the standings. [NOTES.md](NOTES.md) has the rules, and the questions that the brief left open.
+Organizers add teams and schedule matches. In a match, the scorekeeper taps who responded and whether they were right, coaches see who is still eligible and can challenge the latest ruling, and the quizmaster decides. Every screen follows along, including one for a projector, and final results go into the standings. [NOTES.md](NOTES.md) has the rules.
+
+Names are compared without their case, extra spaces or invisible characters. But letters from other alphabets that look like ours, such as a Cyrillic "а", may still make two names different.
 
 ## Starting it
     ADMIN_EMAIL=you@example.com ADMIN_PASSWORD=a-long-password stet run --watch
