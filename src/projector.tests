@@ -1,17 +1,24 @@
 // Scenes that measure the projector's screen, and so run in Chromium.
-import calls { Seen }
+import calls { Edit, Seen }
 import test_tabs { BoundingBox, BrowserTab, css }
-import server/scenarios { becomes_true }
+import server/scenarios { TestClient, becomes_true }
+import ./account { signed_in }
 import ./board { shown_scores, shown_seats }
-import ./league { new_league }
+import ./league { new_league, round_one }
 import ./main { play }
 import ./officiating { started }
+import ./people { invited }
+import ./plays { Answer, Decision }
+import ./schedule { MatchDetails }
+import ./teams { add_team }
+import ./rosters
 
 with scenarios, test_tabs
 
 data Wall { width: Int, height: Int }
 
 const small_wall = Wall { width: 1280, height: 720 }
+const walls = [small_wall, Wall { width: 1920, height: 1080 }, Wall { width: 1024, height: 768 }]
 
 const long_reason = "He named the wrong king, and then changed his answer after the quizmaster had "
   + "begun to speak. The rules say that the first answer counts, and everyone on our bench heard "
@@ -21,19 +28,38 @@ const long_note = "I listened for that as well, and he was still reading back th
   + "said Saul. The first answer that he gave was David, and he gave it well within his thirty "
   + "seconds, so it counts."
 
-fn is_within(inner: BoundingBox, outer: BoundingBox) -> Bool {
-  // Layout is in fractions of a pixel, and a box may be rounded either way.
-  inner.x > outer.x - 0.5
-    and inner.y > outer.y - 0.5
-    and inner.x + inner.width < outer.x + outer.width + 0.5
-    and inner.y + inner.height < outer.y + outer.height + 0.5
+// Layout is in fractions of a pixel, so edges that meet may be rounded across each other.
+fn inside_of(box: BoundingBox) -> BoundingBox {
+  BoundingBox { x: box.x + 0.5, y: box.y + 0.5, width: box.width - 1.0, height: box.height - 1.0 }
 }
 
+fn is_within(part: BoundingBox, outer: BoundingBox) -> Bool {
+  inner = inside_of(part)
+  inner.x >= outer.x
+    and inner.y >= outer.y
+    and inner.x + inner.width <= outer.x + outer.width
+    and inner.y + inner.height <= outer.y + outer.height
+}
+
+// What's on a bench is cut off at its edge, and not just at the window's.
+const bench_parts = ".banner > *, .seat > *, .meter > *"
+const other_parts = ".top > *, .stage > *, .latest > *"
+
+// Everything is on the wall, nothing overlaps, and no name is cut short.
 fn expect_all_on(tab: BrowserTab, wall: Wall) {
   window = BoundingBox { x: 0.0, y: 0.0, width: F64(wall.width), height: F64(wall.height) }
-  for part in tab.bounding_boxes(css("main, .score, .seat, .meter")) {
-    expect is_within(part, window)
+  parts = tab.bounding_boxes(css("{other_parts}, {bench_parts}"))
+  benches = tab.bounding_boxes(css(".bench"))
+  for box in tab.bounding_boxes(css("main")) + benches + parts { expect is_within(box, window) }
+  for part in tab.bounding_boxes(css(bench_parts)) {
+    expect benches.any(bench => is_within(part, bench))
   }
+
+  for i, part in parts {
+    expect not parts[..i].any(other => other.overlaps(inside_of(part)))
+  }
+
+  expect not tab.overflows_horizontally(css("html, h2, .name, .meter, .latest, .latest > p"))
 }
 
 fn bonus_rows(tab: BrowserTab) -> List<Text> { tab.texts(css(".contributors, .earned")) }
@@ -71,7 +97,7 @@ test "so does a long challenge that's overturned, on a wall of another size" {
   play(() => {
     league = new_league()
     id = started(league, "Abby+ Ben+ Caleb+")
-    wall = each(Wall { width: 1920, height: 1080 }, Wall { width: 1024, height: 768 })
+    wall = each(walls[1], walls[2])
     tab = league.admin.open_tab("/matches/{id}/projector")
     tab.resize(wall.width, wall.height)
     league.cal.send(Server.officiating.challenge(id, Seen.of(4), long_reason))
@@ -86,5 +112,174 @@ test "so does a long challenge that's overturned, on a wall of another size" {
     expect shown_seats(tab, 1) == ["Eli Eligible 0/0", "Faith Eligible 0/0", "Gabe Eligible 0/0"]
     expect bonus_rows(tab) == ["2 of 4 have scored", "0 of 3 have scored"]
     expect_all_on(tab, wall)
+  })
+}
+
+// ## Any match
+
+// Everything on the projector that people type. Each team is its name, and then its quizzers'.
+data Cast {
+  title: Text,
+  teams: List<(Text, List<Text>)>,
+  coach: Text,
+  quizmaster: Text,
+  remark: Text,
+}
+
+// Has `length` characters, of which the last is a letter that `number` chooses.
+fn spelled(pattern: Str, length: Size, number: Int) -> Text {
+  var text = ""
+  for character in pattern.repeat(length).chars {
+    if text.char_count() < length - 1 { text.push_char(character) }
+  }
+
+  text + "ABCDEFGHIJKLMNOPQRSTUVWXYZ"[number..number + 1]
+}
+
+// The title and the remarks are as long as they may be, and so is each name, up to `longest`.
+fn cast_of(bench_sizes: [Size], pattern: Str, longest: Size = 100) -> Cast {
+  Cast {
+    title: spelled(pattern, 60, 0),
+    teams: List.filled_by(bench_sizes.size, side => {
+      quizzers = List.filled_by(bench_sizes[side], seat => spelled(pattern, min(longest, 40), seat))
+      (spelled(pattern, min(longest, 40), side), quizzers)
+    }),
+    coach: spelled(pattern, longest, 2),
+    quizmaster: spelled(pattern, longest, 16),
+    remark: spelled(pattern, 200, 17),
+  }
+}
+
+// A match that's scheduled, and the tab that projects it. The quizmaster also keeps the score.
+data Hall { cast: Cast, coach: TestClient, quizmaster: TestClient, id: Text, tab: BrowserTab }
+
+fn hall_for(cast: Cast) -> Hall {
+  admin = signed_in("admin")
+  ((coach, coach_id), (quizmaster, quizmaster_id)) = (invited("cal"), invited("quinn"))
+  _ = coach.send(Server.account.rename(Edit.of("cal", cast.coach)))
+  _ = quizmaster.send(Server.account.rename(Edit.of("quinn", cast.quizmaster)))
+  var team_ids = List<Text>()
+  for (name, quizzers) in cast.teams {
+    team_id = add_team(admin, name, coach_id)
+    for quizzer in quizzers { admin.send(Server.rosters.add(team_id, quizzer)) }
+    team_ids.push(team_id)
+  }
+
+  details = MatchDetails { ..round_one(team_ids, quizmaster_id, quizmaster_id), title: cast.title }
+  id = admin.send(Server.schedule.add(details))
+  Hall { cast, coach, quizmaster, id, tab: admin.open_tab("/matches/{id}/projector") }
+}
+
+fn Hall.seen(self) -> Seen<Int> { Seen.of(@coach.send(Server.board.of_match(@id)).revision) }
+
+fn Hall.record_right(self, seat: Size) {
+  @quizmaster.send(Server.officiating.record(@id, @seen(), Answer { seat, ruling: :right }))
+}
+
+// Waits for the projector to give this news, and then has it looked at on each wall.
+fn Hall.show(self, news: Str, look: fn(Wall)) {
+  expect becomes_true(5s, () => @tab.has_text(css(".news"), news))
+  expect @tab.texts(css(".banner h2")) == @cast.teams.map(team => copy team.0)
+  expect @tab.texts(css(".name")) == @cast.teams.flat_map(team => copy team.1)
+  expect @tab.texts(css(".score")).size == @cast.teams.size
+  expect @tab.texts(css(".contributors")).size == @cast.teams.size
+
+  // The first wall is also the last, so that each piece of news arrives with no resizing after it.
+  look(small_wall)
+  for wall in walls.reversed() {
+    @tab.resize(wall.width, wall.height)
+    look(wall)
+  }
+}
+
+// Takes the match through each kind of news. The first team's first three quizzers retire with
+// honors, so that there's a bonus to show, and names in the result.
+fn Hall.play_through(self, look: fn(Wall)) {
+  @tab.resize(small_wall.width, small_wall.height)
+  @show("Not started", look)
+  @quizmaster.send(Server.officiating.start(@id))
+  stars = min(@cast.teams[0].1.size, 3)
+  for _ in 0..3 {
+    for seat in 0..stars { @record_right(seat) }
+  }
+
+  for (decision, words) in [
+    (Decision.thrown_out, "threw the question out"),
+    (:overturned, "overturned the ruling"),
+    (:stands, "let the ruling stand"),
+  ] {
+    @record_right(0)
+    @coach.send(Server.officiating.challenge(@id, @seen(), @cast.remark))
+    if decision is :thrown_out { @show("{@cast.coach} challenged", look) }
+    @quizmaster.send(Server.officiating.decide(@id, @seen(), decision, @cast.remark))
+    @show("{@cast.quizmaster} {words}", look)
+  }
+
+  for seat in 1..stars { @record_right(seat) }
+  @quizmaster.send(Server.officiating.finish(@id, @seen()))
+  @show("Honors go to", look)
+}
+
+// Everything is on the wall, in type that's at least this share of its full size.
+fn Hall.expect_fits(self, wall: Wall, least_share: F64) {
+  expect_all_on(@tab, wall)
+  longest_bench = @cast.teams.map(team => team.1.size).max() else never
+  (across, down) = (4 + 25 * @cast.teams.size, 23 + 3 * longest_bench)
+  em = least_share * min(F64(wall.width) / F64(across), F64(wall.height) / F64(down))
+
+  // A score's line is 4.62 ems high, and a name's 1.64.
+  for score in @tab.bounding_boxes(css(".score")) { expect score.height > 4.6 * em }
+  for name in @tab.bounding_boxes(css(".name")) { expect name.height > 1.63 * em }
+}
+
+const plain_words = "Mary-Elizabeth Thompson of "
+
+test "the projector has room for the whole match, whatever its names and remarks" {
+  set_time_limit(5m)
+  play(() => {
+    bench_sizes = each<List<Size>>([1, 1], [5, 5, 5], [20, 20, 20])
+
+    // W is the widest letter, and ‱ is wider still.
+    (pattern, longest) = each<(Str, Size)>((plain_words, 100), ("W", 25), ("W", 100), ("‱", 100))
+    hall = hall_for(cast_of(bench_sizes, pattern, longest))
+    hall.play_through(wall => hall.expect_fits(wall, least_share: 0.4))
+  })
+}
+
+test "a match with short names keeps its full size of type, however long its title and remarks" {
+  set_time_limit(5m)
+  play(() => {
+    bench_sizes = each<List<Size>>([1, 1], [4, 3], [5, 5, 5], [20, 20], [20, 20, 20])
+    hall = hall_for(cast_of(bench_sizes, plain_words, longest: 10))
+    hall.play_through(wall => hall.expect_fits(wall, least_share: 1.0))
+  })
+}
+
+test "two benches of twenty are on the projector, with a long name whole" {
+  set_time_limit(2m)
+  play(() => {
+    var cast = cast_of([20, 20], plain_words, longest: 10)
+    cast.teams[1].1[19] = "Mary-Elizabeth Thompson"
+    hall = hall_for(cast)
+    hall.play_through(wall => hall.expect_fits(wall, least_share: 1.0))
+  })
+}
+
+test "type that has shrunk for one ruling grows back for the next" {
+  play(() => {
+    (short, wide) = (cast_of([1, 1], plain_words, longest: 10), "W".repeat(100))
+    hall = hall_for(Cast { ..short, coach: wide, quizmaster: wide })
+    hall.tab.set_reduced_motion(each(false, true))
+    hall.tab.resize(small_wall.width, small_wall.height)
+    hall.quizmaster.send(Server.officiating.start(hall.id))
+    hall.record_right(0)
+    hall.coach.send(Server.officiating.challenge(hall.id, hall.seen(), hall.cast.remark))
+    hall.quizmaster.send(Server.officiating.decide(hall.id, hall.seen(), :stands, hall.cast.remark))
+    hall.show("let the ruling stand", wall => hall.expect_fits(wall, least_share: 0.8))
+    shrunk = hall.tab.bounding_box(css(".side-1 .score")).height
+
+    hall.record_right(0)
+    hall.show("Question 3 of 20", wall => hall.expect_fits(wall, least_share: 1.0))
+    expect hall.tab.bounding_box(css(".side-1 .score")).height > shrunk
   })
 }
