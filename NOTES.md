@@ -35,6 +35,7 @@ An organizer who coaches is trusted like any other, but never decides their own 
 10. Nobody is an official of an unfinished match in which they coach.
 11. Nothing is recorded, challenged or decided from a screen that's out of date. Nor is an answer taken back, a result made final or a match deleted.
 12. Each seat is for a quizzer on the roster of one of the match's teams.
+13. The projector shows every score, seated quizzer and bonus row without scrolling.
 
 ## Other rules
 - A right answer is 20 points, and a bench bonus is 10. A wrong answer costs nothing, and honors add nothing. The numbers are in share/rulebook.stet. Scores are worked out from the answers, so changing a number would rescore old matches too.
@@ -49,6 +50,7 @@ An organizer who coaches is trusted like any other, but never decides their own 
 - The scorekeeper may take entries back, one at a time, as far as the last question that was challenged. That can undo a retirement, and leaves no mark on the sheet.
 - Once "no answer" is recorded, the ruling before it can't be challenged. When a slip is taken back, the one before it is the latest again.
 - The scorekeeper's desk takes no entry until the one before it is saved, and says so.
+- On the projector, the title and each remark get one line, and end in "…" if they need more. The match's own screen shows them whole. Names are never cut short: they wrap, and the type shrinks if they need the room. A match with short names keeps the full size.
 - A score sheet holds 200 entries, counting tie-breakers and questions that were thrown out.
 - A match's teams and its number of questions are fixed when it starts. Its officials can be replaced until it's final, so a dead phone can't leave a challenge open for good.
 - A match's day and time are those on the wall where it's played. They may be in the past, so that a paper sheet can be entered later.

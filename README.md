@@ -46,7 +46,7 @@ The proofs take the library's word for who is calling, and that rows are read ba
 
 **Checked on every save:** no official coaches in their own unfinished match, and that check is proved to miss no change. These are checked too, with no proof: no two teams share a name, a roster holds at most 20, no quizzer has two seats, and only an organizer sets someone else's name. That no two quizzers have the same id rests on the library's ids.
 
-**Only tested:** everything that the page shows, including which steps it offers; adding up and ranking the standings; that a team, a roster or a match's details are saved as they were sent; that no two teams, or two quizzers on a team, have names that look alike; accounts; and that visitors see nothing, and only organizers see email addresses. The tests compare random matches and seasons with scoring by hand, look for leaks in every route, and play scenes with several people at once, lost replies and crashes.
+**Only tested:** everything that the page shows, including which steps it offers, and that a whole match fits on the projector, which is measured in Chromium; adding up and ranking the standings; that a team, a roster or a match's details are saved as they were sent; that no two teams, or two quizzers on a team, have names that look alike; accounts; and that visitors see nothing, and only organizers see email addresses. The tests compare random matches and seasons with scoring by hand, look for leaks in every route, and play scenes with several people at once, lost replies and crashes.
 
 ## Finding your way
 - **A match:** src/plays.stet, scoring.stet, sheet.stet and moves.stet are plain functions. No score is saved, since each is worked out from the plays.

@@ -54,14 +54,21 @@ view Badges(effect: Effect) {
 }
 
 pub view ChallengeLines(challenge: LoggedChallenge) {
-  <p class="remark">{quoting("{challenge.coach} challenged", challenge.reason)}</p>
+  <RemarkLine what="{challenge.coach} challenged" remark={challenge.reason}/>
   if challenge.verdict is some(verdict) {
-    <p class="remark">
-      {quoting("{verdict.quizmaster} {decision_words(verdict.decision)}", verdict.note)}
-    </p>
+    <RemarkLine
+      what="{verdict.quizmaster} {decision_words(verdict.decision)}"
+      remark={verdict.note}
+    />
   }
 }
 
-fn quoting(what: Str, remark: Str) -> Text {
-  if remark.is_blank() { "{what}." } else { "{what}: “{remark.trim()}”" }
+view RemarkLine(what: Str, remark: Str) {
+  <p class="remark">
+    if remark.is_blank() {
+      "{what}."
+    } else {
+      "{what}: " <span class="quote">"“{remark.trim()}”"</span>
+    }
+  </p>
 }

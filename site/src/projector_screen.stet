@@ -1,4 +1,5 @@
 // A match's scores for the whole room to read, with no controls.
+import browser
 import icons { Icon }
 import ../../src/board
 import ./benches { Benches }
@@ -9,13 +10,17 @@ view ProjectorScreen(id: Text) at "/matches/{id}/projector" in Layout {
   live shown = await Server.board.of_match(id)
   live longest_bench = @shown.benches.map(bench => bench.seats.size).max() else 0
 
-  // The type is as large as will fit, since nobody can scroll a wall.
+  // The type's full size is as large as will fit if no name takes a second line.
   live ems_wide = 4 + @shown.benches.size * 25
   live ems_high = 23 + @longest_bench * 3
 
   <title>{@shown.summary.title}</title>
 
-  <main class="projector dark" style.font-size="min(100vw / {@ems_wide}, 100dvh / {@ems_high})">
+  <main
+    class="projector dark"
+    style.--full-size="min(100vw / {@ems_wide}, 100dvh / {@ems_high})"
+    on.mount={keep_fitted(element)}
+  >
     <div class="top">
       <h1>{@shown.summary.title}</h1>
       <a class="button ghost icon" href="/matches/{id}" aria-label="Leave the projector">
@@ -25,4 +30,20 @@ view ProjectorScreen(id: Text) at "/matches/{id}/projector" in Layout {
     <MatchStatus board={@shown}></MatchStatus>
     <Benches board={@shown}/>
   </main>
+}
+
+// Nobody can scroll a wall, and how much room a name takes depends on its letters and the font. So
+// the screen is measured whenever its size or its contents change, before it's painted.
+fn keep_fitted(screen: HTMLElement) {
+  ResizeObserver(_ => fit(screen)).observe(screen, box: :border_box)
+  MutationObserver(_ => fit(screen))
+    .observe(screen, child_list: true, character_data: true, subtree: true)
+}
+
+// Gives the type the largest share of its full size at which the screen holds everything.
+fn fit(screen: HTMLElement) {
+  for cut in 0..100 by 5 {
+    screen.style.set_property("--percent", "{100 - cut}")
+    if screen.scroll_height <= screen.client_height { return }
+  }
 }
