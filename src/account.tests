@@ -4,7 +4,7 @@ import server/scenarios {
   Checkpoint, Reply, TestClient, anonymous, as_user, becomes_true, checkpoint, last_as_reply,
 }
 import ./main { play }
-import ./people { invited }
+import ./people { id_of, invited }
 
 // `Server.FILE.NAME(…)` makes the call that the page would. A client's `send` sends it and returns
 // the result, or fails as it would on the page. `post_call` returns the whole reply.
@@ -70,10 +70,13 @@ test "signing in takes the right password, which its owner can change" with scen
   })
 }
 
+const name_field = "Your name, as the league sees it"
+const not_yet = "You can change your name once an organizer has let you in."
+
 test "the first admin replaces the name that they were given" with scenarios, test_tabs {
   play(() => {
     tab = signed_in("admin").open_tab("/account")
-    tab.type("Your name, as the league sees it", "Pastor Tom")
+    tab.type(name_field, "Pastor Tom")
     tab.click("Change name")
     expect tab.is_visible("Your name has been changed.") and tab.is_visible("Pastor Tom")
   })
@@ -87,5 +90,44 @@ test "nobody joins without the code that was mailed to their address" with scena
     refusal = if anyone_may_join { "That code is wrong" } else { "You need an invitation" }
     expect post_join("bo", code).contains(refusal)
     expect anonymous().send(Server.account.sign_in("bo@example.com", "a-password")) fails _
+  })
+}
+
+test "someone who is waiting can't change their name, but can their password"
+    with scenarios, test_tabs {
+  play(() => {
+    mal = joined("Mal")
+    expect mal.send(Server.account.rename(Edit.of("Mal", "Mallory"))) fails e
+      and (e.kind, e.message) == (:forbidden, not_yet)
+    expect signed_in("admin").send(Server.people.list()).map(it => copy it.name) == ["Admin", "Mal"]
+
+    tab = mal.open_tab("/account")
+    expect tab.is_visible(not_yet)
+    expect not tab.is_visible(name_field) and not tab.is_visible("Change name")
+    tab.type("Current password", "a-password")
+    tab.type("New password", "another-password")
+    tab.click("Change password")
+    tab.click("Sign out")
+    sign_in_by_form(tab, "Mal", "another-password")
+    expect tab.is_visible("You've joined. Now ask an organizer to let you in.")
+  })
+}
+
+test "an open account screen offers the name form just while its owner has been let in"
+    with scenarios, test_tabs {
+  play(() => {
+    (tab, admin) = (joined("Mal").open_tab("/account"), signed_in("admin"))
+    mal_id = id_of(admin, "Mal")
+    expect not tab.is_visible(name_field)
+    admin.send(Server.people.let_in(mal_id))
+    expect becomes_true(15s, () => tab.is_visible(name_field)) and not tab.is_visible(not_yet)
+    tab.type(name_field, "Mallory")
+    tab.click("Change name")
+    expect admin.send(Server.people.list()).map(it => copy it.name) == ["Admin", "Mallory"]
+
+    admin.send(Server.people.set_role(mal_id, :waiting))
+    expect becomes_true(15s, () => tab.is_visible(not_yet)) and not tab.is_visible(name_field)
+    expect signed_in("Mal").send(Server.account.rename(Edit.of("Mallory", "Mal"))) fails e
+      and e.message == not_yet
   })
 }
