@@ -37,6 +37,11 @@ pub State is saved_state.Stored {
       tx.keeps_rule("only a member can change a roster or a match", changed_by_member)
     proved require kept_changed_by_member
 
+    // Anyone can join, so the name that they join with is all that they may save.
+    renamed_by_member = names.all_old_rows(before.names, _ => is_member)
+    kept_renamed_by_member = tx.keeps_rule("only a member can change a name", renamed_by_member)
+    proved require kept_renamed_by_member
+
     arranged_by_organizer = matches.all_changes(before.matches, (_, old_match, new_match) => {
       match (old_match, new_match) {
         (some(was), some(now)) => is_organizer or match_rules.is_arranged_alike(was, now)

@@ -15,6 +15,7 @@ fn eagles(coach_id: Str = "cora") -> Team { Team { name: "Eagles", church: "", c
 // Cora coaches the Eagles. Quinn is the quizmaster of their match, and Sam keeps its score.
 fn sample_state(played: Sheet) -> State {
   var sample = State {}
+  sample.names.insert("mal", "Mal")
   sample.teams.insert("eagles", eagles())
   sample.teams.insert("lions", Team { name: "Lions", church: "", coach_id: none })
   sample.rosters.insert("eagles", roster_of(["q0", "q1", "q2", "q3", "spare"]))
@@ -77,6 +78,14 @@ test "only an organizer can set someone else's name" {
   expect refusal("bo", current => current.names.put("ann", "Ann"))
     == "only an organizer can set someone else's name"
   expect refusal("bo", organizer, current => current.names.put("ann", "Ann")) is none
+}
+
+test "someone who is waiting keeps the name that they joined with" {
+  (rule, waiting) = ("only a member can change a name", Role.waiting.rank())
+  expect refusal("ann", waiting, current => current.names.put("ann", "Ann")) is none
+  expect refusal("mal", waiting, current => current.names.put("mal", "Mallory")) == rule
+  expect refusal("mal", waiting, current => current.names.remove("mal")) == rule
+  expect refusal("mal", current => current.names.put("mal", "Mallory")) is none
 }
 
 test "only an organizer can change a team" {
