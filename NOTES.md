@@ -1,9 +1,7 @@
 # Notes
 
 ## Open questions
-The brief leaves these open. Each has the answer that the app gives today.
-
-- **Should strangers be able to join and wait?** They can, and see nothing, but each can save up to 100,000 changes a day to their own name, which takes about 20 MB of memory and 30 MB of disk. The alternative is invitations only, which is one line in share/joining.stet.
+There are none.
 
 ## Rules that must always hold
 
@@ -19,6 +17,8 @@ The brief leaves these open. Each has the answer that the app gives today.
 | An admin | Do what an organizer may, and give out roles |
 
 An organizer or an admin has no say in a match unless they're named as one of its officials. Quizzers don't have accounts.
+
+Anyone may join and wait. Someone who is waiting, even if they were once a member, can't change their name, and is told that they can once they've been let in. They can still sign in and out, and change or reset their password.
 
 An organizer who coaches is trusted like any other, but never decides their own challenge. So they can delete a result that their team lost, or hand their team to someone else and become an official of its match.
 

@@ -19,7 +19,7 @@ Open http://127.0.0.1:8081 and sign in, and the first screen lists what to set u
 The proofs take the library's word for who is calling, and that rows are read back as they were saved. Most say nothing of a call that panics, which saves nothing.
 
 **Proved for every mutation,** including any that's added later, and checked again on each save (src/rules.stet):
-- Only an organizer changes a team or arranges a match, and only its coach or an organizer changes a roster. Someone who is waiting changes none of them.
+- Only an organizer changes a team or arranges a match, and only its coach or an organizer changes a roster. Someone who is waiting changes none of them, and can't change their name.
 - A match has two or three different teams. Only its officials start it or add a seat, and it starts with both officials and a quizzer on each bench. From then on it keeps its teams, its length and its seats, and neither official's post is left empty.
 - Only the scorekeeper changes a match's answers, by adding one at the end or taking back the last. None is rewritten.
 - No answer is recorded or taken back while a challenge is open, and the match isn't deleted or made final.

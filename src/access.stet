@@ -31,6 +31,11 @@ pub fn check_organizer(member: Member) {
   if not member.is_organizer { fail calls.forbidden("Only an organizer can do that.") }
 }
 
+// ## Accounts
+
+// Anyone can join and wait, and each change of name is saved, so a stranger could fill the disk.
+pub fn may_rename(rank: Int) -> Bool { rank >= Role.member.rank() }
+
 // ## Teams
 
 pub fn teams(db: State, _member: Member) -> List<(Text, Team)> { db.teams.all().to_list() }

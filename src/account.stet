@@ -1,7 +1,8 @@
 // Joining, signing in, and a user's own account.
 import calls { Edit }
-import server/backend { Password, Session, User }
-import ../share/joining { anyone_may_join }
+import server/backend { Password, Session, Tx, User }
+import ../share/joining { anyone_may_join, no_renaming_yet }
+import ./access
 import ./account_mail
 import ./roles { Role }
 import ./state { database, State }
@@ -16,7 +17,15 @@ fn own_name(db: State, user: User) -> UserName {
   db.names.get(user.id) else panic("every account is given a name")
 }
 
-export mutation rename(user: User, edit db: State, change: Edit<UserName>) -> UserName {
+export query may_rename(user: User) -> Bool { access.may_rename(user.role) }
+
+export mutation rename(
+  user: User,
+  edit db: State,
+  edit tx: Tx,
+  change: Edit<UserName>,
+) -> UserName {
+  if not access.may_rename(tx.role) { fail calls.forbidden(no_renaming_yet) }
   name = change.over(own_name(db, user))
   db.names.put(user.id, name)
   name
