@@ -189,6 +189,24 @@ test "a scorekeeper with two devices can't record one question twice" {
   })
 }
 
+test "no answer from a screen that's still at question 2 doesn't use up question 3" {
+  play(() => {
+    league = new_league()
+    address: Text = "/matches/{started(league, "Abby+")}"
+    (laptop, phone) = (league.sam.open_tab(address), league.sam.open_tab(address, browser: "phone"))
+    phone.set_network(:late_request(2s))
+    phone.click("No answer")
+    rule(laptop, "Ben", "Right")
+    expect becomes_true(
+      10s,
+      () => phone.has_text(css("body"), "The match changed just before you pressed"),
+    )
+    expect laptop.texts(css(".plays .play > *"))
+      == ["Ben (Eagles)", "Right +20", "Abby (Eagles)", "Right +20"]
+    expect laptop.is_visible("Question 3 of 20")
+  })
+}
+
 test "a tie goes to tie-breakers, and then the desk closes" {
   play(() => {
     league = new_league()
