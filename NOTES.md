@@ -33,7 +33,7 @@ An organizer who coaches is trusted like any other, but never decides their own 
 8. Overturning an answer also reverses any bonus or retirement that it caused.
 9. Only the quizmaster makes a result final, never during a challenge, and it doesn't change after that.
 10. Nobody is an official of an unfinished match in which they coach.
-11. Nothing is recorded, challenged or decided from a screen that's out of date. Nor is an answer taken back, a result made final or a match deleted.
+11. No step, today's or a later one, changes answers, challenges or a result from a screen that's out of date. So nothing is recorded, taken back, challenged, decided or made final from one, and no match is deleted. Starting a match and seating a late arrival are exempt.
 12. Each seat is for a quizzer on the roster of one of the match's teams.
 13. The projector shows every score, seated quizzer and bonus row without scrolling.
 

@@ -13,6 +13,7 @@ Open http://127.0.0.1:8081 and sign in, and the first screen lists what to set u
 
     stet test --scripts    # the tests, which need Node 22.15 or later, and Chromium
     stet prove             # the proofs
+    slow/stale_steps.sh    # checks that the proofs refuse new steps that ignore a stale screen
     stet accept            # records the saved types, after they change
 
 ## What's proved, and what's only tested
@@ -29,9 +30,11 @@ The proofs take the library's word for who is calling, and that rows are read ba
 - A quizzer who is seated keeps their name while the match is under way.
 - A match's teams exist, and each seat is for a quizzer on the roster of the team on that side. So a match's screen and the standings find a team and a name for every saved seat. A new release won't start on rows that break this (src/references.stet).
 
-**Proved of today's seven steps,** which are starting, seating a late arrival, recording, taking back, challenging, deciding and finishing (src/officiating.stet and src/moves.stet). A step that's added later needs claims of its own.
+**Proved of every write to a match,** including any by a step that's added later (src/main.stet): its answers and challenges change, and it's made final or deleted, only after a screen has sent its present revision and that has been checked. The compiler sees to it that only src/state.stet writes to the table, and that the server doesn't call `Seen.of` to make up a revision. The proof follows the table's `put` and `remove`, so a method that's added to that module has to keep to those. That the page sends the revision that it showed is only tested.
+
+**Proved of today's seven steps,** which are starting, seating a late arrival, recording, taking back, challenging, deciding and finishing (src/officiating.stet and src/moves.stet). A step that's added later needs its own claims of this kind.
 - A step is accepted exactly when the caller is a member whose job it is and the rules allow it, including those for tie-breakers and a full sheet. So an eligible quizzer's answer isn't refused without cause, and the quizmaster can decide any open challenge but their own. If the quizmaster has left, an organizer has to name another.
-- The last five are refused unless they name the match's present revision, and so is deleting a match. That the page sends the revision that it showed is only tested.
+- The last five are refused unless they name the match's present revision, and so is deleting a match.
 - Each saves just what was sent, and changes nothing else but the revision. Starting needs both officials to be in the league still, and seats the quizzers who are playing, and nobody else. Taking back removes just the latest entry.
 
 **Proved of the scoring** (src/move_proofs.stet, scoring_proofs.stet, scoring.stet and sheet.stet):

@@ -1,6 +1,7 @@
 // Starts the server, which embeds the built page. Its settings are HOST, PORT, HOSTS, DATA,
 // STET_BEHIND_PROXY, ADMIN_EMAIL, ADMIN_PASSWORD and those in mail_settings.stet.
 
+import calls { Seen }
 import cores
 import settings
 import system
@@ -12,16 +13,34 @@ import server/earlier_pages
 import server/http
 import server/private_rows
 import server/saved_state
+import server/store
 import ./access
 import ./move_proofs  // so that it's proved
+import ./officiating_specs { has_same_play, is_on_screen }
 import ./people
 import ./privacy  // so that it's proved
 import ./routes
-import ./state { database }
+import ./state { Match, MatchIndexes, database }
 
 // A roster can only be read through access.roster, which takes a member who has been let in. The
 // invariants look inside one too, but can only refuse a change.
 claim never uses private_rows.read_as except [access.roster, state.State.invariants]
+
+type Matches = store.Table<Text, Match, store.InMemory, MatchIndexes>
+
+// No step changes answers, challenges or a result from a screen that's out of date. This is proved
+// of every write to a match, whichever step makes it. `State.rules` can't see what a screen sent.
+// If a new step breaks the proof, even with a message about tasks, have it call `save_if_seen`.
+claim before Matches.put(matches, id, now) {
+  if matches.row(id) is some(was) { has_same_play(was, now) or is_on_screen(was) }
+}
+
+claim before Matches.remove(matches, id) {
+  if matches.row(id) is some(was) { is_on_screen(was) }
+}
+
+// Only a screen can say what it saw.
+claim never uses Seen.of
 
 fn main() {
   system.private_file_modes()  // so that this machine's other users can't read what it saves

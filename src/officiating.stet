@@ -234,5 +234,5 @@ fn save_if_seen(edit db: State, id: Str, take changed: Match, revision: Seen<Int
 
 fn save(edit db: State, id: Str, take changed: Match) {
   changed.revision += 1
-  db.matches.put(id, changed)
+  db.put_match(id, changed)
 }

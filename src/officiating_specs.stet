@@ -31,6 +31,17 @@ pub spec fn is_up_to_date(db: State, id: Str, seen: Seen<Int>) -> Bool {
   db.matches.row(id)?.revision == seen.value
 }
 
+// Whether a screen has sent this match's present revision, and `check_unchanged` has accepted it.
+pub spec fn is_on_screen(saved: Match) -> Bool {
+  any Seen<Int>.check_unchanged(seen, _) returned _ { seen.value == saved.revision }
+}
+
+// Whether a match has the answers and challenges that it had, and is final just if it was. Starting
+// it, seating a late arrival and arranging it change none of those.
+pub spec fn has_same_play(was: Match, now: Match) -> Bool {
+  now.sheet.plays == was.sheet.plays and (now.sheet.phase is :final) == (was.sheet.phase is :final)
+}
+
 // Whether this match's sheet has changed as `test` says, and nothing else has but its revision.
 pub spec fn saves(before: State, after: State, id: Str, test: fn(Sheet, Sheet) -> Bool) -> Bool {
   before.matches.row(id) is some(was)

@@ -67,7 +67,7 @@ fn make(edit played: Sheet, move: Move) {
 }
 
 fn points_in_log(played: Sheet, side: Int) -> Int {
-  log = of_sheet(State {}, played, List.filled(7, Text("Someone")))
+  log = of_sheet(state.empty_state(), played, List.filled(7, Text("Someone")))
   log.filter(play => play.answer?.side == side).sum(play => play.counted?.points else 0)
 }
 

@@ -37,7 +37,7 @@ export mutation add(_: Staff, edit db: State, edit tx: Tx, details: MatchDetails
   people.check_can_serve(tx, details.quizmaster_id, field: "quizmaster_id")
   people.check_can_serve(tx, details.scorekeeper_id, field: "scorekeeper_id")
   id = tx.new_id()
-  db.matches.insert(id, match_from(details, blank, revision: 0))
+  db.insert_match(id, match_from(details, blank, revision: 0))
   id
 }
 
@@ -59,7 +59,7 @@ export mutation update(
     people.check_can_serve(tx, details.scorekeeper_id, field: "scorekeeper_id")
   }
 
-  db.matches.put(id, match_from(details, played, revision: saved.revision + 1))
+  db.put_match(id, match_from(details, played, revision: saved.revision + 1))
   details
 }
 
@@ -100,5 +100,5 @@ export mutation delete(_: Staff, edit db: State, edit tx: Tx, id: Text, revision
     fail calls.invalid("A challenge is open, and the quizmaster has to decide it first.")
   }
 
-  db.matches.remove(id)
+  db.remove_match(id)
 }

@@ -111,7 +111,7 @@ data Paper {
 }
 
 fn three_teams() -> State {
-  var db = State {}
+  var db = state.empty_state()
   for team in 0..3 {
     db.teams.insert("t{team}", Team { name: "Team {team}", church: "", coach_id: none })
     quizzers =

@@ -84,10 +84,17 @@ pub type State {
 
   // By team id. The quizzers are children, so their names are saved only here, and are private.
   pub rosters: store.Table<Text, Private<Roster>> = store.Table(),
-  pub matches: store.Table<Text, Match, store.InMemory, MatchIndexes> = store.Table(),  // by id
+
+  // By id. Only the three methods below write to this, since the claims on stale screens in
+  // main.stet follow `put` and `remove`, and wouldn't notice another way, such as `update`.
+  pub readonly matches: store.Table<Text, Match, store.InMemory, MatchIndexes> = store.Table(),
 }
 
 pub State is store.Tables
+
+pub fn State.insert_match(edit self, id: Str, take added: Match) { @matches.insert(id, added) }
+pub fn State.put_match(edit self, id: Str, take changed: Match) { @matches.put(id, changed) }
+pub fn State.remove_match(edit self, id: Str) { @matches.remove(id) }
 
 pub const database = saved_state.Database<State>.new()
 

@@ -10,6 +10,9 @@ import ./sheet { sheet_after }
 const member = Role.member.rank()
 const organizer = Role.organizer.rank()
 
+// Other modules can't build a State.
+pub fn empty_state() -> State { State {} }
+
 fn eagles(coach_id: Str = "cora") -> Team { Team { name: "Eagles", church: "", coach_id } }
 
 // Cora coaches the Eagles. Quinn is the quizmaster of their match, and Sam keeps its score.
