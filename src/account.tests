@@ -1,5 +1,6 @@
 // Scenes get their users from `joined`, `signed_in` and `join_by_form`, and from people.tests.
 import test_tabs { BrowserTab, open_tab }
+import server/scenarios
 import server/scenarios {
   Checkpoint, Reply, TestClient, anonymous, as_user, becomes_true, checkpoint, last_as_reply,
 }
@@ -129,5 +130,18 @@ test "an open account screen offers the name form just while its owner has been 
     expect becomes_true(15s, () => tab.is_visible(not_yet)) and not tab.is_visible(name_field)
     expect signed_in("Mal").send(Server.account.rename(Edit.of("Mallory", "Mal"))) fails e
       and e.message == not_yet
+  })
+}
+
+// Every saved row, including the library's own, but for when each session was last used.
+pub fn saved_rows() -> List<scenarios.StoredRow> {
+  scenarios.stored_rows().filter(row => not row.table.starts_with("kit_member_sessions"))
+}
+
+test "refusing someone who is waiting a change of name saves nothing" with scenarios {
+  play(() => {
+    (mal, before) = (joined("Mal"), saved_rows())
+    expect mal.send(Server.account.rename(Edit.of("Mal", "Mallory"))) fails _
+    expect saved_rows() == before
   })
 }
