@@ -6,6 +6,8 @@ import server/scenarios {
 }
 import ./main { play }
 import ./people { id_of, invited }
+import ./rosters
+import ./officiating
 
 // `Server.FILE.NAME(…)` makes the call that the page would. A client's `send` sends it and returns
 // the result, or fails as it would on the page. `post_call` returns the whole reply.
@@ -134,7 +136,7 @@ test "an open account screen offers the name form just while its owner has been 
 }
 
 // Every saved row, including the library's own, but for when each session was last used.
-pub fn saved_rows() -> List<scenarios.StoredRow> {
+fn saved_rows() -> List<scenarios.StoredRow> {
   scenarios.stored_rows().filter(row => not row.table.starts_with("kit_member_sessions"))
 }
 
@@ -143,5 +145,50 @@ test "refusing someone who is waiting a change of name saves nothing" with scena
     (mal, before) = (joined("Mal"), saved_rows())
     expect mal.send(Server.account.rename(Edit.of("Mal", "Mallory"))) fails _
     expect saved_rows() == before
+  })
+}
+
+test "nor does refusing them anything else" with scenarios {
+  play(() => {
+    (mal, seen, name) = (joined("Mal"), calls.Seen.of(0), Edit.of<state.QuizzerName>("A", "B"))
+    before = saved_rows()
+    expect mal.send(Server.rosters.rename("id", "id", name)) fails e and e.code == "waiting"
+    for call in [
+      Server.rosters.add("id", "A"),
+      Server.rosters.set_playing("id", "id", true),
+      Server.rosters.move("id", "id", none),
+      Server.rosters.remove("id", "id", calls.Seen.of("A")),
+      Server.officiating.start("id"),
+      Server.officiating.seat_late_arrival("id", "id", "id"),
+      Server.officiating.record("id", seen, none),
+      Server.officiating.take_back("id", seen),
+      Server.officiating.challenge("id", seen, ""),
+      Server.officiating.decide("id", seen, :stands, ""),
+      Server.officiating.finish("id", seen),
+      Server.people.let_in("id"),
+    ] {
+      expect mal.send(call) fails e and e.kind is :forbidden
+    }
+
+    expect saved_rows() == before
+  })
+}
+
+// A page cancels a save that it has given up on, and the store keeps that without running the
+// mutation.
+test "nor does their canceling a save" with scenarios, test_tabs {
+  play(() => {
+    ((mal, mal_id), admin) = (invited("mal"), signed_in("admin"))
+    tab = mal.open_tab("/account")
+    tab.type(name_field, "Mallory")
+    tab.set_network(:lost_request(100))
+    tab.click("Change name")
+    scenarios.wait(35s)
+    admin.send(Server.people.set_role(mal_id, :waiting))
+    before = saved_rows()
+    tab.set_network(:ok)
+    expect becomes_true(30s, () => not tab.is_visible(name_field))
+    scenarios.wait(30s)
+    expect saved_rows().filter(row => not before.has(row)).is_empty()
   })
 }
