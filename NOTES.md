@@ -18,7 +18,7 @@ There are none.
 
 An organizer or an admin has no say in a match unless they're named as one of its officials. Quizzers don't have accounts.
 
-Anyone may join and wait. Someone who is waiting, even if they were once a member, can't change their name, and is told that they can once they've been let in. They can still sign in and out, and change or reset their password.
+Anyone may join and wait. Someone who is waiting, even if they were once a member, can't change their name, and is told that they can once they've been let in. They can still sign in and out, and change or reset their password. Any other write of theirs is refused, and saves nothing.
 
 An organizer who coaches is trusted like any other, but never decides their own challenge. So they can delete a result that their team lost, or hand their team to someone else and become an official of its match.
 

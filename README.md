@@ -49,11 +49,11 @@ The proofs take the library's word for who is calling, and that rows are read ba
 
 **Checked on every save:** no official coaches in their own unfinished match, and that check is proved to miss no change. These are checked too, with no proof: no two teams share a name, a roster holds at most 20, no quizzer has two seats, and only an organizer sets someone else's name. That no two quizzers have the same id rests on the library's ids.
 
-**Only tested:** everything that the page shows, including which steps it offers, and that a whole match fits on the projector, which is measured in Chromium; adding up and ranking the standings; that a team, a roster or a match's details are saved as they were sent; that no two teams, or two quizzers on a team, have names that look alike; accounts; and that visitors see nothing, and only organizers see email addresses. The tests compare random matches and seasons with scoring by hand, look for leaks in every route, and play scenes with several people at once, lost replies and crashes.
+**Only tested:** everything that the page shows, including which steps it offers, and that a whole match fits on the projector, which is measured in Chromium; adding up and ranking the standings; that a team, a roster or a match's details are saved as they were sent; that no two teams, or two quizzers on a team, have names that look alike; accounts; that refusing someone who is waiting takes no disk; and that visitors see nothing, and only organizers see email addresses. The tests compare random matches and seasons with scoring by hand, look for leaks in every route, and play scenes with several people at once, lost replies and crashes.
 
 ## Finding your way
 - **A match:** src/plays.stet, scoring.stet, sheet.stet and moves.stet are plain functions. No score is saved, since each is worked out from the plays.
-- **The server:** src/state.stet has the data, rules.stet how it may change, and access.stet who may do what. routes.stet lists the files that the page calls.
+- **The server:** src/state.stet has the data, rules.stet how it may change, and access.stet who may do what. routes.stet lists the files that the page calls, and doorway.stet keeps the writes of those who are waiting from reaching them.
 - **What's claimed:** the files that end in _specs say what the claims mean, and those that end in _proofs prove more. None of them runs.
 - **The page** starts in site/src/app.stet. It uses Stet's look, data tables, sortable list, comboboxes, dialogs, menus, tabs, toasts and shortcuts. It leaves out tooltips, since coaches are mostly on phones, which can't hover. The benches and the play by play are plain lists, since they have no columns to sort or filter.
 

@@ -17,12 +17,14 @@ pub fn viewer(user: User) -> Member { admit(user.id, user.role) }
 // The member who is making a change. It's taken from `tx`, which is what `State.rules` goes by.
 pub fn author(tx: Tx) -> Member { admit(tx.user_id, tx.role) }
 
+pub fn is_let_in(rank: Int) -> Bool { rank >= Role.member.rank() }
+
+pub const ask_to_be_let_in = "You've joined. Now ask an organizer to let you in."
+
 fn admit(id: Str, rank: Int) -> Member {
   claim succeeds == (rank >= Role.member.rank())
 
-  if rank < Role.member.rank() {
-    fail calls.forbidden("You've joined. Now ask an organizer to let you in.").with_code("waiting")
-  }
+  if not is_let_in(rank) { fail calls.forbidden(ask_to_be_let_in).with_code("waiting") }
 
   Member { id, is_organizer: rank >= Role.organizer.rank() }
 }
@@ -30,11 +32,6 @@ fn admit(id: Str, rank: Int) -> Member {
 pub fn check_organizer(member: Member) {
   if not member.is_organizer { fail calls.forbidden("Only an organizer can do that.") }
 }
-
-// ## Accounts
-
-// Anyone can join and wait, and each change of name is saved, so a stranger could fill the disk.
-pub fn may_rename(rank: Int) -> Bool { rank >= Role.member.rank() }
 
 // ## Teams
 

@@ -17,7 +17,7 @@ fn own_name(db: State, user: User) -> UserName {
   db.names.get(user.id) else panic("every account is given a name")
 }
 
-export query may_rename(user: User) -> Bool { access.may_rename(user.role) }
+export query may_rename(user: User) -> Bool { access.is_let_in(user.role) }
 
 export mutation rename(
   user: User,
@@ -25,7 +25,7 @@ export mutation rename(
   edit tx: Tx,
   change: Edit<UserName>,
 ) -> UserName {
-  if not access.may_rename(tx.role) { fail calls.forbidden(no_renaming_yet) }
+  if not access.is_let_in(tx.role) { fail calls.forbidden(no_renaming_yet) }
   name = change.over(own_name(db, user))
   db.names.put(user.id, name)
   name

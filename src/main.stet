@@ -15,6 +15,7 @@ import server/private_rows
 import server/saved_state
 import server/store
 import ./access
+import ./doorway { Doorway }
 import ./move_proofs  // so that it's proved
 import ./officiating_specs { has_same_play, is_on_screen }
 import ./people
@@ -69,7 +70,7 @@ fn main() {
           router.public_page("GET /*", page)
           router.health("/healthz", () => true)
         },
-        order: compression.Gzipped(),
+        order: compression.Gzipped(Doorway {}),
       )
     })
   }
