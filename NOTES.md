@@ -1,7 +1,7 @@
 # Notes
 
 ## Open questions
-There are none.
+- A right answer is given when no other team has anyone eligible. A late arrival is then seated, and the answer is overturned. Should the question pass to them? For now it doesn't: it would have ended had the answer been ruled wrong at once, and a late arrival never reopens a question.
 
 ## Rules that must always hold
 
@@ -18,7 +18,7 @@ There are none.
 
 An organizer or an admin has no say in a match unless they're named as one of its officials. Quizzers don't have accounts.
 
-Anyone may join and wait. Someone who is waiting, even if they were once a member, can't change their name, and is told that they can once they've been let in. They can still sign in and out, and change or reset their password. Any other write of theirs is refused, and saves nothing.
+Anyone may join and wait. Someone who is waiting, even if they were once a member, can't change their name, and is told that they can once they've been let in. They can still sign in and out, and change or reset their password, and the screen that tells them to wait has "Sign out" and a link to their account. Any other write of theirs is refused, and saves nothing.
 
 An organizer who coaches is trusted like any other, but never decides their own challenge. So they can delete a result that their team lost, or hand their team to someone else and become an official of its match.
 
@@ -36,26 +36,44 @@ An organizer who coaches is trusted like any other, but never decides their own 
 11. No step, today's or a later one, changes answers, challenges or a result from a screen that's out of date. So nothing is recorded, taken back, challenged, decided or made final from one, and no match is deleted. Starting a match and seating a late arrival are exempt.
 12. Each seat is for a quizzer on the roster of one of the match's teams.
 13. The projector shows every score, seated quizzer and bonus row without scrolling.
+14. No team tries a question twice, and at most one answer to it scores.
+15. A question that's thrown out leaves no points, bonus, miss or retirement behind.
+16. A match without rebounds has one entry for each question: a miss ends it, and every right answer is worth 20. Every match that was saved before there were rebounds is one of those.
 
 ## Other rules
-- A right answer is 20 points, and a bench bonus is 10. A wrong answer costs nothing, and honors add nothing. The numbers are in share/rulebook.stet. Scores are worked out from the answers, so changing a number would rescore old matches too.
-- For now, a missed question doesn't pass to another team. Each question has one answer, or none.
+- A right answer is 20 points, or 10 on a rebound, and a bench bonus is 10. A wrong answer costs nothing, and honors add nothing. The numbers are in share/rulebook.stet. Scores are worked out from the answers, so changing a number would rescore old matches too.
 - A match has two or three teams, and from 1 to 50 questions. One person may be both of its officials.
 - A match can start once it has both officials, neither has left the league, and each team has a quizzer who is playing. Those quizzers are seated, and stay seated whatever happens to the roster.
 - Starting a match and deleting a team take things as they are when the press arrives. So a start seats those who are playing by then, and a team goes with its whole roster, even a quizzer who has just been added.
 - After the last question, teams that are tied for the lead may take tie-breakers until one is ahead. The quizmaster may instead let the tie stand, or end a match early once a question has been asked.
 - A ruling is challenged once, and the quizmaster's decision is final. A coach may challenge any number of rulings, including another team's.
-- Besides letting a ruling stand or overturning it, the quizmaster may throw the question out. It then counts for nothing, and another is asked in its place.
+- Besides letting a ruling stand or overturning it, the quizmaster may throw the question out. Every try at it then counts for nothing, and another is asked in its place, which is open to every team that the original was.
 - An overturned answer counts as if it had been ruled the other way, so it can also bring a bonus or a retirement.
-- The scorekeeper may take entries back, one at a time, as far as the last question that was challenged. That can undo a retirement, and leaves no mark on the sheet.
+- The scorekeeper may take entries back, one at a time, as far as the last ruling that was challenged. That can undo a retirement, and leaves no mark on the sheet. The question is then open to those it was open to before.
 - Once "no answer" is recorded, the ruling before it can't be challenged. When a slip is taken back, the one before it is the latest again.
 - The scorekeeper's desk takes no entry until the one before it is saved, and says so.
 - On the projector, the title and each remark get one line, and end in "…" if they need more. The match's own screen shows them whole. Names are never cut short: they wrap, and the type shrinks if they need the room. A match with short names keeps the full size.
-- A score sheet holds 200 entries, counting tie-breakers and questions that were thrown out.
-- A match's teams and its number of questions are fixed when it starts. Its officials can be replaced until it's final, so a dead phone can't leave a challenge open for good.
+- On a phone of 390 by 800, the scorekeeper sees three benches of four with short names, the question and the buttons all at once.
+- A score sheet holds 200 entries, counting each try, each "no answer", tie-breakers and questions that were thrown out. The 200th ends its question.
+- On the score sheet, a quizzer's points leave out the bench bonus. Each team has a row for its bonuses.
+- A match's teams, its number of questions and whether it has rebounds are fixed when it starts. Its officials can be replaced until it's final, so a dead phone can't leave a challenge open for good.
 - A match's day and time are those on the wall where it's played. They may be in the past, so that a paper sheet can be entered later.
 - An organizer can delete a match, even a final one, unless a challenge is open.
 - No two teams have the same name, and nor do two quizzers on one team. Case, extra spaces and invisible characters don't make a name different. A roster holds 20.
 - A team that's in a match can't be deleted. A quizzer who has been seated can't be removed, but can sit out, or be renamed between matches. Renaming a quizzer changes old results too.
 - Standings count only final matches. Teams rank by wins, then ties, then points. Quizzers rank by right answers, then by fewest wrong ones. Bench bonuses belong to the team.
 - "Whole bench" counts only those who were seated, so a team that seats one quizzer can earn it.
+
+### Rebounds
+- An organizer chooses them for each match, and the form for a new match has them on. The match's screen says whether it has them.
+- After a wrong answer, the same question is open to any eligible quizzer of a team that hasn't tried it. It ends with a right answer, with "no answer", or when no team that may try it has anyone eligible. Only then does the number go up.
+- One "no answer" ends a rebound for all the teams that it's open to.
+- A late arrival may take an open rebound, but never reopens a question.
+- Apart from its points, a rebound counts like any answer: toward honors, going out, the bench bonus and the standings.
+- The last question's rebound is open to teams that are behind too, and comes before any tie-breaker. A tie-breaker passes only among those tied for the lead.
+- A result can't be made final while a rebound is open.
+- A miss can be challenged until its rebound is recorded, and the rebound waits for the decision.
+- A miss that's overturned ends the question, and earns what that try was worth. A right answer that's overturned passes like any miss.
+- Throwing a question out also cancels a try whose challenge was already decided, though that decision stays on the sheet.
+- The match's screen and the projector name the teams that a rebound is for, leaving out any that has nobody eligible. The play by play marks rebounds and canceled tries.
+- The score sheet keeps all tries at a question in one column. A question that's thrown out keeps its empty column, and its replacement gets another.
