@@ -79,7 +79,7 @@ test "a coach sees the scores, who is still eligible, and what each question did
   })
 }
 
-test "the score sheet has each answer under its question, and each team's running score"
+test "the score sheet has each answer under its question, and each team's bonuses and running score"
     with test_tabs {
   play(() => {
     league = new_league()
@@ -94,11 +94,13 @@ test "the score sheet has each answer under its question, and each team's runnin
       "Abby|20|||||20||40",
       "Ben|||20|||||20",
       "Caleb||||||||0",
-      "Dina|||||||30★|30",
+      "Dina|||||||20|20",
+      "Bench bonuses|||||||10|10",
       "Lions|||||20|||20",
       "Eli||✕||||||0",
       "Faith|||||20|||20",
       "Gabe||||||||0",
+      "Bench bonuses||||||||0",
     ]
   })
 }

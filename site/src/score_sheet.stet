@@ -1,19 +1,24 @@
 // A match as it's written on paper: a row for each quizzer, and a column for each question.
 import fields
 import extra/data_table
+import ../../share/rulebook { points_for_bonus }
 import ../../src/board { Board }
 import ../../src/play_log { LoggedPlay }
 import ./play_words { short_name }
 
-// A team's own row has no `seat`, and shows its score as it rose.
-data Line { name: Text, side: Int, seat: Int? }
+// A team's own row shows its score as it rose.
+type Kind = team | quizzer(seat: Int) | bonuses
+
+data Line { id: Text, name: Text, side: Int, kind: Kind }
 
 Line is fields.Fields
 
 pub view ScoreSheet(board: Board) {
   live lines = board.benches.flat_map(bench => {
-    [Line { name: bench.name, side: bench.side, seat: none }]
-      + bench.seats.map(seat => Line { name: seat.name, side: bench.side, seat: seat.seat })
+    side = bench.side
+    [Line { id: "team {side}", name: bench.name, side, kind: :team }]
+      + bench.seats.map(it => Line { id: "{it.seat}", name: it.name, side, kind: :quizzer(it.seat) })
+      + [Line { id: "bonuses {side}", name: "Bench bonuses", side, kind: :bonuses }]
   })
 
   live columns = [data_table.column("name", "Quizzer", sortable: false)]
@@ -25,48 +30,52 @@ pub view ScoreSheet(board: Board) {
   // One page holds every bench.
   live table = data_table.table(
     @lines,
-    line => "{line.side}/{line.seat else -1}",
+    line => copy line.id,
     @columns,
     data_table.Query { page_size: 100 },
   )
 
   <data_table.Table table={@table} label="Score sheet" cards={false} class="score-sheet pin-first">
     view cell(line, field) {
-      <span class="entry side-{line.side}" class.team={line.seat is none}>
+      <span class="entry side-{line.side}" class.team={line.kind is :team} class.bonus={line.kind is :bonuses}>
         match field {
           "name" => "{line.name}"
-          "total" => "{points(board.plays, line)}"
+          "total" => "{total(line, board.plays)}"
           else => <Mark plays={board.plays} position={field.to_int() else -1} line={line}/>
         }
       </span>
     }
   </data_table.Table>
   <p class="muted legend">
-    "★ includes a bench bonus, and ✕ is a wrong answer. A team's row has its running score."
+    "✕ is a wrong answer. A team's row has its running score, with its bench bonuses."
   </p>
 }
 
 view Mark(plays: [LoggedPlay], position: Int, line: Line) {
   play = plays.get(position) else return
-  effect = play.counted else return
+  gained = points_on(line, play)
 
-  if not is_on(play, line) { return }
-
-  if line.seat is none {
-    if effect.points > 0 { "{points(plays[..position + 1], line)}" }
-  } else if effect.ruling is :wrong {
-    <b class="wrong" role="img" aria-label="Wrong">"✕"</b>
-  } else {
-    <b class={if effect.is_bonus { "bonus" } else { "right" }}>
-      "{effect.points}{if effect.is_bonus { "★" } else { "" }}"
-    </b>
+  match line.kind {
+    :team => if gained > 0 { "{total(line, plays[..position + 1])}" }
+    :bonuses => if gained > 0 { <b>"{gained}"</b> }
+    :quizzer(seat) => if gained > 0 {
+      <b class="right">"{gained}"</b>
+    } else if play.answer?.seat == seat and play.counted is not none {
+      <b class="wrong" role="img" aria-label="Wrong">"✕"</b>
+    }
   }
 }
 
-fn is_on(play: LoggedPlay, line: Line) -> Bool {
-  if line.seat is none { play.answer?.side == line.side } else { play.answer?.seat == line.seat }
+// A bonus is the team's, so it's left out of the points of the quizzer who earned it.
+fn points_on(line: Line, play: LoggedPlay) -> Int {
+  effect = play.counted else return 0
+  if play.answer?.side != line.side { return 0 }
+  bonus = if effect.is_bonus { points_for_bonus } else { 0 }
+  match line.kind {
+    :team => effect.points
+    :quizzer(seat) => if play.answer?.seat == seat { effect.points - bonus } else { 0 }
+    :bonuses => bonus
+  }
 }
 
-fn points(plays: [LoggedPlay], line: Line) -> Int {
-  plays.sum(play => if is_on(play, line) { play.counted?.points else 0 } else { 0 })
-}
+fn total(line: Line, plays: [LoggedPlay]) -> Int { plays.sum(play => points_on(line, play)) }
