@@ -1,5 +1,5 @@
 // Scenes get their users from `joined`, `signed_in` and `join_by_form`, and from people.tests.
-import test_tabs { BrowserTab, open_tab }
+import test_tabs { BrowserTab, css, open_tab }
 import server/scenarios
 import server/scenarios {
   Checkpoint, Reply, TestClient, anonymous, as_user, becomes_true, checkpoint, last_as_reply,
@@ -113,6 +113,22 @@ test "someone who is waiting can't change their name, but can their password"
     tab.click("Sign out")
     sign_in_by_form(tab, "Mal", "another-password")
     expect tab.is_visible("You've joined. Now ask an organizer to let you in.")
+  })
+}
+
+test "the screen that says to wait leads to their account, and lets them sign out"
+    with scenarios, test_tabs {
+  play(() => {
+    // The projector's screen has no bar to offer them.
+    tab = joined("Mal").open_tab(each("/", "/matches/any/projector"))
+    tab.click(css(".notice a", text: "Your account"))
+    expect tab.address() == "/account" and tab.is_visible("Change password")
+
+    tab.back()
+    expect tab.is_visible("This page opens by itself once they have.")
+    tab.click(css(".notice button", text: "Sign out"))
+    tab.visit("/account")
+    expect tab.is_visible("Password") and not tab.is_visible("Change password")
   })
 }
 

@@ -30,6 +30,10 @@ view ErrorPage(error: CallError) at else in Layout {
       <h1>{error.message}</h1>
       if error.code == "waiting" {
         <p class="muted">"This page opens by itself once they have."</p>
+        <div class="row">
+          <a class="button" href="/account">"Your account"</a>
+          <button on.click={Server.sign_out("/")}>"Sign out"</button>
+        </div>
       } else {
         <a class="button" href="/">"Go to the matches"</a>
       }
