@@ -8,14 +8,19 @@ import ./state { Match }
 pub fn is_arranged_alike(was: Match, now: Match) -> Bool {
   (was.title, was.day, was.starts, was.room) == (now.title, now.day, now.starts, now.room)
     and (was.quizmaster_id, was.scorekeeper_id) == (now.quizmaster_id, now.scorekeeper_id)
-    and (was.sheet.team_ids, was.sheet.questions) == (now.sheet.team_ids, now.sheet.questions)
+    and has_same_terms(was.sheet, now.sheet)
 }
 
-// Whether a match that had started still has its teams, its length and two officials.
+fn has_same_terms(was: Sheet, now: Sheet) -> Bool {
+  (was.team_ids, was.questions, was.has_rebounds) == (now.team_ids, now.questions, now.has_rebounds)
+}
+
+// Whether a match that had started still has its teams, its length, its choice of rebounds and two
+// officials.
 pub fn keeps_its_terms(was: Match, now: Match) -> Bool {
   was.sheet.phase is :scheduled
     or (now.sheet.phase != :scheduled
-      and (was.sheet.team_ids, was.sheet.questions) == (now.sheet.team_ids, now.sheet.questions)
+      and has_same_terms(was.sheet, now.sheet)
       and (was.quizmaster_id is none or now.quizmaster_id is not none)
       and (was.scorekeeper_id is none or now.scorekeeper_id is not none))
 }

@@ -69,6 +69,7 @@ pub spec fn adds_verdict(was: Sheet, now: Sheet, verdict: Verdict) -> Bool {
 spec fn keeps_all_but_latest_challenge(was: Sheet, now: Sheet) -> Bool {
   latest = was.plays.size - 1
   (now.team_ids, now.questions, now.phase) == (was.team_ids, was.questions, was.phase)
+    and now.has_rebounds == was.has_rebounds
     and now.seats == was.seats
     and now.plays.size == was.plays.size > 0
     and now.plays[..latest] == was.plays[..latest]

@@ -231,13 +231,14 @@ test "a coach who takes over as quizmaster can't decide their own challenge" {
   })
 }
 
-test "a match that has started keeps its teams, its length, its officials and its quizzers" {
+test "a match that has started keeps its teams, length, rebounds, officials and quizzers" {
   play(() => {
     league = new_league()
     (id, details) = (started(league), league.details)
     for changed in [
       MatchDetails { ..details, team_ids: details.team_ids.reversed() },
       MatchDetails { ..details, questions: 5 },
+      MatchDetails { ..details, has_rebounds: true },
       MatchDetails { ..details, quizmaster_id: none },
     ] {
       expect league.reschedule(id, changed) fails e and e.message.contains("This match has started")

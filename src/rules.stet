@@ -62,7 +62,7 @@ pub State is saved_state.Stored {
 
     terms_are_fixed = all_edits(before, after, match_rules.keeps_its_terms)
     kept_terms_are_fixed = tx.keeps_rule(
-      "a match that has started keeps its teams, length and officials",
+      "a match that has started keeps its teams, length, rebounds and officials",
       terms_are_fixed,
     )
     proved require kept_terms_are_fixed

@@ -18,12 +18,23 @@ pub data MatchDetails {
   questions: Questions = usual_questions,
   quizmaster_id: Text?,
   scorekeeper_id: Text?,
+  has_rebounds: Bool = false,
 }
 
 pub fn details_of(saved: Match) -> MatchDetails {
   Match { title, day, starts, room, quizmaster_id, scorekeeper_id, sheet: played, .. } = saved
-  Sheet { team_ids, questions, .. } = played
-  MatchDetails { title, day, starts, room, team_ids, questions, quizmaster_id, scorekeeper_id }
+  Sheet { team_ids, questions, has_rebounds, .. } = played
+  MatchDetails {
+    title,
+    day,
+    starts,
+    room,
+    team_ids,
+    questions,
+    quizmaster_id,
+    scorekeeper_id,
+    has_rebounds,
+  }
 }
 
 fn match_from(details: MatchDetails, take played: Sheet, revision: Int) -> Match {
@@ -71,6 +82,10 @@ fn sheet_for(db: State, details: MatchDetails, saved: Sheet) -> Sheet {
     fail calls.invalid("This match has started, so its teams and questions can't change.")
   }
 
+  if details.has_rebounds != saved.has_rebounds {
+    fail calls.invalid("This match has started, so rebounds can't be turned on or off.")
+  }
+
   if details.quizmaster_id is none or details.scorekeeper_id is none {
     fail calls.invalid("This match has started, so it needs both of its officials.")
   }
@@ -79,7 +94,7 @@ fn sheet_for(db: State, details: MatchDetails, saved: Sheet) -> Sheet {
 }
 
 fn blank_sheet(db: State, details: MatchDetails) -> Sheet {
-  MatchDetails { team_ids, questions, .. } = details
+  MatchDetails { team_ids, questions, has_rebounds, .. } = details
   if not (2 <= team_ids.size <= 3) or Set.of(team_ids).size != team_ids.size {
     fail calls.invalid("Choose two or three different teams.", field: "team_ids")
   }
@@ -88,7 +103,7 @@ fn blank_sheet(db: State, details: MatchDetails) -> Sheet {
     fail calls.invalid("One of those teams has been deleted.", field: "team_ids")
   }
 
-  Sheet { team_ids, questions }
+  Sheet { team_ids, questions, has_rebounds }
 }
 
 export mutation delete(_: Staff, edit db: State, edit tx: Tx, id: Text, revision: Seen<Int>) {

@@ -1,4 +1,4 @@
-import test_tabs { css, role }
+import test_tabs { BrowserTab, css, role }
 import server/scenarios
 import ./league { day, new_league }
 import ./main { play }
@@ -32,6 +32,48 @@ test "an organizer schedules a match, and each person is shown their part in it"
       == ["Mar 1, 2027 · 9:30 AM", "Lions", "Eagles", "Needs officials"]
     expect scenarios.becomes_true(5s, () => watching.is_visible("You're quizmaster"))
   })
+}
+
+test "a new match has rebounds unless the organizer turns them off, before it starts"
+    with test_tabs {
+  play(() => {
+    league = new_league()
+    tab = league.admin.open_tab("/")
+    tab.click(role(:button, "Schedule a match"))
+    tab.type("Title", "Round 1")
+    tab.type("Time", "09:30")
+    for team in ["Eagles", "Lions"] {
+      tab.type("Teams (two or three)", team)
+      tab.click(role(:option, team))
+    }
+
+    pick_person(tab, "Quizmaster", "quinn")
+    pick_person(tab, "Scorekeeper", "sam")
+    expect tab.is_checked("Rebounds")
+    tab.click("Schedule")
+    tab.click("Round 1: Eagles vs. Lions")
+    expect tab.is_visible("With rebounds")
+
+    for words in ["No rebounds", "With rebounds"] {
+      open_editor(tab)
+      tab.click("Rebounds")
+      tab.click("Save")
+      expect tab.is_visible(words)
+    }
+
+    league.sam.open_tab(tab.address()).click("Start the match")
+    tab.reload()
+    open_editor(tab)
+    expect tab.is_disabled("Rebounds") and tab.is_checked("Rebounds")
+    tab.type("Room", "Gym")
+    tab.click("Save")
+    expect tab.has_text(css("hgroup"), "Gym") and tab.is_visible("With rebounds")
+  })
+}
+
+fn open_editor(tab: BrowserTab) {
+  tab.click("Arrange the match")
+  tab.click("Edit the match")
 }
 
 test "matches are listed by when they start, even if that has passed" {

@@ -21,6 +21,7 @@ pub data Sheet {
   phase: Phase = :scheduled,
   seats: List<Seat> = [],
   plays: List<Play> = [],
+  has_rebounds: Bool = false,
 }
   where (phase != :scheduled or (seats.is_empty() and plays.is_empty()))
     and every i in 0..seats.size {

@@ -141,6 +141,7 @@ test "an official can't change any of a match's details" {
     Match { ..was, scorekeeper_id: "quinn" },
     match_with(Sheet { ..blank(), team_ids: ["lions", "eagles"] }),
     match_with(Sheet { ..blank(), questions: 5 }),
+    match_with(Sheet { ..blank(), has_rebounds: true }),
   )
   expect refusal("quinn", member, blank(), current => current.matches.put("match", now))
     == "only an organizer can arrange a match"
@@ -157,16 +158,18 @@ test "every change to a match raises its revision" {
     == "every change to a match raises its revision"
 }
 
-test "a match that has started keeps its teams, length and officials" {
+test "a match that has started keeps its teams, length, rebounds and officials" {
   was = with_plays([])
   now = each(
     match_with(Sheet { ..was, team_ids: ["lions", "eagles"] }),
     match_with(Sheet { ..was, questions: 5 }),
+    match_with(Sheet { ..was, has_rebounds: true }),
     match_with(blank()),
     Match { ..match_with(was), quizmaster_id: none },
     Match { ..match_with(was), scorekeeper_id: none },
   )
-  expect saving("bo", was, now) == "a match that has started keeps its teams, length and officials"
+  expect saving("bo", was, now)
+    == "a match that has started keeps its teams, length, rebounds and officials"
 }
 
 test "a match starts with both officials and a quizzer on each bench" {

@@ -12,8 +12,10 @@ import ./teams_screen { by_name }
 
 pub view NewMatch(on.close) {
   var today = locale.local_date(Clock.now())
-  var draft =
-    Draft<MatchDetails>.blank().preset((edit new) => if @today is some(day) { new.day.set(day) })
+  var draft = Draft<MatchDetails>.blank().preset((edit new) => {
+    if @today is some(day) { new.day.set(day) }
+    new.has_rebounds.set(true)
+  })
 
   <FormDialog title="Schedule a match" on.close={on.close()}>
     <form
@@ -65,6 +67,10 @@ view MatchFields(edit details: Draft<MatchDetails>, saved: read MatchDetails?, h
       required
     />
   </div>
+  <label>
+    <input type="checkbox" checked={edit @details.has_rebounds} disabled={has_started}/>
+    "Rebounds"
+  </label>
   if @everyone is some(everyone) {
     <PersonField
       label="Quizmaster"

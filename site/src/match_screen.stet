@@ -32,7 +32,10 @@ view MatchScreen(id: Text) at "/matches/{id}" in Shell {
       <header class="row">
         <hgroup>
           <h1>{@board.summary.title}</h1>
-          <p>{dotted([when_and_where(@board.summary), officials_line(@board)])}</p>
+          <p class="badge terms">
+            {if @board.details.has_rebounds { "With rebounds" } else { "No rebounds" }}
+          </p>
+          <p class="details">{dotted([when_and_where(@board.summary), officials_line(@board)])}</p>
         </hgroup>
         if @board.steps.has(:seat_late_arrival) { <LateArrivals board={@board}/> }
         if @desk.is_staffed { <KeysHelp board={@board}/> }
