@@ -7,12 +7,14 @@ pub const wrongs_to_go_out = 3
 pub const members_before_bonus = 2
 
 pub const points_for_right = 20
+pub const points_for_rebound = 10
 pub const points_for_bonus = 10
 
 pub const usual_questions = 20
 pub const max_questions = 50
 
-// This counts tie-breakers and questions that were thrown out, so that a sheet can't grow forever.
+// This counts rebounds, tie-breakers and questions that were thrown out, so that a sheet can't grow
+// forever.
 pub const max_plays = 200
 
 pub const max_roster = 20

@@ -43,14 +43,18 @@ pub fn has_new_seating(was: Sheet, now: Sheet) -> Bool {
 // Whether the same answers are on both sheets, whatever has been challenged or decided.
 pub fn has_same_answers(was: Sheet, now: Sheet) -> Bool {
   was.plays.size == now.plays.size
-    and every i in 0..now.plays.size { now.plays[i].answer == was.plays[i].answer }
+    and every i in 0..now.plays.size { is_recorded_alike(was.plays[i], now.plays[i]) }
+}
+
+fn is_recorded_alike(was: Play, now: Play) -> Bool {
+  now.answer == was.answer and now.can_pass == was.can_pass
 }
 
 // Whether the answers are the same, apart from one that was added at the end or taken from it.
 pub fn keeps_earlier_answers(was: Sheet, now: Sheet) -> Bool {
   was.plays.size - 1 <= now.plays.size <= was.plays.size + 1
     and every i in 0..min(was.plays.size, now.plays.size) {
-      now.plays[i].answer == was.plays[i].answer
+      is_recorded_alike(was.plays[i], now.plays[i])
     }
 }
 

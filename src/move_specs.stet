@@ -1,6 +1,6 @@
 // What the claims say of each step of a match. These are written from NOTES.md, and don't use
 // moves.stet or the rulebook.
-import ./plays { Answer, Challenge, Remark, Verdict }
+import ./plays { Answer, Challenge, Play, Remark, Verdict }
 import ./scoring { Seat, count }
 import ./sheet { Sheet, count_asked }
 
@@ -28,6 +28,16 @@ pub spec fn can_record(played: Sheet, given: Answer?) -> Bool {
     and count(played.plays, answer.seat, :right) < 4
     and count(played.plays, answer.seat, :wrong) < 3
     and (not is_extra or played.leads(played.seats[answer.seat].side))
+    and not has_missed(played, played.seats[answer.seat].side)
+}
+
+// Whether a team has missed the question that's open: its try passed, and so has each one since.
+pub spec fn has_missed(played: Sheet, side: Int) -> Bool {
+  any i in 0..played.plays.size {
+    played.plays[i].answer is some(answer)
+      and played.seats.get(answer.seat)?.side == side
+      and every j in i..played.plays.size { played.plays[j].passes() }
+  }
 }
 
 pub spec fn can_take_back(played: Sheet) -> Bool {
@@ -48,9 +58,22 @@ pub spec fn can_decide(played: Sheet) -> Bool {
 
 pub spec fn can_finish(played: Sheet) -> Bool {
   played.phase is :playing and not played.has_open_challenge() and count_asked(played.plays) > 0
+    and played.plays.last()?.passes() != true
 }
 
-// ## What a challenge and its decision write
+// ## What an answer, a challenge and its decision write
+
+// In a match with rebounds, a question can pass if someone on another team could have answered
+// instead, unless this is the 200th entry.
+pub spec fn entry(was: Sheet, given: Answer?) -> Play {
+  can_pass = was.has_rebounds and was.plays.size < 199 and given is some(answer)
+    and any seat in 0..was.seats.size {
+      was.seats[seat].side != was.seats.get(answer.seat)?.side
+        and can_record(was, Answer { seat, ruling: :right })
+    }
+
+  Play { answer: given, can_pass }
+}
 
 pub spec fn adds_challenge(was: Sheet, now: Sheet, coach_id: Str, reason: Remark) -> Bool {
   keeps_all_but_latest_challenge(was, now)
@@ -74,4 +97,5 @@ spec fn keeps_all_but_latest_challenge(was: Sheet, now: Sheet) -> Bool {
     and now.plays.size == was.plays.size > 0
     and now.plays[..latest] == was.plays[..latest]
     and now.plays[latest].answer == was.plays[latest].answer
+    and now.plays[latest].can_pass == was.plays[latest].can_pass
 }

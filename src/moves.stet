@@ -62,7 +62,19 @@ pub fn Sheet.why_not_answer(self, seat: Size) -> Refusal? {
   if @why_not_ask() is some(reason) { return reason }
   if seat >= @seats.size { return :not_seated }
   if scoring.status(@plays, seat) != :eligible { return :retired }
+  if has_tried(@seats, @plays, @seats[seat].side) { return :already_tried }
   if @has_asked_all() and not @leads(@seats[seat].side) { :not_in_tie } else { none }
+}
+
+// Whether another team could take the question, if this answer is a miss and the sheet has room.
+fn Sheet.could_pass(self, given: Answer?) -> Bool {
+  answer = given else return false
+  if not @has_rebounds or @plays.size + 1 >= max_plays { return false }
+  for position, seat in @seats {
+    if seat.side != @seats[answer.seat].side and @why_not_answer(position) is none { return true }
+  }
+
+  false
 }
 
 // `answer` is none if nobody responded.
@@ -72,13 +84,13 @@ pub fn Sheet.record(edit self, answer: Answer?) {
   spec is_ready = was.phase is :playing and not was.has_open_challenge()
   claim if succeeds { is_ready and may_answer(was.seats, was.plays, answer) }
   claim succeeds == move_specs.can_record(was, answer)
-  claim if fails { self == was } else { @plays == was.plays + [Play { answer }] }
+  claim if fails { self == was } else { @plays == was.plays + [move_specs.entry(was, answer)] }
   claim self == Sheet { ..was, plays: @plays }
 
   check(if answer is some(given) { @why_not_answer(given.seat) } else { @why_not_ask() })
 
   // allow(slow-guard): a sheet has at most 200 plays.
-  @plays.push(Play { answer })
+  @plays.push(Play { answer, can_pass: @could_pass(answer) })
 }
 
 // The latest play can be taken back or challenged, until the quizmaster has had a say in it.
@@ -141,6 +153,7 @@ pub fn Sheet.decide(edit self, verdict: Verdict) {
 
 pub fn Sheet.why_not_finish(self) -> Refusal? {
   if @why_halted() is some(reason) { return reason }
+  if @has_open_rebound() { return :rebound_is_open }
   if count_asked(@plays) == 0 { :nothing_recorded } else { none }
 }
 

@@ -10,7 +10,7 @@ import ./officiating_specs {
   finds, is_in_league, is_lineup, is_official, is_up_to_date, plays_for, saves,
 }
 import ./people { can_serve }
-import ./plays { Answer, Decision, Play, Remark, Verdict }
+import ./plays { Answer, Decision, Remark, Verdict }
 import ./rosters
 import ./scoring { Seat }
 import ./sheet { Sheet }
@@ -133,7 +133,7 @@ export mutation record(
 
   claim if succeeds {
     saves(old db, db, id, (was, now) => {
-      now == Sheet { ..was, plays: now.plays } and now.plays == was.plays + [Play { answer }]
+      now == Sheet { ..was, plays: now.plays } and now.plays == was.plays + [move_specs.entry(was, answer)]
     })
   }
 

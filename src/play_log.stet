@@ -1,7 +1,7 @@
 // The story of a match: what each play did, for the page to tell.
-import ../share/rulebook { points_for_bonus, points_for_right }
+import ../share/rulebook { points_for_bonus, points_for_rebound, points_for_right }
 import ./account
-import ./plays { Answer, Challenge, Decision, Play, Ruling }
+import ./plays { Answer, Challenge, Decision, Play, Ruling, leads_to_rebound }
 import ./scoring { Status }
 import ./scoring_proofs
 import ./sheet { Sheet }
@@ -59,9 +59,10 @@ fn logged_answer(played: Sheet, position: Size, answer: Answer, name: Str) -> Lo
 fn effect_of(played: Sheet, position: Size, answer: Answer) -> Effect {
   earlier = played.plays[..position]
   is_bonus = scoring.earns_bonus(played.seats, earlier, answer)
+  worth = if leads_to_rebound(earlier) { points_for_rebound } else { points_for_right }
   Effect {
     ruling: answer.ruling,
-    points: (if answer.ruling is :right { points_for_right } else { 0 })
+    points: (if answer.ruling is :right { worth } else { 0 })
       + (if is_bonus { points_for_bonus } else { 0 }),
     is_bonus,
     status: scoring.status(earlier + [Play { answer }], answer.seat),

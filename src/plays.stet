@@ -13,8 +13,10 @@ pub data Verdict { decision: Decision, quizmaster_id: Text, note: Remark }
 // A challenge is open until it has a verdict.
 pub data Challenge { coach_id: Text, reason: Remark, verdict: Verdict? = none }
 
-// One question. `answer` is none if nobody responded, and keeps the ruling as it was first made.
-pub data Play { answer: Answer?, challenge: Challenge? = none }
+// One try at a question. `answer` is none if nobody responded, and keeps the ruling as it was first
+// made. `can_pass` is whether another team could take the question after a miss. That's settled as
+// the answer is recorded, whatever its ruling, so that a late arrival can't reopen a question.
+pub data Play { answer: Answer?, challenge: Challenge? = none, can_pass: Bool = false }
 
 pub fn Play.decision(self) -> Decision? {
   claim if @challenge is some(made) and made.verdict is some(verdict) {
@@ -48,4 +50,18 @@ pub fn Play.outcome(self) -> Answer? {
 pub table opposite(ruling: Ruling) -> Ruling {
   :right => :wrong
   :wrong => :right
+}
+
+// Whether the question is still open after this try.
+pub fn Play.passes(self) -> Bool { @can_pass and @outcome()?.ruling == :wrong }
+
+// Whether the try that follows these plays is a rebound.
+pub fn leads_to_rebound(plays: [Play]) -> Bool { plays.last() is some(latest) and latest.passes() }
+
+// Where the question that follows these plays had its first try, or will have.
+pub fn first_try(plays: [Play]) -> Size {
+  claim result <= plays.size and not leads_to_rebound(plays[..result])
+  claim every i in result..plays.size { plays[i].passes() }
+
+  (plays.find_last_where(play => not play.passes()) else -1) + 1
 }

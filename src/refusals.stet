@@ -8,11 +8,13 @@ pub table Refusal   | message: Str {
   already_seated    | "That quizzer is already seated."
   not_seated        | "That quizzer isn't seated in this match."
   retired           | "That quizzer is retired, and can't answer again in this match."
+  already_tried     | "That team has already tried this question."
   no_questions_left | "The last question has been asked."
   not_in_tie        | "Only a team that's tied for the lead can answer a tie-breaker."
   sheet_is_full     | "The score sheet is full. The quizmaster can end the match as it stands."
   nothing_recorded  | "No question has been recorded yet."
   challenge_is_open | "A challenge is open, and the quizmaster has to decide it first."
+  rebound_is_open   | "A rebound is open, and the scorekeeper has to record it first."
   already_decided   | "The quizmaster has decided that question, and the decision is final."
   no_ruling         | "Nobody answered the latest question, so there's no ruling to challenge."
   no_challenge      | "There's no challenge to decide."

@@ -1,8 +1,9 @@
 // How the plays of a match add up, for each quizzer and each team.
 import ../share/rulebook {
-  members_before_bonus, points_for_bonus, points_for_right, rights_for_honors, wrongs_to_go_out,
+  members_before_bonus, points_for_bonus, points_for_rebound, points_for_right, rights_for_honors,
+  wrongs_to_go_out,
 }
-import ./plays { Answer, Play, Ruling }
+import ./plays { Answer, Play, Ruling, leads_to_rebound }
 import ./scoring_proofs { counts_as, members_right }
 
 // A quizzer's place in a match. `side` is their team's position among the match's teams.
@@ -31,17 +32,30 @@ pub fn status(plays: [Play], seat: Int) -> Status {
   :eligible
 }
 
-// What a team has to show for its right answers. `members` is how many different quizzers gave
-// them.
-pub data Tally { right: Size, members: Size }
+// What a team has to show for its right answers. `rebounds` is how many of them were rebounds, and
+// `members` is how many different quizzers gave them.
+pub data Tally { right: Size, rebounds: Size, members: Size }
 
 pub fn tally(seats: [Seat], plays: [Play], side: Int) -> Tally {
-  right = plays.count(play => {
-    answer = play.outcome() else return false
-    answer.ruling is :right and seats.get(answer.seat)?.side == side
-  })
+  Tally {
+    right: plays.count(play => scores_for(seats, play, side)),
+    rebounds: count_rebounds(seats, plays, side),
+    members: count_members(seats, plays, side),
+  }
+}
 
-  Tally { right, members: count_members(seats, plays, side) }
+fn scores_for(seats: [Seat], play: Play, side: Int) -> Bool {
+  answer = play.outcome() else return false
+  answer.ruling is :right and seats.get(answer.seat)?.side == side
+}
+
+fn count_rebounds(seats: [Seat], plays: [Play], side: Int) -> Size {
+  var rebounds = 0
+  for position, play in plays {
+    if leads_to_rebound(plays[..position]) and scores_for(seats, play, side) { rebounds += 1 }
+  }
+
+  rebounds
 }
 
 fn count_members(seats: [Seat], plays: [Play], side: Int) -> Size {
@@ -58,7 +72,11 @@ fn count_members(seats: [Seat], plays: [Play], side: Int) -> Size {
 
 pub fn Tally.bonuses(self) -> Size { max(0, @members - members_before_bonus) }
 
-pub fn Tally.score(self) -> Int { @right * points_for_right + @bonuses() * points_for_bonus }
+pub fn Tally.score(self) -> Int {
+  (@right - @rebounds) * points_for_right
+    + @rebounds * points_for_rebound
+    + @bonuses() * points_for_bonus
+}
 
 // Whether `answer` earns its team a bench bonus, if it comes after the plays in `earlier`.
 pub fn earns_bonus(seats: [Seat], earlier: [Play], answer: Answer) -> Bool {

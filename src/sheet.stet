@@ -5,7 +5,7 @@ part moves
 import calls
 import ../share/rulebook { max_plays, max_questions }
 import ./move_specs
-import ./plays { Answer, Challenge, Play, Verdict }
+import ./plays { Answer, Challenge, Play, Verdict, first_try, leads_to_rebound }
 import ./refusals { Refusal }
 import ./scoring { Seat, Tally }
 
@@ -14,7 +14,8 @@ pub type Phase = scheduled | playing | final
 pub type Questions = Int where 1 <= it <= max_questions, "Choose from 1 to 50 questions."
 
 // No sheet can be made, or read from the disk, in which a quizzer has two seats, a retired one has
-// answered, or play has gone on past an open challenge.
+// answered, a team has tried a question twice, a question has passed in a match without rebounds,
+// or play has gone on past an open challenge.
 pub data Sheet {
   team_ids: List<Text>,
   questions: Questions,
@@ -28,12 +29,23 @@ pub data Sheet {
       every j in 0..i { seats[i].quizzer_id != seats[j].quizzer_id }
     }
     and every i in 0..plays.size { may_answer(seats, plays[..i], plays[i].answer) }
+    and every i in 0..plays.size { has_rebounds or not plays[i].can_pass }
     and every i in 0..plays.size - 1 { not plays[i].is_under_challenge() }
 
-// Whether an answer comes from a quizzer who is seated, and wasn't retired by the `earlier` plays.
+// Whether an answer comes from a quizzer who is seated, wasn't retired by the `earlier` plays, and
+// whose team hadn't tried the question.
 fn may_answer(seats: [Seat], earlier: [Play], given: Answer?) -> Bool {
   answer = given else return true
-  answer.seat < seats.size and scoring.status(earlier, answer.seat) is :eligible
+  answer.seat < seats.size
+    and scoring.status(earlier, answer.seat) is :eligible
+    and not has_tried(seats, earlier, seats[answer.seat].side)
+}
+
+// Whether a team has already tried the question that follows these plays.
+fn has_tried(seats: [Seat], plays: [Play], side: Int) -> Bool {
+  plays[first_try(plays)..].any(play => {
+    play.answer is some(answer) and seats.get(answer.seat)?.side == side
+  })
 }
 
 pub fn Sheet.tally(self, side: Int) -> Tally { scoring.tally(@seats, @plays, side) }
@@ -64,15 +76,17 @@ pub fn Sheet.is_tied(self) -> Bool {
   scores.count(score => score == best) > 1
 }
 
-// A question that was thrown out is replaced, so it doesn't count.
+// A question counts once it has ended, unless it was thrown out, since then it's replaced.
 pub fn count_asked(plays: [Play]) -> Size {
-  claim result == plays.size - plays.count(play => play.decision() == :thrown_out)
+  claim result == plays.size - plays.count(play => play.passes() or play.decision() == :thrown_out)
 
-  plays.count(play => play.decision() != :thrown_out)
+  plays.count(play => not play.passes() and play.decision() != :thrown_out)
 }
 
 // From then on, only tie-breakers may be asked.
 pub fn Sheet.has_asked_all(self) -> Bool { count_asked(@plays) >= @questions }
+
+pub fn Sheet.has_open_rebound(self) -> Bool { leads_to_rebound(@plays) }
 
 pub fn Sheet.has_open_challenge(self) -> Bool {
   // The rules and the moves both call this, so only this claim would notice a mistake in it.

@@ -95,3 +95,94 @@ test "a result needs a question, and doesn't change once it's final" {
   expect sheet.seat_late_arrival(Seat { quizzer_id: "new", side: 0 }) fails e
     and e.code == "is_final"
 }
+
+// ## Rebounds
+
+const nobody = Play { answer: none }
+
+fn ram() -> Seat { Seat { quizzer_id: "ram", side: 2 } }
+
+// The teams are those of the `seats`.
+fn rebounds_after(
+  played: [Play],
+  seats: [Seat] = seven_seats(),
+  questions: Questions = 20,
+) -> Sheet {
+  team_ids: List<Text> = List.filled_by(seats[seats.size - 1].side + 1, side => "team {side}")
+  var sheet = Sheet { team_ids, questions, has_rebounds: true }
+  sheet.start(seats)
+  for play in played { sheet.record(play.answer) }
+  sheet
+}
+
+// The number of the question that's being asked, and the teams that may answer it.
+fn open_to(sheet: Sheet) -> (Int, List<Int>) {
+  var sides = List<Int>()
+  for position, seat in sheet.seats {
+    if sheet.why_not_answer(position) is none and not sides.has(seat.side) { sides.push(seat.side) }
+  }
+
+  (count_asked(sheet.plays) + 1, sides.sorted())
+}
+
+test "a miss passes to each team that hasn't tried the question, for 10 points" {
+  var sheet = rebounds_after([wrong(0)], seven_seats() + [ram()])
+  expect open_to(sheet) == (1, [1, 2])
+  expect sheet.record(right(1).answer) fails e and e.code == "already_tried"
+  sheet.record(wrong(7).answer)
+  expect open_to(sheet) == (1, [1])
+  (last, points) = each((right(4), 10), (wrong(4), 0), (nobody, 0))
+  sheet.record(last.answer)
+  expect open_to(sheet) == (2, [0, 1, 2]) and sheet.scores() == [0, points, 0]
+  sheet.take_back()
+  expect open_to(sheet) == (1, [1])
+}
+
+test "one no answer ends a rebound that's open to two teams" {
+  expect open_to(rebounds_after([wrong(0), nobody], seven_seats() + [ram()])) == (2, [0, 1, 2])
+}
+
+test "the last question's rebound is open to a team that's behind, and holds up the result" {
+  var sheet = rebounds_after([right(0), wrong(0)], questions: 2)
+  expect open_to(sheet) == (2, [1])
+  expect sheet.finish() fails e and e.code == "rebound_is_open"
+  sheet.record(right(4).answer)
+  expect open_to(sheet) == (3, []) and sheet.scores() == [20, 10]
+  sheet.finish()
+}
+
+test "a tie-breaker ends once those who share the lead have missed it" {
+  var sheet = rebounds_after([right(0), right(4), wrong(0)], seven_seats() + [ram()], questions: 2)
+  expect open_to(sheet) == (3, [1])
+  sheet.record(wrong(4).answer)
+  expect open_to(sheet) == (4, [0, 1])
+}
+
+test "a late arrival may take a rebound that's open" {
+  retiring = List.filled(4, right(7))
+  var sheet = rebounds_after(retiring + [wrong(0)], seven_seats() + [ram()])
+  expect open_to(sheet) == (5, [1])
+  sheet.seat_late_arrival(Seat { quizzer_id: "late", side: 2 })
+  expect open_to(sheet) == (5, [1, 2])
+  sheet.record(wrong(4).answer)
+  expect open_to(sheet) == (5, [2])
+}
+
+test "a late arrival doesn't reopen a question, whatever is then decided" {
+  (last, decision) = each((wrong(0), Decision.stands), (right(0), Decision.overturned))
+  var sheet = rebounds_after(List.filled(4, right(4)) + [last], seven_seats()[..5])
+  sheet.seat_late_arrival(seven_seats()[5])
+  expect open_to(sheet) == (6, [0, 1])
+  challenge_and(edit sheet, decision)
+  expect open_to(sheet) == (6, [0, 1])
+}
+
+test "the 200th entry ends its question, even if it's overturned" {
+  var sheet = rebounds_after(List.filled(198, nobody) + [wrong(0)], seven_seats() + [ram()])
+  expect open_to(sheet) == (199, [1, 2])
+  is_overturned = each(false, true)
+  sheet.record((if is_overturned { right(4) } else { wrong(4) }).answer)
+  if is_overturned { challenge_and(edit sheet, :overturned) }
+  expect open_to(sheet) == (200, []) and sheet.scores() == [0, 0, 0]
+  sheet.finish()
+}

@@ -222,6 +222,14 @@ test "not even the scorekeeper rewrites an answer, or makes two entries at once"
     == "an answer is only added or taken back, and only at the end"
 }
 
+test "nobody reopens a question that has ended, or closes one that has passed" {
+  ended = Sheet { ..with_plays([wrong(0)]), has_rebounds: true }
+  passed = Sheet { ..ended, plays: [Play { ..wrong(0), can_pass: true }] }
+  (was, now) = each((ended, passed), (passed, ended))
+  expect changing("quinn", was, now) == "only the scorekeeper records answers"
+  expect changing("sam", was, now) == "an answer is only added or taken back, and only at the end"
+}
+
 test "only a coach can challenge, in their own name, and only the latest ruling" {
   rule = "only a coach can challenge, and only the latest ruling"
   (was, other) = (with_plays([right(0)]), each("quinn", "sam", "bo"))
