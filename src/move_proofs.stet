@@ -85,11 +85,12 @@ pub fn decision_leaves_nothing_behind(was: Sheet, verdict: Verdict, side: Int, s
   var as_if = copy was.plays
   latest = as_if.pop() else return false
   match (verdict.decision, latest.answer) {
-    (:thrown_out, _) => {}
+    (:thrown_out, _) => as_if.truncate(plays.first_try(as_if))
     (:overturned, some(answer)) => as_if.push(Play {
       answer: Answer { ..answer, ruling: if answer.ruling is :right { :wrong } else { :right } },
+      can_pass: latest.can_pass,
     })
-    else => as_if.push(Play { answer: latest.answer })
+    else => as_if.push(Play { ..latest, challenge: none })
   }
 
   scores_as(now, was.seats, as_if, side, seat)

@@ -57,7 +57,9 @@ pub spec fn can_decide(played: Sheet) -> Bool {
 }
 
 pub spec fn can_finish(played: Sheet) -> Bool {
-  played.phase is :playing and not played.has_open_challenge() and count_asked(played.plays) > 0
+  played.phase is :playing
+    and not played.has_open_challenge()
+    and count_asked(played.plays) > 0
     and played.plays.last()?.passes() != true
 }
 
@@ -66,7 +68,9 @@ pub spec fn can_finish(played: Sheet) -> Bool {
 // In a match with rebounds, a question can pass if someone on another team could have answered
 // instead, unless this is the 200th entry.
 pub spec fn entry(was: Sheet, given: Answer?) -> Play {
-  can_pass = was.has_rebounds and was.plays.size < 199 and given is some(answer)
+  can_pass = was.has_rebounds
+    and was.plays.size < 199
+    and given is some(answer)
     and any seat in 0..was.seats.size {
       was.seats[seat].side != was.seats.get(answer.seat)?.side
         and can_record(was, Answer { seat, ruling: :right })

@@ -133,7 +133,8 @@ export mutation record(
 
   claim if succeeds {
     saves(old db, db, id, (was, now) => {
-      now == Sheet { ..was, plays: now.plays } and now.plays == was.plays + [move_specs.entry(was, answer)]
+      now == Sheet { ..was, plays: now.plays }
+        and now.plays == was.plays + [move_specs.entry(was, answer)]
     })
   }
 

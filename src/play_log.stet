@@ -38,7 +38,11 @@ pub fn of_sheet(db: State, played: Sheet, names: [Text]) -> List<LoggedPlay> {
         answer => logged_answer(played, position, answer, names[answer.seat])
       ),
       challenge: play.challenge.map(challenge => logged_challenge(db, challenge)),
-      counted: play.outcome().map(answer => effect_of(played, position, answer)),
+      counted: if plays.is_canceled(played.plays, position) {
+        none
+      } else {
+        play.outcome().map(answer => effect_of(played, position, answer))
+      },
     }
   })
 }

@@ -65,3 +65,8 @@ pub fn first_try(plays: [Play]) -> Size {
 
   (plays.find_last_where(play => not play.passes()) else -1) + 1
 }
+
+// Whether the try at `position` is at a question that was thrown out, then or on a later try.
+pub fn is_canceled(plays: [Play], position: Size) -> Bool {
+  plays[position..].first_where(play => not play.passes())?.decision() == :thrown_out
+}

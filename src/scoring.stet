@@ -4,7 +4,7 @@ import ../share/rulebook {
   wrongs_to_go_out,
 }
 import ./plays { Answer, Play, Ruling, leads_to_rebound }
-import ./scoring_proofs { counts_as, members_right }
+import ./scoring_proofs { answers, members_right }
 
 // A quizzer's place in a match. `side` is their team's position among the match's teams.
 pub data Seat { quizzer_id: Text, side: Size }
@@ -15,11 +15,36 @@ pub type Status = eligible | honors | out
 // How many of this seat's answers count as `ruling`.
 pub fn count(plays: [Play], seat: Int, ruling: Ruling) -> Size {
   claim never panics
-  claim result == plays.count(play => counts_as(play, seat, ruling))
+  claim result == answers(plays, seat, ruling)
 
-  plays.count(
+  given = plays.count(
     play => play.outcome() is some(answer) and answer.seat == seat and answer.ruling == ruling
   )
+
+  if ruling is :right or not plays.any(play => play.can_pass) { return given }
+  given - count_canceled_misses(plays, seat)
+}
+
+// How many of this seat's misses passed to another team, and were then thrown out with the
+// question.
+fn count_canceled_misses(plays: [Play], seat: Int) -> Size {
+  claim result <= plays.count(play => play.passes() and play.answer?.seat == seat)
+
+  var canceled = 0, at_stake = 0
+  for at, play in plays {
+    invariant canceled >= 0 and at_stake >= 0
+    invariant canceled + at_stake
+      <= plays[..at].count(it => it.passes() and it.answer?.seat == seat)
+
+    if play.passes() {
+      if play.answer?.seat == seat { at_stake += 1 }
+    } else {
+      if play.decision() == :thrown_out { canceled += at_stake }
+      at_stake = 0
+    }
+  }
+
+  canceled
 }
 
 pub fn status(plays: [Play], seat: Int) -> Status {

@@ -1,6 +1,6 @@
 // What's proved about scores. The numbers are written out here, so that a slip in the rulebook or
 // in scoring.stet can't change both a rule and its claim.
-import ./plays { Answer, Play, Ruling }
+import ./plays { Answer, Play, Ruling, first_try }
 import ./scoring { Seat, count, earns_bonus, status, tally }
 
 // Whether a play counts as `ruling` for this seat. It reads only what's written on the sheet, and
@@ -12,6 +12,18 @@ pub spec fn counts_as(play: Play, seat: Int, ruling: Ruling) -> Bool {
     some(:overturned) => answer.ruling != ruling
     some(:thrown_out) => false
   }
+}
+
+// How many of a seat's answers count as `ruling`. Throwing a question out goes back to before its
+// first try.
+pub spec fn answers(plays: [Play], seat: Int, ruling: Ruling) -> Int {
+  decreases plays.size
+  claim 0 <= result <= plays.size
+
+  latest = plays.last() else return 0
+  earlier = plays[..plays.size - 1]
+  if latest.decision() == :thrown_out { return answers(plays[..first_try(earlier)], seat, ruling) }
+  answers(earlier, seat, ruling) + if counts_as(latest, seat, ruling) { 1 } else { 0 }
 }
 
 // Until a question has been asked, no team has a point and no quizzer is retired.

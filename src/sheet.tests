@@ -177,6 +177,21 @@ test "a late arrival doesn't reopen a question, whatever is then decided" {
   expect open_to(sheet) == (6, [0, 1])
 }
 
+test "throwing a question out cancels every try at it, and no other" {
+  earlier = [wrong(0), wrong(4), nobody, wrong(0), right(4), right(5)]
+  var sheet = rebounds_after(earlier + [wrong(0), right(7)], seven_seats() + [ram()])
+  challenge_and(edit sheet, :overturned)
+  sheet.record(each(right(6), wrong(6)).answer)
+  expect scoring.status(sheet.plays, 0) is :out
+
+  challenge_and(edit sheet, :thrown_out)
+  wrongs = List.filled_by(8, seat => scoring.count(sheet.plays, seat, :wrong))
+  expect wrongs == [2, 0, 0, 0, 1, 0, 0, 0] and sheet.scores() == [0, 30, 0]
+  expect open_to(sheet) == (4, [0, 1, 2])
+  sheet.record(right(0).answer)
+  expect sheet.scores() == [20, 30, 0]
+}
+
 test "the 200th entry ends its question, even if it's overturned" {
   var sheet = rebounds_after(List.filled(198, nobody) + [wrong(0)], seven_seats() + [ram()])
   expect open_to(sheet) == (199, [1, 2])

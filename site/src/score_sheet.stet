@@ -17,7 +17,12 @@ pub view ScoreSheet(board: Board) {
   live lines = board.benches.flat_map(bench => {
     side = bench.side
     [Line { id: "team {side}", name: bench.name, side, kind: :team }]
-      + bench.seats.map(it => Line { id: "{it.seat}", name: it.name, side, kind: :quizzer(it.seat) })
+      + bench.seats.map(it => Line {
+        id: "{it.seat}",
+        name: it.name,
+        side,
+        kind: :quizzer(it.seat),
+      })
       + [Line { id: "bonuses {side}", name: "Bench bonuses", side, kind: :bonuses }]
   })
 
@@ -28,16 +33,16 @@ pub view ScoreSheet(board: Board) {
     + [data_table.column("total", "Total", numeric: true, has_data: false)]
 
   // One page holds every bench.
-  live table = data_table.table(
-    @lines,
-    line => copy line.id,
-    @columns,
-    data_table.Query { page_size: 100 },
-  )
+  live table =
+    data_table.table(@lines, line => copy line.id, @columns, data_table.Query { page_size: 100 })
 
   <data_table.Table table={@table} label="Score sheet" cards={false} class="score-sheet pin-first">
     view cell(line, field) {
-      <span class="entry side-{line.side}" class.team={line.kind is :team} class.bonus={line.kind is :bonuses}>
+      <span
+        class="entry side-{line.side}"
+        class.team={line.kind is :team}
+        class.bonus={line.kind is :bonuses}
+      >
         match field {
           "name" => "{line.name}"
           "total" => "{total(line, board.plays)}"
