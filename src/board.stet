@@ -23,7 +23,8 @@ pub data BenchSeat {
 // Someone on a team's roster who has no seat.
 pub data Reserve { key quizzer_id: Text, name: Text }
 
-// `members` is how many of the team's quizzers have a right answer.
+// `members` is how many of the team's quizzers have a right answer. `has_rebound` is whether one of
+// them could take a rebound now.
 pub data Bench {
   key side: Int,
   team_id: Text,
@@ -31,6 +32,7 @@ pub data Bench {
   score: Int,
   members: Int,
   bonuses: Int,
+  has_rebound: Bool,
   seats: List<BenchSeat>,
   reserves: List<Reserve>,
 }
@@ -119,6 +121,7 @@ fn bench(db: State, member: Member, played: Sheet, side: Size, names: [Text]) ->
     score: tally.score(),
     members: tally.members,
     bonuses: tally.bonuses(),
+    has_rebound: played.has_open_rebound() and seats.any(seat => seat.may_answer),
     seats,
     reserves: access.roster(db, member, team_id)
       .filter(quizzer => not played.is_seated(quizzer.id))

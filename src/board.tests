@@ -135,7 +135,12 @@ test "the bar leads from a match to the rules that it's scored by, and back" wit
     tab.click("Rules")
     expect tab.texts(css("[aria-current]")) == ["Rules"]
     for words in [
-      "worth 20 points", "4 right answers", "3 wrong ones", "Once 2 members", "10 extra",
+      "worth 20 points",
+      "4 right answers",
+      "3 wrong ones",
+      "Once 2 members",
+      "10 extra",
+      "A right rebound is worth 10 points",
     ] {
       expect tab.has_text(css("main"), words)
     }

@@ -12,8 +12,10 @@ import ./board
 
 with scenarios
 
-// The league's quizzers, by seat. Hope is for a scene that adds a third team.
-pub const bench_order: List<Text> = ["Abby", "Ben", "Caleb", "Dina", "Eli", "Faith", "Gabe", "Hope"]
+// The league's quizzers, by seat. The last four are for a scene that adds a third team.
+pub const bench_order: List<Text> = [
+  "Abby", "Ben", "Caleb", "Dina", "Eli", "Faith", "Gabe", "Hope", "Ian", "Jude", "Kim",
+]
 
 // Reads "Abby+" as a right answer, "Abby-" as a wrong one, and "none" as no answer.
 pub fn answer_of(word: Str) -> Answer? {

@@ -17,11 +17,12 @@ pub data LoggedAnswer { seat: Int, side: Int, name: Text, as_ruled: Effect, if_o
 pub data LoggedVerdict { decision: Decision, quizmaster: Text, note: Text }
 pub data LoggedChallenge { coach: Text, reason: Text, verdict: LoggedVerdict? }
 
-// A question that's thrown out has the same `number` as the one that replaces it. `counted` is the
-// effect that stands, if any does.
+// Every try at a question has its `number`, which one that's thrown out shares with its
+// replacement. `counted` is the effect that stands, if any does.
 pub data LoggedPlay {
   key position: Int,
   number: Int,
+  is_rebound: Bool,
   answer: LoggedAnswer?,
   challenge: LoggedChallenge?,
   counted: Effect?,
@@ -34,6 +35,7 @@ pub fn of_sheet(db: State, played: Sheet, names: [Text]) -> List<LoggedPlay> {
     LoggedPlay {
       position,
       number: sheet.count_asked(played.plays[..position]) + 1,
+      is_rebound: leads_to_rebound(played.plays[..position]),
       answer: play.answer.map(
         answer => logged_answer(played, position, answer, names[answer.seat])
       ),

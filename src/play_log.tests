@@ -155,6 +155,7 @@ fn expect_same(played: Sheet, paper: Paper) {
 fn expect_same_log(played: Sheet, paper: Paper) {
   log = of_sheet(state.empty_state(), played, List.filled(8, Text("Someone")))
   expect log.map(play => play.number) == paper.entries.map(entry => entry.before.asked + 1)
+  expect log.map(play => play.is_rebound) == paper.entries.map(entry => entry.before.tried.size > 0)
   for side in 0..paper.teams {
     points = log.filter(play => play.answer?.side == side).sum(play => play.counted?.points else 0)
     expect points == paper.totals.scores[side]

@@ -28,6 +28,9 @@ ul { display: flex; flex: 1; flex-direction: column; margin: 0; padding: 0; list
 li { display: flex; flex: 1 0 auto; margin: 0; border-bottom: 1px solid var(--border) }
 .nobody { padding: 1em }
 
+/* The rebound is for another team. */
+.waiting ul { opacity: 0.5 }
+
 .seat { display: flex; flex: 1; align-items: center; gap: 0.3em 0.75em; padding: 0.65em 1em }
 .name { flex: 1; font-size: 1.15em; font-weight: 600; overflow-wrap: anywhere }
 .standing { display: flex; align-items: center; gap: 0.2em; color: var(--muted-foreground); font-size: 0.85em }

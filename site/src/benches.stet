@@ -8,9 +8,16 @@ import ../../src/scoring { Status }
 
 // `seat` draws what's in each seat.
 pub view Benches(board: Board, seat: view(BenchSeat) = Quizzer) {
+  live is_rebound = board.benches.any(bench => bench.has_rebound)
+
   <div class="benches" class.over={board.summary.phase is :final}>
     for bench in board.benches {
-      <div class="bench side-{bench.side}" role="group" aria-label={bench.name}>
+      <div
+        class="bench side-{bench.side}"
+        class.waiting={@is_rebound and not bench.has_rebound}
+        role="group"
+        aria-label={bench.name}
+      >
         <div class="banner">
           <h2>{bench.name}</h2>
           <b class="score">"{bench.score}"</b>

@@ -30,7 +30,7 @@ pub view ChallengeForm(board: Board, play: LoggedPlay) {
   </form>
 }
 
-pub view DecisionForm(board: Board, answer: LoggedAnswer) {
+pub view DecisionForm(board: Board, answer: LoggedAnswer, is_rebound: Bool) {
   live shown = calls.deciding_on(board.revision)
 
   <form
@@ -52,7 +52,13 @@ pub view DecisionForm(board: Board, answer: LoggedAnswer) {
       <Choice
         value="thrown_out"
         title="Throw the question out"
-        result="It counts for nothing, and you ask another."
+        result={
+          if is_rebound {
+            "Every try at it is canceled, and you ask another."
+          } else {
+            "It counts for nothing, and you ask another."
+          }
+        }
       />
     </fieldset>
     <div class="row">

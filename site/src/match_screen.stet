@@ -70,7 +70,7 @@ view NextStep(board: Board) {
     <ChallengeForm key={ruling} board={board} play={latest}/>
   }
   if board.steps.has(:decide) {
-    <DecisionForm key={ruling} board={board} answer={answer}/>
+    <DecisionForm key={ruling} board={board} answer={answer} is_rebound={latest.is_rebound}/>
   }
 }
 

@@ -16,6 +16,7 @@
 .stage { display: grid; gap: 0.35em; min-width: 13em }
 h2 { margin: 0; font: 700 1.6em/1.15 var(--font-heading); overflow-wrap: anywhere }
 progress { width: 100% }
+.rebound { color: var(--primary-text); font-size: 1.1em; line-height: 1; overflow-wrap: anywhere }
 .latest { flex: 1 1 14em; font-size: 1.05em }
 .latest > p { margin: 0 }
 small { font-size: 0.85em }

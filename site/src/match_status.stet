@@ -7,6 +7,7 @@ import ./play_words { question_name }
 
 pub view MatchStatus(board: Board, children: view()) {
   live summary = board.summary
+  live rebounding = board.benches.filter(bench => bench.has_rebound).map(bench => copy bench.name)
 
   <div
     class="state"
@@ -16,7 +17,9 @@ pub view MatchStatus(board: Board, children: view()) {
     <div class="news" role="status">
       <div class="stage">
         <h2>{progress(@summary)}</h2>
-        if @summary.phase is :playing {
+        if not @rebounding.is_empty() {
+          <strong class="rebound">"Rebound for {locale.list(@rebounding)}"</strong>
+        } else if @summary.phase is :playing {
           <progress
             aria-label="Questions asked"
             max={@summary.questions}

@@ -1,4 +1,4 @@
-// Every question of a match, from the latest, with its challenge if it had one.
+// Every entry of a match, from the latest, with its challenge if it had one.
 import icons { Icon }
 import ../../src/board { Board }
 import ../../src/play_log { Effect, LoggedChallenge, LoggedPlay }
@@ -21,15 +21,18 @@ pub view PlayByPlay(board: Board) {
 
 pub view PlayLine(board: Board, play: LoggedPlay) {
   <p class="play">
+    if play.is_rebound { <span class="badge primary">"Rebound"</span> }
     if play.answer is some(answer) {
       <strong class="side-{answer.side}">{who_answered(board, answer)}</strong>
-      if play.challenge?.verdict is some(verdict) and verdict.decision != :stands {
+      if play.counted?.ruling != answer.as_ruled.ruling {
         <del class="muted">{answer.as_ruled.ruling.name}</del>
       }
       if play.counted is some(effect) {
         <Badges effect={effect}/>
-      } else {
+      } else if play.challenge?.verdict?.decision == :thrown_out {
         <span class="badge">"Thrown out"</span>
+      } else {
+        <span class="badge">"Canceled"</span>
       }
     } else {
       <span class="muted">"No answer"</span>

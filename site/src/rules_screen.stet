@@ -1,7 +1,8 @@
 // The rules of a match, for someone who is new to it.
 import icons { Icon }
 import ../../share/rulebook {
-  members_before_bonus, points_for_bonus, points_for_right, rights_for_honors, wrongs_to_go_out,
+  members_before_bonus, points_for_bonus, points_for_rebound, points_for_right, rights_for_honors,
+  wrongs_to_go_out,
 }
 import ./layout { Shell }
 
@@ -13,6 +14,10 @@ view RulesScreen() at "/rules" in Shell {
       view icon() { <Icon name={icons.message_circle_question_mark}/> }
       "The quizmaster asks each question aloud, and the scorekeeper records who responded. A right answer is worth {points_for_right} points, and a wrong one costs none."
     </Rule>
+    <Rule title="Rebounds">
+      view icon() { <Icon name={icons.redo_2}/> }
+      "In a match with rebounds, a missed question passes to the teams that haven't tried it, until someone is right, nobody answers, or nobody is left to try. A right rebound is worth {points_for_rebound} points, and otherwise counts like any answer. A tie-breaker passes only among those tied for the lead."
+    </Rule>
     <Rule title="Retiring">
       view icon() { <Icon name={icons.award}/> }
       "A quizzer retires with honors after {rights_for_honors} right answers, and is out after {wrongs_to_go_out} wrong ones. A retired quizzer can't score, so the rest of the bench has to step up."
@@ -23,11 +28,11 @@ view RulesScreen() at "/rules" in Shell {
     </Rule>
     <Rule title="Challenges">
       view icon() { <Icon name={icons.flag}/> }
-      "A coach can challenge the latest ruling, until the next question is recorded. Nothing more can be recorded while a challenge is open."
+      "A coach can challenge the latest ruling, until a rebound or the next question is recorded. Nothing more can be recorded while a challenge is open."
     </Rule>
     <Rule title="Decisions">
       view icon() { <Icon name={icons.gavel}/> }
-      "Only the quizmaster decides a challenge, and that's final. The ruling stands, it's overturned, or the question is thrown out. Overturning an answer also reverses any bonus or retirement that it caused."
+      "Only the quizmaster decides a challenge, and that's final. The ruling stands, it's overturned, or the question is thrown out, which cancels every try at it. Overturning an answer also reverses any bonus or retirement that it caused."
     </Rule>
     <Rule title="The result">
       view icon() { <Icon name={icons.trophy}/> }

@@ -26,10 +26,11 @@ pub view ScoreSheet(board: Board) {
       + [Line { id: "bonuses {side}", name: "Bench bonuses", side, kind: :bonuses }]
   })
 
+  // A question's column is named for the position of its first try.
   live columns = [data_table.column("name", "Quizzer", sortable: false)]
-    + board.plays.map(
-      play => data_table.column("{play.position}", short_name(board, play), has_data: false)
-    )
+    + board.plays
+      .filter(play => not play.is_rebound)
+      .map(play => data_table.column("{play.position}", short_name(board, play), has_data: false))
     + [data_table.column("total", "Total", numeric: true, has_data: false)]
 
   // One page holds every bench.
@@ -46,7 +47,7 @@ pub view ScoreSheet(board: Board) {
         match field {
           "name" => "{line.name}"
           "total" => "{total(line, board.plays)}"
-          else => <Mark plays={board.plays} position={field.to_int() else -1} line={line}/>
+          else => <Marks plays={board.plays} column={field} line={line}/>
         }
       </span>
     }
@@ -54,6 +55,16 @@ pub view ScoreSheet(board: Board) {
   <p class="muted legend">
     "✕ is a wrong answer. A team's row has its running score, with its bench bonuses."
   </p>
+}
+
+// No team tries a question twice, so at most one of its tries leaves a mark on a line.
+view Marks(plays: [LoggedPlay], column: Str, line: Line) {
+  first_try = column.to_int() else return
+
+  for position in first_try..plays.size {
+    if position > first_try and not plays[position].is_rebound { break }
+    <Mark plays={plays} position={position} line={line}/>
+  }
 }
 
 view Mark(plays: [LoggedPlay], position: Int, line: Line) {

@@ -69,10 +69,12 @@ pub helper desk(board: Board) {
     skip if running
 
     (id, seen) = (copy board.summary.id, copy @shown)
-    question = question_name(board, board.plays.last() else return).lower_ascii()
+    latest = board.plays.last() else return
+    question = question_name(board, latest).lower_ascii()
+    entry: Text = if latest.is_rebound { "the rebound of {question}" } else { question }
     detail =
       "This is for a slip of the hand. It's wiped from the sheet, so that you can record it again."
-    if await dialog.confirm("Take back {question}?", detail: detail, accept: "Take it back") {
+    if await dialog.confirm("Take back {entry}?", detail: detail, accept: "Take it back") {
       await Server.officiating.take_back(id, seen)
     }
   }
