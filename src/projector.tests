@@ -20,20 +20,22 @@ data Wall { width: Int, height: Int }
 const small_wall = Wall { width: 1280, height: 720 }
 const walls = [small_wall, Wall { width: 1920, height: 1080 }, Wall { width: 1024, height: 768 }]
 
-const long_reason = "He named the wrong king, and then changed his answer after the quizmaster had "
-  + "begun to speak. The rules say that the first answer counts, and everyone on our bench heard "
-  + "him say Saul at first."
+pub const long_reason =
+  "He named the wrong king, and then changed his answer after the quizmaster had "
+    + "begun to speak. The rules say that the first answer counts, and everyone on our bench heard "
+    + "him say Saul at first."
 
-const long_note = "I listened for that as well, and he was still reading back the question when he "
-  + "said Saul. The first answer that he gave was David, and he gave it well within his thirty "
-  + "seconds, so it counts."
+pub const long_note =
+  "I listened for that as well, and he was still reading back the question when he "
+    + "said Saul. The first answer that he gave was David, and he gave it well within his thirty "
+    + "seconds, so it counts."
 
 // Layout is in fractions of a pixel, so edges that meet may be rounded across each other.
-fn inside_of(box: BoundingBox) -> BoundingBox {
+pub fn inside_of(box: BoundingBox) -> BoundingBox {
   BoundingBox { x: box.x + 0.5, y: box.y + 0.5, width: box.width - 1.0, height: box.height - 1.0 }
 }
 
-fn is_within(part: BoundingBox, outer: BoundingBox) -> Bool {
+pub fn is_within(part: BoundingBox, outer: BoundingBox) -> Bool {
   inner = inside_of(part)
   inner.x >= outer.x
     and inner.y >= outer.y

@@ -71,3 +71,19 @@ i.on { border-color: var(--mark); background: var(--mark) }
   .marks { gap: 0.5em; font-size: 0.75em }
   .earned { margin: 0 }
 }
+
+/* On the scorekeeper's phone, the benches share one row. */
+@media (width < 48rem) {
+  :global(.at-desk) .benches { flex-wrap: nowrap; gap: 0.3em }
+  :global(.at-desk) .banner { flex-flow: row wrap; align-items: center; gap: 0 0.3em; padding: 0.4em 0.5em }
+  :global(.at-desk) h2 { font-size: 1.05em }
+  :global(.at-desk) .score { font-size: 1.4em }
+  :global(.at-desk) .seat { padding: 0.35em 0.5em }
+  :global(.at-desk) .meter { gap: 0 0.5em; padding: 0.3em 0.6em; font-size: 0.85em; line-height: 1.3 }
+}
+
+/* A third of a phone has room for a quizzer's marks, or for how they retired, but not for both. */
+@container (width < 9em) {
+  .eligible .standing, .seat:not(.eligible) .marks { display: none }
+  .standing { line-height: 1 }
+}

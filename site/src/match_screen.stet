@@ -28,7 +28,7 @@ view MatchScreen(id: Text) at "/matches/{id}" in Shell {
 
   <div class="stack screen" on.keydown={@desk.press(event)}>
     <title>"{@board.summary.title}: {teams_line(@board.summary)}"</title>
-    <div class="stack match">
+    <div class="stack match" class.at-desk={@desk.is_staffed}>
       <header class="row">
         <hgroup>
           <h1>{@board.summary.title}</h1>

@@ -20,3 +20,14 @@ progress { width: 100% }
 .latest { flex: 1 1 14em; font-size: 1.05em }
 .latest > p { margin: 0 }
 small { font-size: 0.85em }
+
+@media (width < 48rem) {
+  :global(.at-desk) .state { gap: 0.3em; padding: 0.5em 0.7em }
+  :global(.at-desk) .news { gap: 0.1em }
+  :global(.at-desk) .stage { flex-basis: 100%; grid-template-rows: auto minmax(1.1em, auto); align-items: center; gap: 0.15em }
+  :global(.at-desk) h2 { font-size: 1.35em }
+  :global(.at-desk) .latest { min-height: 2.8em; font-size: 1em; line-height: 1.3 }
+
+  /* Once a challenge is decided, each remark gets one line. The play by play has them whole. */
+  :global(.at-desk) .state:not(.halted) :global(.remark) { contain: inline-size; overflow: hidden; margin: 0; text-overflow: ellipsis; white-space: nowrap }
+}
