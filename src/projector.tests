@@ -155,7 +155,7 @@ fn cast_of(bench_sizes: [Size], pattern: Str, longest: Size = 100) -> Cast {
 // A match that's scheduled, and the tab that projects it. The quizmaster also keeps the score.
 data Hall { cast: Cast, coach: TestClient, quizmaster: TestClient, id: Text, tab: BrowserTab }
 
-fn hall_for(cast: Cast) -> Hall {
+fn hall_for(cast: Cast, has_rebounds: Bool = false) -> Hall {
   admin = signed_in("admin")
   ((coach, coach_id), (quizmaster, quizmaster_id)) = (invited("cal"), invited("quinn"))
   _ = coach.send(Server.account.rename(Edit.of("cal", cast.coach)))
@@ -167,15 +167,27 @@ fn hall_for(cast: Cast) -> Hall {
     team_ids.push(team_id)
   }
 
-  details = MatchDetails { ..round_one(team_ids, quizmaster_id, quizmaster_id), title: cast.title }
+  details = MatchDetails {
+    ..round_one(team_ids, quizmaster_id, quizmaster_id),
+    title: cast.title,
+    has_rebounds,
+  }
+
   id = admin.send(Server.schedule.add(details))
   Hall { cast, coach, quizmaster, id, tab: admin.open_tab("/matches/{id}/projector") }
 }
 
 fn Hall.seen(self) -> Seen<Int> { Seen.of(@coach.send(Server.board.of_match(@id)).revision) }
 
-fn Hall.record_right(self, seat: Size) {
-  @quizmaster.send(Server.officiating.record(@id, @seen(), Answer { seat, ruling: :right }))
+fn Hall.record(self, answer: Answer) {
+  @quizmaster.send(Server.officiating.record(@id, @seen(), answer))
+}
+
+fn Hall.record_right(self, seat: Size) { @record(Answer { seat, ruling: :right }) }
+
+fn Hall.dispute(self, decision: Decision) {
+  @coach.send(Server.officiating.challenge(@id, @seen(), @cast.remark))
+  @quizmaster.send(Server.officiating.decide(@id, @seen(), decision, @cast.remark))
 }
 
 // Waits for the projector to give this news, and then has it looked at on each wall.
@@ -264,6 +276,28 @@ test "two benches of twenty are on the projector, with a long name whole" {
     cast.teams[1].1[19] = "Mary-Elizabeth Thompson"
     hall = hall_for(cast)
     hall.play_through(wall => hall.expect_fits(wall, least_share: 1.0))
+  })
+}
+
+test "the projector has room for a rebound, and short names keep their full size" {
+  set_time_limit(5m)
+  play(() => {
+    bench_sizes = each<List<Size>>([4, 3], [5, 5, 5], [20, 20, 20])
+    (pattern, longest, share) = each<(Str, Size, F64)>((plain_words, 10, 1.0), ("W", 100, 0.4))
+    hall = hall_for(cast_of(bench_sizes, pattern, longest), has_rebounds: true)
+    hall.tab.resize(small_wall.width, small_wall.height)
+    hall.quizmaster.send(Server.officiating.start(hall.id))
+    hall.record_right(0)
+    hall.record_right(1)
+
+    // The second team's miss is open to all of the others.
+    hall.record_right(bench_sizes[0])
+    hall.dispute(:overturned)
+    hall.show("Rebound for {hall.cast.teams[0].0}", wall => hall.expect_fits(wall, share))
+
+    hall.record(Answer { seat: 2, ruling: :wrong })
+    hall.dispute(:overturned)
+    hall.show("Bench bonus", wall => hall.expect_fits(wall, share))
   })
 }
 
