@@ -83,7 +83,7 @@ i.on { border-color: var(--mark); background: var(--mark) }
 }
 
 /* A third of a phone has room for a quizzer's marks, or for how they retired, but not for both. */
-@container (width < 9em) {
-  .eligible .standing, .seat:not(.eligible) .marks { display: none }
-  .standing { line-height: 1 }
+@media (width < 32rem) {
+  :global(.at-desk) .three :is(.eligible .standing, .seat:not(.eligible) .marks) { display: none }
+  :global(.at-desk) .three .standing { line-height: 1 }
 }

@@ -10,7 +10,11 @@ import ../../src/scoring { Status }
 pub view Benches(board: Board, seat: view(BenchSeat) = Quizzer) {
   live is_rebound = board.benches.any(bench => bench.has_rebound)
 
-  <div class="benches" class.over={board.summary.phase is :final}>
+  <div
+    class="benches"
+    class.three={board.benches.size == 3}
+    class.over={board.summary.phase is :final}
+  >
     for bench in board.benches {
       <div
         class="bench side-{bench.side}"
