@@ -19,7 +19,8 @@ import ./doorway { Doorway }
 import ./move_proofs  // so that it's proved
 import ./officiating_specs { has_same_play, is_on_screen }
 import ./people
-import ./privacy  // so that it's proved
+import ./privacy         // so that it's proved
+import ./rebound_proofs  // so that it's proved
 import ./routes
 import ./state { Match, MatchIndexes, database }
 

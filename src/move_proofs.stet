@@ -5,8 +5,8 @@ import ./scoring { Seat, count, status, tally }
 import ./scoring_proofs { members_right }
 import ./sheet { Sheet }
 
-// A right answer gains 20 for its team, or 30 if it's the first from a third or later member. It
-// counts for the quizzer who gave it, and for nobody else.
+// A right answer gains 20 for its team, or 10 on a rebound, and 10 more if it's the first from a
+// third or later member. It counts for the quizzer who gave it, and for nobody else.
 pub fn recording_scores(was: Sheet, given: Answer?, side: Int, seat: Size) -> ProofOnly<Bool> {
   claim result
 
@@ -15,7 +15,7 @@ pub fn recording_scores(was: Sheet, given: Answer?, side: Int, seat: Size) -> Pr
   proof scoring_proofs.each_play_scores(
     was.seats,
     was.plays,
-    Play { answer: given },
+    now.plays[was.plays.size],
     now.plays,
     side,
   )
@@ -24,10 +24,11 @@ pub fn recording_scores(was: Sheet, given: Answer?, side: Int, seat: Size) -> Pr
       and answer.ruling is :right
       and was.seats[answer.seat].side == side {
     is_first = count(was.plays, answer.seat, :right) == 0
+    worth = if was.has_open_rebound() { 10 } else { 20 }
     if is_first and members_right(was.seats, was.plays, side, was.seats.size) >= 2 {
-      30
+      worth + 10
     } else {
-      20
+      worth
     }
   } else {
     0
@@ -71,6 +72,17 @@ pub fn challenge_changes_no_score(
 
   var now = copy was
   now.challenge(coach_id, reason) catch _ { return true }
+  spec last = was.plays.size - 1
+  proof scoring_proofs.same_outcome_scores_alike(
+    was.seats,
+    was.plays[..last],
+    now.plays[last],
+    was.plays[last],
+    now.plays,
+    was.plays,
+    side,
+    seat,
+  )
   scores_as(now, was.seats, was.plays, side, seat)
 }
 
@@ -84,6 +96,7 @@ pub fn decision_leaves_nothing_behind(was: Sheet, verdict: Verdict, side: Int, s
 
   var as_if = copy was.plays
   latest = as_if.pop() else return false
+  spec earlier = as_if
   match (verdict.decision, latest.answer) {
     (:thrown_out, _) => as_if.truncate(plays.first_try(as_if))
     (:overturned, some(answer)) => as_if.push(Play {
@@ -91,6 +104,22 @@ pub fn decision_leaves_nothing_behind(was: Sheet, verdict: Verdict, side: Int, s
       can_pass: latest.can_pass,
     })
     else => as_if.push(Play { ..latest, challenge: none })
+  }
+
+  spec decided = now.plays[earlier.size]
+  proof if verdict.decision is :thrown_out {
+    scoring_proofs.throwing_out_leaves_nothing(was.seats, earlier, decided, now.plays, side, seat)
+  } else {
+    scoring_proofs.same_outcome_scores_alike(
+      was.seats,
+      earlier,
+      decided,
+      as_if[earlier.size],
+      now.plays,
+      as_if,
+      side,
+      seat,
+    )
   }
 
   scores_as(now, was.seats, as_if, side, seat)

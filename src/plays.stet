@@ -53,10 +53,23 @@ pub table opposite(ruling: Ruling) -> Ruling {
 }
 
 // Whether the question is still open after this try.
-pub fn Play.passes(self) -> Bool { @can_pass and @outcome()?.ruling == :wrong }
+pub fn Play.passes(self) -> Bool {
+  claim result
+    == (@can_pass and @answer is some(given) and match @decision() {
+      none | some(:stands) => given.ruling is :wrong
+      some(:overturned) => given.ruling is :right
+      some(:thrown_out) => false
+    })
+
+  @can_pass and @outcome()?.ruling == :wrong
+}
 
 // Whether the try that follows these plays is a rebound.
-pub fn leads_to_rebound(plays: [Play]) -> Bool { plays.last() is some(latest) and latest.passes() }
+pub fn leads_to_rebound(plays: [Play]) -> Bool {
+  claim result == (plays.size > 0 and plays[plays.size - 1].passes())
+
+  plays.last() is some(latest) and latest.passes()
+}
 
 // Where the question that follows these plays had its first try, or will have.
 pub fn first_try(plays: [Play]) -> Size {

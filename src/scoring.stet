@@ -3,8 +3,8 @@ import ../share/rulebook {
   members_before_bonus, points_for_bonus, points_for_rebound, points_for_right, rights_for_honors,
   wrongs_to_go_out,
 }
-import ./plays { Answer, Play, Ruling, leads_to_rebound }
-import ./scoring_proofs { answers, members_right }
+import ./plays { Answer, Play, Ruling, first_try, leads_to_rebound }
+import ./scoring_proofs { answers, counts_as, members_right, rebounds_right }
 
 // A quizzer's place in a match. `side` is their team's position among the match's teams.
 pub data Seat { quizzer_id: Text, side: Size }
@@ -28,13 +28,15 @@ pub fn count(plays: [Play], seat: Int, ruling: Ruling) -> Size {
 // How many of this seat's misses passed to another team, and were then thrown out with the
 // question.
 fn count_canceled_misses(plays: [Play], seat: Int) -> Size {
-  claim result <= plays.count(play => play.passes() and play.answer?.seat == seat)
+  claim result == plays.count(play => counts_as(play, seat, :wrong)) - answers(plays, seat, :wrong)
 
   var canceled = 0, at_stake = 0
   for at, play in plays {
     invariant canceled >= 0 and at_stake >= 0
-    invariant canceled + at_stake
-      <= plays[..at].count(it => it.passes() and it.answer?.seat == seat)
+    invariant canceled
+      == plays[..at].count(it => counts_as(it, seat, :wrong)) - answers(plays[..at], seat, :wrong)
+    invariant at_stake
+      == answers(plays[..at], seat, :wrong) - answers(plays[..first_try(plays[..at])], seat, :wrong)
 
     if play.passes() {
       if play.answer?.seat == seat { at_stake += 1 }
@@ -75,8 +77,12 @@ fn scores_for(seats: [Seat], play: Play, side: Int) -> Bool {
 }
 
 fn count_rebounds(seats: [Seat], plays: [Play], side: Int) -> Size {
+  claim result == rebounds_right(seats, plays, side)
+
   var rebounds = 0
   for position, play in plays {
+    invariant rebounds == rebounds_right(seats, plays[..position], side)
+
     if leads_to_rebound(plays[..position]) and scores_for(seats, play, side) { rebounds += 1 }
   }
 

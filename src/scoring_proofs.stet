@@ -1,6 +1,6 @@
 // What's proved about scores. The numbers are written out here, so that a slip in the rulebook or
 // in scoring.stet can't change both a rule and its claim.
-import ./plays { Answer, Play, Ruling, first_try }
+import ./plays { Answer, Play, Ruling, first_try, leads_to_rebound }
 import ./scoring { Seat, count, earns_bonus, status, tally }
 
 // Whether a play counts as `ruling` for this seat. It reads only what's written on the sheet, and
@@ -19,6 +19,11 @@ pub spec fn counts_as(play: Play, seat: Int, ruling: Ruling) -> Bool {
 pub spec fn answers(plays: [Play], seat: Int, ruling: Ruling) -> Int {
   decreases plays.size
   claim 0 <= result <= plays.size
+
+  // Only a miss that has passed can be canceled by a later play.
+  claim if ruling is :right or plays.all(play => not play.can_pass) {
+    result == plays.count(play => counts_as(play, seat, ruling))
+  }
 
   latest = plays.last() else return 0
   earlier = plays[..plays.size - 1]
@@ -42,8 +47,23 @@ pub spec fn members_right(seats: [Seat], plays: [Play], side: Int, end: Int) -> 
   members_right(seats, plays, side, end - 1) + if has_one { 1 } else { 0 }
 }
 
-// A team gains 20 for a right answer, and 10 more if it's the first from a member when two others
-// already have one. No other play changes its score.
+// How many of a team's right answers were rebounds.
+pub spec fn rebounds_right(seats: [Seat], plays: [Play], side: Int) -> Int {
+  decreases plays.size
+  claim 0 <= result <= plays.size
+  claim if plays.all(play => not play.can_pass) { result == 0 }
+
+  latest = plays.last() else return 0
+  earlier = plays[..plays.size - 1]
+  is_one = leads_to_rebound(earlier)
+    and latest.answer is some(answer)
+    and seats.get(answer.seat)?.side == side
+    and counts_as(latest, answer.seat, :right)
+  rebounds_right(seats, earlier, side) + if is_one { 1 } else { 0 }
+}
+
+// A team gains 20 for a right answer or 10 for a right rebound, and 10 more if it's the first from
+// a member when two others already have one. No other play changes its score.
 pub proof fn each_play_scores(
   seats: [Seat],
   earlier: [Play],
@@ -60,8 +80,9 @@ pub proof fn each_play_scores(
     is_bonus = answer.ruling is :right
       and count(earlier, answer.seat, :right) == 0
       and members_right(seats, earlier, side, seats.size) >= 2
+    worth = if leads_to_rebound(earlier) { 10 } else { 20 }
     earns_bonus(seats, earlier, answer) == is_bonus
-      and gain == if is_bonus { 30 } else if answer.ruling is :right { 20 } else { 0 }
+      and gain == if is_bonus { worth + 10 } else if answer.ruling is :right { worth } else { 0 }
   } else {
     gain == 0
   }
@@ -91,6 +112,27 @@ proof fn adds_to_one_seat(
   if end > 0 { adds_to_one_seat(seats, earlier, play, later, side, end - 1) }
 }
 
+// It doesn't matter to the scores how the latest answer came to count as it does.
+pub proof fn same_outcome_scores_alike(
+  seats: [Seat],
+  earlier: [Play],
+  play: Play,
+  other: Play,
+  actual: [Play],
+  as_if: [Play],
+  side: Int,
+  seat: Int,
+) {
+  require actual == earlier + [play] and as_if == earlier + [other]
+  require play.outcome() == other.outcome()
+  require play.decision() != :thrown_out and other.decision() != :thrown_out
+  claim tally(seats, actual, side) == tally(seats, as_if, side)
+  claim every ruling: Ruling { count(actual, seat, ruling) == count(as_if, seat, ruling) }
+
+  adds_to_one_seat(seats, earlier, play, actual, side, seats.size)
+  adds_to_one_seat(seats, earlier, other, as_if, side, seats.size)
+}
+
 // Once an answer is overturned, every score and every quizzer's status is just what it would have
 // been if the answer had been ruled the other way.
 pub proof fn overturning_leaves_nothing(
@@ -111,6 +153,7 @@ pub proof fn overturning_leaves_nothing(
             seat: answer.seat,
             ruling: if answer.ruling is :right { :wrong } else { :right },
           },
+          can_pass: play.can_pass,
         },
       ]
   claim tally(seats, actual, side) == tally(seats, as_if, side)
@@ -120,7 +163,7 @@ pub proof fn overturning_leaves_nothing(
   adds_to_one_seat(seats, earlier, as_if[earlier.size], as_if, side, seats.size)
 }
 
-// A question that's thrown out counts for nothing.
+// A question that's thrown out counts for nothing, however many tries it had.
 pub proof fn throwing_out_leaves_nothing(
   seats: [Seat],
   earlier: [Play],
@@ -130,8 +173,23 @@ pub proof fn throwing_out_leaves_nothing(
   seat: Int,
 ) {
   require play.decision() == :thrown_out and actual == earlier + [play]
-  claim tally(seats, actual, side) == tally(seats, earlier, side)
-  claim status(actual, seat) == status(earlier, seat)
+
+  spec unasked = earlier[..first_try(earlier)]
+  claim tally(seats, actual, side) == tally(seats, unasked, side)
+  claim every ruling: Ruling { count(actual, seat, ruling) == count(unasked, seat, ruling) }
+  claim status(actual, seat) == status(unasked, seat)
 
   adds_to_one_seat(seats, earlier, play, actual, side, seats.size)
+  misses_change_no_tally(seats, earlier, side, earlier.size)
+}
+
+proof fn misses_change_no_tally(seats: [Seat], plays: [Play], side: Int, end: Int) {
+  require first_try(plays) <= end <= plays.size
+  decreases end
+  claim tally(seats, plays[..end], side) == tally(seats, plays[..first_try(plays)], side)
+
+  if end > first_try(plays) {
+    misses_change_no_tally(seats, plays, side, end - 1)
+    adds_to_one_seat(seats, plays[..end - 1], plays[end - 1], plays[..end], side, seats.size)
+  }
 }

@@ -119,5 +119,8 @@ proof fn stays_within_limits(sheet: Sheet, seat: Int, end: Int) {
   decreases end
   claim is_within_limits(sheet.plays[..end], seat)
 
-  if end > 0 { stays_within_limits(sheet, seat, end - 1) }
+  if end > 0 {
+    stays_within_limits(sheet, seat, end - 1)
+    stays_within_limits(sheet, seat, first_try(sheet.plays[..end - 1]))
+  }
 }
