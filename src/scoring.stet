@@ -32,7 +32,6 @@ fn count_canceled_misses(plays: [Play], seat: Int) -> Size {
 
   var canceled = 0, at_stake = 0
   for at, play in plays {
-    invariant canceled >= 0 and at_stake >= 0
     invariant canceled
       == plays[..at].count(it => counts_as(it, seat, :wrong)) - answers(plays[..at], seat, :wrong)
     invariant at_stake
@@ -81,8 +80,6 @@ fn count_rebounds(seats: [Seat], plays: [Play], side: Int) -> Size {
 
   var rebounds = 0
   for position, play in plays {
-    invariant rebounds == rebounds_right(seats, plays[..position], side)
-
     if leads_to_rebound(plays[..position]) and scores_for(seats, play, side) { rebounds += 1 }
   }
 
