@@ -151,6 +151,7 @@ pub State is saved_state.Stored {
         (:final, _) => now == was
         (_, :final) => was.quizmaster_id == tx.user_id
           and not was.sheet.has_open_challenge()
+          and not was.sheet.has_open_rebound()
           and now.sheet == Sheet { ..was.sheet, phase: :final }
         else => true
       },

@@ -294,6 +294,8 @@ test "only the quizmaster makes a result final, and then it's fixed" {
 
   open = [challenged(right(0))]
   expect changing("quinn", with_plays(open), with_plays(open, :final)) == rule
+  passed = Sheet { ..playing, has_rebounds: true, plays: [Play { ..wrong(0), can_pass: true }] }
+  expect changing("quinn", passed, Sheet { ..passed, phase: :final }) == rule
   expect changing("quinn", Sheet { ..playing, seats: seven_seats()[..6] }, final) == rule
 }
 
