@@ -104,6 +104,34 @@ pub fn late_arrival_reopens_nothing(was: Sheet, late: Seat) -> Bool {
     and count_asked(now.plays) == count_asked(was.plays)
 }
 
+// An answer that's overturned leaves the question just as open as the other ruling would have.
+pub fn overturning_passes_alike(
+  was: Sheet,
+  given: Answer,
+  verdict: Verdict,
+  side: Int,
+) -> ProofOnly<Bool> {
+  require verdict.decision is :overturned
+  claim result
+
+  var now = copy was, as_if = copy was
+  now.record(given) catch _ { return proof_only(true) }
+  now.challenge("", "") catch _ { return proof_only(false) }
+  now.decide(verdict) catch _ { return proof_only(false) }
+  as_if.record(Answer {
+    ..given,
+    ruling: if given.ruling is :right { :wrong } else { :right },
+  }) catch _ {
+    return proof_only(false)
+  }
+
+  proof_only(
+    now.has_open_rebound() == as_if.has_open_rebound()
+      and count_asked(now.plays) == count_asked(as_if.plays)
+      and has_missed(now, side) == has_missed(as_if, side)
+  )
+}
+
 // A question that's thrown out leaves the number as it was when it was first asked, and no team has
 // tried the replacement.
 pub fn replacement_starts_afresh(was: Sheet, verdict: Verdict, side: Int) -> ProofOnly<Bool> {

@@ -21,6 +21,7 @@ pub fn count(plays: [Play], seat: Int, ruling: Ruling) -> Size {
     play => play.outcome() is some(answer) and answer.seat == seat and answer.ruling == ruling
   )
 
+  // The second test is how `stet check` knows that sheets from before rebounds still load.
   if ruling is :right or not plays.any(play => play.can_pass) { return given }
   given - count_canceled_misses(plays, seat)
 }
