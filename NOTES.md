@@ -53,7 +53,7 @@ An organizer who coaches is trusted like any other, but never decides their own 
 - Once "no answer" is recorded, the ruling before it can't be challenged. When a slip is taken back, the one before it is the latest again.
 - The scorekeeper's desk takes no entry until the one before it is saved, and says so.
 - On the projector, the title and each remark get one line, and end in "…" if they need more. The match's own screen shows them whole. Names are never cut short: they wrap, and the type shrinks if they need the room. A match with short names keeps the full size.
-- On a phone of 390 by 800, the scorekeeper sees three benches of four with short names, the question and the buttons all at once.
+- On a phone of 390 by 800, the scorekeeper sees three benches of four with short names, the question and the buttons all at once. To make room, a decided challenge's remarks get one line each there, and are whole in the play by play. With three benches, a seat shows its marks until the quizzer retires, and then "Honors" or "Out".
 - A score sheet holds 200 entries, counting each try, each "no answer", tie-breakers and questions that were thrown out. The 200th ends its question.
 - On the score sheet, a quizzer's points leave out the bench bonus. Each team has a row for its bonuses.
 - A match's teams, its number of questions and whether it has rebounds are fixed when it starts. Its officials can be replaced until it's final, so a dead phone can't leave a challenge open for good.
@@ -75,5 +75,5 @@ An organizer who coaches is trusted like any other, but never decides their own 
 - A miss can be challenged until its rebound is recorded, and the rebound waits for the decision.
 - A miss that's overturned ends the question, and earns what that try was worth. A right answer that's overturned passes like any miss.
 - Throwing a question out also cancels a try whose challenge was already decided, though that decision stays on the sheet.
-- The match's screen and the projector name the teams that a rebound is for, leaving out any that has nobody eligible. The play by play marks rebounds and canceled tries.
+- The match's screen and the projector name the teams that a rebound is for, leaving out any that has nobody eligible, and dim the other benches. The play by play marks rebounds and canceled tries.
 - The score sheet keeps all tries at a question in one column. A question that's thrown out keeps its empty column, and its replacement gets another.
