@@ -57,6 +57,10 @@ pub fn late_arrival_changes_no_score(was: Sheet, late: Seat, side: Int, seat: In
 
   var now = copy was
   now.seat_late_arrival(late) catch _ { return true }
+  prove every ruling: plays.Ruling { count(was.plays, was.seats.size, ruling) == 0 }
+  proof scoring_proofs.empty_seat_adds_nothing(
+    was.seats, late, now.seats, was.plays, side, was.seats.size, was.plays.size,
+  )
   scores_as(now, was.seats, was.plays, side, seat)
     and status(now.plays, was.seats.size) is :eligible
 }

@@ -112,6 +112,36 @@ proof fn adds_to_one_seat(
   if end > 0 { adds_to_one_seat(seats, earlier, play, later, side, end - 1) }
 }
 
+// A new seat changes neither a team's members, among the first `end` seats, nor its rebounds, among
+// the first `entries` plays.
+pub proof fn empty_seat_adds_nothing(
+  seats: [Seat],
+  late: Seat,
+  more: [Seat],
+  plays: [Play],
+  side: Int,
+  end: Int,
+  entries: Int,
+) {
+  require more == seats + [late] and 0 <= end <= seats.size and 0 <= entries <= plays.size
+  require every play in plays {
+    if play.answer is some(answer) { answer.seat < seats.size }
+  }
+
+  decreases end + entries
+  claim members_right(more, plays, side, end) == members_right(seats, plays, side, end)
+  claim rebounds_right(more, plays[..entries], side)
+    == rebounds_right(seats, plays[..entries], side)
+
+  if end > 0 {
+    empty_seat_adds_nothing(seats, late, more, plays, side, end - 1, entries)
+  }
+
+  if entries > 0 {
+    empty_seat_adds_nothing(seats, late, more, plays, side, end, entries - 1)
+  }
+}
+
 // It doesn't matter to the scores how the latest answer came to count as it does.
 pub proof fn same_outcome_scores_alike(
   seats: [Seat],
