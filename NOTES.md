@@ -1,7 +1,8 @@
 # Notes
 
 ## Open questions
-- A right answer is given when no other team has anyone eligible. A late arrival is then seated, and the answer is overturned. Should the question pass to them? For now it doesn't: it would have ended had the answer been ruled wrong at once, and a late arrival never reopens a question.
+- May an earlier answer be corrected while a challenge is open? For now it waits for the decision, like every other change to the answers (rule 6), so that what's at stake doesn't shift under the quizmaster.
+- What should happen when the child who really answered had already retired, or would have before a later answer of theirs? For now the correction is refused, since a retired quizzer can't score (rule 2). If the later answer is a slip too, it can be corrected first.
 
 ## Rules that must always hold
 
@@ -11,7 +12,7 @@
 | A visitor, or someone who has joined and is waiting | See nothing of the league, since its quizzers are children |
 | A member | See every team, match and standing |
 | A team's coach | Also keep that team's roster, and challenge the latest ruling in its matches |
-| A match's scorekeeper | Also start it, seat a late arrival, record its answers, and take back a slip |
+| A match's scorekeeper | Also start it, seat a late arrival, record its answers, take back a slip, and correct who gave an answer |
 | A match's quizmaster | Also start it, seat a late arrival, decide its challenges, and make its result final |
 | An organizer | Let people in, see their email addresses, keep the teams and rosters, schedule matches and name their officials |
 | An admin | Do what an organizer may, and give out roles |
@@ -26,19 +27,20 @@ An organizer who coaches is trusted like any other, but never decides their own 
 1. Four right answers retire a quizzer with honors, and three wrong ones end their match.
 2. A retired quizzer can't score. The scorekeeper goes by names, so nobody who is seated is renamed until the match is final.
 3. A team earns a bonus when its third different member gets one right, and again for each later one.
-4. Only the scorekeeper records an answer or takes one back, and only at the end of the sheet. No answer is rewritten.
+4. Only the scorekeeper records an answer or takes one back, and only at the end of the sheet. No answer is rewritten, except that the scorekeeper, and nobody else, may correct which of a team's quizzers gave it.
 5. Only the coach of a team in the match can challenge, and only the latest ruling. A challenge stays as it was made.
-6. No answer is recorded or taken back while a challenge is open.
+6. No answer is recorded, taken back or corrected while a challenge is open.
 7. Only the quizmaster decides a challenge, never their own, and nobody can undo that decision.
 8. Overturning an answer also reverses any bonus or retirement that it caused.
 9. Only the quizmaster makes a result final, never during a challenge, and it doesn't change after that.
 10. Nobody is an official of an unfinished match in which they coach.
-11. No step, today's or a later one, changes answers, challenges or a result from a screen that's out of date. So nothing is recorded, taken back, challenged, decided or made final from one, and no match is deleted. Starting a match and seating a late arrival are exempt.
+11. No step, today's or a later one, changes answers, challenges or a result from a screen that's out of date. So nothing is recorded, taken back, corrected, challenged, decided or made final from one, and no match is deleted. Starting a match and seating a late arrival are exempt.
 12. Each seat is for a quizzer on the roster of one of the match's teams.
 13. The projector shows every score, seated quizzer and bonus row without scrolling.
 14. No team tries a question twice, and at most one answer to it scores.
 15. A question that's thrown out leaves no points, bonus, miss or retirement behind.
 16. A match without rebounds has one entry for each question: a miss ends it, and every right answer is worth 20. Every match that was saved before there were rebounds is one of those.
+17. A correction never changes a ruling, or another team's score.
 
 ## Other rules
 - A right answer is 20 points, or 10 on a rebound, and a bench bonus is 10. A wrong answer costs nothing, and honors add nothing. The numbers are in share/rulebook.stet. Scores are worked out from the answers, so changing a number would rescore old matches too.
@@ -55,7 +57,7 @@ An organizer who coaches is trusted like any other, but never decides their own 
 - On the projector, the title and each remark get one line, and end in "…" if they need more. The match's own screen shows them whole. Names are never cut short: they wrap, and the type shrinks if they need the room. A match with short names keeps the full size.
 - On a phone of 390 by 800, the scorekeeper sees three benches of four with short names, the question and the buttons all at once. To make room, a decided challenge's remarks get one line each there, and are whole in the play by play. With three benches, a seat shows its marks until the quizzer retires, and then "Honors" or "Out".
 - A score sheet holds 200 entries, counting each try, each "no answer", tie-breakers and questions that were thrown out. The 200th ends its question.
-- On the score sheet, a quizzer's points leave out the bench bonus. Each team has a row for its bonuses.
+- Wherever an answer's points are shown, they leave out the bench bonus, as in "Right +10" and "Bench bonus +10". On the score sheet, each team has a row for its bonuses.
 - A match's teams, its number of questions and whether it has rebounds are fixed when it starts. Its officials can be replaced until it's final, so a dead phone can't leave a challenge open for good.
 - A match's day and time are those on the wall where it's played. They may be in the past, so that a paper sheet can be entered later.
 - An organizer can delete a match, even a final one, unless a challenge is open.
@@ -68,7 +70,7 @@ An organizer who coaches is trusted like any other, but never decides their own 
 - An organizer chooses them for each match, and the form for a new match has them on. The match's screen says whether it has them.
 - After a wrong answer, the same question is open to any eligible quizzer of a team that hasn't tried it. It ends with a right answer, with "no answer", or when no team that may try it has anyone eligible. Only then does the number go up.
 - One "no answer" ends a rebound for all the teams that it's open to.
-- A late arrival may take an open rebound, but never reopens a question.
+- A late arrival may take an open rebound, but never reopens a question. That holds even if they're seated after a right answer which is then overturned.
 - Apart from its points, a rebound counts like any answer: toward honors, going out, the bench bonus and the standings.
 - The last question's rebound is open to teams that are behind too, and comes before any tie-breaker. A tie-breaker passes only among those tied for the lead.
 - A result can't be made final while a rebound is open.
@@ -77,3 +79,13 @@ An organizer who coaches is trusted like any other, but never decides their own 
 - Throwing a question out also cancels a try whose challenge was already decided, though that decision stays on the sheet.
 - The match's screen and the projector name the teams that a rebound is for, leaving out any that has nobody eligible, and dim the other benches. The play by play marks rebounds and canceled tries.
 - The score sheet keeps all tries at a question in one column. A question that's thrown out keeps its empty column, and its replacement gets another.
+
+### Corrections
+- The scorekeeper has "Correct" beside each answer in the play by play, and chooses another seated quizzer of the same team. That may be a late arrival, even for an answer from before they were seated.
+- The ruling, the question's number, whether it was a rebound, and all other entries stay as they were. Marks, honors, going out, bench bonuses, scores and the standings follow the corrected name.
+- The play by play shows the new name, and "first recorded as" the original, however often it's corrected. Going back to the original removes that note.
+- "No answer" can't be corrected, and nor can an answer that was challenged or canceled. Earlier ones can. A corrected answer can still be challenged while it's the latest.
+- Nothing can be corrected once the result is final, or while a tie-breaker is on the sheet, even one that nobody answered or that was thrown out. Until then, a correction after the last question can make a tie or break one.
+- A correction isn't an entry, so "Take back" still removes the latest entry, and a full sheet can be corrected.
+- A correction that's refused changes nothing, and the scorekeeper is told why.
+- A correction neither reopens a question nor ends one. If it retires the last quizzer who could take an open rebound, the screens say that nobody is left for it, and the scorekeeper ends it with "No answer".
