@@ -74,7 +74,7 @@ test "a coach sees the scores, who is still eligible, and what each question did
     expect tab.count(css(".figures .on")) == 4 and tab.count(css(".figures .on.bonus")) == 1
     expect tab.texts(css(".plays .question, .plays .play > *"))[..15].join(" | ")
       == "12 | Abby (Eagles) | Right +20 | Retires with honors | 11 | Eli (Lions) | Wrong | Out of the match | "
-        + "10 | Abby (Eagles) | Right +20 | 9 | Caleb (Eagles) | Right +30 | Bench bonus"
+        + "10 | Abby (Eagles) | Right +20 | 9 | Caleb (Eagles) | Right +20 | Bench bonus +10"
     expect not tab.is_visible("Arrange the match")
   })
 }

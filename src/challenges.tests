@@ -37,7 +37,7 @@ test "a challenge stops the match, and overturning the answer takes back its bon
     expect not coach.is_visible("Decide") and not desk.is_visible("Decide")
 
     expect quizmaster.texts(css(".choice small"))[..2]
-      == ["Caleb is right, 30 points with a bench bonus.", "Caleb is wrong."]
+      == ["Caleb is right, 20 points, plus a bench bonus of 10.", "Caleb is wrong."]
     quizmaster.type("Note", "It was Darius.")
     decide(quizmaster, "Overturn it")
     expect shown_scores(coach) == ["40", "0"] and shown_seats(coach, 0)[2] == "Caleb Eligible 0/1"

@@ -7,8 +7,9 @@ import ./scoring_proofs
 import ./sheet { Sheet }
 import ./state { State }
 
-// What a ruling does. `points` includes any bonus, and `status` is the quizzer's afterward.
-pub data Effect { ruling: Ruling, points: Int, is_bonus: Bool, status: Status }
+// What a ruling does. `points` leaves out the bench `bonus`, and `status` is the quizzer's
+// afterward.
+pub data Effect { ruling: Ruling, points: Int, bonus: Int, status: Status }
 
 // Both effects are given, so that a quizmaster can see what a decision would do, and everyone can
 // see what one did.
@@ -64,25 +65,28 @@ fn logged_answer(played: Sheet, position: Size, answer: Answer, name: Str) -> Lo
 
 fn effect_of(played: Sheet, position: Size, answer: Answer) -> Effect {
   earlier = played.plays[..position]
-  is_bonus = scoring.earns_bonus(played.seats, earlier, answer)
   worth = if leads_to_rebound(earlier) { points_for_rebound } else { points_for_right }
   Effect {
     ruling: answer.ruling,
-    points: (if answer.ruling is :right { worth } else { 0 })
-      + (if is_bonus { points_for_bonus } else { 0 }),
-    is_bonus,
+    points: if answer.ruling is :right { worth } else { 0 },
+    bonus: if scoring.earns_bonus(played.seats, earlier, answer) { points_for_bonus } else { 0 },
     status: scoring.status(earlier + [Play { answer }], answer.seat),
   }
 }
 
-// The points beside a play are just what it added to its team's score.
+// The points and the bonus beside a play are just what it added to its team's score, and the points
+// are only what the answer itself is worth.
 pub proof fn shows_what_was_gained(played: Sheet, position: Size, answer: Answer) {
   require position < played.plays.size and played.plays[position].outcome() == answer
 
   spec side = played.seats[answer.seat].side
-  claim effect_of(played, position, answer).points
+  spec shown = effect_of(played, position, answer)
+  claim shown.points + shown.bonus
     == scoring.tally(played.seats, played.plays[..position + 1], side).score()
       - scoring.tally(played.seats, played.plays[..position], side).score()
+
+  spec worth = if leads_to_rebound(played.plays[..position]) { 10 } else { 20 }
+  claim shown.points == if answer.ruling is :right { worth } else { 0 }
 
   scoring_proofs.each_play_scores(
     played.seats,

@@ -157,8 +157,9 @@ fn expect_same_log(played: Sheet, paper: Paper) {
   expect log.map(play => play.number) == paper.entries.map(entry => entry.before.asked + 1)
   expect log.map(play => play.is_rebound) == paper.entries.map(entry => entry.before.tried.size > 0)
   for side in 0..paper.teams {
-    points = log.filter(play => play.answer?.side == side).sum(play => play.counted?.points else 0)
-    expect points == paper.totals.scores[side]
+    effects = log.filter(play => play.answer?.side == side).filter_map(play => play.counted)
+    expect effects.sum(effect => effect.points + effect.bonus) == paper.totals.scores[side]
+    expect effects.sum(effect => effect.bonus) == 10 * max(0, paper.totals.members[side] - 2)
   }
 
   for seat, place in paper.present {

@@ -297,7 +297,7 @@ test "the projector has room for a rebound, and short names keep their full size
 
     hall.record(Answer { seat: 2, ruling: :wrong })
     hall.dispute(:overturned)
-    hall.show("Bench bonus", wall => hall.expect_fits(wall, share))
+    hall.show("Bench bonus +10", wall => hall.expect_fits(wall, share))
   })
 }
 

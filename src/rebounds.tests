@@ -239,7 +239,7 @@ test "the last question's rebound comes before the tie-breaker, which passes amo
     expect stage(desk) == "Tie-breaker 1 | Rebound for Lions | 20-20-0"
     expect game.record("Ian+") fails e and e.code == "not_in_tie"
     rule(desk, "Gabe", "Right")
-    expect desk.texts(css(".latest .badge")) == ["Rebound", "Right +20", "Bench bonus"]
+    expect desk.texts(css(".latest .badge")) == ["Rebound", "Right +10", "Bench bonus +10"]
 
     expect becomes_true(5s, () => quizmaster.is_visible("Make the result final"))
     quizmaster.click("Make the result final")

@@ -46,8 +46,8 @@ view Badges(effect: Effect) {
   } else {
     <span class="badge danger"><Icon name={icons.x}/>"Wrong"</span>
   }
-  if effect.is_bonus {
-    <span class="badge gold"><Icon name={icons.star}/>"Bench bonus"</span>
+  if effect.bonus > 0 {
+    <span class="badge gold"><Icon name={icons.star}/>"Bench bonus +{effect.bonus}"</span>
   }
   match effect.status {
     :eligible => {}

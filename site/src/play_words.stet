@@ -18,10 +18,10 @@ pub fn who_answered(board: Board, answer: LoggedAnswer) -> Text {
   "{answer.name} ({board.benches.get(answer.side)?.name else ""})"
 }
 
-// For example, "right, 30 points with a bench bonus".
+// For example, "right, 20 points, plus a bench bonus of 10".
 pub fn describe(effect: Effect) -> Text {
   var words: Text = if effect.ruling is :right { "right, {effect.points} points" } else { "wrong" }
-  if effect.is_bonus { words += " with a bench bonus" }
+  if effect.bonus > 0 { words += ", plus a bench bonus of {effect.bonus}" }
   match effect.status {
     :eligible => words
     :honors => "{words}, and retires with honors"

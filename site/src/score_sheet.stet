@@ -1,7 +1,6 @@
 // A match as it's written on paper: a row for each quizzer, and a column for each question.
 import fields
 import extra/data_table
-import ../../share/rulebook { points_for_bonus }
 import ../../src/board { Board }
 import ../../src/play_log { LoggedPlay }
 import ./play_words { short_name }
@@ -86,11 +85,10 @@ view Mark(plays: [LoggedPlay], position: Int, line: Line) {
 fn points_on(line: Line, play: LoggedPlay) -> Int {
   effect = play.counted else return 0
   if play.answer?.side != line.side { return 0 }
-  bonus = if effect.is_bonus { points_for_bonus } else { 0 }
   match line.kind {
-    :team => effect.points
-    :quizzer(seat) => if play.answer?.seat == seat { effect.points - bonus } else { 0 }
-    :bonuses => bonus
+    :team => effect.points + effect.bonus
+    :quizzer(seat) => if play.answer?.seat == seat { effect.points } else { 0 }
+    :bonuses => effect.bonus
   }
 }
 
