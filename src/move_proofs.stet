@@ -104,8 +104,9 @@ pub fn decision_leaves_nothing_behind(was: Sheet, verdict: Verdict, side: Int, s
   match (verdict.decision, latest.answer) {
     (:thrown_out, _) => as_if.truncate(plays.first_try(as_if))
     (:overturned, some(answer)) => as_if.push(Play {
+      ..latest,
       answer: Answer { ..answer, ruling: if answer.ruling is :right { :wrong } else { :right } },
-      can_pass: latest.can_pass,
+      challenge: none,
     })
     else => as_if.push(Play { ..latest, challenge: none })
   }

@@ -111,6 +111,42 @@ pub fn Sheet.take_back(edit self) {
   _ = @plays.pop()
 }
 
+// ## Corrections
+
+pub fn Sheet.why_no_corrections(self) -> Refusal? {
+  if @why_halted() is some(reason) { return reason }
+  if @plays.is_empty() { return :nothing_recorded }
+
+  // Tie-breakers come last, so the latest play is one if any is.
+  if count_asked(@plays[..@plays.size - 1]) >= @questions { :has_tie_breaker } else { none }
+}
+
+fn Sheet.why_not_correct(self, position: Size, seat: Size) -> Refusal? {
+  if @why_no_corrections() is some(reason) { return reason }
+  play = @plays.get(position) else return :no_such_entry
+  given = play.answer else return :nobody_answered
+  if play.challenge is not none { return :was_challenged }
+  if plays.is_canceled(@plays, position) { return :was_canceled }
+  if seat >= @seats.size { return :not_seated }
+  if @seats[seat].side != @seats[given.seat].side { return :other_team }
+  if seat == given.seat { :same_quizzer } else { none }
+}
+
+// Gives the answer at `position` to the quizzer in `seat`, unless they'd then have answered after
+// retiring.
+pub fn Sheet.correct(edit self, position: Size, seat: Size) {
+  check(@why_not_correct(position, seat))
+  var corrected = copy @plays
+  corrected[position] = @plays[position].corrected_to(seat)
+  for at in position..corrected.size {
+    if corrected[at].answer?.seat == seat and scoring.status(corrected[..at], seat) != :eligible {
+      check(if at == position { :retired_by_then } else { :retires_too_soon })
+    }
+  }
+
+  @plays = corrected
+}
+
 // ## Challenges
 
 pub fn Sheet.why_not_challenge(self) -> Refusal? {

@@ -16,7 +16,24 @@ pub data Challenge { coach_id: Text, reason: Remark, verdict: Verdict? = none }
 // One try at a question. `answer` is none if nobody responded, and keeps the ruling as it was first
 // made. `can_pass` is whether another team could take the question after a miss. That's settled as
 // the answer is recorded, whatever its ruling, so that a late arrival can't reopen a question.
-pub data Play { answer: Answer?, challenge: Challenge? = none, can_pass: Bool = false }
+// `first_seat` is whom the answer was first recorded for, if it has been corrected to someone else.
+pub data Play {
+  answer: Answer?,
+  challenge: Challenge? = none,
+  can_pass: Bool = false,
+  first_seat: Size? = none,
+}
+
+// This play, once its answer has been corrected to the quizzer in `seat`.
+pub fn Play.corrected_to(self, seat: Size) -> Play {
+  given = @answer else return self
+  original = @first_seat else given.seat
+  Play {
+    ..self,
+    answer: Answer { ..given, seat },
+    first_seat: if original == seat { none } else { original },
+  }
+}
 
 pub fn Play.decision(self) -> Decision? {
   claim if @challenge is some(made) and made.verdict is some(verdict) {

@@ -18,4 +18,13 @@ pub table Refusal   | message: Str {
   already_decided   | "The quizmaster has decided that question, and the decision is final."
   no_ruling         | "Nobody answered the latest question, so there's no ruling to challenge."
   no_challenge      | "There's no challenge to decide."
+  has_tie_breaker   | "Nothing can be corrected while a tie-breaker is on the sheet."
+  no_such_entry     | "That entry isn't on the sheet. It may have been taken back."
+  nobody_answered   | "Nobody answered, so there's no name to correct."
+  was_challenged    | "That answer was challenged, so it can't be corrected."
+  was_canceled      | "That answer was canceled with its question, so it can't be corrected."
+  other_team        | "An answer can only be corrected to a quizzer of the same team."
+  same_quizzer      | "That answer is already that quizzer's."
+  retired_by_then   | "That quizzer had already retired by then, so the answer can't be theirs."
+  retires_too_soon  | "That would retire that quizzer before a later answer of theirs."
 }

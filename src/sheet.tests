@@ -201,3 +201,125 @@ test "the 200th entry ends its question, even if it's overturned" {
   expect open_to(sheet) == (200, []) and sheet.scores() == [0, 0, 0]
   sheet.finish()
 }
+
+// ## Corrections
+
+// The code of the refusal, if there is one, which has to leave the sheet as it was.
+fn refusal_to_correct(was: Sheet, position: Size, seat: Size) -> Text? {
+  var sheet = copy was
+  sheet.correct(position, seat) catch e {
+    expect sheet == was
+    return e.code
+  }
+
+  none
+}
+
+test "a correction remembers the first name, until it goes back to that" {
+  original = sheet_after([right(0), right(1), right(1), right(4)])
+  var sheet = copy original
+  for seat in [2, 3] {
+    sheet.correct(1, seat)
+    expect sheet.plays == [right(0), Play { ..right(seat), first_seat: 1 }, right(1), right(4)]
+    expect sheet.scores() == [70, 20]
+  }
+
+  sheet.correct(1, 1)
+  expect sheet == original
+}
+
+test "an answer is only corrected to another seated quizzer of its team" {
+  sheet = sheet_after([right(0), nobody])
+  expect refusal_to_correct(sheet, 0, 0) == "same_quizzer"
+  expect refusal_to_correct(sheet, 0, 4) == "other_team"
+  expect refusal_to_correct(sheet, 0, 7) == "not_seated"
+  expect refusal_to_correct(sheet, 1, 1) == "nobody_answered"
+  expect refusal_to_correct(sheet, 2, 1) == "no_such_entry"
+  expect refusal_to_correct(sheet_after([]), 0, 1) == "nothing_recorded"
+}
+
+test "a correction never has a quizzer answer after retiring" {
+  (theirs, slip) =
+    (each(List.filled(4, right(0)), List.filled(3, wrong(0))), each(right(1), wrong(1)))
+  expect refusal_to_correct(sheet_after(theirs + [slip]), theirs.size, 0) == "retired_by_then"
+
+  // An earlier answer only brings their retirement forward if it has the ruling that retired them.
+  is_alike = slip.answer?.ruling == theirs[0].answer?.ruling
+  expect refusal_to_correct(sheet_after([slip] + theirs), 0, 0)
+    == if is_alike { "retires_too_soon" } else { none }
+}
+
+test "a correction may retire a quizzer only if they never answered again" {
+  earlier = [right(1), right(0), right(0), right(0)]
+  expect refusal_to_correct(sheet_after(earlier), 0, 0) is none
+
+  var sheet = sheet_after(earlier + [wrong(0)])
+  expect refusal_to_correct(sheet, 0, 0) == "retires_too_soon"
+  sheet.correct(4, 2)
+  sheet.correct(0, 0)
+  expect scoring.status(sheet.plays, 0) is :honors
+}
+
+test "a correction waits for an open challenge, and then reaches past it" {
+  var sheet = sheet_after([right(0), right(1)])
+  sheet.challenge("cal", "")
+  expect refusal_to_correct(sheet, each(0, 1), 2) == "challenge_is_open"
+  sheet.decide(verdict(each(:stands, :overturned, :thrown_out)))
+  expect refusal_to_correct(sheet, 1, 2) == "was_challenged"
+  expect refusal_to_correct(sheet, 0, 2) is none
+}
+
+test "a miss can be corrected while its rebound is open, but not once it's canceled" {
+  var sheet = rebounds_after([wrong(0)])
+  sheet.correct(0, 1)
+  expect open_to(sheet) == (1, [1])
+  sheet.record(right(4).answer)
+  challenge_and(edit sheet, :thrown_out)
+  expect refusal_to_correct(sheet, 0, 0) == "was_canceled"
+  expect scoring.count(sheet.plays, 1, :wrong) == 0
+}
+
+test "any tie-breaker stops corrections, even one that's unanswered, passing or thrown out" {
+  tie_breaker = each(nobody, wrong(1), right(1))
+  var sheet = rebounds_after([right(0), right(4), tie_breaker], questions: 2)
+  expect refusal_to_correct(sheet, each(0, 2), 2) == "has_tie_breaker"
+  if tie_breaker == nobody { return }
+  challenge_and(edit sheet, :thrown_out)
+  expect refusal_to_correct(sheet, 0, 2) == "has_tie_breaker"
+}
+
+test "a correction after the last question can break a tie, or make one" {
+  played = [right(0), right(1), right(1), right(4), right(4), right(4)]
+  var sheet = sheet_after(played, questions: 6)
+  sheet.correct(2, 2)
+  expect sheet.scores() == [70, 60] and open_to(sheet) == (7, [])
+  sheet.correct(0, 1)
+  expect sheet.scores() == [60, 60] and open_to(sheet) == (7, [0, 1])
+}
+
+test "an answer can be corrected to a late arrival" {
+  var sheet = rebounds_after([right(4)], seven_seats()[..5])
+  sheet.seat_late_arrival(seven_seats()[5])
+  expect refusal_to_correct(sheet, 0, 5) is none
+}
+
+test "a correction that brings a quizzer back doesn't reopen a question" {
+  played = List.filled(4, right(4)) + [wrong(0)]
+  var sheet = rebounds_after(played, seven_seats()[..5])
+  sheet.seat_late_arrival(seven_seats()[5])
+  sheet.correct(0, 5)
+  expect scoring.status(sheet.plays, 4) is :eligible and open_to(sheet) == (6, [0, 1])
+}
+
+test "a full sheet can be corrected" {
+  seats = List.filled_by(60, seat => Seat { quizzer_id: "q{seat}", side: seat / 20 })
+  misses = List.filled_by(147, at => wrong(at % 3 * 20 + at / 3 % 20))
+  var sheet = rebounds_after(misses, seats, questions: 50)
+  for _ in 147..200 {
+    sheet.record(right(19).answer)
+    challenge_and(edit sheet, :thrown_out)
+  }
+
+  expect sheet.why_not_ask() == :sheet_is_full
+  expect refusal_to_correct(sheet, 0, 18) is none
+}
