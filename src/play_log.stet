@@ -12,8 +12,16 @@ import ./state { State }
 pub data Effect { ruling: Ruling, points: Int, bonus: Int, status: Status }
 
 // Both effects are given, so that a quizmaster can see what a decision would do, and everyone can
-// see what one did.
-pub data LoggedAnswer { seat: Int, side: Int, name: Text, as_ruled: Effect, if_overturned: Effect }
+// see what one did. `first_recorded_as` is whom it was first recorded for, if that's been
+// corrected.
+pub data LoggedAnswer {
+  seat: Int,
+  side: Int,
+  name: Text,
+  first_recorded_as: Text?,
+  as_ruled: Effect,
+  if_overturned: Effect,
+}
 
 pub data LoggedVerdict { decision: Decision, quizmaster: Text, note: Text }
 pub data LoggedChallenge { coach: Text, reason: Text, verdict: LoggedVerdict? }
@@ -37,9 +45,7 @@ pub fn of_sheet(db: State, played: Sheet, names: [Text]) -> List<LoggedPlay> {
       position,
       number: sheet.count_asked(played.plays[..position]) + 1,
       is_rebound: leads_to_rebound(played.plays[..position]),
-      answer: play.answer.map(
-        answer => logged_answer(played, position, answer, names[answer.seat])
-      ),
+      answer: play.answer.map(answer => logged_answer(played, position, answer, names)),
       challenge: play.challenge.map(challenge => logged_challenge(db, challenge)),
       counted: if plays.is_canceled(played.plays, position) {
         none
@@ -50,11 +56,12 @@ pub fn of_sheet(db: State, played: Sheet, names: [Text]) -> List<LoggedPlay> {
   })
 }
 
-fn logged_answer(played: Sheet, position: Size, answer: Answer, name: Str) -> LoggedAnswer {
+fn logged_answer(played: Sheet, position: Size, answer: Answer, names: [Text]) -> LoggedAnswer {
   LoggedAnswer {
     seat: answer.seat,
     side: played.seats[answer.seat].side,
-    name,
+    name: names[answer.seat],
+    first_recorded_as: played.plays[position].first_seat.map(seat => copy names[seat]),
     as_ruled: effect_of(played, position, answer),
     if_overturned: effect_of(played, position, Answer {
       ..answer,

@@ -1,6 +1,6 @@
 // Plays matches at random, and compares them with a scorekeeper who works by hand: one who keeps
 // running totals and a note of who has tried the question, and rubs out the last entry to change
-// it.
+// it. To correct an earlier one, they write out a fair copy of the whole sheet.
 import ./scoring { Seat }
 import ./sheet { verdict }
 
@@ -14,6 +14,7 @@ type Move =
   | challenge
   | decide(Decision)
   | arrive(Place)
+  | correct(u8, Place)
 
 fn side_of(seat: Int) -> Size {
   if seat < 4 { 0 } else if seat < 7 { 1 } else { 2 }
@@ -40,12 +41,16 @@ fn Totals.end_question(edit self) {
 
 type Progress = recorded | challenged | decided
 
-// `present` has those who were seated when it was made.
+// `has_rival` is whether another team could have taken a miss when it was made, and `first` is who
+// was written down then.
 data Entry {
   before: Totals,
   answer: (Place, Bool)?,
-  present: List<Int>,
+  first: Place? = none,
+  has_rival: Bool = false,
   progress: Progress = :recorded,
+  decision: Decision? = none,
+  is_canceled: Bool = false,
 }
 
 data Paper {
@@ -69,12 +74,12 @@ fn Paper.may_try(self, seat: Int) -> Bool {
     and (@totals.asked < @questions or @totals.leads(side_of(seat)))
 }
 
-fn Paper.enter(edit self, seat: Place, is_right: Bool, present: [Int]) {
+fn Paper.enter(edit self, seat: Place, is_right: Bool, has_rival: Bool) {
   side = side_of(seat)
   if not is_right {
     @totals.wrong[seat] += 1
     @totals.tried.push(side)
-    if not @has_rebounds or not present.any(other => @may_try(other)) { @totals.end_question() }
+    if not has_rival { @totals.end_question() }
     return
   }
 
@@ -86,32 +91,73 @@ fn Paper.enter(edit self, seat: Place, is_right: Bool, present: [Int]) {
   if @totals.members[side] >= 3 { @totals.scores[side] += 10 }
 }
 
+fn Paper.write(edit self, entry: Entry) {
+  @entries.push(Entry { ..entry, before: @totals })
+  if entry.answer is some((seat, is_right)) {
+    @enter(seat, is_right, entry.has_rival)
+  } else {
+    @totals.end_question()
+  }
+}
+
+fn Paper.decide(edit self, decision: Decision) {
+  last = @entries.size - 1
+  @entries[last].progress = :decided
+  @entries[last].decision = decision
+  entry = copy @entries[last]
+  (seat, was_right) = entry.answer else never
+  if decision == :thrown_out {
+    first_try = last - entry.before.tried.size
+    @totals = @entries[first_try].before
+    for at in first_try..=last { @entries[at].is_canceled = true }
+  }
+
+  if decision == :overturned {
+    @totals = entry.before
+    @enter(seat, not was_right, entry.has_rival)
+  }
+}
+
+// Returns whether the correction is allowed.
+fn Paper.correct(edit self, position: Int, seat: Place) -> Bool {
+  slip = copy (@entries.get(position) else return false)
+  (given, is_right) = slip.answer else return false
+  if slip.progress != :recorded or slip.is_canceled { return false }
+  if seat == given or side_of(seat) != side_of(given) or not @present.has(seat) { return false }
+  if @entries.any(it => it.progress == :challenged or it.before.asked >= @questions) {
+    return false
+  }
+
+  var fair_copy = Paper { ..self, totals: Totals {}, entries: [] }
+  for at, written in @entries {
+    entry = if at == position { Entry { ..slip, answer: (seat, is_right) } } else { copy written }
+    if entry.answer is some((quizzer, _)) and fair_copy.totals.is_retired(quizzer) { return false }
+    fair_copy.write(entry)
+    if entry.decision is some(decision) { fair_copy.decide(decision) }
+  }
+
+  self = fair_copy
+  true
+}
+
+// Turns any number into the position of an entry, or the one just past the last.
+fn position_among(entries: Size, drawn: u8) -> Size { Int(drawn) % (entries + 1) }
+
 // Returns whether the move is allowed.
 fn Paper.make(edit self, move: Move) -> Bool {
   (progress, last, present) = (@entries.last()?.progress, @entries.size - 1, copy @present)
   match move {
     :answer(seat, ruling) if @may_ask() and present.has(seat) and @may_try(seat) => {
-      @entries.push(Entry { before: @totals, answer: (seat, ruling is :right), present })
-      @enter(seat, ruling is :right, present)
+      has_rival = @has_rebounds and present.any(it => side_of(it) != side_of(seat) and @may_try(it))
+      @write(Entry { before: @totals, answer: (seat, ruling is :right), first: seat, has_rival })
     }
-    :nobody if @may_ask() => {
-      @entries.push(Entry { before: @totals, answer: none, present })
-      @totals.end_question()
-    }
+    :nobody if @may_ask() => @write(Entry { before: @totals, answer: none })
     :take_back if progress == :recorded => @totals = @entries.remove(last).before
     :challenge if progress == :recorded and @entries[last].answer is not none =>
       @entries[last].progress = :challenged
-    :decide(decision) if progress == :challenged => {
-      @entries[last].progress = :decided
-      entry = copy @entries[last]
-      (seat, was_right) = entry.answer else never
-      if decision == :thrown_out { @totals = @entries[last - entry.before.tried.size].before }
-      if decision == :overturned {
-        @totals = entry.before
-        @enter(seat, not was_right, entry.present)
-      }
-    }
+    :decide(decision) if progress == :challenged => @decide(decision)
     :arrive(seat) if side_of(seat) < @teams and not present.has(seat) => @present.push(seat)
+    :correct(drawn, seat) => return @correct(position_among(@entries.size, drawn), seat)
     else => return false
   }
 
@@ -133,6 +179,8 @@ fn make(edit played: Sheet, move: Move) {
     :challenge => played.challenge("cora", "")
     :decide(decision) => played.decide(verdict(decision))
     :arrive(place) => played.seat_late_arrival(seat_for(place))
+    :correct(drawn, place) =>
+      played.correct(position_among(played.plays.size, drawn), position_of(played, place))
   }
 }
 
@@ -153,7 +201,15 @@ fn expect_same(played: Sheet, paper: Paper) {
 }
 
 fn expect_same_log(played: Sheet, paper: Paper) {
-  log = of_sheet(state.empty_state(), played, List.filled(8, Text("Someone")))
+  log = of_sheet(state.empty_state(), played, played.seats.map(seat => copy seat.quizzer_id))
+  for at, entry in paper.entries {
+    (place, _) = entry.answer else continue
+    first = entry.first else never
+    logged = log[at].answer else never
+    expect logged.name == "q{place}" and (log[at].counted is none) == entry.is_canceled
+    expect logged.first_recorded_as == if first == place { none } else { "q{first}" }
+  }
+
   expect log.map(play => play.number) == paper.entries.map(entry => entry.before.asked + 1)
   expect log.map(play => play.is_rebound) == paper.entries.map(entry => entry.before.tried.size > 0)
   for side in 0..paper.teams {
@@ -169,7 +225,8 @@ fn expect_same_log(played: Sheet, paper: Paper) {
 }
 
 // Each round answers and then perhaps challenges, so that retirements and decisions both come up.
-type Rounds = [(Place, Ruling, Decision?, Move); 20]
+// It ends by trying a correction.
+type Rounds = [(Place, Ruling, Decision?, Move, (u8, Place)); 20]
 
 fn play_by_hand(take paper: Paper, rounds: Rounds) {
   var by_hand = paper
@@ -180,9 +237,10 @@ fn play_by_hand(take paper: Paper, rounds: Rounds) {
   }
 
   played.start(by_hand.present.map(place => seat_for(place)))
-  for (seat, ruling, decision, stray) in rounds {
+  for (seat, ruling, decision, stray, (drawn, teammate)) in rounds {
     var moves: List<Move> = [:answer(seat, ruling), stray]
     if decision is some(chosen) { moves.extend([:challenge, :decide(chosen)]) }
+    moves.push(:correct(drawn, teammate))
     for move in moves {
       // It's for the mutation, and not the sheet, to turn away a team that isn't in the match.
       if move is :arrive(place) and side_of(place) >= by_hand.teams { continue }
