@@ -80,21 +80,29 @@ pub fn has_duty(db: State, member: Member, saved: Match, duty: Duty) -> Bool {
   }
 }
 
-pub type Step = start | seat_late_arrival | record | take_back | challenge | decide | finish
+pub type Step =
+  | start
+  | seat_late_arrival
+  | record
+  | take_back
+  | correct
+  | challenge
+  | decide
+  | finish
 
 table is_job_of(duty: Duty, step: Step) -> Bool {
-  :quizmaster or :scorekeeper | :start or :seat_late_arrival => true
-  :scorekeeper                | :record or :take_back        => true
-  :coach                      | :challenge                   => true
-  :quizmaster                 | :decide or :finish           => true
-  _                           | _                            => false
+  :quizmaster or :scorekeeper | :start or :seat_late_arrival      => true
+  :scorekeeper                | :record or :take_back or :correct => true
+  :coach                      | :challenge                        => true
+  :quizmaster                 | :decide or :finish                => true
+  _                           | _                                 => false
 }
 
 table whose_job(step: Step) -> Str {
-  :start or :seat_late_arrival => "Only this match's quizmaster or scorekeeper can do that."
-  :record or :take_back        => "Only this match's scorekeeper can do that."
-  :challenge                   => "Only the coach of a team in this match can challenge a ruling."
-  :decide or :finish           => "Only this match's quizmaster can do that."
+  :start or :seat_late_arrival      => "Only this match's quizmaster or scorekeeper can do that."
+  :record or :take_back or :correct => "Only this match's scorekeeper can do that."
+  :challenge                        => "Only the coach of a team in this match can challenge a ruling."
+  :decide or :finish                => "Only this match's quizmaster can do that."
 }
 
 pub fn may_take(db: State, member: Member, saved: Match, step: Step) -> Bool {

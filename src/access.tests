@@ -68,7 +68,10 @@ test "only members can tell how a match is going" with scenarios {
       () => league.sam.post_call(Server.officiating.record(id, Seen.of(2), answer_of("Eli+"))),
       () => league.sam.post_call(Server.officiating.take_back(id, Seen.of(2))),
     )
-    for outsider in [waiting, anonymous()] { try_scheduling(outsider, league.details.team_ids) }
+    for outsider in [waiting, anonymous()] {
+      try_scheduling(outsider, league.details.team_ids)
+      _ = outsider.post_call(Server.officiating.correct(id, Seen.of(3), 0, 1))
+    }
   })
 }
 
@@ -136,7 +139,8 @@ fn hold_a_match(admin: TestClient, coach: TestClient, details: MatchDetails, off
   official.send(Server.officiating.record(id, Seen.of(2), answer_of("Abby+")))
   official.send(Server.officiating.record(id, Seen.of(3), none))
   official.send(Server.officiating.take_back(id, Seen.of(4)))
-  coach.send(Server.officiating.challenge(id, Seen.of(5), "It was incomplete."))
-  official.send(Server.officiating.decide(id, Seen.of(6), :stands, ""))
-  official.send(Server.officiating.finish(id, Seen.of(7)))
+  official.send(Server.officiating.correct(id, Seen.of(5), 0, 2))
+  coach.send(Server.officiating.challenge(id, Seen.of(6), "It was incomplete."))
+  official.send(Server.officiating.decide(id, Seen.of(7), :stands, ""))
+  official.send(Server.officiating.finish(id, Seen.of(8)))
 }

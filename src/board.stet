@@ -81,6 +81,7 @@ fn is_possible(saved: Match, step: Step) -> Bool {
     :seat_late_arrival => played.phase is :playing
     :record => played.why_not_ask() is none
     :take_back => played.why_not_take_back() is none
+    :correct => played.why_no_corrections() is none
     :challenge => played.why_not_challenge() is none
     :decide => played.why_not_decide() is none
     :finish => played.why_not_finish() is none

@@ -16,7 +16,7 @@ test "each person is offered just the steps that are theirs to take now" {
   play(() => {
     league = new_league()
     id = started(league, "Abby+")
-    expect steps(league.sam, id) == [:seat_late_arrival, :record, :take_back]
+    expect steps(league.sam, id) == [:seat_late_arrival, :record, :take_back, :correct]
     expect steps(league.quinn, id) == [:seat_late_arrival, :finish]
     expect steps(league.cal, id) == [:challenge] and steps(league.admin, id).is_empty()
 

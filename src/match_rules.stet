@@ -1,7 +1,7 @@
 // How a saved match may change, from how it `was` to how it is `now`. `State.rules` holds every
 // mutation to these. They don't use moves.stet or access.stet, so a slip there can't excuse itself.
-import ./plays { Play }
-import ./sheet { Sheet }
+import ./plays { Play, is_canceled }
+import ./sheet { Sheet, count_asked }
 import ./state { Match }
 
 // Whether the things that only an organizer sets are as they were.
@@ -47,7 +47,7 @@ pub fn has_same_answers(was: Sheet, now: Sheet) -> Bool {
 }
 
 fn is_recorded_alike(was: Play, now: Play) -> Bool {
-  now.answer == was.answer and now.can_pass == was.can_pass
+  now.answer == was.answer and now.can_pass == was.can_pass and now.first_seat == was.first_seat
 }
 
 // Whether the answers are the same, apart from one that was added at the end or taken from it.
@@ -56,6 +56,32 @@ pub fn keeps_earlier_answers(was: Sheet, now: Sheet) -> Bool {
     and every i in 0..min(was.plays.size, now.plays.size) {
       is_recorded_alike(was.plays[i], now.plays[i])
     }
+    and (now.plays.size <= was.plays.size or now.plays[was.plays.size].first_seat is none)
+}
+
+// Whether one answer has been corrected, with no tie-breaker on the sheet, and no other play has
+// changed.
+pub fn is_correction(was: Sheet, now: Sheet) -> Bool {
+  was.plays.size == now.plays.size
+    and every i in 0..was.plays.size { count_asked(was.plays[..i]) < was.questions }
+    and any at in 0..was.plays.size {
+      goes_to_teammate(was, was.plays[at], now.plays[at])
+        and not is_canceled(was.plays, at)
+        and every i in 0..was.plays.size { i == at or now.plays[i] == was.plays[i] }
+    }
+}
+
+// Whether an answer that was never challenged has changed only in which of its team gave it, and
+// still tells whom it was first recorded for.
+fn goes_to_teammate(played: Sheet, was: Play, now: Play) -> Bool {
+  (some(slip), some(mended)) = (was.answer, now.answer) else return false
+  mended.seat != slip.seat
+    and played.seats.get(mended.seat)?.side == played.seats.get(slip.seat)?.side
+    and (mended.ruling, now.can_pass) == (slip.ruling, was.can_pass)
+    and was.challenge is none
+    and now.challenge is none
+    and (now.first_seat else mended.seat) == (was.first_seat else slip.seat)
+    and now.first_seat != mended.seat
 }
 
 // Whether every challenge that's new is of the ruling that was the latest, and is made by a coach

@@ -1,6 +1,6 @@
 // What people do during a match. access.stet says who may take each step, and moves.stet when.
 //
-// A step that's about the latest play takes the `revision` that the person was looking at. So a
+// A step that's about a play takes the `revision` that the person was looking at. So a
 // late press can't land on a question that they never saw.
 import calls { Seen }
 import server/backend { Tx }
@@ -159,6 +159,20 @@ export mutation take_back(edit db: State, edit tx: Tx, id: Text, revision: Seen<
 
   var current = access.match_to_play(db, access.author(tx), id, :take_back)
   current.sheet.take_back()
+  save_if_seen(edit db, id, current, revision)
+}
+
+// Gives the answer at `position` on the sheet to the quizzer in `seat`.
+export mutation correct(
+  edit db: State,
+  edit tx: Tx,
+  id: Text,
+  revision: Seen<Int>,
+  position: Size,
+  seat: Size,
+) {
+  var current = access.match_to_play(db, access.author(tx), id, :correct)
+  current.sheet.correct(position, seat)
   save_if_seen(edit db, id, current, revision)
 }
 

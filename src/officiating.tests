@@ -51,9 +51,10 @@ test "each step is refused to everyone but the people whose job it is" {
       (Server.officiating.record(id, Seen.of(1), answer_of("Abby+")), sam, [cora, quinn]),
       (Server.officiating.record(id, Seen.of(2), none), sam, [cal, quinn]),
       (Server.officiating.take_back(id, Seen.of(3)), sam, [cora, quinn]),
-      (Server.officiating.challenge(id, Seen.of(4), ""), cal, [sam, quinn]),
-      (Server.officiating.decide(id, Seen.of(5), :stands, ""), quinn, [cal, cora, sam]),
-      (Server.officiating.finish(id, Seen.of(6)), quinn, [cora, sam]),
+      (Server.officiating.correct(id, Seen.of(4), 0, 1), sam, [cal, cora, quinn]),
+      (Server.officiating.challenge(id, Seen.of(5), ""), cal, [sam, quinn]),
+      (Server.officiating.decide(id, Seen.of(6), :stands, ""), quinn, [cal, cora, sam]),
+      (Server.officiating.finish(id, Seen.of(7)), quinn, [cora, sam]),
     ]
 
     for (call, allowed, others) in steps {
@@ -102,13 +103,14 @@ test "each step is refused at any revision but the match's own, and then saves n
     league = new_league()
     League { cal, quinn, sam, .. } = league
     id = started(league, "Abby+")
-    for earlier, step in [access.Step.record, :take_back, :challenge, :decide, :finish] {
+    for earlier, step in [access.Step.record, :take_back, :correct, :challenge, :decide, :finish] {
       (current, shown) = (earlier + 2, cal.send(Server.board.of_match(id)))
       for revision in [0, current - 1, current + 1, current] {
         seen = Seen.of(revision)
         (person, call) = match step {
           :record => (sam, Server.officiating.record(id, seen, answer_of("Eli+")))
           :take_back => (sam, Server.officiating.take_back(id, seen))
+          :correct => (sam, Server.officiating.correct(id, seen, 0, 1))
           :challenge => (cal, Server.officiating.challenge(id, seen, ""))
           :decide => (quinn, Server.officiating.decide(id, seen, :overturned, ""))
           else => (quinn, Server.officiating.finish(id, seen))
@@ -156,6 +158,29 @@ test "of a challenge, a taking back and a final result that are sent at once, ju
       summary = league.cal.send(Server.board.of_match(id)).summary
       expect saved.count(it => it) == 1
       expect saved == [summary.has_open_challenge, summary.asked == 1, summary.phase is :final]
+    })
+  })
+}
+
+// Either correction alone gives Abby her fourth right answer, and so does the new answer.
+test "of two corrections, an answer and a challenge that are sent at once, just one is accepted" {
+  play(() => {
+    league = new_league()
+    id = started(league, "Abby+ Abby+ Abby+ Ben+ Ben+")
+    simulate(only: [], () => {
+      racers = [
+        (league.sam, Server.officiating.correct(id, Seen.of(6), 3, 0)),
+        (league.sam, Server.officiating.correct(id, Seen.of(6), 4, 0)),
+        (league.sam, Server.officiating.record(id, Seen.of(6), answer_of("Abby+"))),
+        (league.cal, Server.officiating.challenge(id, Seen.of(6), "")),
+      ]
+
+      saved = tasks.map_index(4, i => racers[i].0.post_call(racers[i].1).status() == 200)
+      shown = league.cal.send(Server.board.of_match(id))
+      expect saved.count(it => it) == 1 and saved[3] == shown.summary.has_open_challenge
+      for i in 0..3 {
+        expect saved[i] == (shown.plays.get(3 + i)?.answer?.name == "Abby")
+      }
     })
   })
 }
@@ -295,6 +320,7 @@ test "an official or a coach who has been sent back to waiting can't take a step
     id = started(league, "Abby+")
     for (name, call) in [
       ("sam", Server.officiating.record(id, Seen.of(2), none)),
+      ("sam", Server.officiating.correct(id, Seen.of(2), 0, 1)),
       ("cal", Server.officiating.challenge(id, Seen.of(2), "")),
       ("quinn", Server.officiating.finish(id, Seen.of(2))),
     ] {

@@ -32,6 +32,7 @@ pub type Request =
   | seat_late_arrival(Text, Text, Text)
   | record(Text, Seen<Int>, Answer?)
   | take_back(Text, Seen<Int>)
+  | correct(Text, Seen<Int>, Size, Size)
   | challenge(Text, Seen<Int>, Remark)
   | decide(Text, Seen<Int>, Decision, Remark)
   | finish(Text, Seen<Int>)
@@ -84,6 +85,8 @@ fn send(user: User, edit tx: Tx, edit db: State, request: Request) {
       officiating.seat_late_arrival(edit db, edit tx, id, team_id, quizzer_id)
     :record(id, seen, answer) => officiating.record(edit db, edit tx, id, seen, answer)
     :take_back(id, seen) => officiating.take_back(edit db, edit tx, id, seen)
+    :correct(id, seen, position, seat) =>
+      officiating.correct(edit db, edit tx, id, seen, position, seat)
     :challenge(id, seen, reason) => officiating.challenge(edit db, edit tx, id, seen, reason)
     :decide(id, seen, decision, note) =>
       officiating.decide(edit db, edit tx, id, seen, decision, note)

@@ -87,7 +87,7 @@ pub State is saved_state.Stored {
     })
 
     kept_recorded_by_scorekeeper =
-      tx.keeps_rule("only the scorekeeper records answers", recorded_by_scorekeeper)
+      tx.keeps_rule("only the scorekeeper records or corrects answers", recorded_by_scorekeeper)
     proved require kept_recorded_by_scorekeeper
 
     waits_for_decision = all_edits(before, after, (was, now) => {
@@ -95,15 +95,16 @@ pub State is saved_state.Stored {
     })
 
     kept_waits_for_decision =
-      tx.keeps_rule("no answer is recorded while a challenge is open", waits_for_decision)
+      tx.keeps_rule("no answer changes while a challenge is open", waits_for_decision)
     proved require kept_waits_for_decision
 
     one_answer_at_a_time = all_edits(before, after, (was, now) => {
       match_rules.keeps_earlier_answers(was.sheet, now.sheet)
+        or match_rules.is_correction(was.sheet, now.sheet)
     })
 
     kept_one_answer_at_a_time = tx.keeps_rule(
-      "an answer is only added or taken back, and only at the end",
+      "an answer is only added or taken back at the end, or corrected to a teammate",
       one_answer_at_a_time,
     )
     proved require kept_one_answer_at_a_time

@@ -193,8 +193,8 @@ test "only an official starts a match or seats a quizzer" {
     == "only an official starts a match or seats a quizzer"
 }
 
-test "only the scorekeeper records answers" {
-  rule = "only the scorekeeper records answers"
+test "only the scorekeeper records or corrects answers" {
+  rule = "only the scorekeeper records or corrects answers"
   (was, other) = (with_plays([right(0)]), each("quinn", "cora", "bo"))
   now = each(with_plays([]), with_plays([right(0), right(1)]))
   expect changing("sam", was, now) is none and changing(other, was, now) == rule
@@ -202,13 +202,16 @@ test "only the scorekeeper records answers" {
 }
 
 test "no answer is recorded while a challenge is open, even along with its decision" {
-  rule = "no answer is recorded while a challenge is open"
+  rule = "no answer changes while a challenge is open"
   (was, settled) = (with_plays([challenged(right(0))]), decided(right(0), :stands))
   expect changing("sam", was, with_plays([challenged(right(1))])) == rule
   expect changing("sam", was, with_plays([settled, right(1)])) == rule
   expect changing("quinn", was, with_plays([settled, right(1)]))
-    == "only the scorekeeper records answers"
+    == "only the scorekeeper records or corrects answers"
 }
+
+const one_answer_at_a_time =
+  "an answer is only added or taken back at the end, or corrected to a teammate"
 
 test "not even the scorekeeper rewrites an answer, or makes two entries at once" {
   now = each(
@@ -218,16 +221,61 @@ test "not even the scorekeeper rewrites an answer, or makes two entries at once"
     with_plays([]),
     with_plays([right(0), right(1), right(2), right(3)]),
   )
-  expect changing("sam", with_plays([right(0), right(1)]), now)
-    == "an answer is only added or taken back, and only at the end"
+  expect changing("sam", with_plays([right(0), right(1)]), now) == one_answer_at_a_time
 }
 
 test "nobody reopens a question that has ended, or closes one that has passed" {
   ended = Sheet { ..with_plays([wrong(0)]), has_rebounds: true }
   passed = Sheet { ..ended, plays: [Play { ..wrong(0), can_pass: true }] }
   (was, now) = each((ended, passed), (passed, ended))
-  expect changing("quinn", was, now) == "only the scorekeeper records answers"
-  expect changing("sam", was, now) == "an answer is only added or taken back, and only at the end"
+  expect changing("quinn", was, now) == "only the scorekeeper records or corrects answers"
+  expect changing("sam", was, now) == one_answer_at_a_time
+}
+
+fn corrected(play: Play, first_seat: Size) -> Play { Play { ..play, first_seat } }
+
+test "only the scorekeeper corrects an answer, and not during a challenge or after the result" {
+  (was, now) = ([right(0), right(4)], [corrected(right(1), 0), right(4)])
+  expect changing("sam", with_plays(was), with_plays(now)) is none
+  expect changing("sam", with_plays(now), with_plays(was)) is none
+  expect changing(each("quinn", "cora", "bo"), with_plays(was), with_plays(now))
+    == "only the scorekeeper records or corrects answers"
+
+  open: List<Play> = [challenged(right(5))]
+  expect changing("sam", with_plays(was + open), with_plays(now + open))
+    == "no answer changes while a challenge is open"
+  expect changing("sam", with_plays(was, :final), with_plays(now, :final))
+    == "only the quizmaster makes a result final, and then it's fixed"
+}
+
+test "a correction changes one name within its team, and keeps the first name and all else" {
+  was = Sheet { ..with_plays([right(0), corrected(right(5), 4)]), has_rebounds: true }
+  (first, second) = (was.plays[0], was.plays[1])
+  plays = each<List<Play>>(
+    [corrected(wrong(1), 0), second],
+    [corrected(right(4), 0), second],
+    [Play { ..corrected(right(1), 0), can_pass: true }, second],
+    [corrected(right(0), 1), second],
+    [first, right(5)],
+    [first, corrected(right(6), 5)],
+    [first, corrected(right(4), 4)],
+    [corrected(right(1), 0), right(4)],
+    [corrected(right(1), 0)],
+    [corrected(right(1), 0), second, right(2)],
+    [first, second, corrected(right(2), 3)],
+  )
+  expect changing("sam", was, Sheet { ..was, plays }) == one_answer_at_a_time
+}
+
+test "nobody corrects an answer that was challenged or canceled, or any before a tie-breaker" {
+  (slip, later, questions) = each<(Play, List<Play>, sheet.Questions)>(
+    (decided(right(0), :stands), [], 20),
+    (Play { ..wrong(0), can_pass: true }, [decided(right(4), :thrown_out)], 20),
+    (right(0), [right(4), Play { answer: none }], 2),
+  )
+  was = Sheet { ..with_plays([]), questions, has_rebounds: true, plays: [slip] + later }
+  expect changing("sam", was, Sheet { ..was, plays: [slip.corrected_to(1)] + later })
+    == one_answer_at_a_time
 }
 
 test "only a coach can challenge, in their own name, and only the latest ruling" {

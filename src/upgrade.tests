@@ -1,7 +1,6 @@
-// before_rebounds/ is a data folder that the last release without rebounds wrote, in a scene. It
-// has the league of league.tests. In Round 1, Abby has missed question 1 and Eli has got question 2
-// right. Round 2 hasn't started.
-import calls { Edit }
+// Scenes that start on data folders that earlier releases wrote. Each has the league of
+// league.tests.
+import calls { Edit, Seen }
 import test_tabs
 import server/scenarios
 import ./account { signed_in }
@@ -11,12 +10,18 @@ import ./matches
 import ./rebounds { stage }
 import ./schedule { MatchDetails }
 import ./scorekeeping { rule }
+import ./officiating
 
 with scenarios, test_tabs
 
-const old_files = embed "before_rebounds/"
+// In Round 1, Abby has missed question 1 and Eli has got question 2 right. Round 2 hasn't started.
+const before_rebounds = embed "before_rebounds/"
 
-fn start_on_old_data() {
+// In Round 1, Abby and Ben have got questions 1 and 2 right. Eli has missed question 3, and Ben's
+// right rebound was challenged, and stands. Faith has missed question 4, whose rebound is open.
+const before_corrections = embed "before_corrections/"
+
+fn start_on(old_files: [(Str, [u8])]) {
   scenarios.kill()
   scenarios.main_host().edit_disk((edit disk) => disk.files.clear())
   for (name, bytes) in old_files { scenarios.write_file("data/{name}", bytes) }
@@ -35,7 +40,7 @@ fn turn_rebounds_on(id: Str) {
 
 test "a match that was saved before there were rebounds goes on without them" {
   play(() => {
-    start_on_old_data()
+    start_on(before_rebounds)
     sam = signed_in("sam")
     id = copy sam.send(Server.matches.overview(none)).playing[0].id
     desk = sam.open_tab("/matches/{id}")
@@ -50,7 +55,7 @@ test "a match that was saved before there were rebounds goes on without them" {
 
 test "one that hadn't started can be given them, and keeps an open rebound through a restart" {
   play(() => {
-    start_on_old_data()
+    start_on(before_rebounds)
     sam = signed_in("sam")
     id = copy sam.send(Server.matches.overview(none)).scheduled[0].id
     expect not sam.send(Server.board.of_match(id)).details.has_rebounds
@@ -63,5 +68,29 @@ test "one that hadn't started can be given them, and keeps an open rebound throu
     scenarios.start([])
     desk.reload()
     expect stage(desk) == "Question 1 of 20 | Rebound for Lions | 0-0"
+  })
+}
+
+test "a match that was saved before there were corrections can be corrected" {
+  play(() => {
+    has_rebounds = each(false, true)
+    start_on(if has_rebounds { before_corrections } else { before_rebounds })
+    sam = signed_in("sam")
+    id = copy sam.send(Server.matches.overview(none)).playing[0].id
+    saved = sam.send(Server.board.of_match(id))
+    expect saved.plays.all(entry => entry.answer?.first_recorded_as is none)
+    sam.send(Server.officiating.correct(id, Seen.of(saved.revision), 0, 3))
+
+    scenarios.kill()
+    scenarios.start([])
+    corrected = sam.send(Server.board.of_match(id)).plays
+    expect corrected[0].answer?.name == "Dina" and corrected[0].answer?.first_recorded_as == "Abby"
+    expect corrected[1..] == saved.plays[1..]
+    expect stage(sam.open_tab("/matches/{id}"))
+      == if has_rebounds {
+        "Question 4 of 20 | Rebound for Eagles | 50-0"
+      } else {
+        "Question 3 of 20 | 0-20"
+      }
   })
 }

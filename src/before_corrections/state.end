@@ -1,0 +1,2 @@
+
+1739980359 30324 49 2 4949
