@@ -29,7 +29,7 @@ pub data LoggedChallenge { coach: Text, reason: Text, verdict: LoggedVerdict? }
 // Every try at a question has its `number`, which one that's thrown out shares with its
 // replacement. `counted` is the effect that stands, if any does.
 pub data LoggedPlay {
-  key position: Int,
+  key position: Size,
   number: Int,
   is_rebound: Bool,
   answer: LoggedAnswer?,

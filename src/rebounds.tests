@@ -29,14 +29,14 @@ pub fn rebounding_league(has_rams: Bool = false) -> League {
 }
 
 // A match that's under way, and the scorekeeper's screen.
-data Game { league: League, id: Text, desk: BrowserTab }
+pub data Game { league: League, id: Text, desk: BrowserTab }
 
-fn game_after(league: League, script: Str) -> Game {
+pub fn game_after(league: League, script: Str) -> Game {
   id = started(league, script)
   Game { league, id, desk: league.sam.open_tab("/matches/{id}") }
 }
 
-fn Game.seen(self) -> Seen<Int> {
+pub fn Game.seen(self) -> Seen<Int> {
   Seen.of(@league.cal.send(Server.board.of_match(@id)).revision)
 }
 
@@ -45,34 +45,34 @@ fn Game.record(self, word: Str) {
   @league.sam.send(Server.officiating.record(@id, @seen(), answer_of(word)))
 }
 
-fn Game.challenge(self) {
+pub fn Game.challenge(self) {
   @league.cal.send(Server.officiating.challenge(@id, @seen(), ""))
 }
 
-fn Game.decide(self, decision: Decision) {
+pub fn Game.decide(self, decision: Decision) {
   @league.quinn.send(Server.officiating.decide(@id, @seen(), decision, ""))
   wait(3s)
 }
 
-fn Game.challenge_and(self, decision: Decision) {
+pub fn Game.challenge_and(self, decision: Decision) {
   @challenge()
   @decide(decision)
 }
 
-fn Game.take_back(self) {
+pub fn Game.take_back(self) {
   @desk.click("Take back")
   @desk.click("Take it back")
 }
 
 // The quizzers whom the scorekeeper can choose.
-fn Game.choices(self) -> Text { @desk.texts(css(".pick:enabled .name")).join(" ") }
+pub fn Game.choices(self) -> Text { @desk.texts(css(".pick:enabled .name")).join(" ") }
 
 // The question, whose rebound it is, and the scores.
 pub fn stage(tab: BrowserTab) -> Text {
   (tab.texts(css(".stage h2, .rebound")) + [shown_scores(tab).join("-")]).join(" | ")
 }
 
-fn score_sheet(tab: BrowserTab) -> List<Text> {
+pub fn score_sheet(tab: BrowserTab) -> List<Text> {
   tab.click("Score sheet")
   headings = tab.texts(css("th"))
   [headings.join("|")] + tab.texts(css("td")).chunks(headings.size).map(row => row.join("|"))

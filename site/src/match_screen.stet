@@ -51,7 +51,7 @@ view MatchScreen(id: Text) at "/matches/{id}" in Shell {
         <Benches board={@board}/>
       }
     </div>
-    if @board.summary.phase != :scheduled { <History board={@board}/> }
+    if @board.summary.phase != :scheduled { <History board={@board} desk={@desk}/> }
   </div>
 }
 
@@ -79,7 +79,7 @@ table Telling  | label: Str {
   score_sheet  | "Score sheet"
 }
 
-view History(board: Board) {
+view History(board: Board, desk: scoring_desk.desk) {
   var telling = Telling.play_by_play
 
   <div class="stack">
@@ -94,7 +94,7 @@ view History(board: Board) {
     </tabs.Tabs>
     <tabs.Panel id="history">
       match @telling {
-        :play_by_play => <PlayByPlay board={board}/>
+        :play_by_play => <PlayByPlay board={board} desk={desk}/>
         :score_sheet => <ScoreSheet board={board}/>
       }
     </tabs.Panel>

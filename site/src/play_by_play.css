@@ -1,5 +1,5 @@
 .plays { margin: 0; padding: 0; list-style: none }
-li { display: grid; grid-template-columns: 2rem 1fr; gap: 0.75rem; margin: 0; padding-block: 0.6rem }
+li { display: grid; grid-template-columns: 2rem 1fr; grid-auto-flow: column; align-items: baseline; gap: 0.75rem; margin: 0; padding-block: 0.6rem }
 li + li { border-top: 1px solid var(--border) }
 .question { color: var(--muted-foreground); font-weight: 600; text-align: end; font-variant-numeric: tabular-nums }
 

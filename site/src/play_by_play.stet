@@ -2,18 +2,27 @@
 import icons { Icon }
 import ../../src/board { Board }
 import ../../src/play_log { Effect, LoggedChallenge, LoggedPlay }
+import ./correcting { CorrectMenu, CorrectionsPaused }
 import ./play_words { decision_words, short_name, who_answered }
+import ./scoring_desk
 
-pub view PlayByPlay(board: Board) {
+pub view PlayByPlay(board: Board, desk: scoring_desk.desk) {
   if board.plays.is_empty() { <p class="empty">"Each question will be listed here."</p> }
+  if desk.is_staffed { <CorrectionsPaused board={board}/> }
   <ol class="plays">
     for play in board.plays.reversed() {
       <li>
         <span class="question">{short_name(board, play)}</span>
         <div>
           <PlayLine board={board} play={play}/>
+          if play.answer?.first_recorded_as is some(name) {
+            <p class="remark">"first recorded as {name}"</p>
+          }
           if play.challenge is some(challenge) { <ChallengeLines challenge={challenge}/> }
         </div>
+        if board.steps.has(:correct) {
+          <CorrectMenu board={board} play={play} is_disabled={desk.is_saving}/>
+        }
       </li>
     }
   </ol>

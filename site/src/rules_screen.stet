@@ -34,6 +34,10 @@ view RulesScreen() at "/rules" in Shell {
       view icon() { <Icon name={icons.gavel}/> }
       "Only the quizmaster decides a challenge, and that's final. The ruling stands, it's overturned, or the question is thrown out, which cancels every try at it. Overturning an answer also reverses any bonus or retirement that it caused."
     </Rule>
+    <Rule title="Corrections">
+      view icon() { <Icon name={icons.pencil}/> }
+      "If an answer was recorded for the wrong quizzer, the scorekeeper can correct it to a teammate, unless that teammate would then have answered after retiring. The ruling stays, and the marks and bonuses follow the new name. An answer that was challenged or canceled can't be corrected, and none can during a challenge, with a tie-breaker on the sheet, or once the result is final."
+    </Rule>
     <Rule title="The result">
       view icon() { <Icon name={icons.trophy}/> }
       "Teams that share the lead after the last question go to tie-breakers, unless the quizmaster lets the tie stand. A result counts once the quizmaster makes it final."

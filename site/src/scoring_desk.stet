@@ -23,6 +23,7 @@ pub helper desk(board: Board) {
   // An entry names the revision that it follows, so none can be made until the last is saved.
   pub live is_saving = not Server.officiating.record.pending.is_empty()
     or not Server.officiating.take_back.pending.is_empty()
+    or not Server.officiating.correct.pending.is_empty()
 
   // allow(unchecked-edit): the scorekeeper watches the match move on, so needn't be told each time.
   live shown = Seen.of(board.revision)
