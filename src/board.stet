@@ -37,7 +37,8 @@ pub data Bench {
   reserves: List<Reserve>,
 }
 
-// `steps` are those that this person could take now.
+// `steps` are those that this person could take now. `is_rebound_for_nobody` is whether a
+// correction has retired the last quizzer who could take the open rebound.
 pub data Board {
   summary: MatchSummary,
   details: MatchDetails,
@@ -45,6 +46,7 @@ pub data Board {
   quizmaster: Text?,
   scorekeeper: Text?,
   benches: List<Bench>,
+  is_rebound_for_nobody: Bool,
   plays: List<LoggedPlay>,
   steps: List<Step>,
 }
@@ -54,13 +56,18 @@ export query of_match(user: User, db: State, id: Text) -> Board {
   saved = access.match_to_watch(db, member, id)
   played = sheet_to_show(db, member, saved)
   names = seated_names(db, member, played)
+  benches = List.filled_by(played.team_ids.size, side => bench(db, member, played, side, names))
+  is_rebound_for_nobody = played.has_open_rebound()
+    and not played.has_open_challenge()
+    and not benches.any(it => it.has_rebound)
   Board {
     summary: matches.summary(db, member, id, saved),
     details: schedule.details_of(saved),
     revision: saved.revision,
     quizmaster: saved.quizmaster_id.map(official => account.name_of(db, official)),
     scorekeeper: saved.scorekeeper_id.map(official => account.name_of(db, official)),
-    benches: List.filled_by(played.team_ids.size, side => bench(db, member, played, side, names)),
+    benches,
+    is_rebound_for_nobody,
     plays: play_log.of_sheet(db, played, names),
     steps: Step.all.filter(
       step => access.may_take(db, member, saved, step) and is_possible(saved, step)

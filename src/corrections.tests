@@ -7,6 +7,7 @@ import ./league { new_league }
 import ./main { play }
 import ./officiating { answer_of, bench_order }
 import ./rebounds { Game, game_after, rebounding_league, score_sheet, stage }
+import ./rosters { quizzer_id }
 import ./scorekeeping { rule }
 import ./standings
 
@@ -195,6 +196,26 @@ test "the scorekeeper is told why an answer can't go to a quizzer who would have
     (question, reason) = each((1, "before a later answer of theirs"), (6, "had already retired"))
     correct(desk, "Ben", question, to: "Abby")
     expect desk.has_text(css("body"), reason) and story(desk) == original
+  })
+}
+
+test "a rebound that a correction leaves to nobody says so, and no answer ends it" {
+  play(() => {
+    league = rebounding_league()
+    gabe = quizzer_id(league.cal, league.lions, "Gabe")
+    league.cal.send(Server.rosters.set_playing(gabe, league.lions, false))
+    game = game_after(league, "Eli- none Eli+ Eli+ Eli+ Eli+ Faith- none Faith- none Abby-")
+    desk = game.desk
+    expect stage(desk) == "Question 8 of 20 | Rebound for Lions | 0-80"
+    correct(desk, "Eli", 1, to: "Faith")
+    expect stage(desk) == "Question 8 of 20 | Nobody is left for the rebound | 0-80"
+    expect game.choices() == "" and desk.is_visible("Press “No answer” to end the question")
+
+    game.challenge()
+    expect becomes_true(5s, () => stage(desk) == "Challenge open | 0-80")
+    game.decide(:stands)
+    desk.click("No answer")
+    expect stage(desk) == "Question 9 of 20 | 0-80" and game.choices() == "Abby Ben Caleb Dina"
   })
 }
 

@@ -8,7 +8,7 @@ import ../../src/scoring { Status }
 
 // `seat` draws what's in each seat.
 pub view Benches(board: Board, seat: view(BenchSeat) = Quizzer) {
-  live is_rebound = board.benches.any(bench => bench.has_rebound)
+  live is_rebound = board.is_rebound_for_nobody or board.benches.any(bench => bench.has_rebound)
 
   <div
     class="benches"

@@ -19,6 +19,8 @@ pub view MatchStatus(board: Board, children: view()) {
         <h2>{progress(@summary)}</h2>
         if not @rebounding.is_empty() {
           <strong class="rebound">"Rebound for {locale.list(@rebounding)}"</strong>
+        } else if board.is_rebound_for_nobody {
+          <strong class="rebound">"Nobody is left for the rebound"</strong>
         } else if @summary.phase is :playing {
           <progress
             aria-label="Questions asked"

@@ -130,6 +130,7 @@ pub view ScoringDesk(board: Board, controls: desk) {
 fn prompt(board: Board, picked: read BenchSeat?, is_saving: Bool) -> Text {
   if is_saving { return "Saving…" }
   if picked is some(quizzer) { return "{quizzer.name} answered" }
+  if board.is_rebound_for_nobody { return "Press “No answer” to end the question" }
   if board.steps.has(:record) { return "Tap the quizzer who responded" }
   if board.summary.has_open_challenge {
     return "Waiting for the quizmaster to decide the challenge"
