@@ -1,6 +1,6 @@
 // What the claims say of each step of a match. These are written from NOTES.md, and don't use
 // moves.stet or the rulebook.
-import ./plays { Answer, Challenge, Play, Remark, Verdict }
+import ./plays { Answer, Challenge, Play, Remark, Ruling, Verdict }
 import ./scoring { Seat, count }
 import ./sheet { Sheet, count_asked }
 
@@ -44,6 +44,38 @@ pub spec fn can_take_back(played: Sheet) -> Bool {
   played.phase is :playing and played.plays.last() is some(latest) and latest.challenge is none
 }
 
+// An answer that wasn't challenged or canceled can go to a teammate, if no challenge is open, no
+// play is a tie-breaker, and the teammate would never have answered after retiring.
+pub spec fn can_correct(played: Sheet, position: Size, seat: Size) -> Bool {
+  plays = played.plays
+  if played.phase != :playing or played.has_open_challenge() { return false }
+
+  given = plays.get(position)?.answer else return false
+  plays[position].challenge is none
+    and not is_thrown_out(plays, position)
+    and every i in 0..plays.size { count_asked(plays[..i]) < played.questions }
+    and seat < played.seats.size
+    and seat != given.seat
+    and played.seats[seat].side == played.seats[given.seat].side
+    and is_eligible_with(plays[..position], seat, none)
+    and every i in position + 1..plays.size {
+      if plays[i].answer?.seat == seat { is_eligible_with(plays[..i], seat, given.ruling) }
+    }
+}
+
+// Whether a quizzer is eligible after these plays, and one more answer if `extra` has its ruling.
+spec fn is_eligible_with(plays: [Play], seat: Size, extra: Ruling?) -> Bool {
+  count(plays, seat, :right) + (if extra == :right { 1 } else { 0 }) < 4
+    and count(plays, seat, :wrong) + (if extra == :wrong { 1 } else { 0 }) < 3
+}
+
+// Whether a try's question was thrown out, then or after it had passed.
+pub spec fn is_thrown_out(plays: [Play], position: Size) -> Bool {
+  any i in position..plays.size {
+    plays[i].decision() == :thrown_out and every j in position..i { plays[j].passes() }
+  }
+}
+
 pub spec fn can_challenge(played: Sheet) -> Bool {
   played.phase is :playing
     and played.plays.last() is some(latest)
@@ -63,7 +95,7 @@ pub spec fn can_finish(played: Sheet) -> Bool {
     and played.plays.last()?.passes() != true
 }
 
-// ## What an answer, a challenge and its decision write
+// ## What an answer, a correction, a challenge and its decision write
 
 // In a match with rebounds, a question can pass if someone on another team could have answered
 // instead, unless this is the 200th entry.
@@ -77,6 +109,20 @@ pub spec fn entry(was: Sheet, given: Answer?) -> Play {
     }
 
   Play { answer: given, can_pass }
+}
+
+// Whether the answer at `position` is now that of the quizzer in `seat`, and nothing else has
+// changed but its note of whose it first was. It has none if that's the same quizzer.
+pub spec fn moves_answer(was: [Play], now: [Play], position: Size, seat: Size) -> Bool {
+  given = was.get(position)?.answer else return false
+  original = was[position].first_seat else given.seat
+  now.size == was.size
+    and every i in 0..was.size { i == position or now[i] == was[i] }
+    and now[position] == Play {
+      ..was[position],
+      answer: Answer { seat, ruling: given.ruling },
+      first_seat: if seat == original { none } else { original },
+    }
 }
 
 pub spec fn adds_challenge(was: Sheet, now: Sheet, coach_id: Str, reason: Remark) -> Bool {
@@ -102,4 +148,5 @@ spec fn keeps_all_but_latest_challenge(was: Sheet, now: Sheet) -> Bool {
     and now.plays[..latest] == was.plays[..latest]
     and now.plays[latest].answer == was.plays[latest].answer
     and now.plays[latest].can_pass == was.plays[latest].can_pass
+    and now.plays[latest].first_seat == was.plays[latest].first_seat
 }

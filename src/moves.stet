@@ -135,9 +135,27 @@ fn Sheet.why_not_correct(self, position: Size, seat: Size) -> Refusal? {
 // Gives the answer at `position` to the quizzer in `seat`, unless they'd then have answered after
 // retiring.
 pub fn Sheet.correct(edit self, position: Size, seat: Size) {
+  claim never panics
+  spec was = old self
+  claim succeeds == move_specs.can_correct(was, position, seat)
+  claim if fails { self == was } else { move_specs.moves_answer(was.plays, @plays, position, seat) }
+  claim self == Sheet { ..was, plays: @plays }
+
   check(@why_not_correct(position, seat))
   var corrected = copy @plays
   corrected[position] = @plays[position].corrected_to(seat)
+  prove every end in 0..=corrected.size {
+    every other: Int {
+      every ruling: plays.Ruling {
+        scoring.count(corrected[..end], other, ruling)
+          == scoring.count(@plays[..end], other, ruling)
+            + correction_proofs.gain(@plays[..end], position, seat, other, ruling)
+      }
+    }
+  } by {
+    correction_proofs.one_mark_moves(@plays, corrected, position, seat, end, other, ruling)
+  }
+
   for at in position..corrected.size {
     if corrected[at].answer?.seat == seat and scoring.status(corrected[..at], seat) != :eligible {
       check(if at == position { :retired_by_then } else { :retires_too_soon })

@@ -171,6 +171,18 @@ export mutation correct(
   position: Size,
   seat: Size,
 ) {
+  claim succeeds
+    == (is_up_to_date(old db, id, revision) and finds(old db, tx, id, saved => {
+      saved.scorekeeper_id == tx.user_id and move_specs.can_correct(saved.sheet, position, seat)
+    }))
+
+  claim if succeeds {
+    saves(old db, db, id, (was, now) => {
+      now == Sheet { ..was, plays: now.plays }
+        and move_specs.moves_answer(was.plays, now.plays, position, seat)
+    })
+  }
+
   var current = access.match_to_play(db, access.author(tx), id, :correct)
   current.sheet.correct(position, seat)
   save_if_seen(edit db, id, current, revision)

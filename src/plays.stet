@@ -1,4 +1,5 @@
 // What's written on a score sheet for each question.
+import ./move_specs
 
 pub type Ruling = right | wrong
 
@@ -98,5 +99,7 @@ pub fn first_try(plays: [Play]) -> Size {
 
 // Whether the try at `position` is at a question that was thrown out, then or on a later try.
 pub fn is_canceled(plays: [Play], position: Size) -> Bool {
+  claim result == move_specs.is_thrown_out(plays, position)
+
   plays[position..].first_where(play => not play.passes())?.decision() == :thrown_out
 }

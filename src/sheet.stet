@@ -4,6 +4,7 @@ part moves
 
 import calls
 import ../share/rulebook { max_plays, max_questions }
+import ./correction_proofs
 import ./move_specs
 import ./plays { Answer, Challenge, Play, Verdict, first_try, leads_to_rebound }
 import ./refusals { Refusal }

@@ -27,7 +27,7 @@ pub view CorrectMenu(board: Board, play: LoggedPlay, is_disabled: Bool) {
 }
 
 view Choices(board: Board, play: LoggedPlay, teammates: [BenchSeat]) {
-  // This is from when the menu opened, so a choice can't land on an answer that came after that.
+  // allow(unchecked-edit): a var keeps the revision from when the menu opened, through any refresh.
   var shown = Seen.of(board.revision)
 
   for teammate in teammates {
