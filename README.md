@@ -2,7 +2,7 @@
 
 Live scoring for a church youth quiz league. Four right answers retire a star with honors, and a team earns bonuses by bringing more of its bench into play.
 
-Organizers add teams and schedule matches. In a match, the scorekeeper taps who responded and whether they were right, coaches see who is still eligible and can challenge the latest ruling, and the quizmaster decides. In a match with rebounds, a missed question passes to the other teams. Every screen follows along, including one for a projector, and final results go into the standings. [NOTES.md](NOTES.md) has the rules.
+Organizers add teams and schedule matches. In a match, the scorekeeper taps who responded and whether they were right, coaches see who is still eligible and can challenge the latest ruling, and the quizmaster decides. In a match with rebounds, a missed question passes to the other teams. If the wrong child was tapped, the scorekeeper can correct the name later, in the play by play. Every screen follows along, including one for a projector, and final results go into the standings. [NOTES.md](NOTES.md) has the rules.
 
 Names are compared without their case, extra spaces or invisible characters. But letters from other alphabets that look like ours, such as a Cyrillic "а", may still make two names different.
 
@@ -22,8 +22,9 @@ The proofs take the library's word for who is calling, and that rows are read ba
 **Proved for every mutation,** including any that's added later, and checked again on each save (src/rules.stet):
 - Only an organizer changes a team or arranges a match, and only its coach or an organizer changes a roster. Someone who is waiting changes none of them, and can't change their name.
 - A match has two or three different teams. Only its officials start it or add a seat, and it starts with both officials and a quizzer on each bench. From then on it keeps its teams, its length, its choice of rebounds and its seats, and neither official's post is left empty.
-- Only the scorekeeper changes a match's answers, by adding one at the end or taking back the last. None is rewritten, and nor is whether its question could pass.
-- No answer is recorded or taken back while a challenge is open, and the match isn't deleted or made final.
+- Only the scorekeeper changes a match's answers, by adding one at the end, taking back the last, or correcting one. A ruling is never rewritten, and nor is whether its question could pass.
+- A correction gives one answer to a teammate, keeps whom it was first recorded for, and changes no other entry. It's never of "no answer", or of an answer that was challenged or canceled, and never with a tie-breaker on the sheet.
+- No answer is recorded, taken back or corrected while a challenge is open, and the match isn't deleted or made final.
 - Only a coach in the match challenges, only the latest ruling, and only the quizmaster decides. Each does so in their own name, and nobody decides their own challenge. A challenge is never withdrawn or reworded, and its decision never changes.
 - Only the quizmaster makes a result final, and never while a rebound is open. It's never edited after that, though an organizer can delete the match.
 - Every change to a match raises its revision.
@@ -32,10 +33,10 @@ The proofs take the library's word for who is calling, and that rows are read ba
 
 **Proved of every write to a match,** including any by a step that's added later (src/main.stet): its answers and challenges change, and it's made final or deleted, only after a screen has sent its present revision and that has been checked. The compiler sees to it that only src/state.stet writes to the table, and that the server doesn't call `Seen.of` to make up a revision. The proof follows the table's `put` and `remove`, so a method that's added to that module has to keep to those. That the page sends the revision that it showed is only tested.
 
-**Proved of today's seven steps,** which are starting, seating a late arrival, recording, taking back, challenging, deciding and finishing (src/officiating.stet and src/moves.stet). A step that's added later needs its own claims of this kind.
+**Proved of today's eight steps,** which are starting, seating a late arrival, recording, taking back, correcting, challenging, deciding and finishing (src/officiating.stet and src/moves.stet). A step that's added later needs its own claims of this kind.
 - A step is accepted exactly when the caller is a member whose job it is and the rules allow it, including those for rebounds, tie-breakers and a full sheet. So an eligible quizzer's answer isn't refused without cause, and the quizmaster can decide any open challenge but their own. If the quizmaster has left, an organizer has to name another.
-- The last five are refused unless they name the match's present revision, and so is deleting a match.
-- Each saves just what was sent, along with whether an answer could pass, and changes nothing else but the revision. Starting needs both officials to be in the league still, and seats the quizzers who are playing, and nobody else. Taking back removes just the latest entry.
+- The last six are refused unless they name the match's present revision, and so is deleting a match.
+- Each saves just what was sent, along with whether an answer could pass, and changes nothing else but the revision. Starting needs both officials to be in the league still, and seats the quizzers who are playing, and nobody else. Taking back removes just the latest entry. Correcting also notes whom the answer was first recorded for, unless it goes back to them.
 
 **Proved of the scoring** (src/move_proofs.stet, scoring_proofs.stet, scoring.stet and sheet.stet):
 - A quizzer's right and wrong answers are counted from what's on the sheet, as the quizmaster decided them.
@@ -43,7 +44,7 @@ The proofs take the library's word for who is calling, and that rows are read ba
 - A quizzer with four right answers or three wrong ones has any further answer refused, so nobody ever has more. That's also checked whenever a sheet is changed or loaded.
 - After the quizmaster overturns an answer, each score and retirement is what it would be had the ruling gone the other way. After a question is thrown out, each score, bonus, miss and retirement is what it was before that question's first try.
 - A late arrival, an open challenge and a ruling that stands change no score or retirement. Taking back an answer that's just been recorded leaves the sheet as it was.
-- The functions that give a play's points and a team's win, tie or loss agree with those scores. Putting them on the screen and into the standings is only tested.
+- The functions that give a play's points and a team's win, tie or loss agree with those scores. A play's points leave out its bonus. Putting them on the screen and into the standings is only tested.
 
 **Proved of rebounds** (src/rebound_proofs.stet):
 - No team tries a question twice, and every try at it but the last is a miss, so at most one scores. That's also checked whenever a sheet is changed or loaded.
@@ -51,13 +52,22 @@ The proofs take the library's word for who is calling, and that rows are read ba
 - An overturned answer passes, or ends its question, as the other ruling would have. A late arrival changes neither the number nor whether a rebound is open. The replacement for a question that's thrown out has its number, and no team has tried it.
 - Without rebounds, no question passes, no try cancels another, and every right answer is worth 20.
 
-Who may answer after a late arrival or a replacement follows from the rule for recording, and is tested against scoring by hand. So is which tries the play by play shows as canceled.
+Who may answer after a late arrival, a correction or a replacement follows from the rule for recording, and is tested against scoring by hand. So is which tries the play by play shows as canceled.
+
+**Proved of corrections** (src/correction_proofs.stet and moves.stet):
+- One is refused if the teammate had retired by then, or would retire before a later answer of theirs.
+- The teammate gains one mark, the quizzer who had it loses one, and nobody else's marks change.
+- Every entry keeps its ruling, its challenge, its number and whether it's a rebound.
+- No other team's score changes, and the team's own changes only by its bench bonuses.
+- Straight after a correction, the sheet accepts correcting it back. If it was the answer's first, that leaves the sheet as it was.
+
+Which entry then shows the bonus, the name in "first recorded as", and the reason that's given for a refusal are only tested.
 
 **Proved of privacy** (src/privacy.stet): someone who is waiting is refused each export that's listed there, in the same way whatever the league holds. The list has all of today's that read a team, a roster or a match, apart from the organizers' own, which the library guards. The proof doesn't cover timing. The compiler also checks that a roster is read only by one function, which takes a member who has been let in, and by the checks on saved rows.
 
 **Checked on every save:** no official coaches in their own unfinished match, and that check is proved to miss no change. These are checked too, with no proof: no two teams share a name, a roster holds at most 20, no quizzer has two seats, and only an organizer sets someone else's name. That no two quizzers have the same id rests on the library's ids.
 
-**Only tested:** everything that the page shows, including which steps it offers, and that a whole match fits on the projector, and three benches of four on the scorekeeper's phone, which are measured in Chromium; that a data folder from before rebounds opens and plays on; adding up and ranking the standings; that a team, a roster or a match's details are saved as they were sent; that no two teams, or two quizzers on a team, have names that look alike; accounts; that refusing someone who is waiting takes no disk; and that visitors see nothing, and only organizers see email addresses. The tests compare random matches and seasons with scoring by hand, look for leaks in every route, and play scenes with several people at once, lost replies and crashes.
+**Only tested:** everything that the page shows, including which steps it offers, and that a whole match fits on the projector, and three benches of four on the scorekeeper's phone, which are measured in Chromium; that data folders from before rebounds and before corrections open and play on; adding up and ranking the standings; that a team, a roster or a match's details are saved as they were sent; that no two teams, or two quizzers on a team, have names that look alike; accounts; that refusing someone who is waiting takes no disk; and that visitors see nothing, and only organizers see email addresses. The tests compare random matches and seasons with scoring by hand, look for leaks in every route, and play scenes with several people at once, lost replies and crashes.
 
 ## Finding your way
 - **A match:** src/plays.stet, scoring.stet, sheet.stet and moves.stet are plain functions. No score is saved, since each is worked out from the plays.
@@ -68,7 +78,7 @@ Who may answer after a late arrival or a replacement follows from the rule for r
 ## Putting it online
 Stet's pages are experimental, and `stet doc KNOWN.pages` lists their known bugs.
 
-For a hosting service, run `stet release --verify --target x86_64-linux-gnu` and then `stet deploy docker`, which adds a Dockerfile and out/backup. Ship everything in out/, and give it these settings. `stet doc DEPLOY BACKUPS` has the rest. Back up before the first deploy with rebounds, since an earlier release refuses the data that this one writes.
+For a hosting service, run `stet release --verify --target x86_64-linux-gnu` and then `stet deploy docker`, which adds a Dockerfile and out/backup. Ship everything in out/, and give it these settings. `stet doc DEPLOY BACKUPS` has the rest. Back up before the first deploy with corrections, since an earlier release refuses the data that this one writes.
 - HOST=0.0.0.0 serves other machines, and PORT is 8080 by default. HOSTS lists the names that people call it by, separated by commas, such as notes.example.com or a router's nas.lan or nas.fritz.box. The server refuses any other, apart from an address or a local name such as localhost.
 - STET_BEHIND_PROXY=https says that a proxy in front of it handles TLS. With no proxy, as on a local network, set it to `none`. Passwords and cookies then travel unencrypted.
 - DATA is the folder that it saves in, which has to be on a disk that lasts. After the first start, set DATA_THERE=1, so that it won't start empty if that disk is missing. Back it up with `out/backup --from FOLDER --to NEW_FOLDER`, and never with cp.
