@@ -17,26 +17,29 @@ Open http://127.0.0.1:8081 and sign in, and the first screen lists what to set u
     stet accept            # records the saved types, after they change
 
 ## What's proved, and what's only tested
-The proofs take the library's word for who is calling, and that rows are read back as they were saved. Most say nothing of a call that panics, which saves nothing.
+The proofs are about the server, and have three gaps in common:
+- **The screens are only tested,** both what they show and what they send.
+- **Accounts are only tested.** The proofs take it as given who is signed in, and whether they're waiting, a member or an organizer. Signing in, letting someone in and giving a role aren't proved.
+- **The proofs trust the disk** to give back what was saved, and most don't rule out a request that crashes. Such a request saves nothing.
 
-**Proved for every mutation,** including any that's added later, and checked again on each save (src/rules.stet):
+**Proved of every change that the page can ask for,** including any that's added later, and checked again on each save (src/rules.stet):
 - Only an organizer changes a team or arranges a match, and only its coach or an organizer changes a roster. Someone who is waiting changes none of them, and can't change their name.
-- A match has two or three different teams. Only its officials start it or add a seat, and it starts with both officials and a quizzer on each bench. From then on it keeps its teams, its length, its choice of rebounds and its seats, and neither official's post is left empty.
-- Only the scorekeeper changes a match's answers, by adding one at the end, taking back the last, or correcting one. A ruling is never rewritten, and nor is whether its question could pass.
+- A match has two or three different teams. Only its officials start it or add a seat, and it starts with both officials and a quizzer on each bench. From then on it keeps its teams, its length, its choice of rebounds and everyone who was seated, and always has both officials named.
+- Only the scorekeeper changes a match's answers, by adding one at the end, taking back the last, or correcting one. While an answer is on the sheet, the ruling that was recorded is never rewritten, and nor is whether a miss would lead to a rebound.
 - A correction gives one answer to a teammate, keeps whom it was first recorded for, and changes no other entry. It's never of "no answer", or of an answer that was challenged or canceled, and never with a tie-breaker on the sheet.
 - No answer is recorded, taken back or corrected while a challenge is open, and the match isn't deleted or made final.
 - Only a coach in the match challenges, only the latest ruling, and only the quizmaster decides. Each does so in their own name, and nobody decides their own challenge. A challenge is never withdrawn or reworded, and its decision never changes.
 - Only the quizmaster makes a result final, and never while a rebound is open. It's never edited after that, though an organizer can delete the match.
-- Every change to a match raises its revision.
+- Every change to a match raises its revision, the number that tells whether a screen is out of date.
 - A quizzer who is seated keeps their name while the match is under way.
-- A match's teams exist, and each seat is for a quizzer on the roster of the team on that side. So a match's screen and the standings find a team and a name for every saved seat. A new release won't start on rows that break this (src/references.stet).
+- A match's teams exist, and everyone who is seated is on the roster of the team that they sit for. So a match's screen and the standings always find each quizzer's name and team. A new release won't start on data that breaks this (src/references.stet).
 
-**Proved of every write to a match,** including any by a step that's added later (src/main.stet): its answers and challenges change, and it's made final or deleted, only after a screen has sent its present revision and that has been checked. The compiler sees to it that only src/state.stet writes to the table, and that the server doesn't call `Seen.of` to make up a revision. The proof follows the table's `put` and `remove`, so a method that's added to that module has to keep to those. That the page sends the revision that it showed is only tested.
+**Proved of screens that are out of date** (src/main.stet): no answer or challenge changes, and no match is made final or deleted, unless the request names the match's present revision. That covers a step that's added later too, as long as src/state.stet, the only file that can save a match, keeps to the table's `put` and `remove`.
 
 **Proved of today's eight steps,** which are starting, seating a late arrival, recording, taking back, correcting, challenging, deciding and finishing (src/officiating.stet and src/moves.stet). A step that's added later needs its own claims of this kind.
-- A step is accepted exactly when the caller is a member whose job it is and the rules allow it, including those for rebounds, tie-breakers and a full sheet. So an eligible quizzer's answer isn't refused without cause, and the quizmaster can decide any open challenge but their own. If the quizmaster has left, an organizer has to name another.
-- The last six are refused unless they name the match's present revision, and so is deleting a match.
-- Each saves just what was sent, along with whether an answer could pass, and changes nothing else but the revision. Starting needs both officials to be in the league still, and seats the quizzers who are playing, and nobody else. Taking back removes just the latest entry. Correcting also notes whom the answer was first recorded for, unless it goes back to them.
+- A step is accepted exactly when the caller is a member whose job it is and the rules allow it, including those for rebounds, tie-breakers and a full sheet. All but starting and seating also need a screen that's up to date. So an eligible quizzer's answer isn't refused without cause, and the quizmaster can decide any open challenge but their own. If the quizmaster has left, an organizer has to name another.
+- Each saves just what was sent, and changes nothing else in the league. Recording also notes whether a miss would lead to a rebound. Correcting also notes whom the answer was first recorded for, unless it goes back to them. Taking back removes just the latest entry.
+- Starting needs both officials to be in the league still. It seats the quizzers who are playing, and nobody else.
 
 **Proved of the scoring** (src/move_proofs.stet, scoring_proofs.stet, scoring.stet and sheet.stet):
 - A quizzer's right and wrong answers are counted from what's on the sheet, as the quizmaster decided them.
@@ -44,30 +47,38 @@ The proofs take the library's word for who is calling, and that rows are read ba
 - A quizzer with four right answers or three wrong ones has any further answer refused, so nobody ever has more. That's also checked whenever a sheet is changed or loaded.
 - After the quizmaster overturns an answer, each score and retirement is what it would be had the ruling gone the other way. After a question is thrown out, each score, bonus, miss and retirement is what it was before that question's first try.
 - A late arrival, an open challenge and a ruling that stands change no score or retirement. Taking back an answer that's just been recorded leaves the sheet as it was.
-- The functions that give a play's points and a team's win, tie or loss agree with those scores. A play's points leave out its bonus. Putting them on the screen and into the standings is only tested.
+- An answer's points and its bonus are kept apart, and add up to what its team gained. A match is a win, a tie or a loss according to those scores.
 
 **Proved of rebounds** (src/rebound_proofs.stet):
 - No team tries a question twice, and every try at it but the last is a miss, so at most one scores. That's also checked whenever a sheet is changed or loaded.
-- A question stays open exactly when the match has rebounds, the answer is a miss and isn't the 200th entry, and someone on another team could have answered instead. The rebound is then for just those quizzers, and "no answer" can end it too. Otherwise the number goes up.
-- An overturned answer passes, or ends its question, as the other ruling would have. A late arrival changes neither the number nor whether a rebound is open. The replacement for a question that's thrown out has its number, and no team has tried it.
+- When an answer is recorded, its question stays open exactly if the match has rebounds, the answer is a miss and isn't the 200th entry, and someone on another team could have answered instead. The rebound is then for just those quizzers, and "no answer" can end it too. Otherwise the number goes up.
+- An overturned answer passes, or ends its question, as the other ruling would have when it was recorded. So if nobody could have taken a rebound then, there's none, even if a quizzer has since been seated or brought back by a correction.
+- A late arrival changes neither the question's number nor whether a rebound is open. The replacement for a question that's thrown out has its number, and no team has tried it.
 - Without rebounds, no question passes, no try cancels another, and every right answer is worth 20.
 
-Who may answer after a late arrival, a correction or a replacement follows from the rule for recording, and is tested against scoring by hand. So is which tries the play by play shows as canceled.
+Who may answer after a late arrival, a correction or a replacement has no proof of its own, beyond the one for when an answer is accepted. It's tested against scoring by hand.
 
 **Proved of corrections** (src/correction_proofs.stet and moves.stet):
-- One is refused if the teammate had retired by then, or would retire before a later answer of theirs.
+- A correction is refused if the teammate had retired by then, or would retire before a later answer of theirs. That includes a later answer that was thrown out, which [REVIEWS.md](REVIEWS.md) lists as a bug.
 - The teammate gains one mark, the quizzer who had it loses one, and nobody else's marks change.
 - Every entry keeps its ruling, its challenge, its number and whether it's a rebound.
 - No other team's score changes, and the team's own changes only by its bench bonuses.
-- Straight after a correction, the sheet accepts correcting it back. If it was the answer's first, that leaves the sheet as it was.
+- Straight after a correction, it can be corrected back. If it was that answer's first correction, the sheet is then just as it was.
 
 Which entry then shows the bonus, the name in "first recorded as", and the reason that's given for a refusal are only tested.
 
-**Proved of privacy** (src/privacy.stet): someone who is waiting is refused each export that's listed there, in the same way whatever the league holds. The list has all of today's that read a team, a roster or a match, apart from the organizers' own, which the library guards. The proof doesn't cover timing. The compiler also checks that a roster is read only by one function, which takes a member who has been let in, and by the checks on saved rows.
+**Proved of privacy** (src/privacy.stet): someone who is waiting is refused each request about a team, a roster or a match, and the refusal is the same whatever the league holds, though its speed may not be. That covers today's requests, which are listed in that file by hand, apart from the organizers' own, which Stet's library guards. The compiler also checks that a quizzer's name can be fetched only for a member who has been let in.
 
 **Checked on every save:** no official coaches in their own unfinished match, and that check is proved to miss no change. These are checked too, with no proof: no two teams share a name, a roster holds at most 20, no quizzer has two seats, and only an organizer sets someone else's name. That no two quizzers have the same id rests on the library's ids.
 
-**Only tested:** everything that the page shows, including which steps it offers, and that a whole match fits on the projector, and three benches of four on the scorekeeper's phone, which are measured in Chromium; that data folders from before rebounds and before corrections open and play on; adding up and ranking the standings; that a team, a roster or a match's details are saved as they were sent; that no two teams, or two quizzers on a team, have names that look alike; accounts; that refusing someone who is waiting takes no disk; and that visitors see nothing, and only organizers see email addresses. The tests compare random matches and seasons with scoring by hand, look for leaks in every route, and play scenes with several people at once, lost replies and crashes.
+**Only tested,** besides the screens and accounts:
+- Visitors see nothing, and only organizers see email addresses. Refusing someone who is waiting takes no disk.
+- The standings are added up and ranked correctly.
+- A team, a roster or a match's details are saved as they were sent.
+- No two teams, or two quizzers on a team, have names that look alike.
+- Data from before rebounds and before corrections opens and plays on.
+
+Chromium measures that a whole match fits on the projector, and three benches of four on the scorekeeper's phone. The tests also compare random matches and seasons with scoring by hand, look for leaks in every route, and play scenes with several people at once, lost replies and crashes.
 
 ## Finding your way
 - **A match:** src/plays.stet, scoring.stet, sheet.stet and moves.stet are plain functions. No score is saved, since each is worked out from the plays.
