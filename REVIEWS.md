@@ -30,3 +30,31 @@ Each of these was seen, and may be what you want.
 - **The keys can score for the wrong child on a bench of ten or more.** Typing "a 1 2 r" for the twelfth seat records a right answer for the first. The list of keys stops at nine.
 - **Organizers can do a lot to a rival.** One who coaches can delete a result that their team lost, as NOTES.md says. They can also disable another team's coach, which NOTES.md's table doesn't list.
 - **Two quizzers can still look the same,** such as "Pam" with a Latin and a Cyrillic "a", as README.md says. The scorekeeper can't tell them apart.
+
+## 2027-01-09, a second look at the same code (4720542)
+The names and scripts are as above, and the Rams are Hope, Ian, Jude and Kim. The two bugs above haven't been mended. I found no wrong score, lost data or leak, and two smaller bugs on the scorekeeper's phone.
+
+### What was tried
+All of this was on the built server, with its page in Chromium, and none of it went wrong except as listed below.
+- **Several seasons:** 2,000 final matches among 60 teams. The standings agreed with the matches' own figures, and took 57 ms. With 30 screens open, an answer reached the projector in about half a second. Also the standings' dates, search and pages, and older results that share a day and time.
+- **Accounts:** an invited coach who joins instead, an organizer who reinvites or withdraws an invited admin, two admins who demote each other at once, a restart with a disabled admin's ADMIN_EMAIL, a quizmaster who is disabled mid-match, and a session that ends at the desk.
+- **Failures:** invitations while the mail relay is down, through a restart and beside a bad address. A 50-second outage with an answer and a challenge waiting, a data file cut short, and a second server on the same folder.
+- **Screens:** touch, a slow network, far time zones, markup in names, printing, six more sizes of projector, and a score sheet left open through each kind of change. Also a tap on "Challenge" just as the ruling changes, two organizers editing one match, and a roster that changes during a drag.
+- **Not tried:** backups, since `stet deploy docker` needs a tool that this toolchain lacks.
+
+### Bugs, worst first
+1. **If one person is both officials, the benches on their phone jump by a seat as a rebound opens, so a tap picks the wrong child.**
+   - **Input:** Sam is both quizmaster and scorekeeper, on a touch screen of 390 by 800. After Abby+, he records Ben as wrong. Just over half a second later he taps where Eli's name was, and then "Right".
+   - **Right answer:** the rebound is Eli's, as it is with the same taps when someone else is quizmaster. NOTES.md lets one person be both, and src/phone.tests asks that the benches keep still, since "a bench that moved as a rebound opened would put another quizzer under the scorekeeper's thumb".
+   - **What it did:** the benches moved up by 49 pixels, where a seat is 56 high, and the rebound was recorded for Faith. The desk does say "Faith answered" first, and it can be corrected. The benches move back when the rebound ends, and all this happens with three teams too.
+2. **On a touch screen, the desk's buttons cover the bottom of three benches of four.**
+   - **Input:** the Eagles, the Rams, and the Lions with a fourth quizzer, Hal, on a touch screen of 390 by 800. After Abby+ Ben+ Caleb+, a coach challenges with no reason given, and the ruling stands.
+   - **Right answer:** NOTES.md says that on this phone the scorekeeper sees "three benches of four with short names, the question and the buttons all at once", even after a decided challenge. That holds in a window of the same size with a mouse.
+   - **What it did:** the desk covered the last 40 pixels of the benches, which is most of their bonus rows. If the scorekeeper is also the quizmaster, it covered 88. Hal's and Kim's marks were then hidden, and a tap on the middle of Kim's seat picked nobody. Scrolling brings them into view.
+
+### For the owner to decide
+Each of these was seen, and may be what you want.
+- **A roster can fill up for good.** Once 20 quizzers have been seated for a team, over however many seasons, it can't add another, even if all 20 have left and sit out. "A roster holds 20" counts them, and none can be removed. What's left is to start a new team, delete old results, or rename a former quizzer, which gives their record to the newcomer.
+- **One stray tap seats a quizzer for good, and can cost a team its "Whole bench".** Mo, Ned and Pam each get one right, while Ray sits out. After the last question, an official taps Ray in "Seat a late arrival". Nothing asks first, and "Take back" doesn't undo it. The standings give the team no whole bench, and Ray a match that he never played.
+- **The keys keep the last pick when the next one names no seat.** "a 1" picks Abby, "b 4" does nothing on a bench of three, and "r" then scores for Abby, who is on the other team.
+- **A small phone on its side leaves room for about one row of quizzers.** At 667 by 331, the two bars and the desk take the rest, so most answers need a scroll.
