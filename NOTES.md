@@ -1,8 +1,7 @@
 # Notes
 
 ## Open questions
-- May an earlier answer be corrected while a challenge is open? For now it waits for the decision, like every other change to the answers (rule 6), so that what's at stake doesn't shift under the quizmaster.
-- What should happen when the child who really answered had already retired, or would have before a later answer of theirs? For now the correction is refused, since a retired quizzer can't score (rule 2). If the later answer is a slip too, it can be corrected first.
+There are none.
 
 ## Rules that must always hold
 
@@ -14,7 +13,7 @@
 | A team's coach | Also keep that team's roster, and challenge the latest ruling in its matches |
 | A match's scorekeeper | Also start it, seat a late arrival, record its answers, take back a slip, and correct who gave an answer |
 | A match's quizmaster | Also start it, seat a late arrival, decide its challenges, and make its result final |
-| An organizer | Let people in, see their email addresses, keep the teams and rosters, schedule matches and name their officials |
+| An organizer | Let people in, see their email addresses, disable a member's account, keep the teams and rosters, schedule matches and name their officials |
 | An admin | Do what an organizer may, and give out roles |
 
 An organizer or an admin has no say in a match unless they're named as one of its officials. Quizzers don't have accounts.
@@ -86,6 +85,7 @@ An organizer who coaches is trusted like any other, but never decides their own 
 - The play by play shows the new name, and "first recorded as" the original, however often it's corrected. Going back to the original removes that note.
 - "No answer" can't be corrected, and nor can an answer that was challenged or canceled. Earlier ones can. A corrected answer can still be challenged while it's the latest.
 - Nothing can be corrected once the result is final, or while a tie-breaker is on the sheet, even one that nobody answered or that was thrown out. Until then, a correction after the last question can make a tie or break one.
+- A correction is refused if the teammate had already retired, or would have before a later answer of theirs. If that later answer is a slip too, it can be corrected first.
 - A correction isn't an entry, so "Take back" still removes the latest entry, and a full sheet can be corrected.
 - A correction that's refused changes nothing, and the scorekeeper is told why.
 - A correction neither reopens a question nor ends one. If it retires the last quizzer who could take an open rebound, the screens say that nobody is left for it, and the scorekeeper ends it with "No answer".
