@@ -38,6 +38,12 @@ fn story(tab: BrowserTab) -> Text {
   tab.texts(css(".plays .question, .plays .play > *, .plays .remark")).join(" | ")
 }
 
+fn restart(tab: BrowserTab) {
+  scenarios.kill()
+  scenarios.start([])
+  tab.reload()
+}
+
 fn offers(tab: BrowserTab) -> Int { tab.count(css(".plays button")) }
 
 test "a correction moves the marks and the bonus, on every screen" {
@@ -75,9 +81,7 @@ test "the first name outlasts another correction and a restart, until it's corre
     original = story(desk)
     correct(desk, "Ben", 2, to: "Caleb")
     correct(desk, "Caleb", 2, to: "Dina")
-    scenarios.kill()
-    scenarios.start([])
-    desk.reload()
+    restart(desk)
     expect stage(desk) == "Question 5 of 20 | 70-20"
     expect story(desk).contains("2 | Dina (Eagles) | Right +20 | first recorded as Ben | 1")
 
@@ -196,6 +200,68 @@ test "the scorekeeper is told why an answer can't go to a quizzer who would have
     (question, reason) = each((1, "before a later answer of theirs"), (6, "had already retired"))
     correct(desk, "Ben", question, to: "Abby")
     expect desk.has_text(css("body"), reason) and story(desk) == original
+  })
+}
+
+// Question 2 was really Abby's, so question 6 is her fifth right answer.
+const abby_has_five = "Abby+ Caleb+ Ben+ Abby+ Abby+ Abby+"
+
+test "a right answer that was thrown out doesn't block a correction, and stays on the sheet" {
+  play(() => {
+    game = game_after(rebounding_league(), abby_has_five)
+    desk = game.desk
+    game.challenge_and(:thrown_out)
+    expect stage(desk) == "Question 6 of 20 | 110-0"
+    correct(desk, "Caleb", 2, to: "Abby")
+    for is_restarted in [false, true] {
+      if is_restarted { restart(desk) }
+      expect stage(desk) == "Question 6 of 20 | 100-0" and desk.count(css(".earned")) == 0
+      expect shown_seats(desk, 0)[0] == "Abby Honors 4/0"
+      expect story(desk).starts_with(
+        "6 | Abby (Eagles) | right | Thrown out | cal challenged. | quinn threw the question out. | "
+          + "5 | Abby (Eagles) | Right +20 | Retires with honors | 4"
+      )
+    }
+
+    expect desk.is_disabled("Abby") and (game.record("Abby+") fails e and e.code == "retired")
+    rule(desk, "Ben", "Right")
+    expect stage(desk) == "Question 7 of 20 | 120-0"
+    correct(desk, "Abby", 2, to: "Caleb")
+    expect stage(desk) == "Question 7 of 20 | 130-0"
+    expect shown_seats(desk, 0)[0] == "Abby Eligible 3/0"
+  })
+}
+
+test "nor does a miss that was canceled when its rebound was thrown out" {
+  play(() => {
+    game = game_after(rebounding_league(), "Faith- none Eli- none Eli- none Eli- Abby+")
+    game.challenge_and(:thrown_out)
+    correct(game.desk, "Faith", 1, to: "Eli")
+    expect shown_seats(game.desk, 1)[..2] == ["Eli Out 0/3", "Faith Eligible 0/0"]
+    expect stage(game.desk) == "Question 4 of 20 | 0-0"
+  })
+}
+
+test "an answer to the replacement blocks the correction, until it's taken back" {
+  play(() => {
+    game = game_after(rebounding_league(), abby_has_five)
+    game.challenge_and(:thrown_out)
+    rule(game.desk, "Abby", "Right")
+    expect stage(game.desk) == "Question 7 of 20 | 130-0"
+    expect_refused(game, 1, "Abby", "retires_too_soon")
+    game.take_back()
+    correct(game.desk, "Caleb", 2, to: "Abby")
+    expect stage(game.desk) == "Question 6 of 20 | 100-0"
+  })
+}
+
+test "an answer that was overturned still counts, and so blocks the correction" {
+  play(() => {
+    game = game_after(rebounding_league(), abby_has_five)
+    game.challenge_and(:overturned)
+    game.desk.click("No answer")
+    expect_refused(game, 1, "Abby", "retires_too_soon")
+    expect stage(game.desk) == "Question 7 of 20 | 110-0"
   })
 }
 

@@ -41,7 +41,7 @@ pub fn Game.seen(self) -> Seen<Int> {
 }
 
 // Records an answer without the desk, which wouldn't offer one that's refused.
-fn Game.record(self, word: Str) {
+pub fn Game.record(self, word: Str) {
   @league.sam.send(Server.officiating.record(@id, @seen(), answer_of(word)))
 }
 
