@@ -45,7 +45,7 @@ pub spec fn can_take_back(played: Sheet) -> Bool {
 }
 
 // An answer that wasn't challenged or canceled can go to a teammate, if no challenge is open, no
-// play is a tie-breaker, and the teammate would never have answered after retiring.
+// play is a tie-breaker, and the teammate would have no answer that counts after retiring.
 pub spec fn can_correct(played: Sheet, position: Size, seat: Size) -> Bool {
   plays = played.plays
   if played.phase != :playing or played.has_open_challenge() { return false }
@@ -59,7 +59,9 @@ pub spec fn can_correct(played: Sheet, position: Size, seat: Size) -> Bool {
     and played.seats[seat].side == played.seats[given.seat].side
     and is_eligible_with(plays[..position], seat, none)
     and every i in position + 1..plays.size {
-      if plays[i].answer?.seat == seat { is_eligible_with(plays[..i], seat, given.ruling) }
+      if plays[i].answer?.seat == seat and not is_thrown_out(plays, i) {
+        is_eligible_with(plays[..i], seat, given.ruling)
+      }
     }
 }
 

@@ -131,7 +131,8 @@ fn Paper.correct(edit self, position: Int, seat: Place) -> Bool {
   var fair_copy = Paper { ..self, totals: Totals {}, entries: [] }
   for at, written in @entries {
     entry = if at == position { Entry { ..slip, answer: (seat, is_right) } } else { copy written }
-    if entry.answer is some((quizzer, _)) and fair_copy.totals.is_retired(quizzer) { return false }
+    is_too_late = entry.answer is some((quizzer, _)) and fair_copy.totals.is_retired(quizzer)
+    if is_too_late and not entry.is_canceled { return false }
     fair_copy.write(entry)
     if entry.decision is some(decision) { fair_copy.decide(decision) }
   }

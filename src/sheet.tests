@@ -260,6 +260,49 @@ test "a correction may retire a quizzer only if they never answered again" {
   expect scoring.status(sheet.plays, 0) is :honors
 }
 
+// With two quizzers a side, it takes few tries for one to be close to retiring.
+type Place = Int where 0 <= it < 4
+type Tries = [(Place, plays.Ruling, Decision?); 24]
+
+test "a question that was thrown out has no say in a correction, and isn't changed by one" (
+  tries: Tries,
+  has_rebounds: Bool,
+) {
+  var played = Sheet { team_ids: ["eagles", "lions"], questions: 50, has_rebounds }
+  played.start(seven_seats()[2..6])
+
+  // This is the same match, had those questions never been asked. `kept` has where its plays are.
+  var unasked = copy played, kept = List<Size>()
+  for (seat, ruling, decision) in tries {
+    played.record(Answer { seat, ruling }) catch _ { continue }
+    if decision is some(chosen) { challenge_and(edit played, chosen) }
+    if decision == :thrown_out {
+      kept.truncate(first_try(unasked.plays))
+    } else {
+      kept.push(played.plays.size - 1)
+    }
+
+    unasked.plays = kept.map(at => copy played.plays[at])
+  }
+
+  for position, at in kept {
+    for seat in 0..4 {
+      expect refusal_to_correct(played, at, seat) == refusal_to_correct(unasked, position, seat)
+      var now = copy played, as_if = copy unasked
+      as_if.correct(position, seat) catch _ { continue }
+      now.correct(at, seat)
+      expect marks(now) == marks(as_if) and now.scores() == as_if.scores()
+      expect every i in 0..now.plays.size { kept.has(i) or now.plays[i] == played.plays[i] }
+    }
+  }
+}
+
+fn marks(sheet: Sheet) -> List<(Size, Size)> {
+  List.filled_by(sheet.seats.size, seat => {
+    (scoring.count(sheet.plays, seat, :right), scoring.count(sheet.plays, seat, :wrong))
+  })
+}
+
 test "a correction waits for an open challenge, and then reaches past it" {
   var sheet = sheet_after([right(0), right(1)])
   sheet.challenge("cal", "")
