@@ -24,7 +24,7 @@ An organizer who coaches is trusted like any other, but never decides their own 
 
 ### In a match
 1. Four right answers retire a quizzer with honors, and three wrong ones end their match.
-2. A retired quizzer can't score. The scorekeeper goes by names, so nobody who is seated is renamed until the match is final.
+2. No quizzer has an answer that counts after they retire, and a canceled try is never taken for one. The scorekeeper goes by names, so nobody who is seated is renamed until the match is final.
 3. A team earns a bonus when its third different member gets one right, and again for each later one.
 4. Only the scorekeeper records an answer or takes one back, and only at the end of the sheet. No answer is rewritten, except that the scorekeeper, and nobody else, may correct which of a team's quizzers gave it.
 5. Only the coach of a team in the match can challenge, and only the latest ruling. A challenge stays as it was made.
@@ -85,7 +85,7 @@ An organizer who coaches is trusted like any other, but never decides their own 
 - The play by play shows the new name, and "first recorded as" the original, however often it's corrected. Going back to the original removes that note.
 - "No answer" can't be corrected, and nor can an answer that was challenged or canceled. Earlier ones can. A corrected answer can still be challenged while it's the latest.
 - Nothing can be corrected once the result is final, or while a tie-breaker is on the sheet, even one that nobody answered or that was thrown out. Until then, a correction after the last question can make a tie or break one.
-- A correction is refused if the teammate had already retired, or would have before a later answer of theirs. If that later answer is a slip too, it can be corrected first.
+- A correction is refused if the teammate had already retired, or would have before a later answer of theirs that counts. If that later answer is a slip too, it can be corrected first. A canceled try, right or wrong, doesn't block a correction, and stays on the sheet as it was.
 - A correction isn't an entry, so "Take back" still removes the latest entry, and a full sheet can be corrected.
 - A correction that's refused changes nothing, and the scorekeeper is told why.
 - A correction neither reopens a question nor ends one. If it retires the last quizzer who could take an open rebound, the screens say that nobody is left for it, and the scorekeeper ends it with "No answer".

@@ -44,7 +44,7 @@ The proofs are about the server, and have three gaps in common:
 **Proved of the scoring** (src/move_proofs.stet, scoring_proofs.stet, scoring.stet and sheet.stet):
 - A quizzer's right and wrong answers are counted from what's on the sheet, as the quizmaster decided them.
 - A team starts at 0. A right answer adds 20 points, or 10 on a rebound, and 10 more if it's the first from a third or later member. A wrong answer or no answer changes no score, and nor does another team's.
-- A quizzer with four right answers or three wrong ones has any further answer refused, so nobody ever has more. That's also checked whenever a sheet is changed or loaded.
+- A quizzer with four right answers or three wrong ones has any further answer refused, so nobody ever has more, or any answer that counts after retiring. That's also checked whenever a sheet is changed or loaded.
 - After the quizmaster overturns an answer, each score and retirement is what it would be had the ruling gone the other way. After a question is thrown out, each score, bonus, miss and retirement is what it was before that question's first try.
 - A late arrival, an open challenge and a ruling that stands change no score or retirement. Taking back an answer that's just been recorded leaves the sheet as it was.
 - An answer's points and its bonus are kept apart, and add up to what its team gained. A match is a win, a tie or a loss according to those scores.
@@ -59,7 +59,7 @@ The proofs are about the server, and have three gaps in common:
 Who may answer after a late arrival, a correction or a replacement has no proof of its own, beyond the one for when an answer is accepted. It's tested against scoring by hand.
 
 **Proved of corrections** (src/correction_proofs.stet and moves.stet):
-- A correction is refused if the teammate had retired by then, or would retire before a later answer of theirs. That includes a later answer that was thrown out, which [REVIEWS.md](REVIEWS.md) lists as a bug.
+- A correction is refused if the teammate had retired by then, or would retire before a later answer of theirs that counts. A canceled try of theirs, right or wrong, never blocks it.
 - The teammate gains one mark, the quizzer who had it loses one, and nobody else's marks change.
 - Every entry keeps its ruling, its challenge, its number and whether it's a rebound.
 - No other team's score changes, and the team's own changes only by its bench bonuses.

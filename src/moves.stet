@@ -82,7 +82,10 @@ pub fn Sheet.record(edit self, answer: Answer?) {
   claim never panics
   spec was = old self
   spec is_ready = was.phase is :playing and not was.has_open_challenge()
-  claim if succeeds { is_ready and may_answer(was.seats, was.plays, answer) }
+  claim if succeeds {
+    is_ready and may_try(was.seats, was.plays, answer) and not is_from_retired(was.plays, answer)
+  }
+
   claim succeeds == move_specs.can_record(was, answer)
   claim if fails { self == was } else { @plays == was.plays + [move_specs.entry(was, answer)] }
   claim self == Sheet { ..was, plays: @plays }
@@ -126,14 +129,14 @@ fn Sheet.why_not_correct(self, position: Size, seat: Size) -> Refusal? {
   play = @plays.get(position) else return :no_such_entry
   given = play.answer else return :nobody_answered
   if play.challenge is not none { return :was_challenged }
-  if plays.is_canceled(@plays, position) { return :was_canceled }
+  if is_canceled(@plays, position) { return :was_canceled }
   if seat >= @seats.size { return :not_seated }
   if @seats[seat].side != @seats[given.seat].side { return :other_team }
   if seat == given.seat { :same_quizzer } else { none }
 }
 
-// Gives the answer at `position` to the quizzer in `seat`, unless they'd then have answered after
-// retiring.
+// Gives the answer at `position` to the quizzer in `seat`, unless they'd then have an answer that
+// counts after retiring.
 pub fn Sheet.correct(edit self, position: Size, seat: Size) {
   claim never panics
   spec was = old self
@@ -156,8 +159,10 @@ pub fn Sheet.correct(edit self, position: Size, seat: Size) {
     correction_proofs.one_mark_moves(@plays, corrected, position, seat, end, other, ruling)
   }
 
+  prove every at in 0..corrected.size { is_canceled(corrected, at) == is_canceled(@plays, at) }
   for at in position..corrected.size {
-    if corrected[at].answer?.seat == seat and scoring.status(corrected[..at], seat) != :eligible {
+    if corrected[at].answer?.seat != seat or is_canceled(@plays, at) { continue }
+    if scoring.status(corrected[..at], seat) != :eligible {
       check(if at == position { :retired_by_then } else { :retires_too_soon })
     }
   }

@@ -6,7 +6,7 @@ import calls
 import ../share/rulebook { max_plays, max_questions }
 import ./correction_proofs
 import ./move_specs
-import ./plays { Answer, Challenge, Play, Verdict, first_try, leads_to_rebound }
+import ./plays { Answer, Challenge, Play, Verdict, first_try, is_canceled, leads_to_rebound }
 import ./refusals { Refusal }
 import ./scoring { Seat, Tally }
 
@@ -15,8 +15,8 @@ pub type Phase = scheduled | playing | final
 pub type Questions = Int where 1 <= it <= max_questions, "Choose from 1 to 50 questions."
 
 // No sheet can be made, or read from the disk, in which a quizzer has two seats, a retired one has
-// answered, a team has tried a question twice, a question has passed in a match without rebounds,
-// or play has gone on past an open challenge.
+// an answer that counts, a team has tried a question twice, a question has passed in a match
+// without rebounds, or play has gone on past an open challenge.
 pub data Sheet {
   team_ids: List<Text>,
   questions: Questions,
@@ -29,17 +29,22 @@ pub data Sheet {
     and every i in 0..seats.size {
       every j in 0..i { seats[i].quizzer_id != seats[j].quizzer_id }
     }
-    and every i in 0..plays.size { may_answer(seats, plays[..i], plays[i].answer) }
+    and every i in 0..plays.size { may_try(seats, plays[..i], plays[i].answer) }
+    and every i in 0..plays.size {
+      not is_from_retired(plays[..i], plays[i].answer) or is_canceled(plays, i)
+    }
     and every i in 0..plays.size { has_rebounds or not plays[i].can_pass }
     and every i in 0..plays.size - 1 { not plays[i].is_under_challenge() }
 
-// Whether an answer comes from a quizzer who is seated, wasn't retired by the `earlier` plays, and
-// whose team hadn't tried the question.
-fn may_answer(seats: [Seat], earlier: [Play], given: Answer?) -> Bool {
+// Whether an answer comes from a quizzer who is seated, and whose team hadn't tried the question.
+fn may_try(seats: [Seat], earlier: [Play], given: Answer?) -> Bool {
   answer = given else return true
-  answer.seat < seats.size
-    and scoring.status(earlier, answer.seat) is :eligible
-    and not has_tried(seats, earlier, seats[answer.seat].side)
+  answer.seat < seats.size and not has_tried(seats, earlier, seats[answer.seat].side)
+}
+
+// Whether an answer comes from a quizzer whom the `earlier` plays had retired.
+fn is_from_retired(earlier: [Play], given: Answer?) -> Bool {
+  given is some(answer) and scoring.status(earlier, answer.seat) != :eligible
 }
 
 // Whether a team has already tried the question that follows these plays.
@@ -117,11 +122,14 @@ spec fn is_within_limits(plays: [Play], seat: Int) -> Bool {
 
 proof fn stays_within_limits(sheet: Sheet, seat: Int, end: Int) {
   require 0 <= end <= sheet.plays.size
+
+  // Partway through a question that was later thrown out, its misses haven't been canceled yet.
+  require not (leads_to_rebound(sheet.plays[..end]) and is_canceled(sheet.plays, end - 1))
   decreases end
   claim is_within_limits(sheet.plays[..end], seat)
 
   if end > 0 {
-    stays_within_limits(sheet, seat, end - 1)
+    if not is_canceled(sheet.plays, end - 1) { stays_within_limits(sheet, seat, end - 1) }
     stays_within_limits(sheet, seat, first_try(sheet.plays[..end - 1]))
   }
 }

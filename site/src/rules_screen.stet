@@ -36,7 +36,7 @@ view RulesScreen() at "/rules" in Shell {
     </Rule>
     <Rule title="Corrections">
       view icon() { <Icon name={icons.pencil}/> }
-      "If an answer was recorded for the wrong quizzer, the scorekeeper can correct it to a teammate, unless that teammate would then have answered after retiring. The ruling stays, and the marks and bonuses follow the new name. An answer that was challenged or canceled can't be corrected, and none can during a challenge, with a tie-breaker on the sheet, or once the result is final."
+      "If an answer was recorded for the wrong quizzer, the scorekeeper can correct it to a teammate, unless that teammate would then have an answer that counts after retiring. The ruling stays, and the marks and bonuses follow the new name. An answer that was challenged or canceled can't be corrected, and none can during a challenge, with a tie-breaker on the sheet, or once the result is final."
     </Rule>
     <Rule title="The result">
       view icon() { <Icon name={icons.trophy}/> }
