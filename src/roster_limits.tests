@@ -1,0 +1,90 @@
+// Scenes at the limits on a roster, on those of it who are playing, and on a bench.
+import calls { Seen }
+import test_tabs { css }
+import server/scenarios
+import ./league { League, new_league }
+import ./main { play }
+import ./officiating { started }
+import ./rosters { quizzer_id }
+import ./standings
+import ./board
+
+with scenarios, test_tabs
+
+const too_many_playing = "A team can have 20 quizzers playing. One of them has to sit out first."
+const roster_is_full = "A roster holds 200 quizzers, counting those who sit out."
+const bench_is_full = "A team seats at most 20 quizzers in a match."
+
+fn set_playing(league: League, name: Str, is_playing: Bool) {
+  id = quizzer_id(league.cora, league.eagles, name)
+  league.cora.send(Server.rosters.set_playing(id, league.eagles, is_playing))
+}
+
+// After their first four, the Eagles have "Kid 5" and so on.
+pub fn league_with_eagles(playing: Int, in_all: Int) -> League {
+  league = new_league()
+  for number in 5..=in_all {
+    league.cora.send(Server.rosters.add(league.eagles, "Kid {number}"))
+    if number > playing { set_playing(league, "Kid {number}", false) }
+  }
+
+  league
+}
+
+fn seated_eagles(league: League, id: Str) -> List<Text> {
+  league.cal.send(Server.board.of_match(id)).benches[0].seats.map(seat => copy seat.name)
+}
+
+test "once twenty have been seated, a newcomer takes the place of one who sits out" {
+  play(() => {
+    league = league_with_eagles(playing: 20, in_all: 20)
+    League { cora, cal, quinn, sam, eagles, .. } = league
+    id = started(league, "Abby+")
+    quinn.send(Server.officiating.finish(id, Seen.of(2)))
+    (old_result, ranking) = (Server.board.of_match(id), Server.standings.between(none, none))
+    (shown, ranked) = (cal.send(old_result), cal.send(ranking))
+
+    tab = cora.open_tab("/teams/{eagles}")
+    tab.type("New quizzer", "Zoe")
+    tab.click("Add quizzer")
+    expect tab.is_visible(too_many_playing) and tab.count(css(".roster .name")) == 20
+    tab.click("Abby is playing")
+    tab.click("Add quizzer")
+    expect tab.is_checked("Zoe is playing") and not tab.is_visible(too_many_playing)
+    tab.click("Abby is playing")
+    expect tab.is_visible(too_many_playing) and not tab.is_checked("Abby is playing")
+    abby = quizzer_id(cora, eagles, "Abby")
+    expect cora.send(Server.rosters.remove(abby, eagles, Seen.of("Abby"))) fails e
+      and e.message == "Abby has been in a match, so can sit out but can't be removed."
+
+    for is_restarted in [false, true] {
+      if is_restarted {
+        scenarios.kill()
+        scenarios.start([])
+      }
+
+      now = cal.send(old_result)
+      expect now.summary == shown.summary and now.plays == shown.plays
+      expect now.benches[0].seats == shown.benches[0].seats and cal.send(ranking) == ranked
+    }
+
+    next = started(league)
+    seated = seated_eagles(league, next)
+    expect seated.size == 20 and seated.has("Zoe") and not seated.has("Abby")
+    desk = sam.open_tab("/matches/{next}")
+    desk.click("Seat a late arrival")
+    desk.click("Abby (Eagles)")
+    expect desk.is_visible(bench_is_full) and seated_eagles(league, next) == seated
+  })
+}
+
+test "a roster holds 200 in all, and a match seats just those who are playing" {
+  set_time_limit(2m)
+  play(() => {
+    league = league_with_eagles(playing: 4, in_all: 199)
+    league.cora.send(Server.rosters.add(league.eagles, "Zoe"))
+    expect league.cora.send(Server.rosters.add(league.eagles, "Zed")) fails e
+      and e.message == roster_is_full
+    expect seated_eagles(league, started(league)) == ["Abby", "Ben", "Caleb", "Dina", "Zoe"]
+  })
+}
