@@ -5,6 +5,7 @@ import server/private_rows { Private }
 import ../share/rulebook { max_roster }
 import ./access
 import ./names
+import ./roster_specs { count_playing, keeps }
 import ./state { Quizzer, Roster, State }
 
 pub type QuizzerName = state.QuizzerName
@@ -25,6 +26,12 @@ export query of_team(user: User, db: State, team_id: Text) -> ShownRoster {
 }
 
 export mutation add(edit db: State, edit tx: Tx, team_id: Text, name: QuizzerName) {
+  claim succeeds == keeps(old db, tx, team_id, listed => {
+    listed.size < 200
+      and count_playing(listed) < 20
+      and every other in listed { not names.look_alike(other.name, name) }
+  })
+
   var quizzers = access.roster_to_change(db, access.author(tx), team_id)
   id = tx.new_id()
   check_name_is_free(quizzers, id, name)
@@ -59,6 +66,11 @@ export mutation set_playing(
   team_id: Text,
   is_playing: Bool,
 ) {
+  claim succeeds == keeps(old db, tx, team_id, listed => {
+    listed.find_where(quizzer => quizzer.id == id) is some(at)
+      and (not is_playing or listed[at].is_playing or count_playing(listed) < 20)
+  })
+
   var quizzers = access.roster_to_change(db, access.author(tx), team_id)
   position = position_of(quizzers, id)
   quizzers[position].is_playing = is_playing
