@@ -40,6 +40,7 @@ An organizer who coaches is trusted like any other, but never decides their own 
 15. A question that's thrown out leaves no points, bonus, miss or retirement behind.
 16. A match without rebounds has one entry for each question: a miss ends it, and every right answer is worth 20. Every match that was saved before there were rebounds is one of those.
 17. A correction never changes a ruling, or another team's score.
+18. No team seats more than 20 in a match, late arrivals included.
 
 ## Other rules
 - A right answer is 20 points, or 10 on a rebound, and a bench bonus is 10. A wrong answer costs nothing, and honors add nothing. The numbers are in share/rulebook.stet. Scores are worked out from the answers, so changing a number would rescore old matches too.

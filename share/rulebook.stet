@@ -18,3 +18,6 @@ pub const max_questions = 50
 pub const max_plays = 200
 
 pub const max_roster = 20
+
+// The most that a team seats in a match.
+pub const max_bench = 20

@@ -40,6 +40,13 @@ pub fn has_new_seating(was: Sheet, now: Sheet) -> Bool {
   (was.phase is :scheduled and now.phase != :scheduled) or now.seats.size != was.seats.size
 }
 
+// Whether each team that has gained a seat has at most 20.
+pub fn overfills_no_bench(was: Sheet, now: Sheet) -> Bool {
+  every i in was.seats.size..now.seats.size {
+    now.seats.count(seat => seat.side == now.seats[i].side) <= 20
+  }
+}
+
 // Whether the same answers are on both sheets, whatever has been challenged or decided.
 pub fn has_same_answers(was: Sheet, now: Sheet) -> Bool {
   was.plays.size == now.plays.size

@@ -13,8 +13,10 @@ pub spec fn can_start(played: Sheet, seats: [Seat]) -> Bool {
   }
 }
 
-pub spec fn can_seat(played: Sheet, quizzer_id: Str) -> Bool {
-  played.phase is :playing and every seat in played.seats { seat.quizzer_id != quizzer_id }
+pub spec fn can_seat(played: Sheet, quizzer_id: Str, side: Int) -> Bool {
+  played.phase is :playing
+    and played.seats.count(seat => seat.side == side) < 20
+    and every seat in played.seats { seat.quizzer_id != quizzer_id }
 }
 
 // After the last question there are only tie-breakers, for the teams that share the lead.

@@ -39,12 +39,13 @@ pub fn Sheet.start(edit self, seats: [Seat]) {
 pub fn Sheet.seat_late_arrival(edit self, take seat: Seat) {
   claim never panics
   spec was = old self
-  claim succeeds == move_specs.can_seat(was, seat.quizzer_id)
+  claim succeeds == move_specs.can_seat(was, seat.quizzer_id, seat.side)
   claim if fails { self == was } else { @seats == was.seats + [seat] }
   claim self == Sheet { ..was, seats: @seats }
 
   check(why_not_playing(@phase))
   if @is_seated(seat.quizzer_id) { check(:already_seated) }
+  if @seats.count(other => other.side == seat.side) >= max_bench { check(:bench_is_full) }
 
   // allow(slow-guard): a sheet has at most 60 seats.
   @seats.push(seat)

@@ -63,6 +63,7 @@ pub fn lineup(db: State, member: Member, scheduled: Match) -> List<Seat> {
   }
 
   claim is_lineup(db, scheduled.sheet, result)
+  claim every side: Int { result.count(seat => seat.side == side) <= 20 }
 
   var seats = List<Seat>()
   for side, team_id in scheduled.sheet.team_ids {
@@ -96,9 +97,9 @@ export mutation seat_late_arrival(
 ) {
   claim succeeds == finds(old db, tx, id, saved => {
     is_official(saved, tx)
-      and saved.sheet.team_ids.has(team_id)
+      and saved.sheet.team_ids.find(team_id) is some(side)
       and (old db).lists(team_id, quizzer_id)
-      and move_specs.can_seat(saved.sheet, quizzer_id)
+      and move_specs.can_seat(saved.sheet, quizzer_id, side)
   })
 
   claim if succeeds {

@@ -6,6 +6,7 @@ pub table Refusal   | message: Str {
   is_final          | "This match's result is final."
   empty_bench       | "Each team needs at least one quizzer who is playing."
   already_seated    | "That quizzer is already seated."
+  bench_is_full     | "A team seats at most 20 quizzers in a match."
   not_seated        | "That quizzer isn't seated in this match."
   retired           | "That quizzer is retired, and can't answer again in this match."
   already_tried     | "That team has already tried this question."

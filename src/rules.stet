@@ -82,6 +82,13 @@ pub State is saved_state.Stored {
       tx.keeps_rule("only an official starts a match or seats a quizzer", seated_by_official)
     proved require kept_seated_by_official
 
+    benches_fit = all_edits(before, after, (was, now) => {
+      match_rules.overfills_no_bench(was.sheet, now.sheet)
+    })
+
+    kept_benches_fit = tx.keeps_rule("a team seats at most 20 in a match", benches_fit)
+    proved require kept_benches_fit
+
     recorded_by_scorekeeper = all_edits(before, after, (was, now) => {
       was.scorekeeper_id == tx.user_id or has_same_answers(was.sheet, now.sheet)
     })

@@ -3,7 +3,7 @@
 part moves
 
 import calls
-import ../share/rulebook { max_plays, max_questions }
+import ../share/rulebook { max_bench, max_plays, max_questions }
 import ./correction_proofs
 import ./move_specs
 import ./plays { Answer, Challenge, Play, Verdict, first_try, is_canceled, leads_to_rebound }

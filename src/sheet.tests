@@ -33,6 +33,17 @@ test "a retired quizzer can't answer, or come back in another seat" {
   sheet.record(right(1).answer)
 }
 
+test "late arrivals fill a bench to 20, and that leaves the other team's open" {
+  var sheet = sheet_after([])
+  for number in 5..=20 {
+    sheet.seat_late_arrival(Seat { quizzer_id: "late {number}", side: 0 })
+  }
+
+  expect sheet.seat_late_arrival(Seat { quizzer_id: "last", side: 0 }) fails e
+    and e.code == "bench_is_full"
+  sheet.seat_late_arrival(Seat { quizzer_id: "last", side: 1 })
+}
+
 test "an open challenge stops everything but a decision" {
   var sheet = sheet_after([right(0)])
   sheet.challenge("cora", "She left out a word.")

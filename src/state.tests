@@ -193,6 +193,13 @@ test "only an official starts a match or seats a quizzer" {
     == "only an official starts a match or seats a quizzer"
 }
 
+test "a team seats at most 20 in a match, at its start or later" {
+  late = List.filled_by(17, number => Seat { quizzer_id: "late {number}", side: 0 })
+  was = each(blank(), Sheet { ..with_plays([]), seats: seven_seats() + late[..16] })
+  expect changing("sam", was, Sheet { ..with_plays([]), seats: seven_seats() + late })
+    == "a team seats at most 20 in a match"
+}
+
 test "only the scorekeeper records or corrects answers" {
   rule = "only the scorekeeper records or corrects answers"
   (was, other) = (with_plays([right(0)]), each("quinn", "cora", "bo"))
