@@ -40,7 +40,7 @@ An organizer who coaches is trusted like any other, but never decides their own 
 15. A question that's thrown out leaves no points, bonus, miss or retirement behind.
 16. A match without rebounds has one entry for each question: a miss ends it, and every right answer is worth 20. Every match that was saved before there were rebounds is one of those.
 17. A correction never changes a ruling, or another team's score.
-18. No team seats more than 20 in a match, late arrivals included.
+18. No team has more than 20 quizzers playing, or seats more than 20 in a match, late arrivals included.
 
 ## Other rules
 - A right answer is 20 points, or 10 on a rebound, and a bench bonus is 10. A wrong answer costs nothing, and honors add nothing. The numbers are in share/rulebook.stet. Scores are worked out from the answers, so changing a number would rescore old matches too.
@@ -61,7 +61,8 @@ An organizer who coaches is trusted like any other, but never decides their own 
 - A match's teams, its number of questions and whether it has rebounds are fixed when it starts. Its officials can be replaced until it's final, so a dead phone can't leave a challenge open for good.
 - A match's day and time are those on the wall where it's played. They may be in the past, so that a paper sheet can be entered later.
 - An organizer can delete a match, even a final one, unless a challenge is open.
-- No two teams have the same name, and nor do two quizzers on one team. Case, extra spaces and invisible characters don't make a name different. A roster holds 20.
+- No two teams have the same name, and nor do two quizzers on one team. Case, extra spaces and invisible characters don't make a name different.
+- A roster holds 200, counting those who sit out. A new quizzer is playing, so a team that has 20 playing first sits one out. Whatever would pass a limit is refused, and the person is told which. A full bench's late arrivals are still offered, and are refused.
 - A team that's in a match can't be deleted. A quizzer who has been seated can't be removed, but can sit out, or be renamed between matches. Renaming a quizzer changes old results too.
 - Standings count only final matches. Teams rank by wins, then ties, then points. Quizzers rank by right answers, then by fewest wrong ones. Bench bonuses belong to the team.
 - "Whole bench" counts only those who were seated, so a team that seats one quizzer can earn it.

@@ -25,6 +25,7 @@ The proofs are about the server, and have three gaps in common:
 **Proved of every change that the page can ask for,** including any that's added later, and checked again on each save (src/rules.stet):
 - Only an organizer changes a team or arranges a match, and only its coach or an organizer changes a roster. Someone who is waiting changes none of them, and can't change their name.
 - A match has two or three different teams. Only its officials start it or add a seat, and it starts with both officials and a quizzer on each bench. From then on it keeps its teams, its length, its choice of rebounds and everyone who was seated, and always has both officials named.
+- No team seats more than 20 in a match, late arrivals included.
 - Only the scorekeeper changes a match's answers, by adding one at the end, taking back the last, or correcting one. While an answer is on the sheet, the ruling that was recorded is never rewritten, and nor is whether a miss would lead to a rebound.
 - A correction gives one answer to a teammate, keeps whom it was first recorded for, and changes no other entry. It's never of "no answer", or of an answer that was challenged or canceled, and never with a tie-breaker on the sheet.
 - No answer is recorded, taken back or corrected while a challenge is open, and the match isn't deleted or made final.
@@ -37,9 +38,11 @@ The proofs are about the server, and have three gaps in common:
 **Proved of screens that are out of date** (src/main.stet): no answer or challenge changes, and no match is made final or deleted, unless the request names the match's present revision. That covers a step that's added later too, as long as src/state.stet, the only file that can save a match, keeps to the table's `put` and `remove`.
 
 **Proved of today's eight steps,** which are starting, seating a late arrival, recording, taking back, correcting, challenging, deciding and finishing (src/officiating.stet and src/moves.stet). A step that's added later needs its own claims of this kind.
-- A step is accepted exactly when the caller is a member whose job it is and the rules allow it, including those for rebounds, tie-breakers and a full sheet. All but starting and seating also need a screen that's up to date. So an eligible quizzer's answer isn't refused without cause, and the quizmaster can decide any open challenge but their own. If the quizmaster has left, an organizer has to name another.
+- A step is accepted exactly when the caller is a member whose job it is and the rules allow it, including those for rebounds, tie-breakers, a full bench and a full sheet. All but starting and seating also need a screen that's up to date. So an eligible quizzer's answer isn't refused without cause, and the quizmaster can decide any open challenge but their own. If the quizmaster has left, an organizer has to name another.
 - Each saves just what was sent, and changes nothing else in the league. Recording also notes whether a miss would lead to a rebound. Correcting also notes whom the answer was first recorded for, unless it goes back to them. Taking back removes just the latest entry.
 - Starting needs both officials to be in the league still. It seats the quizzers who are playing, and nobody else.
+
+**Proved of rosters** (src/rosters.stet): the coach or an organizer can add a quizzer exactly when the team has fewer than 20 playing, fewer than 200 in all, and no name that looks alike. They can always sit one out, and can set one to play again exactly when fewer than 20 are. No roster passes either limit, which is also checked whenever one is changed or loaded. Which names look alike, and which limit a refusal names, are only tested.
 
 **Proved of the scoring** (src/move_proofs.stet, scoring_proofs.stet, scoring.stet and sheet.stet):
 - A quizzer's right and wrong answers are counted from what's on the sheet, as the quizmaster decided them.
@@ -69,7 +72,7 @@ Which entry then shows the bonus, the name in "first recorded as", and the reaso
 
 **Proved of privacy** (src/privacy.stet): someone who is waiting is refused each request about a team, a roster or a match, and the refusal is the same whatever the league holds, though its speed may not be. That covers today's requests, which are listed in that file by hand, apart from the organizers' own, which Stet's library guards. The compiler also checks that a quizzer's name can be fetched only for a member who has been let in.
 
-**Checked on every save:** no official coaches in their own unfinished match, and that check is proved to miss no change. These are checked too, with no proof: no two teams share a name, a roster holds at most 20, no quizzer has two seats, and only an organizer sets someone else's name. That no two quizzers have the same id rests on the library's ids.
+**Checked on every save:** no official coaches in their own unfinished match, and that check is proved to miss no change. These are checked too, with no proof: no two teams share a name, no quizzer has two seats, and only an organizer sets someone else's name. That no two quizzers have the same id rests on the library's ids.
 
 **Only tested,** besides the screens and accounts:
 - Visitors see nothing, and only organizers see email addresses. Refusing someone who is waiting takes no disk.
@@ -89,7 +92,7 @@ Chromium measures that a whole match fits on the projector, and three benches of
 ## Putting it online
 Stet's pages are experimental, and `stet doc KNOWN.pages` lists their known bugs.
 
-For a hosting service, run `stet release --verify --target x86_64-linux-gnu` and then `stet deploy docker`, which adds a Dockerfile and out/backup. Ship everything in out/, and give it these settings. `stet doc DEPLOY BACKUPS` has the rest. Back up before the first deploy with corrections, since an earlier release refuses the data that this one writes.
+For a hosting service, run `stet release --verify --target x86_64-linux-gnu` and then `stet deploy docker`, which adds a Dockerfile and out/backup. Ship everything in out/, and give it these settings. `stet doc DEPLOY BACKUPS` has the rest. Back up before you deploy a new release, since an earlier one may refuse the data that it writes.
 - HOST=0.0.0.0 serves other machines, and PORT is 8080 by default. HOSTS lists the names that people call it by, separated by commas, such as notes.example.com or a router's nas.lan or nas.fritz.box. The server refuses any other, apart from an address or a local name such as localhost.
 - STET_BEHIND_PROXY=https says that a proxy in front of it handles TLS. With no proxy, as on a local network, set it to `none`. Passwords and cookies then travel unencrypted.
 - DATA is the folder that it saves in, which has to be on a disk that lasts. After the first start, set DATA_THERE=1, so that it won't start empty if that disk is missing. Back it up with `out/backup --from FOLDER --to NEW_FOLDER`, and never with cp.

@@ -17,7 +17,8 @@ pub const max_questions = 50
 // forever.
 pub const max_plays = 200
 
-pub const max_roster = 20
+// This counts those who sit out, since nobody who has been seated can be removed.
+pub const max_roster = 200
 
-// The most that a team seats in a match.
+// The most that a team has playing, and the most that it seats in a match.
 pub const max_bench = 20

@@ -1,6 +1,7 @@
 // How a saved match may change, from how it `was` to how it is `now`. `State.rules` holds every
 // mutation to these. They don't use moves.stet or access.stet, so a slip there can't excuse itself.
 import ./plays { Play, is_canceled }
+import ./scoring { Seat }
 import ./sheet { Sheet, count_asked }
 import ./state { Match }
 
@@ -42,10 +43,10 @@ pub fn has_new_seating(was: Sheet, now: Sheet) -> Bool {
 
 // Whether each team that has gained a seat has at most 20.
 pub fn overfills_no_bench(was: Sheet, now: Sheet) -> Bool {
-  every i in was.seats.size..now.seats.size {
-    now.seats.count(seat => seat.side == now.seats[i].side) <= 20
-  }
+  every i in was.seats.size..now.seats.size { count_seated(now.seats, now.seats[i].side) <= 20 }
 }
+
+pub fn count_seated(seats: [Seat], side: Int) -> Size { seats.count(seat => seat.side == side) }
 
 // Whether the same answers are on both sheets, whatever has been challenged or decided.
 pub fn has_same_answers(was: Sheet, now: Sheet) -> Bool {

@@ -5,6 +5,7 @@
 import calls { Seen }
 import server/backend { Tx }
 import ./access { Member }
+import ./match_rules { count_seated }
 import ./move_specs
 import ./officiating_specs {
   finds, is_in_league, is_lineup, is_official, is_up_to_date, plays_for, saves,
@@ -31,6 +32,7 @@ export mutation start(edit db: State, edit tx: Tx, id: Text) {
     saves(old db, db, id, (was, now) => {
       now == Sheet { ..was, phase: :playing, seats: now.seats }
         and is_lineup(old db, was, now.seats)
+        and every side: Int { count_seated(now.seats, side) <= 20 }
     })
   }
 
@@ -63,12 +65,16 @@ pub fn lineup(db: State, member: Member, scheduled: Match) -> List<Seat> {
   }
 
   claim is_lineup(db, scheduled.sheet, result)
-  claim every side: Int { result.count(seat => seat.side == side) <= 20 }
+  claim every side: Int { count_seated(result, side) <= 20 }
 
   var seats = List<Seat>()
   for side, team_id in scheduled.sheet.team_ids {
     invariant every seat: Seat {
       seats.has(seat) == (seat.side < side and plays_for(db, team_ids[seat.side], seat.quizzer_id))
+    }
+
+    invariant every other: Int {
+      count_seated(seats, other) <= if other < side { 20 } else { 0 }
     }
 
     spec earlier = seats
@@ -79,6 +85,12 @@ pub fn lineup(db: State, member: Member, scheduled: Match) -> List<Seat> {
           == (earlier.has(seat)
             or (seat.side == side
               and any i in 0..at { quizzers[i].id == seat.quizzer_id and quizzers[i].is_playing }))
+      }
+
+      invariant every other: Int {
+        count_seated(seats, other)
+          == count_seated(earlier, other)
+            + if other == side { quizzers[..at].count(it => it.is_playing) } else { 0 }
       }
 
       if quizzer.is_playing { seats.push(Seat { quizzer_id: quizzer.id, side }) }

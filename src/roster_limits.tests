@@ -1,5 +1,6 @@
 // Scenes at the limits on a roster, on those of it who are playing, and on a bench.
 import calls { Seen }
+import tasks
 import test_tabs { css }
 import server/scenarios
 import ./league { League, new_league }
@@ -86,5 +87,27 @@ test "a roster holds 200 in all, and a match seats just those who are playing" {
     expect league.cora.send(Server.rosters.add(league.eagles, "Zed")) fails e
       and e.message == roster_is_full
     expect seated_eagles(league, started(league)) == ["Abby", "Ben", "Caleb", "Dina", "Zoe"]
+  })
+}
+
+test "of two who are made the twentieth to play at once, or the twentieth seated, just one is" {
+  play(() => {
+    league = league_with_eagles(playing: 19, in_all: 21)
+    League { admin, cora, quinn, sam, eagles, .. } = league
+    id = started(league)
+    (first, second) = (quizzer_id(cora, eagles, "Kid 20"), quizzer_id(cora, eagles, "Kid 21"))
+    simulate(only: [], () => {
+      racers = [
+        (cora, Server.rosters.set_playing(first, eagles, true)),
+        (admin, Server.rosters.add(eagles, "Zoe")),
+        (sam, Server.officiating.seat_late_arrival(id, eagles, first)),
+        (quinn, Server.officiating.seat_late_arrival(id, eagles, second)),
+      ]
+
+      saved = tasks.map_index(4, i => racers[i].0.post_call(racers[i].1).status() == 200)
+      expect saved[0] != saved[1] and saved[2] != saved[3]
+      expect cora.send(Server.rosters.of_team(eagles)).quizzers.count(it => it.is_playing) == 20
+      expect seated_eagles(league, id).size == 20
+    })
   })
 }

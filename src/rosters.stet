@@ -2,7 +2,7 @@
 import calls { Edit, Seen }
 import server/backend { Tx, User }
 import server/private_rows { Private }
-import ../share/rulebook { max_roster }
+import ../share/rulebook { max_bench, max_roster }
 import ./access
 import ./names
 import ./roster_specs { count_playing, keeps }
@@ -33,9 +33,8 @@ export mutation add(edit db: State, edit tx: Tx, team_id: Text, name: QuizzerNam
   })
 
   var quizzers = access.roster_to_change(db, access.author(tx), team_id)
-  id = tx.new_id()
-  check_name_is_free(quizzers, id, name)
-  quizzers.push(Quizzer { id, name })
+  check_name_is_free(quizzers, none, name)
+  quizzers.push(Quizzer { id: tx.new_id(), name })
   save(edit db, team_id, quizzers)
 }
 
@@ -117,17 +116,27 @@ pub fn position_of(quizzers: [Quizzer], id: Str) -> Size {
 }
 
 // A scorekeeper has to be able to tell the quizzers on a bench apart.
-fn check_name_is_free(quizzers: [Quizzer], id: Str, name: Str) {
-  if quizzers.any(other => other.id != id and names.look_alike(other.name, name)) {
+fn check_name_is_free(quizzers: [Quizzer], own_id: Text?, name: Str) {
+  if quizzers.any(other => other.id != own_id and names.look_alike(other.name, name)) {
     fail calls.invalid("This team already has a quizzer with that name.", field: "name")
   }
 }
 
 fn save(edit db: State, team_id: Str, take quizzers: List<Quizzer>) {
+  claim never panics
   claim if succeeds {
     every quizzer in old quizzers { db.lists(team_id, quizzer.id) }
   }
 
-  if quizzers.size > max_roster { fail calls.invalid("A roster holds {max_roster} quizzers.") }
+  if quizzers.size > max_roster {
+    fail calls.invalid("A roster holds {max_roster} quizzers, counting those who sit out.")
+  }
+
+  if quizzers.count(quizzer => quizzer.is_playing) > max_bench {
+    fail calls.invalid(
+      "A team can have {max_bench} quizzers playing. One of them has to sit out first."
+    )
+  }
+
   db.rosters.put(team_id, Private(team_id, Roster { quizzers }))
 }

@@ -58,12 +58,12 @@ test "a quizzer is moved to just before another, or else last" {
   })
 }
 
-test "a roster refuses a second quizzer with the same name, and a twenty-first" {
+test "a roster refuses a second quizzer with the same name, and a twenty-first who is playing" {
   play(() => {
     (cora, team_id) = coach_with_team("cora")
     for number in 1..=20 { cora.send(Server.rosters.add(team_id, "Kid {number}")) }
     expect cora.send(Server.rosters.add(team_id, "Abby")) fails e
-      and e.message == "A roster holds 20 quizzers."
+      and e.message == "A team can have 20 quizzers playing. One of them has to sit out first."
 
     renaming =
       Server.rosters.rename(quizzer_id(cora, team_id, "Kid 1"), team_id, Edit.of("Kid 1", "kid 2"))

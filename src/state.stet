@@ -9,7 +9,7 @@ import server/members
 import server/private_rows { Private }
 import server/saved_state
 import server/store
-import ../share/rulebook { max_roster }
+import ../share/rulebook { max_bench, max_roster }
 import ./match_rules { has_same_answers }
 import ./roles { Role }
 import ./scoring { Seat }
@@ -37,7 +37,9 @@ pub type QuizzerName = Text
   where not it.is_blank() and it.char_count() <= 40, "Enter a name of up to 40 characters."
 
 pub data Quizzer { id: Text, name: QuizzerName, is_playing: Bool = true }
-pub data Roster { quizzers: List<Quizzer> } where quizzers.size <= max_roster
+
+pub data Roster { quizzers: List<Quizzer> }
+  where quizzers.size <= max_roster and quizzers.count(quizzer => quizzer.is_playing) <= max_bench
 
 pub type MatchTitle = Text
   where not it.is_blank() and it.char_count() <= 60, "Enter a title of up to 60 characters."
