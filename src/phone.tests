@@ -1,7 +1,7 @@
 // Scenes that measure the scorekeeper's phone, and so run in Chromium.
 import calls { Seen }
-import test_tabs { BoundingBox, BrowserTab, css }
-import server/scenarios { becomes_true }
+import test_tabs { BoundingBox, BrowserTab, css, open_blank_tab }
+import server/scenarios { TestClient, becomes_true }
 import ./league { League }
 import ./main { play }
 import ./officiating { started }
@@ -18,6 +18,23 @@ fn phone_at(league: League, id: Str) -> BrowserTab {
   phone = league.sam.open_tab("/matches/{id}")
   phone.resize(390, 800)
   phone
+}
+
+// A page gives a finger larger controls than a mouse, so a narrow window isn't a phone.
+pub fn touch_phone(person: TestClient, id: Str, width: Int = 390) -> BrowserTab {
+  person.open_tab("/", browser: "phone").close()
+  phone = open_blank_tab(browser: "phone")
+  phone.add_touch_screen()
+  phone.resize(width, 800)
+  phone.visit("/matches/{id}")
+  phone
+}
+
+// Sam keeps the score, and may be the quizmaster as well.
+fn league_for(has_rams: Bool, is_sam_both: Bool) -> League {
+  var league = rebounding_league(has_rams: has_rams)
+  if is_sam_both { league.details.quizmaster_id = league.details.scorekeeper_id }
+  league
 }
 
 // With no scrolling, the question, the benches and the buttons are all between the two bars, none
@@ -79,5 +96,26 @@ test "three benches of four stay in view after any ruling, with or without rebou
     league.sam.send(Server.officiating.decide(id, Seen.of(17), decision, long_note))
     expect becomes_true(5s, () => phone.count(css(".latest .remark")) == 2)
     expect_all_in_view(phone, 12)
+  })
+}
+
+test "a tap where a name was before a rebound opened picks that quizzer" {
+  set_time_limit(2m)
+  play(() => {
+    league = league_for(has_rams: each(false, true), is_sam_both: each(true, false))
+    phone = touch_phone(league.sam, started(league))
+    for target in ["Abby", "Right"] { phone.tap(target) }
+    (seats, eli) =
+      (phone.bounding_boxes(css(".pick")), phone.bounding_box(css(".name", text: "Eli")))
+    for target in ["Ben", "Wrong"] { phone.tap(target) }
+    expect phone.has_text(css(".rebound"), "Rebound for Lions")
+    expect phone.bounding_boxes(css(".pick")) == seats
+
+    phone.finger_down(css("html"), eli.x + 10.0, eli.y + eli.height / 2.0)
+    phone.finger_up()
+    expect phone.is_visible("Eli answered")
+    phone.tap("Right")
+    expect stage(phone).starts_with("Question 3 of 20 | 20-10")
+    expect phone.bounding_boxes(css(".pick")) == seats
   })
 }
