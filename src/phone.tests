@@ -1,16 +1,18 @@
 // Scenes that measure the scorekeeper's phone, and so run in Chromium.
-import calls { Seen }
+import calls { Edit, Seen }
 import test_tabs { BoundingBox, BrowserTab, css, open_blank_tab }
 import server/scenarios { TestClient, becomes_true }
 import ./league { League }
 import ./main { play }
-import ./officiating { started }
+import ./officiating { answer_of, started }
 import ./people { id_of }
 import ./plays { Answer, Decision, Ruling }
 import ./projector { inside_of, is_within, long_note, long_reason }
 import ./rebounds { rebounding_league, stage }
+import ./teams { TeamDetails }
 import ./rosters
 import ./scorekeeping { rule }
+import ./board
 
 with scenarios, test_tabs
 
@@ -117,5 +119,63 @@ test "a tap where a name was before a rebound opened picks that quizzer" {
     phone.tap("Right")
     expect stage(phone).starts_with("Question 3 of 20 | 20-10")
     expect phone.bounding_boxes(css(".pick")) == seats
+  })
+}
+
+// Rebounds open and end in every way that they can, and bring a first score, a bonus, honors and a
+// third miss with them. A step is an answer, as `answer_of` reads it, or one that's named below.
+const eventful_match =
+  "Abby- Eli+ Abby+ Ben+ Eli- Caleb+ Abby+ Abby+ Eli- Abby+ Faith- correct none back none Eli- "
+    + "Ben+ challenge thrown_out Faith+ challenge overturned none Ben- challenge overturned "
+    + "Dina- challenge stands Gabe- none"
+
+// Takes each of those steps from another device, and has the phone looked at after it.
+fn play_eventful_match(league: League, id: Str, phone: BrowserTab, look: fn()) {
+  League { cal, quinn, sam, details, .. } = league
+  quizmaster = if details.quizmaster_id == details.scorekeeper_id { sam } else { quinn }
+  for step in eventful_match.split(' ') {
+    (shown, earlier) = (cal.send(Server.board.of_match(id)), phone.texts(css(".plays")))
+    seen = Seen.of(shown.revision)
+    if Decision.from_name(step) is some(decision) {
+      quizmaster.send(Server.officiating.decide(id, seen, decision, long_note))
+    } else if step == "challenge" {
+      cal.send(Server.officiating.challenge(id, seen, long_reason))
+    } else if step == "back" {
+      sam.send(Server.officiating.take_back(id, seen))
+    } else if step == "correct" {
+      sam.send(Server.officiating.correct(id, seen, shown.plays.size - 1, 6))
+    } else {
+      sam.send(Server.officiating.record(id, seen, answer_of(step)))
+    }
+
+    expect becomes_true(5s, () => phone.texts(css(".plays")) != earlier)
+    look()
+  }
+}
+
+fn lengthen_names(league: League, ending: Str) {
+  admin = league.admin
+  for team in admin.send(Server.teams.list()) {
+    longer = TeamDetails { ..team.details, name: team.details.name + ending }
+    _ = admin.send(Server.teams.update(team.id, Edit.of(team.details, longer)))
+    for quizzer in admin.send(Server.rosters.of_team(team.id)).quizzers {
+      change = Edit<rosters.QuizzerName>.of(quizzer.name, quizzer.name + ending)
+      _ = admin.send(Server.rosters.rename(quizzer.id, team.id, change))
+    }
+  }
+}
+
+test "no seat moves, whatever happens in a match and whatever the names" {
+  set_time_limit(5m)
+  play(() => {
+    league = league_for(has_rams: each(false, true), is_sam_both: each(false, true))
+    (ending, width) = each(("", 390), (" of First Presbyterian Senior High", 390), (" Lee", 360))
+    lengthen_names(league, ending)
+    id = started(league)
+    phone = touch_phone(league.sam, id, width: width)
+    seats = phone.bounding_boxes(css(".pick"))
+    play_eventful_match(league, id, phone, () => {
+      expect phone.bounding_boxes(css(".pick")) == seats
+    })
   })
 }
