@@ -41,6 +41,7 @@ An organizer who coaches is trusted like any other, but never decides their own 
 16. A match without rebounds has one entry for each question: a miss ends it, and every right answer is worth 20. Every match that was saved before there were rebounds is one of those.
 17. A correction never changes a ruling, or another team's score.
 18. No team has more than 20 quizzers playing, or seats more than 20 in a match, late arrivals included.
+19. On the scorekeeper's phone, no seat moves as a rebound opens or ends.
 
 ## Other rules
 - A right answer is 20 points, or 10 on a rebound, and a bench bonus is 10. A wrong answer costs nothing, and honors add nothing. The numbers are in share/rulebook.stet. Scores are worked out from the answers, so changing a number would rescore old matches too.
@@ -56,6 +57,7 @@ An organizer who coaches is trusted like any other, but never decides their own 
 - The scorekeeper's desk takes no entry until the one before it is saved, and says so.
 - On the projector, the title and each remark get one line, and end in "…" if they need more. The match's own screen shows them whole. Names are never cut short: they wrap, and the type shrinks if they need the room. A match with short names keeps the full size.
 - On a phone of 390 by 800, the scorekeeper sees three benches of four with short names, the question and the buttons all at once. To make room, a decided challenge's remarks get one line each there, and are whole in the play by play. With three benches, a seat shows its marks until the quizzer retires, and then "Honors" or "Out".
+- On the scorekeeper's phone, the question and the latest ruling share a box of one height, which scrolls if long names or a long challenge need more. If they're the quizmaster too, the button for the result is beside the question, and the form for a decision takes the desk's place while a challenge is open.
 - A score sheet holds 200 entries, counting each try, each "no answer", tie-breakers and questions that were thrown out. The 200th ends its question.
 - Wherever an answer's points are shown, they leave out the bench bonus, as in "Right +10" and "Bench bonus +10". On the score sheet, each team has a row for its bonuses.
 - A match's teams, its number of questions and whether it has rebounds are fixed when it starts. Its officials can be replaced until it's final, so a dead phone can't leave a challenge open for good.
