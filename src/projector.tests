@@ -129,7 +129,7 @@ data Cast {
 }
 
 // Has `length` characters, of which the last is a letter that `number` chooses.
-fn spelled(pattern: Str, length: Size, number: Int) -> Text {
+pub fn spelled(pattern: Str, length: Size, number: Int) -> Text {
   var text = ""
   for character in pattern.repeat(length).chars {
     if text.char_count() < length - 1 { text.push_char(character) }
@@ -246,7 +246,7 @@ fn Hall.expect_fits(self, wall: Wall, least_share: F64) {
   for name in @tab.bounding_boxes(css(".name")) { expect name.height > 1.63 * em }
 }
 
-const plain_words = "Mary-Elizabeth Thompson of "
+pub const plain_words = "Mary-Elizabeth Thompson of "
 
 test "the projector has room for the whole match, whatever its names and remarks" {
   set_time_limit(5m)

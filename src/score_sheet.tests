@@ -6,7 +6,7 @@ import ./league { new_league }
 import ./main { play }
 import ./phone { touch_phone }
 import ./plays { Answer }
-import ./projector { is_within }
+import ./projector { is_within, plain_words, spelled }
 import ./teams { add_team }
 import ./officiating
 import ./rosters
@@ -52,5 +52,18 @@ test "a long team name leaves each question's column and the totals to be read o
     for column in 1..=11 { expect_readable(phone, column) }
     expect phone.texts(css(".score-sheet .team:not(:empty)")).has(team)
     expect phone.texts(css(".score-sheet td:last-child .team")) == ["150", "70"]
+  })
+}
+
+test "so does any name of a team or a quizzer, which is shown whole" {
+  set_time_limit(5m)
+  play(() => {
+    // ﷽ is one character, and about the widest that there is.
+    long = spelled(each(plain_words, "W", "‱", "﷽"), 40, 0)
+    (team, fourth) = each<(Text, Text)>((long, "Ray"), ("Owls", long))
+    phone = sheet_on_phone(team, fourth, width: 360)
+    for column in 1..=11 { expect_readable(phone, column) }
+    expect phone.texts(css(".score-sheet td:first-child"))[..5]
+      == [team, "Mo", "Ned", "Pam", fourth]
   })
 }
