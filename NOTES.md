@@ -59,6 +59,7 @@ An organizer who coaches is trusted like any other, but never decides their own 
 - On a phone of 390 by 800, the scorekeeper sees three benches of four with short names, the question and the buttons all at once. To make room, a decided challenge's remarks get one line each there, and are whole in the play by play. With three benches, a seat shows its marks until the quizzer retires, and then "Honors" or "Out".
 - On the scorekeeper's phone, the question and the latest ruling share a box of one height, which scrolls if long names or a long challenge need more. If they're the quizmaster too, the button for the result is beside the question, and the form for a decision takes the desk's place while a challenge is open.
 - A score sheet holds 200 entries, counting each try, each "no answer", tie-breakers and questions that were thrown out. The 200th ends its question.
+- On the score sheet, a long name wraps, so that on a phone every column scrolls wholly into view beside the names.
 - Wherever an answer's points are shown, they leave out the bench bonus, as in "Right +10" and "Bench bonus +10". On the score sheet, each team has a row for its bonuses.
 - A match's teams, its number of questions and whether it has rebounds are fixed when it starts. Its officials can be replaced until it's final, so a dead phone can't leave a challenge open for good.
 - A match's day and time are those on the wall where it's played. They may be in the past, so that a paper sheet can be entered later.

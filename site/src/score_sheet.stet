@@ -40,6 +40,7 @@ pub view ScoreSheet(board: Board) {
     view cell(line, field) {
       <span
         class="entry side-{line.side}"
+        class.name={field == "name"}
         class.team={line.kind is :team}
         class.bonus={line.kind is :bonuses}
       >
