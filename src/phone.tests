@@ -179,3 +179,31 @@ test "no seat moves, whatever happens in a match and whatever the names" {
     })
   })
 }
+
+test "a long title, a bonus and a decided challenge leave three benches of four in view" {
+  set_time_limit(2m)
+  play(() => {
+    is_sam_both = each(false, true)
+    var league = league_for(has_rams: true, is_sam_both: is_sam_both)
+    league.details.title = "District Invitational, Senior Division, Semifinal 2"
+    league.cal.send(Server.rosters.add(league.lions, "Hal"))
+    id = started(league, "Abby+ Ben+ Caleb+")
+    league.cal.send(Server.officiating.challenge(id, Seen.of(4), ""))
+    phone = touch_phone(league.sam, id)
+    if is_sam_both {
+      for target in ["Let it stand", "Decide"] { phone.tap(target) }
+    } else {
+      league.quinn.send(Server.officiating.decide(id, Seen.of(5), :stands, ""))
+    }
+
+    expect becomes_true(5s, () => stage(phone) == "Question 4 of 20 | 70-0-0")
+    expect_all_in_view(phone, 12)
+    expect phone.count(css(".marks")) == 12
+    expect phone.texts(css(".contributors, .earned"))
+      == ["3 of 4 have scored", "Bench bonus +10", "0 of 4 have scored", "0 of 4 have scored"]
+    if not is_sam_both { return }
+
+    for target in ["End the match early", "Make it final"] { phone.tap(target) }
+    expect stage(phone) == "Won by Eagles | 70-0-0"
+  })
+}
