@@ -7,7 +7,7 @@ import ./main { play }
 import ./officiating { answer_of, started }
 import ./people { id_of }
 import ./plays { Answer, Decision, Ruling }
-import ./projector { inside_of, is_within, long_note, long_reason }
+import ./projector { inside_of, is_within, long_note, long_reason, plain_words, spelled }
 import ./rebounds { rebounding_league, stage }
 import ./teams { TeamDetails }
 import ./rosters
@@ -16,7 +16,9 @@ import ./board
 
 with scenarios, test_tabs
 
+// Tries both a touch screen, and a window of its size with a mouse.
 fn phone_at(league: League, id: Str) -> BrowserTab {
+  if each(true, false) { return touch_phone(league.sam, id) }
   phone = league.sam.open_tab("/matches/{id}")
   phone.resize(390, 800)
   phone
@@ -45,14 +47,21 @@ fn expect_all_in_view(phone: BrowserTab, quizzers: Int) {
   (bar, nav) = (phone.bounding_box(css(".shell > header")), phone.bounding_box(css("nav")))
   top = bar.y + bar.height
   view = BoundingBox { x: 0.0, y: top, width: 390.0, height: nav.y - top }
-  parts = phone.bounding_boxes(css("h1, .state, .bench, .desk"))
+  parts = phone.bounding_boxes(css("h1, .news, .bench, .desk, .decision"))
   for i, part in parts {
     expect is_within(part, view) and not parts[..i].any(other => other.overlaps(inside_of(part)))
   }
 
+  headings = phone.bounding_boxes(css(".stage > *, .state > button"))
+  for i, heading in headings {
+    expect is_within(heading, parts[1]) and not headings[..i].any(other => other.overlaps(heading))
+  }
+
   picks = phone.bounding_boxes(css(".pick"))
   expect picks.size == quizzers and picks.all(pick => pick.height >= 40.0)
-  expect not phone.overflows_horizontally(css("html, .bench, .desk, .desk button"))
+  expect not phone.overflows_horizontally(
+    css("html, .bench, .desk, .desk button, .decision, .stage")
+  )
 }
 
 // A bench that moved as a rebound opened would put another quizzer under the scorekeeper's thumb.
@@ -205,5 +214,23 @@ test "a long title, a bonus and a decided challenge leave three benches of four 
 
     for target in ["End the match early", "Make it final"] { phone.tap(target) }
     expect stage(phone) == "Won by Eagles | 70-0-0"
+  })
+}
+
+test "so does any title and anything that happens, up to the result" {
+  set_time_limit(3m)
+  play(() => {
+    var league = league_for(has_rams: true, is_sam_both: each(false, true))
+    league.details.title = spelled(each(plain_words, "W"), 60, 0)
+    league.details.room = spelled(plain_words, 40, 0)
+    league.details.questions = 11
+    id = started(league)
+
+    // One late arrival is left unseated, so that the menu for them takes its room too.
+    for name in ["Hal", "Zoe"] { league.cal.send(Server.rosters.add(league.lions, name)) }
+    phone = touch_phone(league.sam, id)
+    for target in ["Seat a late arrival", "Hal (Lions)"] { phone.tap(target) }
+    play_eventful_match(league, id, phone, () => expect_all_in_view(phone, 12))
+    expect phone.is_visible("Awaiting the result")
   })
 }
