@@ -1,11 +1,13 @@
 // Scenes at the limits on a roster, on those of it who are playing, and on a bench.
 import calls { Seen }
 import tasks
-import test_tabs { css }
+import test_tabs { BoundingBox, css, role }
 import server/scenarios
 import ./league { League, new_league }
 import ./main { play }
 import ./officiating { started }
+import ./phone { touch_phone }
+import ./projector { is_within }
 import ./rosters { quizzer_id }
 import ./standings
 import ./board
@@ -79,14 +81,25 @@ test "once twenty have been seated, a newcomer takes the place of one who sits o
   })
 }
 
-test "a roster holds 200 in all, and a match seats just those who are playing" {
+test "a roster holds 200 in all, and the last who sits out can be seated from a phone" {
   set_time_limit(2m)
   play(() => {
     league = league_with_eagles(playing: 4, in_all: 199)
     league.cora.send(Server.rosters.add(league.eagles, "Zoe"))
     expect league.cora.send(Server.rosters.add(league.eagles, "Zed")) fails e
       and e.message == roster_is_full
-    expect seated_eagles(league, started(league)) == ["Abby", "Ben", "Caleb", "Dina", "Zoe"]
+    id = started(league)
+    expect seated_eagles(league, id) == ["Abby", "Ben", "Caleb", "Dina", "Zoe"]
+
+    phone = touch_phone(league.sam, id)
+    phone.tap("Seat a late arrival")
+    expect phone.count(role(:menuitem)) == 195
+    phone.scroll_by(role(:menu), 0.0, 20000.0)
+    last = role(:menuitem, "Kid 199 (Eagles)")
+    window = BoundingBox { x: 0.0, y: 0.0, width: 390.0, height: 800.0 }
+    expect is_within(phone.bounding_box(last), window)
+    phone.tap(last)
+    expect seated_eagles(league, id)[5..] == ["Kid 199"]
   })
 }
 
