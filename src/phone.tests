@@ -234,3 +234,20 @@ test "so does any title and anything that happens, up to the result" {
     expect phone.is_visible("Awaiting the result")
   })
 }
+
+// A browser scrolls to keep the top of the window still, which mustn't be done for the news.
+test "no seat moves while the page is scrolled partway past the news" {
+  set_time_limit(3m)
+  play(() => {
+    league = league_for(has_rams: true, is_sam_both: true)
+    lengthen_names(league, " of First Presbyterian Senior High")
+    id = started(league)
+    phone = touch_phone(league.sam, id)
+    phone.scroll_by(css("h1"), 0.0, each(100.0, 130.0, 170.0))
+    seats = phone.bounding_boxes(css(".pick"))
+    play_eventful_match(league, id, phone, () => {
+      expect phone.bounding_boxes(css(".pick")) == seats
+    })
+
+  })
+}
