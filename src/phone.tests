@@ -248,6 +248,5 @@ test "no seat moves while the page is scrolled partway past the news" {
     play_eventful_match(league, id, phone, () => {
       expect phone.bounding_boxes(css(".pick")) == seats
     })
-
   })
 }

@@ -22,7 +22,7 @@ progress { width: 100% }
 small { font-size: 0.85em }
 
 /* On the scorekeeper's phone this has just one height, since the seats below it must keep still.
-   What doesn't fit is scrolled to. */
+   What doesn't fit is scrolled to, and the page doesn't scroll to follow what shifts inside. */
 @media (width < 48rem) {
   :global(.at-desk) .state { position: relative; display: block; padding: 0; border-width: 0 }
   :global(.at-desk) .news {
@@ -32,6 +32,7 @@ small { font-size: 0.85em }
     gap: 0.1em;
     height: 10em;
     overflow-y: auto;
+    overflow-anchor: none;
     padding: 0.4em 0.7em;
     border: 1px solid;
     border-color: inherit;
