@@ -90,7 +90,7 @@ An organizer who coaches is trusted like any other, but never decides their own 
 - The play by play shows the new name, and "first recorded as" the original, however often it's corrected. Going back to the original removes that note.
 - "No answer" can't be corrected, and nor can an answer that was challenged or canceled. Earlier ones can. A corrected answer can still be challenged while it's the latest.
 - Nothing can be corrected once the result is final, or while a tie-breaker is on the sheet, even one that nobody answered or that was thrown out. Until then, a correction after the last question can make a tie or break one.
-- A correction is refused if the teammate had already retired, or would have before a later answer of theirs that counts. If that later answer is a slip too, it can be corrected first. A canceled try, right or wrong, doesn't block a correction, and stays on the sheet as it was.
+- A correction is refused if the teammate had already retired, or would have before a later answer of theirs that counts. If that later answer is a slip too, it can be corrected first. A canceled try, right or wrong, isn't such an answer, and stays on the sheet as it was.
 - A correction isn't an entry, so "Take back" still removes the latest entry, and a full sheet can be corrected.
 - A correction that's refused changes nothing, and the scorekeeper is told why.
 - A correction neither reopens a question nor ends one. If it retires the last quizzer who could take an open rebound, the screens say that nobody is left for it, and the scorekeeper ends it with "No answer".

@@ -4,7 +4,16 @@ Live scoring for a church youth quiz league. Four right answers retire a star wi
 
 Organizers add teams and schedule matches. In a match, the scorekeeper taps who responded and whether they were right, coaches see who is still eligible and can challenge the latest ruling, and the quizmaster decides. In a match with rebounds, a missed question passes to the other teams. If the wrong child was tapped, the scorekeeper can correct the name later, in the play by play. Every screen follows along, including one for a projector, and final results go into the standings. [NOTES.md](NOTES.md) has the rules.
 
-Names are compared without their case, extra spaces or invisible characters. But letters from other alphabets that look like ours, such as a Cyrillic "а", may still make two names different.
+## Limits
+- Two answers that were swapped between teammates can't be corrected if either correction alone would have a retired quizzer answer.
+- Once a tie-breaker has been challenged it can't be taken back, so nothing can be corrected, even a slip that caused the tie.
+- If a correction brings a quizzer back, and a right answer from before that is then overturned, their team gets no rebound unless someone could have taken it at the time.
+- Correcting the latest answer clears any reason that a coach is typing to challenge it.
+- Seating a late arrival takes one tap and can't be undone, so a stray one can cost a team its "Whole bench".
+- The desk's keys reach nine seats of a bench, so "a 1 2" picks the first. Keys that name no seat leave the last pick as it was.
+- A small phone on its side has room for about one row of quizzers.
+- An organizer who coaches can delete a result that their team lost, or disable a rival coach's account.
+- Names are compared without their case, extra spaces or invisible characters. But letters from other alphabets that look like ours, such as a Cyrillic "а", may still make two names different.
 
 ## Starting it
     ADMIN_EMAIL=you@example.com ADMIN_PASSWORD=a-long-password stet run --watch
@@ -62,7 +71,7 @@ The proofs are about the server, and have three gaps in common:
 Who may answer after a late arrival, a correction or a replacement has no proof of its own, beyond the one for when an answer is accepted. It's tested against scoring by hand.
 
 **Proved of corrections** (src/correction_proofs.stet and moves.stet):
-- A correction is refused if the teammate had retired by then, or would retire before a later answer of theirs that counts. A canceled try of theirs, right or wrong, never blocks it.
+- A correction is refused if the teammate had retired by then, or would retire before a later answer of theirs that counts. A canceled try of theirs, right or wrong, doesn't block it, unless it was at a tie-breaker.
 - The teammate gains one mark, the quizzer who had it loses one, and nobody else's marks change.
 - Every entry keeps its ruling, its challenge, its number and whether it's a rebound.
 - No other team's score changes, and the team's own changes only by its bench bonuses.
@@ -81,7 +90,7 @@ Which entry then shows the bonus, the name in "first recorded as", and the reaso
 - No two teams, or two quizzers on a team, have names that look alike.
 - Data from before rebounds and before corrections opens and plays on.
 
-Chromium measures that a whole match fits on the projector, and three benches of four on the scorekeeper's phone. The tests also compare random matches and seasons with scoring by hand, look for leaks in every route, and play scenes with several people at once, lost replies and crashes.
+Chromium measures that a whole match fits on the projector. On an upright touch screen, it measures that the scorekeeper has three benches of four in view, that no seat moves during play, and that every column of the score sheet can be read beside the longest names. The tests also compare random matches and seasons with scoring by hand, look for leaks in every route, and play scenes with several people at once, lost replies and crashes.
 
 ## Finding your way
 - **A match:** src/plays.stet, scoring.stet, sheet.stet and moves.stet are plain functions. No score is saved, since each is worked out from the plays.

@@ -1,4 +1,5 @@
 # Reviews
+The four bugs below have since been mended, and so has the roster that filled up. The owner has kept the rest, which README.md lists among its limits.
 
 ## 2027-01-09, after corrections (7ea6ed9)
 The Eagles are Abby, Ben, Caleb and Dina, and the Lions are Eli, Faith and Gabe. "Abby+" is a right answer, "Abby-" a wrong one, and "none" is "No answer". A match has 20 questions and rebounds unless it says otherwise.
