@@ -162,6 +162,12 @@ pub fn Sheet.correct(edit self, position: Size, seat: Size) {
 
   prove every at in 0..corrected.size { is_canceled(corrected, at) == is_canceled(@plays, at) }
   for at in position..corrected.size {
+    invariant every i in position..at {
+      if corrected[i].answer?.seat == seat and not move_specs.is_thrown_out(@plays, i) {
+        scoring.status(corrected[..i], seat) is :eligible
+      }
+    }
+
     if corrected[at].answer?.seat != seat or is_canceled(@plays, at) { continue }
     if scoring.status(corrected[..at], seat) != :eligible {
       check(if at == position { :retired_by_then } else { :retires_too_soon })

@@ -26,6 +26,13 @@ pub spec fn State.lists(self, team_id: Str, quizzer_id: Str) -> Bool {
   roster.quizzers.any(quizzer => quizzer.id == quizzer_id)
 }
 
+// Whether a quizzer is on a team's roster under this name.
+pub spec fn State.lists_as(self, team_id: Str, quizzer_id: Str, name: Str) -> Bool {
+  stored = @rosters.row(team_id) else return false
+  roster = stored.read(private_rows.read_as(team_id)) else return false
+  roster.quizzers.any(quizzer => quizzer.id == quizzer_id and quizzer.name == name)
+}
+
 pub proof fn new_state_is_valid() { claim State {}.is_valid() }
 
 fn State.is_on_roster(self, team_id: Str, quizzer_id: Str) -> Bool {
@@ -94,6 +101,8 @@ fn State.keeps_names_in_play(self, before: State, team_id: Str) -> Bool {
 }
 
 fn State.has_name(self, team_id: Str, named: Quizzer) -> Bool {
+  claim result == @lists_as(team_id, named.id, named.name)
+
   stored = @rosters.get(team_id) else return false
   roster = stored.read(private_rows.read_as(team_id)) else return false
   roster.quizzers.any(quizzer => quizzer.id == named.id and quizzer.name == named.name)

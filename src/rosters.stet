@@ -125,7 +125,9 @@ fn check_name_is_free(quizzers: [Quizzer], own_id: Text?, name: Str) {
 fn save(edit db: State, team_id: Str, take quizzers: List<Quizzer>) {
   claim never panics
   claim if succeeds {
-    every quizzer in old quizzers { db.lists(team_id, quizzer.id) }
+    every quizzer in old quizzers {
+      db.lists(team_id, quizzer.id) and db.lists_as(team_id, quizzer.id, quizzer.name)
+    }
   }
 
   if quizzers.size > max_roster {
