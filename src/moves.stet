@@ -174,6 +174,13 @@ pub fn Sheet.correct(edit self, position: Size, seat: Size) {
     }
   }
 
+  // The corrected plays are still a valid sheet.
+  prove every at in 0..=corrected.size { first_try(corrected[..at]) == first_try(@plays[..at]) }
+  prove every at in 0..corrected.size { may_try(@seats, corrected[..at], corrected[at].answer) }
+  prove every at in 0..corrected.size {
+    not is_from_retired(corrected[..at], corrected[at].answer) or is_canceled(@plays, at)
+  }
+
   @plays = corrected
 }
 
