@@ -73,6 +73,7 @@ pub fn lineup(db: State, member: Member, scheduled: Match) -> List<Seat> {
       seats.has(seat) == (seat.side < side and plays_for(db, team_ids[seat.side], seat.quizzer_id))
     }
 
+    // A roster has at most 20 playing, and each team is seated just once.
     invariant every other: Int {
       count_seated(seats, other) <= if other < side { 20 } else { 0 }
     }
