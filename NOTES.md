@@ -57,7 +57,7 @@ An organizer who coaches is trusted like any other, but never decides their own 
 - The scorekeeper's desk takes no entry until the one before it is saved, and says so.
 - On the projector, the title and each remark get one line, and end in "…" if they need more. The match's own screen shows them whole, except on the scorekeeper's phone. Names are never cut short: they wrap, and the type shrinks if they need the room. A match with short names keeps the full size.
 - On a touch screen of 390 by 800, the scorekeeper sees three benches of four with short names, the question and the buttons all at once, whoever the quizmaster is. To make room, the title gets one line and may end in "…", and the line with the day, the room and the officials scrolls sideways. A decided challenge's remarks get one line each there, and are whole in the play by play. With three benches, a seat shows its marks until the quizzer retires, and then "Honors" or "Out".
-- On the scorekeeper's phone, the question and the latest ruling share a box of one height, which scrolls if long names or a long challenge need more. If they're the quizmaster too, the button for the result is beside the question, and the form for a decision takes the desk's place while a challenge is open.
+- The scorekeeper's phone is any screen that's under 768 wide. There, the question and the latest ruling share a box of one height, which scrolls if long names or a long challenge need more. If they're the quizmaster too, the button for the result is beside the question, and the form for a decision takes the desk's place while a challenge is open.
 - A score sheet holds 200 entries, counting each try, each "no answer", tie-breakers and questions that were thrown out. The 200th ends its question.
 - On the score sheet, a long name wraps, so that on a phone every column scrolls wholly into view beside the names.
 - Wherever an answer's points are shown, they leave out the bench bonus, as in "Right +10" and "Bench bonus +10". On the score sheet, each team has a row for its bonuses.
