@@ -3,13 +3,12 @@ import server/access_test { Customer }
 import server/scenarios { TestClient, anonymous }
 import server/two_worlds
 import ./account { joined, signed_in }
-import ./league { new_league, round_one }
+import ./helpers/league { add_team, new_league, quizzer_id, round_one }
 import ./main { play }
 import ./officiating { answer_of, started }
 import ./people { invited }
-import ./teams { add_team }
-import ./rosters { quizzer_id }
 import ./schedule { MatchDetails }
+import ./rosters
 
 // This fails if a user can see or change what's another's, or use what's only for staff. It finds
 // each export by itself, apart from what's listed here as shared by the whole league.

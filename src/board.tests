@@ -2,11 +2,12 @@ import calls { Seen }
 import test_tabs { BrowserTab, css }
 import server/scenarios { TestClient }
 import ./account { joined }
-import ./league { new_league }
+import ./helpers/league { new_league, quizzer_id }
+import ./helpers/screens { shown_scores, shown_seats }
 import ./main { play }
 import ./officiating { started }
 import ./people { id_of }
-import ./rosters { quizzer_id }
+import ./rosters
 
 with scenarios
 
@@ -47,18 +48,6 @@ test "the benches follow the rosters until the match starts, and the names do af
 }
 
 // ## Through the page
-
-pub fn shown_scores(tab: BrowserTab) -> List<Text> { tab.texts(css(".bench .score")) }
-
-// Each quizzer's name and status, and how many right and wrong marks are filled in, as in
-// "Abby Eligible 2/1".
-pub fn shown_seats(tab: BrowserTab, side: Int) -> List<Text> {
-  List.filled_by(tab.count(css(".bench.side-{side} li")), position => {
-    seat: Text = ".bench.side-{side} li:nth-of-type({position + 1})"
-    words = tab.texts(css("{seat} .name, {seat} .standing")).join(" ")
-    "{words} {tab.count(css("{seat} .right.on"))}/{tab.count(css("{seat} .wrong.on"))}"
-  })
-}
 
 test "a coach sees the scores, who is still eligible, and what each question did" with test_tabs {
   play(() => {

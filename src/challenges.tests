@@ -2,14 +2,14 @@
 import calls { Seen }
 import test_tabs { BrowserTab, css }
 import server/scenarios { becomes_true, wait }
-import ./board { shown_scores, shown_seats }
-import ./league { League, new_league }
+import ./helpers/league { League, new_league, quizzer_id }
+import ./helpers/screens { rule, shown_scores, shown_seats }
 import ./main { play }
 import ./officiating { answer_of, started }
 import ./plays { Decision }
-import ./rosters { quizzer_id }
 import ./schedule { MatchDetails }
-import ./scorekeeping { rule }
+import ./board
+import ./rosters
 
 with scenarios, test_tabs
 

@@ -2,14 +2,14 @@
 import calls
 import test_tabs { BrowserTab, css }
 import server/scenarios { becomes_true, wait }
-import ./board { shown_seats }
-import ./league { new_league }
-import ./main { play }
+import ./helpers/league { new_league, quizzer_id }
+import ./helpers/screens { rule, score_sheet, shown_seats, stage }
+import ./main { play, restart }
 import ./officiating { answer_of, bench_order }
-import ./rebounds { Game, game_after, rebounding_league, score_sheet, stage }
-import ./rosters { quizzer_id }
-import ./scorekeeping { rule }
+import ./rebounds { Game, game_after }
 import ./standings
+import ./board
+import ./rosters
 
 with scenarios, test_tabs
 
@@ -38,17 +38,11 @@ fn story(tab: BrowserTab) -> Text {
   tab.texts(css(".plays .question, .plays .play > *, .plays .remark")).join(" | ")
 }
 
-fn restart(tab: BrowserTab) {
-  scenarios.kill()
-  scenarios.start([])
-  tab.reload()
-}
-
 fn offers(tab: BrowserTab) -> Int { tab.count(css(".plays button")) }
 
 test "a correction moves the marks and the bonus, on every screen" {
   play(() => {
-    game = game_after(rebounding_league(), "Abby+ Ben+ Ben+ Eli+")
+    game = game_after(new_league(has_rebounds: true), "Abby+ Ben+ Ben+ Eli+")
     (desk, address) = (game.desk, Text("/matches/{game.id}"))
     (cora, cal) = (game.league.cora.open_tab(address), game.league.cal.open_tab(address))
     projector = game.league.admin.open_tab("{address}/projector")
@@ -77,11 +71,12 @@ test "a correction moves the marks and the bonus, on every screen" {
 
 test "the first name outlasts another correction and a restart, until it's corrected back" {
   play(() => {
-    desk = game_after(rebounding_league(), "Abby+ Ben+ Ben+ Eli+").desk
+    desk = game_after(new_league(has_rebounds: true), "Abby+ Ben+ Ben+ Eli+").desk
     original = story(desk)
     correct(desk, "Ben", 2, to: "Caleb")
     correct(desk, "Caleb", 2, to: "Dina")
-    restart(desk)
+    restart()
+    desk.reload()
     expect stage(desk) == "Question 5 of 20 | 70-20"
     expect story(desk).contains("2 | Dina (Eagles) | Right +20 | first recorded as Ben | 1")
 
@@ -93,7 +88,7 @@ test "the first name outlasts another correction and a restart, until it's corre
 
 test "a correction undoes honors, counts in the standings, and ends with the result" {
   play(() => {
-    game = game_after(rebounding_league(), "Abby+ Abby+ Abby+ Abby+ Eli+")
+    game = game_after(new_league(has_rebounds: true), "Abby+ Abby+ Abby+ Abby+ Eli+")
     desk = game.desk
     expect shown_seats(desk, 0)[0] == "Abby Honors 4/0"
     correct(desk, "Abby", 2, to: "Ben")
@@ -114,7 +109,7 @@ test "a correction undoes honors, counts in the standings, and ends with the res
 
 test "a corrected miss can put a quizzer out, and its rebound still counts" {
   play(() => {
-    desk = game_after(rebounding_league(), "Eli- none Eli- none Faith- Abby+").desk
+    desk = game_after(new_league(has_rebounds: true), "Eli- none Eli- none Faith- Abby+").desk
     correct(desk, "Faith", 3, to: "Eli")
     expect shown_seats(desk, 1)[..2] == ["Eli Out 0/3", "Faith Eligible 0/0"]
     expect stage(desk) == "Question 4 of 20 | 10-0"
@@ -123,7 +118,7 @@ test "a corrected miss can put a quizzer out, and its rebound still counts" {
 
 test "only the scorekeeper corrects, within the team, and even behind a decided challenge" {
   play(() => {
-    game = game_after(rebounding_league(), "Abby+ Ben+")
+    game = game_after(new_league(has_rebounds: true), "Abby+ Ben+")
     (desk, league) = (game.desk, game.league)
     game.challenge()
     expect_refused(game, 0, "Dina", "challenge_is_open")
@@ -170,7 +165,7 @@ test "nothing is corrected until the tie-breaker has been taken back" {
 
 test "a corrected rebound loses its bonus, and is still the entry that's taken back" {
   play(() => {
-    game = game_after(rebounding_league(), "Abby+ Ben+ Eli- Caleb+")
+    game = game_after(new_league(has_rebounds: true), "Abby+ Ben+ Eli- Caleb+")
     desk = game.desk
     expect story(desk).starts_with("3 | Rebound | Caleb (Eagles) | Right +10 | Bench bonus +10 | 3")
     expect stage(desk) == "Question 4 of 20 | 60-0"
@@ -186,7 +181,7 @@ test "a corrected rebound loses its bonus, and is still the entry that's taken b
 
 test "a canceled try isn't offered, though the answer before it is" {
   play(() => {
-    game = game_after(rebounding_league(), "Abby+ Eli- Ben+")
+    game = game_after(new_league(has_rebounds: true), "Abby+ Eli- Ben+")
     game.challenge_and(:thrown_out)
     expect offers(game.desk) == 1 and game.desk.is_visible("Correct Abby's answer to question 1")
     expect_refused(game, 1, "Faith", "was_canceled")
@@ -195,7 +190,7 @@ test "a canceled try isn't offered, though the answer before it is" {
 
 test "the scorekeeper is told why an answer can't go to a quizzer who would have retired" {
   play(() => {
-    desk = game_after(rebounding_league(), "Ben+ Abby+ Abby+ Abby+ Abby+ Ben+").desk
+    desk = game_after(new_league(has_rebounds: true), "Ben+ Abby+ Abby+ Abby+ Abby+ Ben+").desk
     original = story(desk)
     (question, reason) = each((1, "before a later answer of theirs"), (6, "had already retired"))
     correct(desk, "Ben", question, to: "Abby")
@@ -208,13 +203,17 @@ const abby_has_five = "Abby+ Caleb+ Ben+ Abby+ Abby+ Abby+"
 
 test "a right answer that was thrown out doesn't block a correction, and stays on the sheet" {
   play(() => {
-    game = game_after(rebounding_league(), abby_has_five)
+    game = game_after(new_league(has_rebounds: true), abby_has_five)
     desk = game.desk
     game.challenge_and(:thrown_out)
     expect stage(desk) == "Question 6 of 20 | 110-0"
     correct(desk, "Caleb", 2, to: "Abby")
     for is_restarted in [false, true] {
-      if is_restarted { restart(desk) }
+      if is_restarted {
+        restart()
+        desk.reload()
+      }
+
       expect stage(desk) == "Question 6 of 20 | 100-0" and desk.count(css(".earned")) == 0
       expect shown_seats(desk, 0)[0] == "Abby Honors 4/0"
       expect story(desk).starts_with(
@@ -234,7 +233,7 @@ test "a right answer that was thrown out doesn't block a correction, and stays o
 
 test "nor does a miss that was canceled when its rebound was thrown out" {
   play(() => {
-    game = game_after(rebounding_league(), "Faith- none Eli- none Eli- none Eli- Abby+")
+    game = game_after(new_league(has_rebounds: true), "Faith- none Eli- none Eli- none Eli- Abby+")
     game.challenge_and(:thrown_out)
     correct(game.desk, "Faith", 1, to: "Eli")
     expect shown_seats(game.desk, 1)[..2] == ["Eli Out 0/3", "Faith Eligible 0/0"]
@@ -244,7 +243,7 @@ test "nor does a miss that was canceled when its rebound was thrown out" {
 
 test "an answer to the replacement blocks the correction, until it's taken back" {
   play(() => {
-    game = game_after(rebounding_league(), abby_has_five)
+    game = game_after(new_league(has_rebounds: true), abby_has_five)
     game.challenge_and(:thrown_out)
     rule(game.desk, "Abby", "Right")
     expect stage(game.desk) == "Question 7 of 20 | 130-0"
@@ -257,7 +256,7 @@ test "an answer to the replacement blocks the correction, until it's taken back"
 
 test "an answer that was overturned still counts, and so blocks the correction" {
   play(() => {
-    game = game_after(rebounding_league(), abby_has_five)
+    game = game_after(new_league(has_rebounds: true), abby_has_five)
     game.challenge_and(:overturned)
     game.desk.click("No answer")
     expect_refused(game, 1, "Abby", "retires_too_soon")
@@ -267,7 +266,7 @@ test "an answer that was overturned still counts, and so blocks the correction" 
 
 test "a rebound that a correction leaves to nobody says so, and no answer ends it" {
   play(() => {
-    league = rebounding_league()
+    league = new_league(has_rebounds: true)
     gabe = quizzer_id(league.cal, league.lions, "Gabe")
     league.cal.send(Server.rosters.set_playing(gabe, league.lions, false))
     game = game_after(league, "Eli- none Eli+ Eli+ Eli+ Eli+ Faith- none Faith- none Abby-")
@@ -287,7 +286,7 @@ test "a rebound that a correction leaves to nobody says so, and no answer ends i
 
 test "a choice doesn't land on an answer that was recorded after the menu opened" {
   play(() => {
-    game = game_after(rebounding_league(), "Abby+")
+    game = game_after(new_league(has_rebounds: true), "Abby+")
     (desk, sam) = (game.desk, game.league.sam)
     open_menu(desk, "Abby", 1)
     sam.send(Server.officiating.take_back(game.id, game.seen()))
@@ -301,7 +300,7 @@ test "a choice doesn't land on an answer that was recorded after the menu opened
 
 test "the desk waits for a correction, which is saved once whatever the network does" {
   play(() => {
-    game = game_after(rebounding_league(), "Abby+")
+    game = game_after(new_league(has_rebounds: true), "Abby+")
     desk = game.desk
     desk.set_network(each(:late_request(5s), :late_reply(5s), :lost_request(2)))
     correct(desk, "Abby", 1, to: "Ben")
@@ -316,7 +315,7 @@ test "the desk waits for a correction, which is saved once whatever the network 
 
 test "typing a name in the menu doesn't work the desk's keys" {
   play(() => {
-    desk = game_after(rebounding_league(), "Abby+").desk
+    desk = game_after(new_league(has_rebounds: true), "Abby+").desk
     open_menu(desk, "Abby", 1)
     for key in "n u".split(' ') { desk.press(key) }
     wait(2s)

@@ -14,3 +14,9 @@ pub fn play(scene: fn()) {
 
   scenarios.run(main, settings: settings, scene)
 }
+
+// Kills the server, and starts it again on what it had saved.
+pub fn restart() {
+  scenarios.kill()
+  scenarios.start([])
+}

@@ -1,9 +1,10 @@
 import calls { Edit }
 import server/scenarios
 import ./account { signed_in }
+import ./helpers/league { add_team, quizzer_id }
 import ./main { play }
-import ./rosters { quizzer_id }
-import ./teams { TeamDetails, add_team }
+import ./teams { TeamDetails }
+import ./rosters
 
 // Each of these is drawn as "Zoë Lee", or is that in another case.
 const doubles: List<Text> = [

@@ -1,13 +1,11 @@
 import tasks
 import server/scenarios { TestClient, anonymous }
 import ./account { joined, signed_in }
-import ./league { League, new_league }
-import ./main { play }
+import ./helpers/league { League, new_league, quizzer_id, set_coach }
+import ./main { play, restart }
 import ./matches { MatchSummary }
 import ./people { id_of, invited }
-import ./rosters { quizzer_id }
 import ./schedule { MatchDetails }
-import ./teams { set_coach }
 import ./board
 
 with scenarios
@@ -221,8 +219,7 @@ test "a challenge stays open through a restart, and passes to a new quizmaster" 
     league = new_league()
     id = started(league, "Abby+")
     league.cal.send(Server.officiating.challenge(id, Seen.of(2), ""))
-    scenarios.kill()
-    scenarios.start([])
+    restart()
     expect league.sam.send(Server.officiating.record(id, Seen.of(3), none)) fails e
       and e.code == "challenge_is_open"
     expect league.admin.send(Server.schedule.delete(id, Seen.of(3))) fails e

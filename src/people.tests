@@ -1,7 +1,7 @@
 import test_tabs { open_tab }
 import server/scenarios { TestClient, anonymous, becomes_true, checkpoint }
 import ./account { join_by_form, joined, mailed_code, signed_in }
-import ./league { new_league }
+import ./helpers/league { new_league }
 import ./main { play }
 import ./officiating { started }
 import ./people

@@ -2,16 +2,17 @@
 import calls { Edit, Seen }
 import test_tabs { BoundingBox, BrowserTab, css, open_blank_tab }
 import server/scenarios { TestClient, becomes_true }
-import ./league { League }
+import ./helpers/league { League, new_league }
+import ./helpers/measuring {
+  inside_of, is_within, long_note, long_reason, plain_words, spelled, touch_phone,
+}
+import ./helpers/screens { rule, stage }
 import ./main { play }
 import ./officiating { answer_of, started }
 import ./people { id_of }
 import ./plays { Answer, Decision, Ruling }
-import ./projector { inside_of, is_within, long_note, long_reason, plain_words, spelled }
-import ./rebounds { rebounding_league, stage }
 import ./teams { TeamDetails }
 import ./rosters
-import ./scorekeeping { rule }
 import ./board
 
 with scenarios, test_tabs
@@ -22,23 +23,6 @@ fn phone_at(league: League, id: Str) -> BrowserTab {
   phone = league.sam.open_tab("/matches/{id}")
   phone.resize(390, 800)
   phone
-}
-
-// A page gives a finger larger controls than a mouse, so a narrow window isn't a phone.
-pub fn touch_phone(person: TestClient, id: Str, width: Int = 390) -> BrowserTab {
-  person.open_tab("/", browser: "phone").close()
-  phone = open_blank_tab(browser: "phone")
-  phone.add_touch_screen()
-  phone.resize(width, 800)
-  phone.visit("/matches/{id}")
-  phone
-}
-
-// Sam keeps the score, and may be the quizmaster as well.
-fn league_for(has_rams: Bool, is_sam_both: Bool) -> League {
-  var league = rebounding_league(has_rams: has_rams)
-  if is_sam_both { league.details.quizmaster_id = league.details.scorekeeper_id }
-  league
 }
 
 // With no scrolling, the question, the benches and the buttons are all between the two bars, none
@@ -71,7 +55,7 @@ fn expect_still(phone: BrowserTab, earlier: [BoundingBox]) {
 
 test "on a phone, a second rebound has all eleven quizzers, the question and the buttons in view" {
   play(() => {
-    league = rebounding_league(has_rams: true)
+    league = new_league(has_rebounds: true, has_rams: true)
     phone = phone_at(league, started(league))
     benches = phone.bounding_boxes(css(".bench"))
     for name in ["Abby", "Eli"] { rule(phone, name, "Wrong") }
@@ -88,7 +72,7 @@ test "on a phone, a second rebound has all eleven quizzers, the question and the
 test "three benches of four stay in view after any ruling, with or without rebounds" {
   set_time_limit(2m)
   play(() => {
-    var league = rebounding_league(has_rams: true)
+    var league = new_league(has_rebounds: true, has_rams: true)
     league.details.has_rebounds = each(true, false)
 
     // One who is both officials has a button for the result as well.
@@ -113,7 +97,8 @@ test "three benches of four stay in view after any ruling, with or without rebou
 test "a tap where a name was before a rebound opened picks that quizzer" {
   set_time_limit(2m)
   play(() => {
-    league = league_for(has_rams: each(false, true), is_sam_both: each(true, false))
+    league =
+      new_league(has_rebounds: true, has_rams: each(false, true), is_sam_both: each(true, false))
     phone = touch_phone(league.sam, started(league))
     for target in ["Abby", "Right"] { phone.tap(target) }
     (seats, eli) =
@@ -177,7 +162,8 @@ fn lengthen_names(league: League, ending: Str) {
 test "no seat moves, whatever happens in a match and whatever the names" {
   set_time_limit(5m)
   play(() => {
-    league = league_for(has_rams: each(false, true), is_sam_both: each(false, true))
+    league =
+      new_league(has_rebounds: true, has_rams: each(false, true), is_sam_both: each(false, true))
     (ending, width) = each(("", 390), (" of First Presbyterian Senior High", 390), (" Lee", 360))
     lengthen_names(league, ending)
     id = started(league)
@@ -193,7 +179,7 @@ test "a long title, a bonus and a decided challenge leave three benches of four 
   set_time_limit(2m)
   play(() => {
     is_sam_both = each(false, true)
-    var league = league_for(has_rams: true, is_sam_both: is_sam_both)
+    var league = new_league(has_rebounds: true, has_rams: true, is_sam_both: is_sam_both)
     league.details.title = "District Invitational, Senior Division, Semifinal 2"
     league.cal.send(Server.rosters.add(league.lions, "Hal"))
     id = started(league, "Abby+ Ben+ Caleb+")
@@ -220,7 +206,7 @@ test "a long title, a bonus and a decided challenge leave three benches of four 
 test "so does any title and anything that happens, up to the result" {
   set_time_limit(3m)
   play(() => {
-    var league = league_for(has_rams: true, is_sam_both: each(false, true))
+    var league = new_league(has_rebounds: true, has_rams: true, is_sam_both: each(false, true))
     league.details.title = spelled(each(plain_words, "W"), 60, 0)
     league.details.room = spelled(plain_words, 40, 0)
     league.details.questions = 11
@@ -239,7 +225,7 @@ test "so does any title and anything that happens, up to the result" {
 test "no seat moves while the page is scrolled partway past the news" {
   set_time_limit(3m)
   play(() => {
-    league = league_for(has_rams: true, is_sam_both: true)
+    league = new_league(has_rebounds: true, has_rams: true, is_sam_both: true)
     lengthen_names(league, " of First Presbyterian Senior High")
     id = started(league)
     phone = touch_phone(league.sam, id)

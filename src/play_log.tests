@@ -1,8 +1,8 @@
 // Plays matches at random, and compares them with a scorekeeper who works by hand: one who keeps
 // running totals and a note of who has tried the question, and rubs out the last entry to change
 // it. To correct an earlier one, they write out a fair copy of the whole sheet.
+import ./helpers/sheets { verdict }
 import ./scoring { Seat }
-import ./sheet { verdict }
 
 // Seats 0 to 3 are the first team's, 4 to 6 the second's, and 7 a third's.
 type Place = Int where 0 <= it < 8

@@ -3,15 +3,16 @@ import calls { Edit, Seen }
 import test_tabs { BoundingBox, BrowserTab, css }
 import server/scenarios { TestClient, becomes_true }
 import ./account { signed_in }
-import ./board { shown_scores, shown_seats }
-import ./league { new_league, round_one }
+import ./helpers/league { add_team, new_league, round_one }
+import ./helpers/measuring { inside_of, is_within, long_note, long_reason, plain_words, spelled }
+import ./helpers/screens { shown_scores, shown_seats }
 import ./main { play }
 import ./officiating { started }
 import ./people { invited }
 import ./plays { Answer, Decision }
 import ./schedule { MatchDetails }
-import ./teams { add_team }
 import ./rosters
+import ./board
 
 with scenarios, test_tabs
 
@@ -19,29 +20,6 @@ data Wall { width: Int, height: Int }
 
 const small_wall = Wall { width: 1280, height: 720 }
 const walls = [small_wall, Wall { width: 1920, height: 1080 }, Wall { width: 1024, height: 768 }]
-
-pub const long_reason =
-  "He named the wrong king, and then changed his answer after the quizmaster had "
-    + "begun to speak. The rules say that the first answer counts, and everyone on our bench heard "
-    + "him say Saul at first."
-
-pub const long_note =
-  "I listened for that as well, and he was still reading back the question when he "
-    + "said Saul. The first answer that he gave was David, and he gave it well within his thirty "
-    + "seconds, so it counts."
-
-// Layout is in fractions of a pixel, so edges that meet may be rounded across each other.
-pub fn inside_of(box: BoundingBox) -> BoundingBox {
-  BoundingBox { x: box.x + 0.5, y: box.y + 0.5, width: box.width - 1.0, height: box.height - 1.0 }
-}
-
-pub fn is_within(part: BoundingBox, outer: BoundingBox) -> Bool {
-  inner = inside_of(part)
-  inner.x >= outer.x
-    and inner.y >= outer.y
-    and inner.x + inner.width <= outer.x + outer.width
-    and inner.y + inner.height <= outer.y + outer.height
-}
 
 // What's on a bench is cut off at its edge, and not just at the window's.
 const bench_parts = ".banner > *, .seat > *, .meter > *"
@@ -126,16 +104,6 @@ data Cast {
   coach: Text,
   quizmaster: Text,
   remark: Text,
-}
-
-// Has `length` characters, of which the last is a letter that `number` chooses.
-pub fn spelled(pattern: Str, length: Size, number: Int) -> Text {
-  var text = ""
-  for character in pattern.repeat(length).chars {
-    if text.char_count() < length - 1 { text.push_char(character) }
-  }
-
-  text + "ABCDEFGHIJKLMNOPQRSTUVWXYZ"[number..number + 1]
 }
 
 // The title and the remarks are as long as they may be, and so is each name, up to `longest`.
@@ -245,8 +213,6 @@ fn Hall.expect_fits(self, wall: Wall, least_share: F64) {
   for score in @tab.bounding_boxes(css(".score")) { expect score.height > 4.6 * em }
   for name in @tab.bounding_boxes(css(".name")) { expect name.height > 1.63 * em }
 }
-
-pub const plain_words = "Mary-Elizabeth Thompson of "
 
 test "the projector has room for the whole match, whatever its names and remarks" {
   set_time_limit(5m)

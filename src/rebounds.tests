@@ -3,30 +3,16 @@ import calls { Seen }
 import tasks
 import test_tabs { BrowserTab, css }
 import server/scenarios { becomes_true, wait }
-import ./board { shown_scores, shown_seats }
-import ./league { League, new_league }
+import ./helpers/league { League, new_league, quizzer_id }
+import ./helpers/screens { rule, score_sheet, shown_seats, stage }
 import ./main { play }
 import ./officiating { answer_of, started }
 import ./plays { Decision }
-import ./rosters { quizzer_id }
-import ./scorekeeping { rule }
 import ./standings
-import ./teams { add_team }
+import ./board
+import ./rosters
 
 with scenarios, test_tabs
-
-// A league whose match has rebounds.
-pub fn rebounding_league(has_rams: Bool = false) -> League {
-  var league = new_league()
-  league.details.has_rebounds = true
-  if has_rams {
-    rams = add_team(league.admin, "Rams")
-    for name in ["Hope", "Ian", "Jude", "Kim"] { league.admin.send(Server.rosters.add(rams, name)) }
-    league.details.team_ids.push(rams)
-  }
-
-  league
-}
 
 // A match that's under way, and the scorekeeper's screen.
 pub data Game { league: League, id: Text, desk: BrowserTab }
@@ -67,22 +53,11 @@ pub fn Game.take_back(self) {
 // The quizzers whom the scorekeeper can choose.
 pub fn Game.choices(self) -> Text { @desk.texts(css(".pick:enabled .name")).join(" ") }
 
-// The question, whose rebound it is, and the scores.
-pub fn stage(tab: BrowserTab) -> Text {
-  (tab.texts(css(".stage h2, .rebound")) + [shown_scores(tab).join("-")]).join(" | ")
-}
-
-pub fn score_sheet(tab: BrowserTab) -> List<Text> {
-  tab.click("Score sheet")
-  headings = tab.texts(css("th"))
-  [headings.join("|")] + tab.texts(css("td")).chunks(headings.size).map(row => row.join("|"))
-}
-
 const both_teams = "Abby Ben Caleb Dina Eli Faith Gabe"
 
 test "a miss is a rebound for the other team on every screen, and is worth 10" {
   play(() => {
-    game = game_after(rebounding_league(), "")
+    game = game_after(new_league(has_rebounds: true), "")
     (desk, address) = (game.desk, Text("/matches/{game.id}"))
     (cora, cal) = (game.league.cora.open_tab(address), game.league.cal.open_tab(address))
     projector = game.league.admin.open_tab("{address}/projector")
@@ -132,7 +107,7 @@ test "a miss is a rebound for the other team on every screen, and is worth 10" {
 
 test "with three teams, a question passes twice" {
   play(() => {
-    game = game_after(rebounding_league(has_rams: true), "Abby-")
+    game = game_after(new_league(has_rebounds: true, has_rams: true), "Abby-")
     desk = game.desk
     expect stage(desk) == "Question 1 of 20 | Rebound for Lions and Rams | 0-0-0"
     rule(desk, "Eli", "Wrong")
@@ -148,7 +123,7 @@ test "with three teams, a question passes twice" {
 
 test "a rebound can earn the bench bonus, and overturning it takes both back" {
   play(() => {
-    game = game_after(rebounding_league(), "Abby+ Ben+ Eli- Caleb+")
+    game = game_after(new_league(has_rebounds: true), "Abby+ Ben+ Eli- Caleb+")
     expect stage(game.desk) == "Question 4 of 20 | 60-0"
     expect score_sheet(game.desk)[1..7] == [
       "Eagles|20|40|60|60",
@@ -169,7 +144,7 @@ test "a rebound can earn the bench bonus, and overturning it takes both back" {
 
 test "a right answer that's overturned passes, and a miss that's overturned ends the question" {
   play(() => {
-    game = game_after(rebounding_league(), "Abby+ Abby+ Abby+ Abby+")
+    game = game_after(new_league(has_rebounds: true), "Abby+ Abby+ Abby+ Abby+")
     desk = game.desk
     expect shown_seats(desk, 0)[0] == "Abby Honors 4/0"
     game.challenge_and(:overturned)
@@ -198,7 +173,7 @@ test "a right answer that's overturned passes, and a miss that's overturned ends
 
 test "throwing out a rebound brings back the quizzer whom the question put out" {
   play(() => {
-    game = game_after(rebounding_league(), "Eli- none Eli- none Eli-")
+    game = game_after(new_league(has_rebounds: true), "Eli- none Eli- none Eli-")
     desk = game.desk
     game.challenge_and(:stands)
     expect shown_seats(desk, 1)[0] == "Eli Out 0/3"
@@ -224,7 +199,7 @@ test "throwing out a rebound brings back the quizzer whom the question put out" 
 
 test "the last question's rebound comes before the tie-breaker, which passes among the leaders" {
   play(() => {
-    var league = rebounding_league(has_rams: true)
+    var league = new_league(has_rebounds: true, has_rams: true)
     league.details.questions = 3
     game = game_after(league, "Abby+ Ben- Eli+ Hope-")
     (desk, quizmaster) = (game.desk, league.quinn.open_tab("/matches/{game.id}"))
@@ -253,7 +228,7 @@ test "the last question's rebound comes before the tie-breaker, which passes amo
 
 test "a question ends if nobody is left to take it, and a late arrival doesn't reopen it" {
   play(() => {
-    league = rebounding_league()
+    league = new_league(has_rebounds: true)
     for name in ["Faith", "Gabe"] {
       quizzer = quizzer_id(league.cal, league.lions, name)
       league.cal.send(Server.rosters.set_playing(quizzer, league.lions, false))
@@ -277,7 +252,7 @@ test "a question ends if nobody is left to take it, and a late arrival doesn't r
 
 test "of two rebounds and a challenge of the miss that are sent at once, just one is accepted" {
   play(() => {
-    league = rebounding_league(has_rams: true)
+    league = new_league(has_rebounds: true, has_rams: true)
     id = started(league, "Abby-")
     simulate(only: [], () => {
       racers = [

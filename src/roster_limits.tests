@@ -3,14 +3,13 @@ import calls { Seen }
 import tasks
 import test_tabs { BoundingBox, css, role }
 import server/scenarios
-import ./league { League, new_league }
-import ./main { play }
+import ./helpers/league { League, new_league, quizzer_id }
+import ./helpers/measuring { is_within, touch_phone }
+import ./main { play, restart }
 import ./officiating { started }
-import ./phone { touch_phone }
-import ./projector { is_within }
-import ./rosters { quizzer_id }
 import ./standings
 import ./board
+import ./rosters
 
 with scenarios, test_tabs
 
@@ -24,7 +23,7 @@ fn set_playing(league: League, name: Str, is_playing: Bool) {
 }
 
 // After their first four, the Eagles have "Kid 5" and so on.
-pub fn league_with_eagles(playing: Int, in_all: Int) -> League {
+fn league_with_eagles(playing: Int, in_all: Int) -> League {
   league = new_league()
   for number in 5..=in_all {
     league.cora.send(Server.rosters.add(league.eagles, "Kid {number}"))
@@ -61,10 +60,7 @@ test "once twenty have been seated, a newcomer takes the place of one who sits o
       and e.message == "Abby has been in a match, so can sit out but can't be removed."
 
     for is_restarted in [false, true] {
-      if is_restarted {
-        scenarios.kill()
-        scenarios.start([])
-      }
+      if is_restarted { restart() }
 
       now = cal.send(old_result)
       expect now.summary == shown.summary and now.plays == shown.plays

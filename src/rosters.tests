@@ -1,16 +1,11 @@
 import test_tabs { css }
 import server/scenarios { TestClient, anonymous }
 import ./account { joined, signed_in }
+import ./helpers/league { add_team, quizzer_id, set_coach }
 import ./main { play }
 import ./people { invited }
-import ./teams { add_team, set_coach }
 
 with scenarios
-
-pub fn quizzer_id(member: TestClient, team_id: Str, name: Str) -> Text {
-  listed = member.send(Server.rosters.of_team(team_id)).quizzers
-  copy (listed.first_where(quizzer => quizzer.name == name) else panic("not on the roster")).id
-}
 
 // Returns a coach, and the id of their team.
 fn coach_with_team(name: Str) -> (TestClient, Text) {

@@ -1,10 +1,11 @@
 import test_tabs { BrowserTab, css, role }
 import server/scenarios
-import ./league { day, new_league }
+import ./helpers/league { add_team, day, new_league, set_coach }
+import ./helpers/screens { pick_person }
 import ./main { play }
 import ./matches
 import ./people { id_of }
-import ./teams { add_team, pick_person, set_coach }
+import ./teams
 
 with scenarios
 

@@ -2,12 +2,10 @@
 import calls { Seen }
 import test_tabs { BoundingBox, BrowserTab, css }
 import server/scenarios
-import ./league { new_league }
+import ./helpers/league { add_team, new_league }
+import ./helpers/measuring { is_within, plain_words, spelled, touch_phone }
 import ./main { play }
-import ./phone { touch_phone }
 import ./plays { Answer }
-import ./projector { is_within, plain_words, spelled }
-import ./teams { add_team }
 import ./officiating
 import ./rosters
 

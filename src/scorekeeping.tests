@@ -2,20 +2,15 @@
 import calls { Seen }
 import test_tabs { BrowserTab, css }
 import server/scenarios { becomes_true, wait }
-import ./board { shown_scores, shown_seats }
-import ./league { new_league }
+import ./helpers/league { add_team, new_league, quizzer_id }
+import ./helpers/screens { rule, shown_scores, shown_seats }
 import ./main { play }
 import ./officiating { answer_of, started }
-import ./rosters { quizzer_id }
 import ./schedule { MatchDetails }
-import ./teams { add_team }
+import ./board
+import ./rosters
 
 with scenarios, test_tabs
-
-pub fn rule(tab: BrowserTab, name: Str, ruling: Str) {
-  tab.click(name)
-  tab.click(ruling)
-}
 
 test "a scorekeeper starts a match and records it, and a coach's screen follows" {
   play(() => {

@@ -1,17 +1,4 @@
-import ./plays { Challenge, Decision, Verdict }
-
-// Seats 0 to 3 are one team's, and 4 to 6 are the other's.
-pub fn seven_seats() -> List<Seat> {
-  List.filled_by(7, position => Seat { quizzer_id: "q{position}", side: position / 4 })
-}
-
-pub fn right(seat: Size) -> Play { Play { answer: Answer { seat, ruling: :right } } }
-pub fn wrong(seat: Size) -> Play { Play { answer: Answer { seat, ruling: :wrong } } }
-
-pub fn decided(play: Play, decision: Decision) -> Play {
-  verdict = Verdict { decision, quizmaster_id: "quinn", note: "" }
-  Play { ..play, challenge: Challenge { coach_id: "cora", reason: "", verdict } }
-}
+import ./helpers/sheets { decided, right, seven_seats, wrong }
 
 fn scores(plays: [Play]) -> (Int, Int) {
   (tally(seven_seats(), plays, 0).score(), tally(seven_seats(), plays, 1).score())

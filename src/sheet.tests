@@ -1,16 +1,5 @@
+import ./helpers/sheets { right, seven_seats, sheet_after, verdict, wrong }
 import ./plays { Decision }
-import ./scoring { right, seven_seats, wrong }
-
-pub fn sheet_after(played: [Play], questions: Questions = 20) -> Sheet {
-  var sheet = Sheet { team_ids: ["eagles", "lions"], questions }
-  sheet.start(seven_seats())
-  for play in played { sheet.record(play.answer) }
-  sheet
-}
-
-pub fn verdict(decision: Decision) -> Verdict {
-  Verdict { decision, quizmaster_id: "quinn", note: "" }
-}
 
 fn challenge_and(edit sheet: Sheet, decision: Decision) {
   sheet.challenge("cora", "")

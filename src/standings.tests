@@ -3,7 +3,7 @@ import test_tabs { BrowserTab, css }
 import server/private_rows { Private }
 import server/saved_state
 import server/scenarios
-import ./league { League, day, new_league }
+import ./helpers/league { League, add_team, day, new_league }
 import ./main { play }
 import ./officiating { started }
 import ./plays { Answer, Ruling }
@@ -11,7 +11,6 @@ import ./rosters
 import ./schedule { MatchDetails }
 import ./scoring { Seat }
 import ./state { Quizzer, Roster, Team }
-import ./teams { add_team }
 
 with scenarios, test_tabs
 

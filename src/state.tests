@@ -2,10 +2,10 @@
 // would notice if a rule were weakened or removed. Each names the rule that it expects to break,
 // since a change that two rules refuse would otherwise hide the loss of one.
 
-import ./league { day }
+import ./helpers/league { day }
+import ./helpers/sheets { decided, right, seven_seats, sheet_after, wrong }
 import ./plays { Challenge, Play, Verdict }
-import ./scoring { Seat, decided, right, seven_seats, wrong }
-import ./sheet { sheet_after }
+import ./scoring { Seat }
 
 const member = Role.member.rank()
 const organizer = Role.organizer.rank()

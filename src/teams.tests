@@ -1,24 +1,12 @@
 import test_tabs { BrowserTab, css, role }
 import server/scenarios { TestClient, anonymous }
 import ./account { joined, signed_in }
+import ./helpers/league { add_team, set_coach }
+import ./helpers/screens { pick_person }
 import ./main { play }
 import ./people { id_of, invited }
 
 with scenarios
-
-pub fn add_team(organizer: TestClient, name: TeamName, coach_id: Text? = none) -> Text {
-  organizer.send(Server.teams.add(TeamDetails { name, church: "", coach_id }))
-}
-
-pub fn set_coach(organizer: TestClient, team_id: Str, coach_id: Str) {
-  was = organizer.send(Server.teams.one(team_id)).details
-  _ = organizer.send(Server.teams.update(team_id, Edit.of(was, TeamDetails { ..was, coach_id })))
-}
-
-pub fn pick_person(tab: BrowserTab, field: Str, name: Str) {
-  tab.type(field, name)
-  tab.click(role(:option, "{name} ({name}@example.com)"))
-}
 
 test "an organizer adds a team, renames it and deletes it" with test_tabs {
   play(() => {

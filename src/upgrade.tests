@@ -1,16 +1,15 @@
 // Scenes that start on data folders that earlier releases wrote. Each has the league of
-// league.tests.
+// helpers/league.tests.
 import calls { Edit, Seen }
 import test_tabs
 import server/scenarios
 import ./account { signed_in }
-import ./board { shown_seats }
-import ./main { play }
+import ./helpers/screens { rule, shown_seats, stage }
+import ./main { play, restart }
 import ./matches
-import ./rebounds { stage }
 import ./schedule { MatchDetails }
-import ./scorekeeping { rule }
 import ./officiating
+import ./board
 
 with scenarios, test_tabs
 
@@ -64,8 +63,7 @@ test "one that hadn't started can be given them, and keeps an open rebound throu
     desk.click("Start the match")
     rule(desk, "Abby", "Wrong")
 
-    scenarios.kill()
-    scenarios.start([])
+    restart()
     desk.reload()
     expect stage(desk) == "Question 1 of 20 | Rebound for Lions | 0-0"
   })
@@ -81,8 +79,7 @@ test "a match that was saved before there were corrections can be corrected" {
     expect saved.plays.all(entry => entry.answer?.first_recorded_as is none)
     sam.send(Server.officiating.correct(id, Seen.of(saved.revision), 0, 3))
 
-    scenarios.kill()
-    scenarios.start([])
+    restart()
     corrected = sam.send(Server.board.of_match(id)).plays
     expect corrected[0].answer?.name == "Dina" and corrected[0].answer?.first_recorded_as == "Abby"
     expect corrected[1..] == saved.plays[1..]

@@ -2,11 +2,12 @@
 import calls { Edit }
 import time
 import server/scenarios { TestClient }
-import ./account { signed_in }
-import ./people { invited }
-import ./schedule { MatchDetails }
-import ./teams { add_team }
-import ./rosters
+import ../account { signed_in }
+import ../people { invited }
+import ../rosters
+import ../schedule { MatchDetails }
+import ../state { TeamName }
+import ../teams { TeamDetails }
 
 // Cora coaches the Eagles and Cal the Lions. `details` are those of a match between the two, at
 // which Quinn is the quizmaster and Sam the scorekeeper.
@@ -21,14 +22,26 @@ pub data League {
   details: MatchDetails,
 }
 
-pub fn new_league() -> League {
+// With `has_rams`, the match has a third team. With `is_sam_both`, Sam is its quizmaster too.
+pub fn new_league(
+  has_rebounds: Bool = false,
+  has_rams: Bool = false,
+  is_sam_both: Bool = false,
+) -> League {
   admin = signed_in("admin")
   ((cora, cora_id), (cal, cal_id)) = (invited("cora"), invited("cal"))
   ((quinn, quinn_id), (sam, sam_id)) = (invited("quinn"), invited("sam"))
   (eagles, lions) = (add_team(admin, "Eagles", cora_id), add_team(admin, "Lions", cal_id))
   for name in ["Abby", "Ben", "Caleb", "Dina"] { cora.send(Server.rosters.add(eagles, name)) }
   for name in ["Eli", "Faith", "Gabe"] { cal.send(Server.rosters.add(lions, name)) }
-  details = round_one([eagles, lions], quinn_id, sam_id)
+  var details = round_one([eagles, lions], if is_sam_both { sam_id } else { quinn_id }, sam_id)
+  details.has_rebounds = has_rebounds
+  if has_rams {
+    rams = add_team(admin, "Rams")
+    for name in ["Hope", "Ian", "Jude", "Kim"] { admin.send(Server.rosters.add(rams, name)) }
+    details.team_ids.push(rams)
+  }
+
   League { admin, cora, cal, quinn, sam, eagles, lions, details }
 }
 
@@ -53,4 +66,18 @@ pub fn League.schedule(self, details: MatchDetails? = none) -> Text {
 
 pub fn League.reschedule(self, id: Str, details: MatchDetails) {
   _ = @admin.send(Server.schedule.update(id, Edit.of(@details, details)))
+}
+
+pub fn add_team(organizer: TestClient, name: TeamName, coach_id: Text? = none) -> Text {
+  organizer.send(Server.teams.add(TeamDetails { name, church: "", coach_id }))
+}
+
+pub fn set_coach(organizer: TestClient, team_id: Str, coach_id: Str) {
+  was = organizer.send(Server.teams.one(team_id)).details
+  _ = organizer.send(Server.teams.update(team_id, Edit.of(was, TeamDetails { ..was, coach_id })))
+}
+
+pub fn quizzer_id(member: TestClient, team_id: Str, name: Str) -> Text {
+  listed = member.send(Server.rosters.of_team(team_id)).quizzers
+  copy (listed.first_where(quizzer => quizzer.name == name) else panic("not on the roster")).id
 }
