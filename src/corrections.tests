@@ -1,12 +1,12 @@
 // Scenes in which the scorekeeper corrects who gave an answer.
-import calls
 import test_tabs { BrowserTab, css }
 import server/scenarios { becomes_true, wait }
+import ./helpers/game { Game, started }
 import ./helpers/league { new_league, quizzer_id }
-import ./helpers/screens { rule, score_sheet, shown_seats, stage }
+import ./helpers/screens {
+  choices, let_screens_follow, rule, score_sheet, shown_seats, stage, take_back,
+}
 import ./main { play, restart }
-import ./officiating { answer_of, bench_order }
-import ./rebounds { Game, game_after }
 import ./standings
 import ./board
 import ./rosters
@@ -22,16 +22,12 @@ fn correct(tab: BrowserTab, name: Str, question: Int, to: Str) {
   tab.click(css("[role=menuitem]", text: to))
 }
 
-// A correction that's made without the page, which wouldn't offer it.
-fn correction(game: Game, position: Size, name: Str) -> calls.ExportCall<()> {
-  Server.officiating.correct(game.id, game.seen(), position, bench_order.find(name) else never)
-}
-
-fn expect_refused(game: Game, position: Size, name: Str, code: Str) {
-  (sam, asking) = (game.league.sam, Server.board.of_match(game.id))
-  shown = sam.send(asking)
-  expect sam.send(correction(game, position, name)) fails e and e.code == code
-  expect sam.send(asking) == shown
+// `correction` is a step of a script, since the page wouldn't offer it.
+fn expect_refused(game: Game, correction: Str, code: Str) {
+  asking = Server.board.of_match(game.id)
+  shown = game.scorekeeper.send(asking)
+  expect game.play(correction) fails e and e.code == code
+  expect game.scorekeeper.send(asking) == shown
 }
 
 fn story(tab: BrowserTab) -> Text {
@@ -42,10 +38,10 @@ fn offers(tab: BrowserTab) -> Int { tab.count(css(".plays button")) }
 
 test "a correction moves the marks and the bonus, on every screen" {
   play(() => {
-    game = game_after(new_league(has_rebounds: true), "Abby+ Ben+ Ben+ Eli+")
-    (desk, address) = (game.desk, Text("/matches/{game.id}"))
-    (cora, cal) = (game.league.cora.open_tab(address), game.league.cal.open_tab(address))
-    projector = game.league.admin.open_tab("{address}/projector")
+    league = new_league(has_rebounds: true)
+    game = started(league, "Abby+ Ben+ Ben+ Eli+")
+    (desk, projector) = (game.open_desk(), game.open_projector(league.admin))
+    (cora, cal) = (game.screen_of(league.cora), game.screen_of(league.cal))
     expect stage(desk) == "Question 5 of 20 | 60-20"
     open_menu(desk, "Ben", 2)
     expect desk.texts(css("[role=menuitem]")) == ["Abby", "Caleb", "Dina"]
@@ -71,7 +67,7 @@ test "a correction moves the marks and the bonus, on every screen" {
 
 test "the first name outlasts another correction and a restart, until it's corrected back" {
   play(() => {
-    desk = game_after(new_league(has_rebounds: true), "Abby+ Ben+ Ben+ Eli+").desk
+    desk = started(new_league(has_rebounds: true), "Abby+ Ben+ Ben+ Eli+").open_desk()
     original = story(desk)
     correct(desk, "Ben", 2, to: "Caleb")
     correct(desk, "Caleb", 2, to: "Dina")
@@ -88,8 +84,9 @@ test "the first name outlasts another correction and a restart, until it's corre
 
 test "a correction undoes honors, counts in the standings, and ends with the result" {
   play(() => {
-    game = game_after(new_league(has_rebounds: true), "Abby+ Abby+ Abby+ Abby+ Eli+")
-    desk = game.desk
+    league = new_league(has_rebounds: true)
+    game = started(league, "Abby+ Abby+ Abby+ Abby+ Eli+")
+    desk = game.open_desk()
     expect shown_seats(desk, 0)[0] == "Abby Honors 4/0"
     correct(desk, "Abby", 2, to: "Ben")
     expect stage(desk) == "Question 6 of 20 | 80-20"
@@ -98,18 +95,18 @@ test "a correction undoes honors, counts in the standings, and ends with the res
     expect stage(desk) == "Question 7 of 20 | 100-20"
     expect shown_seats(desk, 0)[0] == "Abby Honors 4/0"
 
-    game.league.quinn.send(Server.officiating.finish(game.id, game.seen()))
-    quizzers = game.league.cal.send(Server.standings.between(none, none)).quizzers
+    game.play("finish")
+    quizzers = league.cal.send(Server.standings.between(none, none)).quizzers
     expect quizzers.filter(it => it.right > 0).map(it => Text("{it.name} {it.right} {it.honors}"))
       == ["Abby 4 1", "Ben 1 0", "Eli 1 0"]
-    expect_refused(game, 4, "Faith", "is_final")
+    expect_refused(game, "5=Faith", "is_final")
     expect becomes_true(5s, () => offers(desk) == 0)
   })
 }
 
 test "a corrected miss can put a quizzer out, and its rebound still counts" {
   play(() => {
-    desk = game_after(new_league(has_rebounds: true), "Eli- none Eli- none Faith- Abby+").desk
+    desk = started(new_league(has_rebounds: true), "Eli- none Eli- none Faith- Abby+").open_desk()
     correct(desk, "Faith", 3, to: "Eli")
     expect shown_seats(desk, 1)[..2] == ["Eli Out 0/3", "Faith Eligible 0/0"]
     expect stage(desk) == "Question 4 of 20 | 10-0"
@@ -118,23 +115,25 @@ test "a corrected miss can put a quizzer out, and its rebound still counts" {
 
 test "only the scorekeeper corrects, within the team, and even behind a decided challenge" {
   play(() => {
-    game = game_after(new_league(has_rebounds: true), "Abby+ Ben+")
-    (desk, league) = (game.desk, game.league)
-    game.challenge()
-    expect_refused(game, 0, "Dina", "challenge_is_open")
+    league = new_league(has_rebounds: true)
+    game = started(league, "Abby+ Ben+")
+    desk = game.open_desk()
+    game.play("challenge")
+    expect_refused(game, "1=Dina", "challenge_is_open")
     waiting = "Nothing can be corrected until the quizmaster has decided the challenge."
     expect becomes_true(5s, () => desk.is_visible(waiting)) and offers(desk) == 0
-    game.decide(:stands)
+    game.play("stands")
+    let_screens_follow()
     rule(desk, "Eli", "Wrong")
     desk.click("No answer")
 
     expect offers(desk) == 2 and not desk.is_visible("Correct Ben's answer to question 2")
-    expect_refused(game, 1, "Dina", "was_challenged")
-    expect_refused(game, 3, "Dina", "nobody_answered")
-    expect_refused(game, 0, "Eli", "other_team")
+    expect_refused(game, "2=Dina", "was_challenged")
+    expect_refused(game, "4=Dina", "nobody_answered")
+    expect_refused(game, "1=Eli", "other_team")
     for other in [league.quinn, league.cora, league.admin] {
-      expect other.send(correction(game, 0, "Dina")) fails e and e.kind is :forbidden
-      tab = other.open_tab("/matches/{game.id}")
+      expect game.press("1=Dina").by(other).send() fails e and e.kind is :forbidden
+      tab = game.screen_of(other)
       expect offers(tab) == 0 and not tab.has_text(css("main"), "corrected")
     }
 
@@ -151,13 +150,13 @@ test "nothing is corrected until the tie-breaker has been taken back" {
   play(() => {
     var league = new_league()
     league.details.questions = 2
-    game = game_after(league, "Abby+ Eli+ Ben-")
-    desk = game.desk
-    expect_refused(game, 0, "Ben", "has_tie_breaker")
+    game = started(league, "Abby+ Eli+ Ben-")
+    desk = game.open_desk()
+    expect_refused(game, "1=Ben", "has_tie_breaker")
     expect desk.is_visible("Nothing can be corrected while a tie-breaker is on the sheet.")
     expect offers(desk) == 0
 
-    game.take_back()
+    take_back(desk)
     correct(desk, "Abby", 1, to: "Ben")
     expect stage(desk) == "Tie-breaker 1 | 20-20" and shown_seats(desk, 0)[1] == "Ben Eligible 1/0"
   })
@@ -165,15 +164,15 @@ test "nothing is corrected until the tie-breaker has been taken back" {
 
 test "a corrected rebound loses its bonus, and is still the entry that's taken back" {
   play(() => {
-    game = game_after(new_league(has_rebounds: true), "Abby+ Ben+ Eli- Caleb+")
-    desk = game.desk
+    game = started(new_league(has_rebounds: true), "Abby+ Ben+ Eli- Caleb+")
+    desk = game.open_desk()
     expect story(desk).starts_with("3 | Rebound | Caleb (Eagles) | Right +10 | Bench bonus +10 | 3")
     expect stage(desk) == "Question 4 of 20 | 60-0"
     correct(desk, "Caleb", 3, to: "Abby")
     expect desk.texts(css(".latest .play > *")) == ["Rebound", "Abby (Eagles)", "Right +10"]
     expect stage(desk) == "Question 4 of 20 | 50-0"
 
-    game.take_back()
+    take_back(desk)
     expect stage(desk) == "Question 3 of 20 | Rebound for Eagles | 40-0"
     expect shown_seats(desk, 0)[0] == "Abby Eligible 1/0"
   })
@@ -181,16 +180,18 @@ test "a corrected rebound loses its bonus, and is still the entry that's taken b
 
 test "a canceled try isn't offered, though the answer before it is" {
   play(() => {
-    game = game_after(new_league(has_rebounds: true), "Abby+ Eli- Ben+")
-    game.challenge_and(:thrown_out)
-    expect offers(game.desk) == 1 and game.desk.is_visible("Correct Abby's answer to question 1")
-    expect_refused(game, 1, "Faith", "was_canceled")
+    game = started(new_league(has_rebounds: true), "Abby+ Eli- Ben+")
+    desk = game.open_desk()
+    game.play("challenge thrown_out")
+    let_screens_follow()
+    expect offers(desk) == 1 and desk.is_visible("Correct Abby's answer to question 1")
+    expect_refused(game, "2=Faith", "was_canceled")
   })
 }
 
 test "the scorekeeper is told why an answer can't go to a quizzer who would have retired" {
   play(() => {
-    desk = game_after(new_league(has_rebounds: true), "Ben+ Abby+ Abby+ Abby+ Abby+ Ben+").desk
+    desk = started(new_league(has_rebounds: true), "Ben+ Abby+ Abby+ Abby+ Abby+ Ben+").open_desk()
     original = story(desk)
     (question, reason) = each((1, "before a later answer of theirs"), (6, "had already retired"))
     correct(desk, "Ben", question, to: "Abby")
@@ -203,9 +204,10 @@ const abby_has_five = "Abby+ Caleb+ Ben+ Abby+ Abby+ Abby+"
 
 test "a right answer that was thrown out doesn't block a correction, and stays on the sheet" {
   play(() => {
-    game = game_after(new_league(has_rebounds: true), abby_has_five)
-    desk = game.desk
-    game.challenge_and(:thrown_out)
+    game = started(new_league(has_rebounds: true), abby_has_five)
+    desk = game.open_desk()
+    game.play("challenge thrown_out")
+    let_screens_follow()
     expect stage(desk) == "Question 6 of 20 | 110-0"
     correct(desk, "Caleb", 2, to: "Abby")
     for is_restarted in [false, true] {
@@ -222,7 +224,7 @@ test "a right answer that was thrown out doesn't block a correction, and stays o
       )
     }
 
-    expect desk.is_disabled("Abby") and (game.record("Abby+") fails e and e.code == "retired")
+    expect desk.is_disabled("Abby") and (game.play("Abby+") fails e and e.code == "retired")
     rule(desk, "Ben", "Right")
     expect stage(desk) == "Question 7 of 20 | 120-0"
     correct(desk, "Abby", 2, to: "Caleb")
@@ -233,34 +235,40 @@ test "a right answer that was thrown out doesn't block a correction, and stays o
 
 test "nor does a miss that was canceled when its rebound was thrown out" {
   play(() => {
-    game = game_after(new_league(has_rebounds: true), "Faith- none Eli- none Eli- none Eli- Abby+")
-    game.challenge_and(:thrown_out)
-    correct(game.desk, "Faith", 1, to: "Eli")
-    expect shown_seats(game.desk, 1)[..2] == ["Eli Out 0/3", "Faith Eligible 0/0"]
-    expect stage(game.desk) == "Question 4 of 20 | 0-0"
+    game = started(new_league(has_rebounds: true), "Faith- none Eli- none Eli- none Eli- Abby+")
+    desk = game.open_desk()
+    game.play("challenge thrown_out")
+    let_screens_follow()
+    correct(desk, "Faith", 1, to: "Eli")
+    expect shown_seats(desk, 1)[..2] == ["Eli Out 0/3", "Faith Eligible 0/0"]
+    expect stage(desk) == "Question 4 of 20 | 0-0"
   })
 }
 
 test "an answer to the replacement blocks the correction, until it's taken back" {
   play(() => {
-    game = game_after(new_league(has_rebounds: true), abby_has_five)
-    game.challenge_and(:thrown_out)
-    rule(game.desk, "Abby", "Right")
-    expect stage(game.desk) == "Question 7 of 20 | 130-0"
-    expect_refused(game, 1, "Abby", "retires_too_soon")
-    game.take_back()
-    correct(game.desk, "Caleb", 2, to: "Abby")
-    expect stage(game.desk) == "Question 6 of 20 | 100-0"
+    game = started(new_league(has_rebounds: true), abby_has_five)
+    desk = game.open_desk()
+    game.play("challenge thrown_out")
+    let_screens_follow()
+    rule(desk, "Abby", "Right")
+    expect stage(desk) == "Question 7 of 20 | 130-0"
+    expect_refused(game, "2=Abby", "retires_too_soon")
+    take_back(desk)
+    correct(desk, "Caleb", 2, to: "Abby")
+    expect stage(desk) == "Question 6 of 20 | 100-0"
   })
 }
 
 test "an answer that was overturned still counts, and so blocks the correction" {
   play(() => {
-    game = game_after(new_league(has_rebounds: true), abby_has_five)
-    game.challenge_and(:overturned)
-    game.desk.click("No answer")
-    expect_refused(game, 1, "Abby", "retires_too_soon")
-    expect stage(game.desk) == "Question 7 of 20 | 110-0"
+    game = started(new_league(has_rebounds: true), abby_has_five)
+    desk = game.open_desk()
+    game.play("challenge overturned")
+    let_screens_follow()
+    desk.click("No answer")
+    expect_refused(game, "2=Abby", "retires_too_soon")
+    expect stage(desk) == "Question 7 of 20 | 110-0"
   })
 }
 
@@ -269,28 +277,28 @@ test "a rebound that a correction leaves to nobody says so, and no answer ends i
     league = new_league(has_rebounds: true)
     gabe = quizzer_id(league.cal, league.lions, "Gabe")
     league.cal.send(Server.rosters.set_playing(gabe, league.lions, false))
-    game = game_after(league, "Eli- none Eli+ Eli+ Eli+ Eli+ Faith- none Faith- none Abby-")
-    desk = game.desk
+    game = started(league, "Eli- none Eli+ Eli+ Eli+ Eli+ Faith- none Faith- none Abby-")
+    desk = game.open_desk()
     expect stage(desk) == "Question 8 of 20 | Rebound for Lions | 0-80"
     correct(desk, "Eli", 1, to: "Faith")
     expect stage(desk) == "Question 8 of 20 | Nobody is left for the rebound | 0-80"
-    expect game.choices() == "" and desk.is_visible("Press “No answer” to end the question")
+    expect choices(desk) == "" and desk.is_visible("Press “No answer” to end the question")
 
-    game.challenge()
+    game.play("challenge")
     expect becomes_true(5s, () => stage(desk) == "Challenge open | 0-80")
-    game.decide(:stands)
+    game.play("stands")
+    let_screens_follow()
     desk.click("No answer")
-    expect stage(desk) == "Question 9 of 20 | 0-80" and game.choices() == "Abby Ben Caleb Dina"
+    expect stage(desk) == "Question 9 of 20 | 0-80" and choices(desk) == "Abby Ben Caleb Dina"
   })
 }
 
 test "a choice doesn't land on an answer that was recorded after the menu opened" {
   play(() => {
-    game = game_after(new_league(has_rebounds: true), "Abby+")
-    (desk, sam) = (game.desk, game.league.sam)
+    game = started(new_league(has_rebounds: true), "Abby+")
+    desk = game.open_desk()
     open_menu(desk, "Abby", 1)
-    sam.send(Server.officiating.take_back(game.id, game.seen()))
-    sam.send(Server.officiating.record(game.id, game.seen(), answer_of("Ben+")))
+    game.play("back Ben+")
     expect becomes_true(10s, () => story(desk) == "1 | Ben (Eagles) | Right +20")
     desk.click(css("[role=menuitem]", text: "Dina"))
     expect becomes_true(5s, () => desk.has_text(css("body"), "The match changed just before"))
@@ -300,8 +308,8 @@ test "a choice doesn't land on an answer that was recorded after the menu opened
 
 test "the desk waits for a correction, which is saved once whatever the network does" {
   play(() => {
-    game = game_after(new_league(has_rebounds: true), "Abby+")
-    desk = game.desk
+    game = started(new_league(has_rebounds: true), "Abby+")
+    (desk, revision) = (game.open_desk(), game.board().revision)
     desk.set_network(each(:late_request(5s), :late_reply(5s), :lost_request(2)))
     correct(desk, "Abby", 1, to: "Ben")
     expect desk.is_visible("Saving…") and desk.is_disabled("No answer")
@@ -309,13 +317,13 @@ test "the desk waits for a correction, which is saved once whatever the network 
 
     wait(45s)
     expect story(desk) == "1 | Ben (Eagles) | Right +20 | first recorded as Abby"
-    expect game.seen().value == 3 and desk.is_enabled("No answer")
+    expect game.board().revision == revision + 1 and desk.is_enabled("No answer")
   })
 }
 
 test "typing a name in the menu doesn't work the desk's keys" {
   play(() => {
-    desk = game_after(new_league(has_rebounds: true), "Abby+").desk
+    desk = started(new_league(has_rebounds: true), "Abby+").open_desk()
     open_menu(desk, "Abby", 1)
     for key in "n u".split(' ') { desk.press(key) }
     wait(2s)

@@ -1,5 +1,11 @@
 // How a scene reads a screen, and works its controls.
 import test_tabs { BrowserTab, css, role }
+import server/scenarios { wait }
+
+// ## Reading
+
+// Gives every open screen time to show a change that was made elsewhere.
+pub fn let_screens_follow() { wait(3s) }
 
 pub fn shown_scores(tab: BrowserTab) -> List<Text> { tab.texts(css(".bench .score")) }
 
@@ -25,10 +31,20 @@ pub fn score_sheet(tab: BrowserTab) -> List<Text> {
   [headings.join("|")] + tab.texts(css("td")).chunks(headings.size).map(row => row.join("|"))
 }
 
+// The quizzers whom the scorekeeper can choose.
+pub fn choices(desk: BrowserTab) -> Text { desk.texts(css(".pick:enabled .name")).join(" ") }
+
+// ## Pressing
+
 // Records an answer at the desk.
 pub fn rule(tab: BrowserTab, name: Str, ruling: Str) {
   tab.click(name)
   tab.click(ruling)
+}
+
+pub fn take_back(desk: BrowserTab) {
+  desk.click("Take back")
+  desk.click("Take it back")
 }
 
 pub fn pick_person(tab: BrowserTab, field: Str, name: Str) {
