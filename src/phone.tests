@@ -1,26 +1,23 @@
 // Scenes that measure the scorekeeper's phone, and so run in Chromium.
-import calls { Edit, Seen }
-import test_tabs { BoundingBox, BrowserTab, css, open_blank_tab }
-import server/scenarios { TestClient, becomes_true }
+import calls { Edit }
+import test_tabs { BoundingBox, BrowserTab, css }
+import server/scenarios { becomes_true }
+import ./helpers/game { Game, started }
 import ./helpers/league { League, new_league }
 import ./helpers/measuring {
   inside_of, is_within, long_note, long_reason, plain_words, spelled, touch_phone,
 }
 import ./helpers/screens { rule, stage }
 import ./main { play }
-import ./officiating { answer_of, started }
-import ./people { id_of }
-import ./plays { Answer, Decision, Ruling }
 import ./teams { TeamDetails }
 import ./rosters
-import ./board
 
 with scenarios, test_tabs
 
 // Tries both a touch screen, and a window of its size with a mouse.
-fn phone_at(league: League, id: Str) -> BrowserTab {
-  if each(true, false) { return touch_phone(league.sam, id) }
-  phone = league.sam.open_tab("/matches/{id}")
+fn phone_at(game: Game) -> BrowserTab {
+  if each(true, false) { return touch_phone(game.scorekeeper, game) }
+  phone = game.open_desk()
   phone.resize(390, 800)
   phone
 }
@@ -55,8 +52,7 @@ fn expect_still(phone: BrowserTab, earlier: [BoundingBox]) {
 
 test "on a phone, a second rebound has all eleven quizzers, the question and the buttons in view" {
   play(() => {
-    league = new_league(has_rebounds: true, has_rams: true)
-    phone = phone_at(league, started(league))
+    phone = phone_at(started(new_league(has_rebounds: true, has_rams: true)))
     benches = phone.bounding_boxes(css(".bench"))
     for name in ["Abby", "Eli"] { rule(phone, name, "Wrong") }
     expect stage(phone) == "Question 1 of 20 | Rebound for Rams | 0-0-0"
@@ -72,23 +68,20 @@ test "on a phone, a second rebound has all eleven quizzers, the question and the
 test "three benches of four stay in view after any ruling, with or without rebounds" {
   set_time_limit(2m)
   play(() => {
-    var league = new_league(has_rebounds: true, has_rams: true)
-    league.details.has_rebounds = each(true, false)
-
     // One who is both officials has a button for the result as well.
-    league.details.quizmaster_id = id_of(league.admin, "sam")
-    id = started(league, "Abby+ Ben+ Caleb+ Abby+ Abby+ Abby+ Eli- none Eli- none Hope+ Ian+ Eli-")
+    league = new_league(has_rebounds: each(true, false), has_rams: true, is_sam_both: true)
+    game =
+      started(league, "Abby+ Ben+ Caleb+ Abby+ Abby+ Abby+ Eli- none Eli- none Hope+ Ian+ Eli-")
     league.cal.send(Server.rosters.add(league.lions, "Josephine"))
-    phone = phone_at(league, id)
+    phone = phone_at(game)
     phone.click("Seat a late arrival")
     phone.click("Josephine (Lions)")
     expect_all_in_view(phone, 12)
 
     (ruling, decision) =
-      each(("Wrong", Decision.overturned), ("Right", :overturned), ("Right", :thrown_out))
+      each(("Wrong", "overturned"), ("Right", "overturned"), ("Right", "thrown_out"))
     rule(phone, "Jude", ruling)
-    league.cal.send(Server.officiating.challenge(id, Seen.of(16), long_reason))
-    league.sam.send(Server.officiating.decide(id, Seen.of(17), decision, long_note))
+    game.play("challenge {decision}", reason: long_reason, note: long_note)
     expect becomes_true(5s, () => phone.count(css(".latest .remark")) == 2)
     expect_all_in_view(phone, 12)
   })
@@ -117,31 +110,17 @@ test "a tap where a name was before a rebound opened picks that quizzer" {
 }
 
 // Rebounds open and end in every way that they can, and bring a first score, a bonus, honors and a
-// third miss with them. A step is an answer, as `answer_of` reads it, or one that's named below.
+// third miss with them.
 const eventful_match =
-  "Abby- Eli+ Abby+ Ben+ Eli- Caleb+ Abby+ Abby+ Eli- Abby+ Faith- correct none back none Eli- "
+  "Abby- Eli+ Abby+ Ben+ Eli- Caleb+ Abby+ Abby+ Eli- Abby+ Faith- 11=Gabe none back none Eli- "
     + "Ben+ challenge thrown_out Faith+ challenge overturned none Ben- challenge overturned "
     + "Dina- challenge stands Gabe- none"
 
-// Takes each of those steps from another device, and has the phone looked at after it.
-fn play_eventful_match(league: League, id: Str, phone: BrowserTab, look: fn()) {
-  League { cal, quinn, sam, details, .. } = league
-  quizmaster = if details.quizmaster_id == details.scorekeeper_id { sam } else { quinn }
-  for step in eventful_match.split(' ') {
-    (shown, earlier) = (cal.send(Server.board.of_match(id)), phone.texts(css(".plays")))
-    seen = Seen.of(shown.revision)
-    if Decision.from_name(step) is some(decision) {
-      quizmaster.send(Server.officiating.decide(id, seen, decision, long_note))
-    } else if step == "challenge" {
-      cal.send(Server.officiating.challenge(id, seen, long_reason))
-    } else if step == "back" {
-      sam.send(Server.officiating.take_back(id, seen))
-    } else if step == "correct" {
-      sam.send(Server.officiating.correct(id, seen, shown.plays.size - 1, 6))
-    } else {
-      sam.send(Server.officiating.record(id, seen, answer_of(step)))
-    }
-
+// Takes each of those steps from another device, and calls `look` once the phone has shown it.
+fn after_each_event(game: Game, phone: BrowserTab, look: fn()) {
+  for step in eventful_match.words() {
+    earlier = phone.texts(css(".plays"))
+    game.play(step, reason: long_reason, note: long_note)
     expect becomes_true(5s, () => phone.texts(css(".plays")) != earlier)
     look()
   }
@@ -166,12 +145,10 @@ test "no seat moves, whatever happens in a match and whatever the names" {
       new_league(has_rebounds: true, has_rams: each(false, true), is_sam_both: each(false, true))
     (ending, width) = each(("", 390), (" of First Presbyterian Senior High", 390), (" Lee", 360))
     lengthen_names(league, ending)
-    id = started(league)
-    phone = touch_phone(league.sam, id, width: width)
+    game = started(league)
+    phone = touch_phone(league.sam, game, width: width)
     seats = phone.bounding_boxes(css(".pick"))
-    play_eventful_match(league, id, phone, () => {
-      expect phone.bounding_boxes(css(".pick")) == seats
-    })
+    after_each_event(game, phone, () => { expect phone.bounding_boxes(css(".pick")) == seats })
   })
 }
 
@@ -182,13 +159,12 @@ test "a long title, a bonus and a decided challenge leave three benches of four 
     var league = new_league(has_rebounds: true, has_rams: true, is_sam_both: is_sam_both)
     league.details.title = "District Invitational, Senior Division, Semifinal 2"
     league.cal.send(Server.rosters.add(league.lions, "Hal"))
-    id = started(league, "Abby+ Ben+ Caleb+")
-    league.cal.send(Server.officiating.challenge(id, Seen.of(4), ""))
-    phone = touch_phone(league.sam, id)
+    game = started(league, "Abby+ Ben+ Caleb+ challenge")
+    phone = touch_phone(league.sam, game)
     if is_sam_both {
       for target in ["Let it stand", "Decide"] { phone.tap(target) }
     } else {
-      league.quinn.send(Server.officiating.decide(id, Seen.of(5), :stands, ""))
+      game.play("stands")
     }
 
     expect becomes_true(5s, () => stage(phone) == "Question 4 of 20 | 70-0-0")
@@ -210,13 +186,13 @@ test "so does any title and anything that happens, up to the result" {
     league.details.title = spelled(each(plain_words, "W"), 60, 0)
     league.details.room = spelled(plain_words, 40, 0)
     league.details.questions = 11
-    id = started(league)
+    game = started(league)
 
     // One late arrival is left unseated, so that the menu for them takes its room too.
     for name in ["Hal", "Zoe"] { league.cal.send(Server.rosters.add(league.lions, name)) }
-    phone = touch_phone(league.sam, id)
+    phone = touch_phone(league.sam, game)
     for target in ["Seat a late arrival", "Hal (Lions)"] { phone.tap(target) }
-    play_eventful_match(league, id, phone, () => expect_all_in_view(phone, 12))
+    after_each_event(game, phone, () => expect_all_in_view(phone, 12))
     expect phone.is_visible("Awaiting the result")
   })
 }
@@ -227,12 +203,10 @@ test "no seat moves while the page is scrolled partway past the news" {
   play(() => {
     league = new_league(has_rebounds: true, has_rams: true, is_sam_both: true)
     lengthen_names(league, " of First Presbyterian Senior High")
-    id = started(league)
-    phone = touch_phone(league.sam, id)
+    game = started(league)
+    phone = touch_phone(league.sam, game)
     phone.scroll_by(css("h1"), 0.0, each(100.0, 130.0, 170.0))
     seats = phone.bounding_boxes(css(".pick"))
-    play_eventful_match(league, id, phone, () => {
-      expect phone.bounding_boxes(css(".pick")) == seats
-    })
+    after_each_event(game, phone, () => { expect phone.bounding_boxes(css(".pick")) == seats })
   })
 }

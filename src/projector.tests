@@ -1,18 +1,16 @@
 // Scenes that measure the projector's screen, and so run in Chromium.
-import calls { Edit, Seen }
+import calls { Edit }
 import test_tabs { BoundingBox, BrowserTab, css }
-import server/scenarios { TestClient, becomes_true }
+import server/scenarios { becomes_true }
 import ./account { signed_in }
+import ./helpers/game { Game, started }
 import ./helpers/league { add_team, new_league, round_one }
 import ./helpers/measuring { inside_of, is_within, long_note, long_reason, plain_words, spelled }
 import ./helpers/screens { shown_scores, shown_seats }
 import ./main { play }
-import ./officiating { started }
 import ./people { invited }
-import ./plays { Answer, Decision }
 import ./schedule { MatchDetails }
 import ./rosters
-import ./board
 
 with scenarios, test_tabs
 
@@ -47,18 +45,14 @@ fn bonus_rows(tab: BrowserTab) -> List<Text> { tab.texts(css(".contributors, .ea
 test "a long challenge that stands leaves every score, quizzer and bonus row on the projector" {
   play(() => {
     league = new_league()
-    id = started(league, "Abby+ Ben+ Caleb+")
-    tab = league.admin.open_tab("/matches/{id}/projector")
+    game = started(league, "Abby+ Ben+ Caleb+")
+    tab = game.open_projector(league.admin)
     tab.resize(small_wall.width, small_wall.height)
-    for (person, step, news) in [
-      (league.cal, Server.officiating.challenge(id, Seen.of(4), long_reason), "cal challenged"),
-      (
-        league.quinn,
-        Server.officiating.decide(id, Seen.of(5), :stands, long_note),
-        "quinn let the ruling stand",
-      ),
+    for (step, news) in [
+      ("challenge", "cal challenged"),
+      ("stands", "quinn let the ruling stand"),
     ] {
-      person.send(step)
+      game.play(step, reason: long_reason, note: long_note)
       expect becomes_true(5s, () => tab.has_text(css(".latest"), news))
       expect shown_scores(tab) == ["70", "0"]
       expect tab.texts(css(".name")) == ["Abby", "Ben", "Caleb", "Dina", "Eli", "Faith", "Gabe"]
@@ -66,7 +60,7 @@ test "a long challenge that stands leaves every score, quizzer and bonus row on 
       expect_all_on(tab, small_wall)
     }
 
-    coach = league.cal.open_tab("/matches/{id}")
+    coach = game.screen_of(league.cal)
     expect coach.texts(css(".latest .remark"))
       == ["cal challenged: “{long_reason}”", "quinn let the ruling stand: “{long_note}”"]
     expect not coach.overflows_horizontally(css(".latest, .latest *"))
@@ -76,15 +70,15 @@ test "a long challenge that stands leaves every score, quizzer and bonus row on 
 test "so does a long challenge that's overturned, on a wall of another size" {
   play(() => {
     league = new_league()
-    id = started(league, "Abby+ Ben+ Caleb+")
+    game = started(league, "Abby+ Ben+ Caleb+")
     wall = each(walls[1], walls[2])
-    tab = league.admin.open_tab("/matches/{id}/projector")
+    tab = game.open_projector(league.admin)
     tab.resize(wall.width, wall.height)
-    league.cal.send(Server.officiating.challenge(id, Seen.of(4), long_reason))
+    game.play("challenge", reason: long_reason)
     expect becomes_true(5s, () => tab.has_text(css(".latest"), "cal challenged"))
     expect_all_on(tab, wall)
 
-    league.quinn.send(Server.officiating.decide(id, Seen.of(5), :overturned, long_note))
+    game.play("overturned", note: long_note)
     expect becomes_true(5s, () => tab.has_text(css(".latest"), "quinn overturned the ruling"))
     expect shown_scores(tab) == ["40", "0"]
     expect shown_seats(tab, 0)
@@ -121,7 +115,7 @@ fn cast_of(bench_sizes: [Size], pattern: Str, longest: Size = 100) -> Cast {
 }
 
 // A match that's scheduled, and the tab that projects it. The quizmaster also keeps the score.
-data Hall { cast: Cast, coach: TestClient, quizmaster: TestClient, id: Text, tab: BrowserTab }
+data Hall { cast: Cast, game: Game, tab: BrowserTab }
 
 fn hall_for(cast: Cast, has_rebounds: Bool = false) -> Hall {
   admin = signed_in("admin")
@@ -142,20 +136,8 @@ fn hall_for(cast: Cast, has_rebounds: Bool = false) -> Hall {
   }
 
   id = admin.send(Server.schedule.add(details))
-  Hall { cast, coach, quizmaster, id, tab: admin.open_tab("/matches/{id}/projector") }
-}
-
-fn Hall.seen(self) -> Seen<Int> { Seen.of(@coach.send(Server.board.of_match(@id)).revision) }
-
-fn Hall.record(self, answer: Answer) {
-  @quizmaster.send(Server.officiating.record(@id, @seen(), answer))
-}
-
-fn Hall.record_right(self, seat: Size) { @record(Answer { seat, ruling: :right }) }
-
-fn Hall.dispute(self, decision: Decision) {
-  @coach.send(Server.officiating.challenge(@id, @seen(), @cast.remark))
-  @quizmaster.send(Server.officiating.decide(@id, @seen(), decision, @cast.remark))
+  game = Game { id, scorekeeper: quizmaster, quizmaster, coach }
+  Hall { cast, game, tab: game.open_projector(admin) }
 }
 
 // Waits for the projector to give this news, and then has it looked at on each wall.
@@ -179,26 +161,25 @@ fn Hall.show(self, news: Str, look: fn(Wall)) {
 fn Hall.play_through(self, look: fn(Wall)) {
   @tab.resize(small_wall.width, small_wall.height)
   @show("Not started", look)
-  @quizmaster.send(Server.officiating.start(@id))
-  stars = min(@cast.teams[0].1.size, 3)
+  @game.play("start")
+  (stars, remark) = (min(@cast.teams[0].1.size, 3), @cast.remark)
   for _ in 0..3 {
-    for seat in 0..stars { @record_right(seat) }
+    for seat in 0..stars { @game.play("#{seat}+") }
   }
 
   for (decision, words) in [
-    (Decision.thrown_out, "threw the question out"),
-    (:overturned, "overturned the ruling"),
-    (:stands, "let the ruling stand"),
+    ("thrown_out", "threw the question out"),
+    ("overturned", "overturned the ruling"),
+    ("stands", "let the ruling stand"),
   ] {
-    @record_right(0)
-    @coach.send(Server.officiating.challenge(@id, @seen(), @cast.remark))
-    if decision is :thrown_out { @show("{@cast.coach} challenged", look) }
-    @quizmaster.send(Server.officiating.decide(@id, @seen(), decision, @cast.remark))
+    @game.play("#0+ challenge", reason: remark)
+    if decision == "thrown_out" { @show("{@cast.coach} challenged", look) }
+    @game.play(decision, note: remark)
     @show("{@cast.quizmaster} {words}", look)
   }
 
-  for seat in 1..stars { @record_right(seat) }
-  @quizmaster.send(Server.officiating.finish(@id, @seen()))
+  for seat in 1..stars { @game.play("#{seat}+") }
+  @game.play("finish")
   @show("Honors go to", look)
 }
 
@@ -252,17 +233,14 @@ test "the projector has room for a rebound, and short names keep their full size
     (pattern, longest, share) = each<(Str, Size, F64)>((plain_words, 10, 1.0), ("W", 100, 0.4))
     hall = hall_for(cast_of(bench_sizes, pattern, longest), has_rebounds: true)
     hall.tab.resize(small_wall.width, small_wall.height)
-    hall.quizmaster.send(Server.officiating.start(hall.id))
-    hall.record_right(0)
-    hall.record_right(1)
+    (game, remark) = (hall.game, hall.cast.remark)
+    game.play("start #0+ #1+")
 
     // The second team's miss is open to all of the others.
-    hall.record_right(bench_sizes[0])
-    hall.dispute(:overturned)
+    game.play("#{bench_sizes[0]}+ challenge overturned", reason: remark, note: remark)
     hall.show("Rebound for {hall.cast.teams[0].0}", wall => hall.expect_fits(wall, share))
 
-    hall.record(Answer { seat: 2, ruling: :wrong })
-    hall.dispute(:overturned)
+    game.play("#2- challenge overturned", reason: remark, note: remark)
     hall.show("Bench bonus +10", wall => hall.expect_fits(wall, share))
   })
 }
@@ -273,14 +251,11 @@ test "type that has shrunk for one ruling grows back for the next" {
     hall = hall_for(Cast { ..short, coach: wide, quizmaster: wide })
     hall.tab.set_reduced_motion(each(false, true))
     hall.tab.resize(small_wall.width, small_wall.height)
-    hall.quizmaster.send(Server.officiating.start(hall.id))
-    hall.record_right(0)
-    hall.coach.send(Server.officiating.challenge(hall.id, hall.seen(), hall.cast.remark))
-    hall.quizmaster.send(Server.officiating.decide(hall.id, hall.seen(), :stands, hall.cast.remark))
+    hall.game.play("start #0+ challenge stands", reason: short.remark, note: short.remark)
     hall.show("let the ruling stand", wall => hall.expect_fits(wall, least_share: 0.8))
     shrunk = hall.tab.bounding_box(css(".side-1 .score")).height
 
-    hall.record_right(0)
+    hall.game.play("#0+")
     hall.show("Question 3 of 20", wall => hall.expect_fits(wall, least_share: 1.0))
     expect hall.tab.bounding_box(css(".side-1 .score")).height > shrunk
   })

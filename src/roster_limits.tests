@@ -1,14 +1,12 @@
 // Scenes at the limits on a roster, on those of it who are playing, and on a bench.
 import calls { Seen }
-import tasks
 import test_tabs { BoundingBox, css, role }
 import server/scenarios
+import ./helpers/game { Game, Press, send_at_once, started }
 import ./helpers/league { League, new_league, quizzer_id }
 import ./helpers/measuring { is_within, touch_phone }
 import ./main { play, restart }
-import ./officiating { started }
 import ./standings
-import ./board
 import ./rosters
 
 with scenarios, test_tabs
@@ -33,18 +31,17 @@ fn league_with_eagles(playing: Int, in_all: Int) -> League {
   league
 }
 
-fn seated_eagles(league: League, id: Str) -> List<Text> {
-  league.cal.send(Server.board.of_match(id)).benches[0].seats.map(seat => copy seat.name)
+fn seated_eagles(game: Game) -> List<Text> {
+  game.board().benches[0].seats.map(seat => copy seat.name)
 }
 
 test "once twenty have been seated, a newcomer takes the place of one who sits out" {
   play(() => {
     league = league_with_eagles(playing: 20, in_all: 20)
-    League { cora, cal, quinn, sam, eagles, .. } = league
-    id = started(league, "Abby+")
-    quinn.send(Server.officiating.finish(id, Seen.of(2)))
-    (old_result, ranking) = (Server.board.of_match(id), Server.standings.between(none, none))
-    (shown, ranked) = (cal.send(old_result), cal.send(ranking))
+    League { cora, cal, eagles, .. } = league
+    game = started(league, "Abby+ finish")
+    ranking = Server.standings.between(none, none)
+    (shown, ranked) = (game.board(), cal.send(ranking))
 
     tab = cora.open_tab("/teams/{eagles}")
     tab.type("New quizzer", "Zoe")
@@ -62,18 +59,18 @@ test "once twenty have been seated, a newcomer takes the place of one who sits o
     for is_restarted in [false, true] {
       if is_restarted { restart() }
 
-      now = cal.send(old_result)
+      now = game.board()
       expect now.summary == shown.summary and now.plays == shown.plays
       expect now.benches[0].seats == shown.benches[0].seats and cal.send(ranking) == ranked
     }
 
     next = started(league)
-    seated = seated_eagles(league, next)
+    seated = seated_eagles(next)
     expect seated.size == 20 and seated.has("Zoe") and not seated.has("Abby")
-    desk = sam.open_tab("/matches/{next}")
+    desk = next.open_desk()
     desk.click("Seat a late arrival")
     desk.click("Abby (Eagles)")
-    expect desk.is_visible(bench_is_full) and seated_eagles(league, next) == seated
+    expect desk.is_visible(bench_is_full) and seated_eagles(next) == seated
   })
 }
 
@@ -84,10 +81,10 @@ test "a roster holds 200 in all, and the last who sits out can be seated from a 
     league.cora.send(Server.rosters.add(league.eagles, "Zoe"))
     expect league.cora.send(Server.rosters.add(league.eagles, "Zed")) fails e
       and e.message == roster_is_full
-    id = started(league)
-    expect seated_eagles(league, id) == ["Abby", "Ben", "Caleb", "Dina", "Zoe"]
+    game = started(league)
+    expect seated_eagles(game) == ["Abby", "Ben", "Caleb", "Dina", "Zoe"]
 
-    phone = touch_phone(league.sam, id)
+    phone = touch_phone(league.sam, game)
     phone.tap("Seat a late arrival")
     expect phone.count(role(:menuitem)) == 195
     phone.scroll_by(role(:menu), 0.0, 20000.0)
@@ -95,28 +92,28 @@ test "a roster holds 200 in all, and the last who sits out can be seated from a 
     window = BoundingBox { x: 0.0, y: 0.0, width: 390.0, height: 800.0 }
     expect is_within(phone.bounding_box(last), window)
     phone.tap(last)
-    expect seated_eagles(league, id)[5..] == ["Kid 199"]
+    expect seated_eagles(game)[5..] == ["Kid 199"]
   })
 }
 
 test "of two who are made the twentieth to play at once, or the twentieth seated, just one is" {
   play(() => {
     league = league_with_eagles(playing: 19, in_all: 21)
-    League { admin, cora, quinn, sam, eagles, .. } = league
-    id = started(league)
-    (first, second) = (quizzer_id(cora, eagles, "Kid 20"), quizzer_id(cora, eagles, "Kid 21"))
-    simulate(only: [], () => {
-      racers = [
-        (cora, Server.rosters.set_playing(first, eagles, true)),
-        (admin, Server.rosters.add(eagles, "Zoe")),
-        (sam, Server.officiating.seat_late_arrival(id, eagles, first)),
-        (quinn, Server.officiating.seat_late_arrival(id, eagles, second)),
-      ]
+    League { admin, cora, quinn, eagles, .. } = league
+    game = started(league)
+    twentieth = quizzer_id(cora, eagles, "Kid 20")
+    racers = [
+      Press { person: cora, call: Server.rosters.set_playing(twentieth, eagles, true) },
+      Press { person: admin, call: Server.rosters.add(eagles, "Zoe") },
+      game.press("seat=Kid 20"),
+      game.press("seat=Kid 21").by(quinn),
+    ]
 
-      saved = tasks.map_index(4, i => racers[i].0.post_call(racers[i].1).status() == 200)
+    simulate(only: [], () => {
+      saved = send_at_once(racers)
       expect saved[0] != saved[1] and saved[2] != saved[3]
       expect cora.send(Server.rosters.of_team(eagles)).quizzers.count(it => it.is_playing) == 20
-      expect seated_eagles(league, id).size == 20
+      expect seated_eagles(game).size == 20
     })
   })
 }

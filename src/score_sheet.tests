@@ -1,12 +1,10 @@
 // Scenes that measure the score sheet on a phone, and so run in Chromium.
-import calls { Seen }
 import test_tabs { BoundingBox, BrowserTab, css }
 import server/scenarios
+import ./helpers/game { started }
 import ./helpers/league { add_team, new_league }
 import ./helpers/measuring { is_within, plain_words, spelled, touch_phone }
 import ./main { play }
-import ./plays { Answer }
-import ./officiating
 import ./rosters
 
 with scenarios, test_tabs
@@ -18,13 +16,8 @@ fn sheet_on_phone(team: Str, fourth: Str, width: Int) -> BrowserTab {
   team_id = add_team(league.admin, team)
   for name in ["Mo", "Ned", "Pam", fourth] { league.admin.send(Server.rosters.add(team_id, name)) }
   league.details.team_ids[0] = team_id
-  id = officiating.started(league)
-  for earlier, seat in [0, 1, 2, 0, 1, 2, 0, 4, 5, 6] {
-    answer = Answer { seat, ruling: :right }
-    league.sam.send(Server.officiating.record(id, Seen.of(earlier + 1), answer))
-  }
-
-  phone = touch_phone(league.cal, id, width: width)
+  game = started(league, "Mo+ Ned+ Pam+ Mo+ Ned+ Pam+ Mo+ Eli+ Faith+ Gabe+")
+  phone = touch_phone(league.cal, game, width: width)
   phone.tap("Score sheet")
   phone
 }

@@ -1,14 +1,15 @@
 // For scenes that measure a screen in Chromium: a phone, boxes, and long texts to fill them with.
 import test_tabs { BoundingBox, BrowserTab, open_blank_tab }
 import server/scenarios { TestClient }
+import ./game { Game }
 
 // A page gives a finger larger controls than a mouse, so a narrow window isn't a phone.
-pub fn touch_phone(person: TestClient, id: Str, width: Int = 390) -> BrowserTab {
+pub fn touch_phone(person: TestClient, game: Game, width: Int = 390) -> BrowserTab {
   person.open_tab("/", browser: "phone").close()
   phone = open_blank_tab(browser: "phone")
   phone.add_touch_screen()
   phone.resize(width, 800)
-  phone.visit("/matches/{id}")
+  phone.visit(game.address())
   phone
 }
 
