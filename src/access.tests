@@ -1,11 +1,11 @@
-import calls { Edit, Seen }
+import calls { Edit }
 import server/access_test { Customer }
 import server/scenarios { TestClient, anonymous }
 import server/two_worlds
 import ./account { joined, signed_in }
-import ./helpers/league { add_team, new_league, quizzer_id, round_one }
+import ./helpers/game { Game, started }
+import ./helpers/league { add_team, new_league, round_one }
 import ./main { play }
-import ./officiating { answer_of, started }
 import ./people { invited }
 import ./schedule { MatchDetails }
 import ./rosters
@@ -60,16 +60,20 @@ test "only members can tell how a match is going" with scenarios {
   set_time_limit(5m)
   two_worlds.run(play, worlds => {
     (league, waiting) = (new_league(), joined("mal"))
-    id = started(league, "Abby+")
+    game = started(league, "Abby+")
+    (recording, taking_back) = (game.press("Eli+"), game.press("back"))
+
+    // The outsiders' correction is up to date in both worlds, where one more step has been taken.
+    correcting = game.press("1=Ben", revision: game.board().revision + 1)
     _ = worlds.secretly_either(
       owner: league.sam,
       outsiders: [waiting, anonymous()],
-      () => league.sam.post_call(Server.officiating.record(id, Seen.of(2), answer_of("Eli+"))),
-      () => league.sam.post_call(Server.officiating.take_back(id, Seen.of(2))),
+      () => league.sam.post_call(recording.call),
+      () => league.sam.post_call(taking_back.call),
     )
     for outsider in [waiting, anonymous()] {
       try_scheduling(outsider, league.details.team_ids)
-      _ = outsider.post_call(Server.officiating.correct(id, Seen.of(3), 0, 1))
+      _ = outsider.post_call(correcting.call)
     }
   })
 }
@@ -127,19 +131,13 @@ fn hold_a_match(admin: TestClient, coach: TestClient, details: MatchDetails, off
   (team_id, rivals_id) = (details.team_ids[0], details.team_ids[1])
   (id, next_id) =
     (admin.send(Server.schedule.add(details)), admin.send(Server.schedule.add(details)))
+  admin.send(Server.rosters.add(rivals_id, "Rival"))
+  game = Game { id, scorekeeper: official, quizmaster: official, coach }
+  game.play("start")
+  coach.send(Server.rosters.add(team_id, "Late"))
+  game.play("seat=Late #0+ none back 1=Late challenge stands finish", reason: "It was incomplete.")
+
+  // This works only once, and the test can only try it as an outsider if it comes last.
   moved = MatchDetails { ..details, room: "Gym" }
   _ = admin.send(Server.schedule.update(next_id, Edit.of(details, moved)))
-  admin.send(Server.rosters.add(rivals_id, "Rival"))
-  official.send(Server.officiating.start(id))
-  coach.send(Server.rosters.add(team_id, "Late"))
-  official.send(
-    Server.officiating.seat_late_arrival(id, team_id, quizzer_id(coach, team_id, "Late"))
-  )
-  official.send(Server.officiating.record(id, Seen.of(2), answer_of("Abby+")))
-  official.send(Server.officiating.record(id, Seen.of(3), none))
-  official.send(Server.officiating.take_back(id, Seen.of(4)))
-  official.send(Server.officiating.correct(id, Seen.of(5), 0, 2))
-  coach.send(Server.officiating.challenge(id, Seen.of(6), "It was incomplete."))
-  official.send(Server.officiating.decide(id, Seen.of(7), :stands, ""))
-  official.send(Server.officiating.finish(id, Seen.of(8)))
 }

@@ -1,47 +1,48 @@
-import calls { Seen }
-import test_tabs { BrowserTab, css }
+import calls
+import test_tabs { css }
 import server/scenarios { TestClient }
 import ./account { joined }
+import ./helpers/game { Game, scheduled, started }
 import ./helpers/league { new_league, quizzer_id }
 import ./helpers/screens { shown_scores, shown_seats }
 import ./main { play }
-import ./officiating { started }
 import ./people { id_of }
 import ./rosters
 
 with scenarios
 
-fn steps(person: TestClient, id: Str) -> List<Step> { person.send(Server.board.of_match(id)).steps }
+fn steps(person: TestClient, game: Game) -> List<Step> {
+  person.send(Server.board.of_match(game.id)).steps
+}
 
 test "each person is offered just the steps that are theirs to take now" {
   play(() => {
     league = new_league()
-    id = started(league, "Abby+")
-    expect steps(league.sam, id) == [:seat_late_arrival, :record, :take_back, :correct]
-    expect steps(league.quinn, id) == [:seat_late_arrival, :finish]
-    expect steps(league.cal, id) == [:challenge] and steps(league.admin, id).is_empty()
+    game = started(league, "Abby+")
+    expect steps(league.sam, game) == [:seat_late_arrival, :record, :take_back, :correct]
+    expect steps(league.quinn, game) == [:seat_late_arrival, :finish]
+    expect steps(league.cal, game) == [:challenge] and steps(league.admin, game).is_empty()
 
-    league.cal.send(Server.officiating.challenge(id, Seen.of(2), ""))
-    expect steps(league.sam, id) == [:seat_late_arrival] and steps(league.cora, id).is_empty()
-    expect steps(league.quinn, id) == [:seat_late_arrival, :decide]
+    game.play("challenge")
+    expect steps(league.sam, game) == [:seat_late_arrival] and steps(league.cora, game).is_empty()
+    expect steps(league.quinn, game) == [:seat_late_arrival, :decide]
   })
 }
 
 test "the benches follow the rosters until the match starts, and the names do after it ends" {
   play(() => {
     league = new_league()
-    (cora, team_id, id) = (league.cora, league.eagles, league.schedule())
+    (cora, team_id, game) = (league.cora, league.eagles, scheduled(league))
     (abby, ben) = (quizzer_id(cora, team_id, "Abby"), quizzer_id(cora, team_id, "Ben"))
     cora.send(Server.rosters.set_playing(ben, team_id, false))
-    expect cora.send(Server.board.of_match(id)).benches[0].seats.size == 3
+    expect game.board().benches[0].seats.size == 3
 
-    league.sam.send(Server.officiating.start(id))
+    game.play("start")
     cora.send(Server.rosters.set_playing(abby, team_id, false))
     cora.send(Server.rosters.move(abby, team_id, none))
-    league.sam.send(Server.officiating.record(id, Seen.of(1), none))
-    league.quinn.send(Server.officiating.finish(id, Seen.of(2)))
+    game.play("none finish")
     _ = cora.send(Server.rosters.rename(abby, team_id, calls.Edit.of("Abby", "Abigail")))
-    eagles = copy cora.send(Server.board.of_match(id)).benches[0]
+    eagles = copy game.board().benches[0]
     expect eagles.seats.map(seat => copy seat.name) == ["Abigail", "Caleb", "Dina"]
     expect eagles.reserves.map(reserve => copy reserve.name) == ["Ben"]
   })
@@ -52,8 +53,8 @@ test "the benches follow the rosters until the match starts, and the names do af
 test "a coach sees the scores, who is still eligible, and what each question did" with test_tabs {
   play(() => {
     league = new_league()
-    id = started(league, "Abby+ Eli- Abby+ Ben+ none Eli- Abby- Faith+ Caleb+ Abby+ Eli- Abby+")
-    tab = league.cal.open_tab("/matches/{id}")
+    game = started(league, "Abby+ Eli- Abby+ Ben+ none Eli- Abby- Faith+ Caleb+ Abby+ Eli- Abby+")
+    tab = game.screen_of(league.cal)
     expect shown_scores(tab) == ["130", "20"] and tab.is_visible("Question 13 of 20")
     expect shown_seats(tab, 0)
       == ["Abby Honors 4/1", "Ben Eligible 1/0", "Caleb Eligible 1/0", "Dina Eligible 0/0"]
@@ -72,10 +73,8 @@ test "the score sheet has each answer under its question, and each team's bonuse
     with test_tabs {
   play(() => {
     league = new_league()
-    id = started(league, "Abby+ Eli- Ben+ none Faith+ Abby+ Dina-")
-    league.cora.send(Server.officiating.challenge(id, Seen.of(8), ""))
-    league.quinn.send(Server.officiating.decide(id, Seen.of(9), :overturned, ""))
-    tab = league.cora.open_tab("/matches/{id}")
+    game = started(league, "Abby+ Eli- Ben+ none Faith+ Abby+ Dina- challenge overturned")
+    tab = game.screen_of(league.cora)
     tab.click("Score sheet")
     expect tab.texts(css("th")).join("|") == "Quizzer|1|2|3|4|5|6|7|Total"
     expect tab.texts(css("td")).chunks(9).map(row => row.join("|")) == [
@@ -97,10 +96,10 @@ test "the score sheet has each answer under its question, and each team's bonuse
 test "the projector follows the match, and has no controls even for an official" with test_tabs {
   play(() => {
     league = new_league()
-    id = started(league, "Eli+")
-    tab = league.quinn.open_tab("/matches/{id}")
+    game = started(league, "Eli+")
+    tab = game.screen_of(league.quinn)
     tab.click("Projector")
-    league.cora.send(Server.officiating.challenge(id, Seen.of(2), ""))
+    game.play("challenge")
     expect scenarios.becomes_true(5s, () => tab.is_visible("Challenge open"))
     expect shown_scores(tab) == ["0", "20"] and tab.count(css("button")) == 0
   })
@@ -109,7 +108,7 @@ test "the projector follows the match, and has no controls even for an official"
 test "the projector opens by itself once its account has been let in" with test_tabs {
   play(() => {
     league = new_league()
-    tab = joined("hall").open_tab("/matches/{started(league, "Eli+")}/projector")
+    tab = started(league, "Eli+").open_projector(joined("hall"))
     expect tab.is_visible("This page opens by itself once they have.")
     league.admin.send(Server.people.let_in(id_of(league.admin, "hall")))
     expect scenarios.becomes_true(15s, () => shown_scores(tab) == ["0", "20"])
@@ -119,7 +118,7 @@ test "the projector opens by itself once its account has been let in" with test_
 test "the bar leads from a match to the rules that it's scored by, and back" with test_tabs {
   play(() => {
     league = new_league()
-    tab = league.cal.open_tab("/matches/{league.schedule()}")
+    tab = scheduled(league).screen_of(league.cal)
     expect tab.texts(css("[aria-current]")) == ["Matches"]
     tab.click("Rules")
     expect tab.texts(css("[aria-current]")) == ["Rules"]
@@ -142,7 +141,7 @@ test "the bar leads from a match to the rules that it's scored by, and back" wit
 test "an organizer edits a match, and then deletes it" with test_tabs {
   play(() => {
     league = new_league()
-    tab = league.admin.open_tab("/matches/{started(league, "Abby+")}")
+    tab = started(league, "Abby+").screen_of(league.admin)
     tab.click("Arrange the match")
     tab.click("Edit the match")
     tab.type("Room", "Gym")

@@ -1,35 +1,30 @@
 // Scenes in which a coach challenges and the quizmaster decides, each on their own screen.
-import calls { Seen }
 import test_tabs { BrowserTab, css }
 import server/scenarios { becomes_true, wait }
-import ./helpers/league { League, new_league, quizzer_id }
-import ./helpers/screens { rule, shown_scores, shown_seats }
+import ./helpers/game { Game, started }
+import ./helpers/league { League, new_league }
+import ./helpers/screens { let_screens_follow, rule, shown_scores, shown_seats }
 import ./main { play }
-import ./officiating { answer_of, started }
-import ./plays { Decision }
 import ./schedule { MatchDetails }
-import ./board
 import ./rosters
 
 with scenarios, test_tabs
 
 // Returns the screens of the Lions' coach, the quizmaster and the scorekeeper.
-fn screens(league: League, id: Str) -> (BrowserTab, BrowserTab, BrowserTab) {
-  address: Text = "/matches/{id}"
-  (league.cal.open_tab(address), league.quinn.open_tab(address), league.sam.open_tab(address))
+fn screens(game: Game) -> (BrowserTab, BrowserTab, BrowserTab) {
+  (game.screen_of(game.coach), game.screen_of(game.quizmaster), game.open_desk())
 }
 
 fn decide(quizmaster: BrowserTab, choice: Str) {
   expect becomes_true(5s, () => quizmaster.is_visible("Decide"))
   quizmaster.click(choice)
   quizmaster.click("Decide")
-  wait(3s)
+  let_screens_follow()
 }
 
 test "a challenge stops the match, and overturning the answer takes back its bonus" {
   play(() => {
-    league = new_league()
-    (coach, quizmaster, desk) = screens(league, started(league, "Abby+ Ben+ Caleb+"))
+    (coach, quizmaster, desk) = screens(started(new_league(), "Abby+ Ben+ Caleb+"))
     coach.type("Reason", "He named the wrong king.")
     coach.click("Challenge question 3")
     expect becomes_true(5s, () => desk.is_visible("Challenge open"))
@@ -54,9 +49,7 @@ test "a challenge stops the match, and overturning the answer takes back its bon
 
 test "overturning a retirement, with honors or without, brings the quizzer back" {
   play(() => {
-    league = new_league()
-    (coach, quizmaster, desk) =
-      screens(league, started(league, "Eli- Eli- Abby+ Abby+ Abby+ Abby+"))
+    (coach, quizmaster, desk) = screens(started(new_league(), "Eli- Eli- Abby+ Abby+ Abby+ Abby+"))
     coach.click("Challenge question 6")
     decide(quizmaster, "Overturn it")
     expect shown_seats(coach, 0)[0] == "Abby Eligible 3/1" and desk.is_enabled("Abby")
@@ -73,8 +66,8 @@ test "overturning a retirement, with honors or without, brings the quizzer back"
 test "the quizmaster is told of a retirement either way, and overturning can bring a bonus" {
   play(() => {
     league = new_league()
-    id = started(league, "Eli+ Eli- Eli+ Eli- Eli+ Eli-")
-    (coach, quizmaster, desk) = screens(league, id)
+    game = started(league, "Eli+ Eli- Eli+ Eli- Eli+ Eli-")
+    (coach, quizmaster, desk) = screens(game)
     coach.click("Challenge question 6")
     expect becomes_true(5s, () => quizmaster.is_visible("Eli is wrong, and is out of the match."))
     expect quizmaster.is_visible("Eli is right, 20 points, and retires with honors.")
@@ -92,8 +85,7 @@ test "the quizmaster is told of a retirement either way, and overturning can bri
 
 test "a ruling that stands is kept, and a question that's thrown out is asked again" {
   play(() => {
-    league = new_league()
-    (coach, quizmaster, desk) = screens(league, started(league, "Abby+"))
+    (coach, quizmaster, desk) = screens(started(new_league(), "Abby+"))
     coach.click("Challenge question 1")
     decide(quizmaster, "Let it stand")
     rule(desk, "Ben", "Right")
@@ -110,8 +102,7 @@ test "a ruling that stands is kept, and a question that's thrown out is asked ag
 
 test "an answer that's on its way when a challenge opens is refused, and the scorekeeper is told why" {
   play(() => {
-    league = new_league()
-    (coach, _, desk) = screens(league, started(league, "Abby+"))
+    (coach, _, desk) = screens(started(new_league(), "Abby+"))
     desk.set_network(:late_request(2s))
     rule(desk, "Ben", "Right")
     coach.click("Challenge question 1")
@@ -125,8 +116,7 @@ test "an answer that's on its way when a challenge opens is refused, and the sco
 
 test "a challenge that's overtaken by the next answer is refused, and the coach is told why" {
   play(() => {
-    league = new_league()
-    (coach, _, desk) = screens(league, started(league, "Abby+"))
+    (coach, _, desk) = screens(started(new_league(), "Abby+"))
     coach.type("Reason", "Too slow.")
     coach.set_network(:late_request(2s))
     coach.click("Challenge question 1")
@@ -143,18 +133,16 @@ test "a challenge that's overtaken by the next answer is refused, and the coach 
 test "a decision that arrives late doesn't land on the next challenge" {
   play(() => {
     league = new_league()
-    id = started(league, "Abby+")
-    league.cal.send(Server.officiating.challenge(id, Seen.of(2), ""))
-    quizmaster = league.quinn.open_tab("/matches/{id}")
+    game = started(league, "Abby+ challenge")
+    quizmaster = game.screen_of(league.quinn)
     quizmaster.click("Overturn it")
     quizmaster.set_network(:late_request(2s))
     quizmaster.click("Decide")
 
-    league.quinn.send(Server.officiating.decide(id, Seen.of(3), :stands, ""))
-    league.sam.send(Server.officiating.record(id, Seen.of(4), answer_of("Eli+")))
-    league.cora.send(Server.officiating.challenge(id, Seen.of(5), ""))
+    game.play("stands Eli+")
+    game.press("challenge").by(league.cora).send()
     wait(10s)
-    summary = league.cal.send(Server.board.of_match(id)).summary
+    summary = game.board().summary
     expect summary.has_open_challenge and summary.sides.map(side => side.score) == [20, 20]
   })
 }
@@ -162,36 +150,33 @@ test "a decision that arrives late doesn't land on the next challenge" {
 test "a phone that slept through a decision doesn't offer it for the next challenge" {
   play(() => {
     league = new_league()
-    id = started(league, "Abby+")
-    league.cal.send(Server.officiating.challenge(id, Seen.of(2), ""))
-    phone = league.quinn.open_tab("/matches/{id}")
+    game = started(league, "Abby+ challenge")
+    phone = game.screen_of(league.quinn)
     phone.click("Overturn it")
     phone.type("Note", "It was Darius.")
     phone.hide()
 
-    league.quinn.send(Server.officiating.decide(id, Seen.of(3), :overturned, ""))
-    league.sam.send(Server.officiating.record(id, Seen.of(4), answer_of("Eli+")))
-    league.cora.send(Server.officiating.challenge(id, Seen.of(5), ""))
+    game.play("overturned Eli+")
+    game.press("challenge").by(league.cora).send()
     phone.show()
     expect becomes_true(5s, () => phone.is_visible("Eli is wrong."))
     expect not phone.is_checked("Overturn it") and phone.value("Note") == ""
   })
 }
 
-fn seat_hope(league: League, id: Str) {
+fn seat_hope(league: League, game: Game) {
   league.cal.send(Server.rosters.add(league.lions, "Hope"))
-  hope = quizzer_id(league.cal, league.lions, "Hope")
-  league.sam.send(Server.officiating.seat_late_arrival(id, league.lions, hope))
+  game.play("seat=Hope")
 }
 
 test "a coach's reason isn't wiped when a late arrival is seated" {
   play(() => {
     league = new_league()
-    id = started(league, "Abby+")
-    coach = league.cal.open_tab("/matches/{id}")
+    game = started(league, "Abby+")
+    coach = game.screen_of(league.cal)
     coach.type("Reason", "Too slow.")
-    seat_hope(league, id)
-    wait(3s)
+    seat_hope(league, game)
+    let_screens_follow()
     expect coach.value("Reason") == "Too slow."
     coach.click("Challenge question 1")
     expect coach.texts(css(".plays .remark")) == ["cal challenged: “Too slow.”"]
@@ -200,28 +185,14 @@ test "a coach's reason isn't wiped when a late arrival is seated" {
 
 type Meanwhile = late_arrival | new_room | next_answer | other_quizzer | other_ruling
 
-fn revision_of(league: League, id: Str) -> Seen<Int> {
-  Seen.of(league.sam.send(Server.board.of_match(id)).revision)
-}
-
 // Changes a match whose latest entry is "Abby+", and returns whether that's still the latest.
-fn happen(league: League, id: Str, change: Meanwhile) -> Bool {
+fn happen(league: League, game: Game, change: Meanwhile) -> Bool {
   match change {
-    :late_arrival => seat_hope(league, id)
-    :new_room => league.reschedule(id, MatchDetails { ..league.details, room: "Gym" })
-    else => {
-      if change != :next_answer {
-        league.sam.send(Server.officiating.take_back(id, revision_of(league, id)))
-      }
-
-      word = match change {
-        :other_quizzer => "Ben+"
-        :other_ruling => "Abby-"
-        else => "Abby+"
-      }
-
-      league.sam.send(Server.officiating.record(id, revision_of(league, id), answer_of(word)))
-    }
+    :late_arrival => seat_hope(league, game)
+    :new_room => league.reschedule(game.id, MatchDetails { ..league.details, room: "Gym" })
+    :next_answer => game.play("Abby+")
+    :other_quizzer => game.play("back Ben+")
+    :other_ruling => game.play("back Abby-")
   }
 
   change is :late_arrival | :new_room
@@ -230,13 +201,13 @@ fn happen(league: League, id: Str, change: Meanwhile) -> Bool {
 test "a coach's reason lasts for just as long as the ruling that it's about" {
   play(() => {
     league = new_league()
-    id = started(league, "Abby+")
-    phone = league.cal.open_tab("/matches/{id}")
+    game = started(league, "Abby+")
+    phone = game.screen_of(league.cal)
     phone.type("Reason", "Too slow.")
     if each(false, true) { phone.hide() }
-    is_same = happen(league, id, each(Meanwhile.all))
+    is_same = happen(league, game, each(Meanwhile.all))
     phone.show()
-    wait(3s)
+    let_screens_follow()
     expect phone.value("Reason") == if is_same { "Too slow." } else { "" }
   })
 }
@@ -244,22 +215,18 @@ test "a coach's reason lasts for just as long as the ruling that it's about" {
 test "a quizmaster's choice and note last for just as long as the challenge" {
   play(() => {
     league = new_league()
-    id = started(league, "Abby+")
-    league.cal.send(Server.officiating.challenge(id, Seen.of(2), ""))
-    phone = league.quinn.open_tab("/matches/{id}")
+    game = started(league, "Abby+ challenge")
+    phone = game.screen_of(league.quinn)
     phone.click("Overturn it")
     phone.type("Note", "It was Darius.")
     if each(false, true) { phone.hide() }
-    is_same = happen(league, id, each(:late_arrival, :new_room)) and each(true, false)
+    is_same = happen(league, game, each(:late_arrival, :new_room)) and each(true, false)
     if not is_same {
-      decision = each(Decision.stands, :overturned, :thrown_out)
-      league.quinn.send(Server.officiating.decide(id, Seen.of(4), decision, ""))
-      _ = happen(league, id, :next_answer)
-      league.cal.send(Server.officiating.challenge(id, Seen.of(6), ""))
+      game.play("{each("stands", "overturned", "thrown_out")} Abby+ challenge")
     }
 
     phone.show()
-    wait(3s)
+    let_screens_follow()
     expect phone.is_checked("Overturn it") == is_same
     expect phone.value("Note") == if is_same { "It was Darius." } else { "" }
   })
@@ -268,8 +235,8 @@ test "a quizmaster's choice and note last for just as long as the challenge" {
 test "the quizmaster makes the result final, which ends the challenges" {
   play(() => {
     league = new_league()
-    id = started(league, "Eli+ Eli+ Eli+ Eli+", MatchDetails { ..league.details, questions: 5 })
-    (coach, quizmaster, desk) = screens(league, id)
+    game = started(league, "Eli+ Eli+ Eli+ Eli+", MatchDetails { ..league.details, questions: 5 })
+    (coach, quizmaster, desk) = screens(game)
     quizmaster.click("End the match early")
     expect quizmaster.has_text(css("dialog"), "Won by Lions, with 1 question not asked.")
 

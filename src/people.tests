@@ -1,9 +1,9 @@
 import test_tabs { open_tab }
 import server/scenarios { TestClient, anonymous, becomes_true, checkpoint }
 import ./account { join_by_form, joined, mailed_code, signed_in }
+import ./helpers/game { started }
 import ./helpers/league { new_league }
 import ./main { play }
-import ./officiating { started }
 import ./people
 import ./reset
 import ./roles { Role }
@@ -78,7 +78,7 @@ test "each of the league's screens opens when someone is let in, and closes if t
     with scenarios, test_tabs {
   play(() => {
     league = new_league()
-    (admin, id) = (league.admin, started(league, "Abby+"))
+    (admin, id) = (league.admin, started(league, "Abby+").id)
     tab = joined("bo").open_tab(
       each<Text>(
         "/",

@@ -1,13 +1,11 @@
 // Scenes at the scorekeeper's desk.
-import calls { Seen }
 import test_tabs { BrowserTab, css }
 import server/scenarios { becomes_true, wait }
+import ./helpers/game { scheduled, started }
 import ./helpers/league { add_team, new_league, quizzer_id }
 import ./helpers/screens { rule, shown_scores, shown_seats }
 import ./main { play }
-import ./officiating { answer_of, started }
 import ./schedule { MatchDetails }
-import ./board
 import ./rosters
 
 with scenarios, test_tabs
@@ -15,7 +13,7 @@ with scenarios, test_tabs
 test "a scorekeeper starts a match and records it, and a coach's screen follows" {
   play(() => {
     league = new_league()
-    address: Text = "/matches/{league.schedule()}"
+    address = scheduled(league).address()
     (tab, coach) = (league.sam.open_tab("/"), league.cal.open_tab(address))
     expect not coach.is_visible("Start the match")
     tab.click("Round 1: Eagles vs. Lions")
@@ -35,13 +33,12 @@ test "a scorekeeper starts a match and records it, and a coach's screen follows"
 test "a match that can't start yet says why" {
   play(() => {
     league = new_league()
-    id = league.schedule(MatchDetails { ..league.details, quizmaster_id: none })
-    tab = league.sam.open_tab("/matches/{id}")
+    tab = scheduled(league, MatchDetails { ..league.details, quizmaster_id: none }).open_desk()
     expect tab.has_text(css("main"), "An organizer has to name")
       and not tab.is_visible("Start the match")
 
     team_ids: List<Text> = [league.eagles, add_team(league.admin, "Rams")]
-    tab.visit("/matches/{league.schedule(MatchDetails { ..league.details, team_ids })}")
+    tab.visit(scheduled(league, MatchDetails { ..league.details, team_ids }).address())
     tab.click("Start the match")
     expect tab.is_visible("Nobody on this team is playing.")
     expect tab.has_text(css("body"), "Each team needs at least one quizzer who is playing.")
@@ -51,7 +48,7 @@ test "a match that can't start yet says why" {
 test "a scorekeeper can work by the keys, which do nothing for a retired quizzer or a coach" {
   play(() => {
     league = new_league()
-    address: Text = "/matches/{started(league, "Eli- Eli- Eli-")}"
+    address = started(league, "Eli- Eli- Eli-").address()
     (tab, coach) = (league.sam.open_tab(address), league.cal.open_tab(address))
     for key in "a 2 r r b 1 r b 3 w".split(' ') { tab.press(key) }
     tab.key_down("n")
@@ -67,7 +64,7 @@ test "a scorekeeper can work by the keys, which do nothing for a retired quizzer
 test "taking back a slip takes its bonus with it" {
   play(() => {
     league = new_league()
-    tab = league.sam.open_tab("/matches/{started(league, "Abby+ Ben+ Caleb+")}")
+    tab = started(league, "Abby+ Ben+ Caleb+").open_desk()
     tab.click("Take back")
     expect tab.is_visible("Take back question 3?")
     tab.click("Take it back")
@@ -78,10 +75,10 @@ test "taking back a slip takes its bonus with it" {
 test "an answer that's recorded while the scorekeeper is asked to confirm isn't taken back" {
   play(() => {
     league = new_league()
-    id = started(league, "Abby+")
-    tab = league.sam.open_tab("/matches/{id}")
+    game = started(league, "Abby+")
+    tab = game.open_desk()
     tab.click("Take back")
-    league.sam.send(Server.officiating.record(id, Seen.of(2), answer_of("Eli+")))
+    game.play("Eli+")
     expect becomes_true(5s, () => shown_scores(tab) == ["20", "20"])
     tab.click("Take it back")
     expect tab.has_text(css("body"), "The match changed just before you pressed")
@@ -92,7 +89,7 @@ test "an answer that's recorded while the scorekeeper is asked to confirm isn't 
 test "an answer is recorded once, whatever the network does" {
   play(() => {
     league = new_league()
-    tab = league.sam.open_tab("/matches/{started(league)}")
+    tab = started(league).open_desk()
     tab.click("Abby")
     tab.set_network(each(:lost_request(1), :lost_reply(1), :repeat(5s)))
     tab.click("Right")
@@ -104,7 +101,7 @@ test "an answer is recorded once, whatever the network does" {
 test "the desk says that it's saving an answer, and doesn't take the next until it has" {
   play(() => {
     league = new_league()
-    tab = league.sam.open_tab("/matches/{started(league)}")
+    tab = started(league).open_desk()
     tab.set_network(:late_request(5s))
     rule(tab, "Abby", "Right")
     for key in "b 1 r n u".split(' ') { tab.press(key) }
@@ -120,7 +117,7 @@ test "the desk says that it's saving an answer, and doesn't take the next until 
 test "the desk opens again after an outage in which an answer couldn't be saved" {
   play(() => {
     league = new_league()
-    tab = league.sam.open_tab("/matches/{started(league)}")
+    tab = started(league).open_desk()
     tab.set_network(:offline)
     rule(tab, "Abby", "Right")
     wait(2m)
@@ -151,15 +148,15 @@ fn enter_at_once(tab: BrowserTab, word: Str, edit on_paper: List<Text>) {
 test "every entry that the desk lets the scorekeeper make is saved, however slow the last one is" {
   play(() => {
     league = new_league()
-    id = started(league, "Gabe+ Gabe-")
-    tab = league.sam.open_tab("/matches/{id}")
+    game = started(league, "Gabe+ Gabe-")
+    tab = game.open_desk()
     var on_paper: List<Text> = ["Gabe+", "Gabe-"]
     tab.set_network(each(:late_request(5s), :late_reply(5s), :lost_request(2)))
     enter_at_once(tab, each("Abby+", "none", "undo"), edit on_paper)
     enter_at_once(tab, each("Eli-", "none", "undo"), edit on_paper)
     wait(45s)
 
-    saved = league.cal.send(Server.board.of_match(id)).plays.map(entry => {
+    saved = game.board().plays.map(entry => {
       answer = entry.answer else return Text("none")
       Text("{answer.name}{if answer.as_ruled.ruling is :right { "+" } else { "-" }}")
     })
@@ -171,7 +168,7 @@ test "every entry that the desk lets the scorekeeper make is saved, however slow
 test "a scorekeeper with two devices can't record one question twice" {
   play(() => {
     league = new_league()
-    address: Text = "/matches/{started(league)}"
+    address = started(league).address()
     (laptop, phone) = (league.sam.open_tab(address), league.sam.open_tab(address, browser: "phone"))
     phone.set_network(:late_request(2s))
     rule(phone, "Abby", "Right")
@@ -187,7 +184,7 @@ test "a scorekeeper with two devices can't record one question twice" {
 test "no answer from a screen that's still at question 2 doesn't use up question 3" {
   play(() => {
     league = new_league()
-    address: Text = "/matches/{started(league, "Abby+")}"
+    address = started(league, "Abby+").address()
     (laptop, phone) = (league.sam.open_tab(address), league.sam.open_tab(address, browser: "phone"))
     phone.set_network(:late_request(2s))
     phone.click("No answer")
@@ -205,8 +202,8 @@ test "no answer from a screen that's still at question 2 doesn't use up question
 test "a tie goes to tie-breakers, and then the desk closes" {
   play(() => {
     league = new_league()
-    id = started(league, "Abby+ Eli+ none", MatchDetails { ..league.details, questions: 2 })
-    tab = league.sam.open_tab("/matches/{id}")
+    game = started(league, "Abby+ Eli+ none", MatchDetails { ..league.details, questions: 2 })
+    tab = game.open_desk()
     expect tab.is_visible("Tie-breaker 2")
     rule(tab, "Faith", "Right")
     expect tab.texts(css(".plays .question")) == ["T2", "T1", "2", "1"]
@@ -222,7 +219,7 @@ test "a quizzer who arrives late is seated, and can earn the bonus" {
     league.cal.send(
       Server.rosters.set_playing(quizzer_id(league.cal, league.lions, "Gabe"), league.lions, false)
     )
-    tab = league.sam.open_tab("/matches/{started(league, "Eli+ Faith+")}")
+    tab = started(league, "Eli+ Faith+").open_desk()
     tab.click("Seat a late arrival")
     tab.click("Gabe (Lions)")
     rule(tab, "Gabe", "Right")

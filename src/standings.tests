@@ -1,11 +1,10 @@
-import calls { Seen }
 import test_tabs { BrowserTab, css }
 import server/private_rows { Private }
 import server/saved_state
 import server/scenarios
+import ./helpers/game { started }
 import ./helpers/league { League, add_team, day, new_league }
 import ./main { play }
-import ./officiating { started }
 import ./plays { Answer, Ruling }
 import ./rosters
 import ./schedule { MatchDetails }
@@ -15,8 +14,11 @@ import ./state { Quizzer, Roster, Team }
 with scenarios, test_tabs
 
 fn hold_match(league: League, date: Str, script: Str) {
-  id = started(league, script, MatchDetails { ..league.details, title: date, day: day(date) })
-  league.quinn.send(Server.officiating.finish(id, Seen.of(script.split(' ').list().size + 1)))
+  _ = started(league, "{script} finish", MatchDetails {
+    ..league.details,
+    title: date,
+    day: day(date),
+  })
 }
 
 fn rows(tab: BrowserTab, section: Str, width: Int) -> List<Text> {

@@ -1,14 +1,15 @@
 // Scenes that start on data folders that earlier releases wrote. Each has the league of
 // helpers/league.tests.
-import calls { Edit, Seen }
+import calls { Edit }
 import test_tabs
 import server/scenarios
 import ./account { signed_in }
+import ./helpers/game { Game }
 import ./helpers/screens { rule, shown_seats, stage }
 import ./main { play, restart }
 import ./matches
 import ./schedule { MatchDetails }
-import ./officiating
+import ./sheet { Phase }
 import ./board
 
 with scenarios, test_tabs
@@ -28,6 +29,14 @@ fn start_on(old_files: [(Str, [u8])]) {
   scenarios.start([])
 }
 
+// The first match in a phase, which an earlier release saved.
+fn saved_game(phase: Phase) -> Game {
+  (sam, quinn, cal) = (signed_in("sam"), signed_in("quinn"), signed_in("cal"))
+  overview = sam.send(Server.matches.overview(none))
+  listed = if phase is :playing { overview.playing } else { overview.scheduled }
+  Game { id: listed[0].id, scorekeeper: sam, quizmaster: quinn, coach: cal }
+}
+
 fn turn_rebounds_on(id: Str) {
   admin = signed_in("admin")
   details = admin.send(Server.board.of_match(id)).details
@@ -40,26 +49,24 @@ fn turn_rebounds_on(id: Str) {
 test "a match that was saved before there were rebounds goes on without them" {
   play(() => {
     start_on(before_rebounds)
-    sam = signed_in("sam")
-    id = copy sam.send(Server.matches.overview(none)).playing[0].id
-    desk = sam.open_tab("/matches/{id}")
+    game = saved_game(:playing)
+    desk = game.open_desk()
     expect stage(desk) == "Question 3 of 20 | 0-20" and desk.is_visible("No rebounds")
     expect shown_seats(desk, 0)[0] == "Abby Eligible 0/1"
     rule(desk, "Ben", "Wrong")
     expect stage(desk) == "Question 4 of 20 | 0-20"
     expect desk.is_enabled("Caleb") and desk.is_enabled("Faith")
-    expect turn_rebounds_on(id) fails e and e.message.contains("rebounds can't be turned on")
+    expect turn_rebounds_on(game.id) fails e and e.message.contains("rebounds can't be turned on")
   })
 }
 
 test "one that hadn't started can be given them, and keeps an open rebound through a restart" {
   play(() => {
     start_on(before_rebounds)
-    sam = signed_in("sam")
-    id = copy sam.send(Server.matches.overview(none)).scheduled[0].id
-    expect not sam.send(Server.board.of_match(id)).details.has_rebounds
-    turn_rebounds_on(id)
-    desk = sam.open_tab("/matches/{id}")
+    game = saved_game(:scheduled)
+    expect not game.board().details.has_rebounds
+    turn_rebounds_on(game.id)
+    desk = game.open_desk()
     desk.click("Start the match")
     rule(desk, "Abby", "Wrong")
 
@@ -73,17 +80,16 @@ test "a match that was saved before there were corrections can be corrected" {
   play(() => {
     has_rebounds = each(false, true)
     start_on(if has_rebounds { before_corrections } else { before_rebounds })
-    sam = signed_in("sam")
-    id = copy sam.send(Server.matches.overview(none)).playing[0].id
-    saved = sam.send(Server.board.of_match(id))
+    game = saved_game(:playing)
+    saved = game.board()
     expect saved.plays.all(entry => entry.answer?.first_recorded_as is none)
-    sam.send(Server.officiating.correct(id, Seen.of(saved.revision), 0, 3))
+    game.play("1=Dina")
 
     restart()
-    corrected = sam.send(Server.board.of_match(id)).plays
+    corrected = game.board().plays
     expect corrected[0].answer?.name == "Dina" and corrected[0].answer?.first_recorded_as == "Abby"
     expect corrected[1..] == saved.plays[1..]
-    expect stage(sam.open_tab("/matches/{id}"))
+    expect stage(game.open_desk())
       == if has_rebounds {
         "Question 4 of 20 | Rebound for Eagles | 50-0"
       } else {
