@@ -7,8 +7,8 @@ import ./helpers/game { Game, started }
 import ./helpers/league { add_team, new_league, round_one }
 import ./main { play }
 import ./people { invited }
-import ./schedule { MatchDetails }
 import ./rosters
+import ./schedule { MatchDetails }
 
 // This fails if a user can see or change what's another's, or use what's only for staff. It finds
 // each export by itself, apart from what's listed here as shared by the whole league.

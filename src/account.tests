@@ -5,9 +5,9 @@ import server/scenarios {
   Checkpoint, Reply, TestClient, anonymous, as_user, becomes_true, checkpoint, last_as_reply,
 }
 import ./main { play }
+import ./officiating
 import ./people { id_of, invited }
 import ./rosters
-import ./officiating
 
 // `Server.FILE.NAME(…)` makes the call that the page would. A client's `send` sends it and returns
 // the result, or fails as it would on the page. `post_call` returns the whole reply.
@@ -164,7 +164,7 @@ test "refusing someone who is waiting a change of name saves nothing" with scena
   })
 }
 
-test "nor does refusing them anything else" with scenarios {
+test "refusing someone who is waiting a change to the league saves nothing" with scenarios {
   play(() => {
     (mal, seen, name) = (joined("Mal"), calls.Seen.of(0), Edit.of<state.QuizzerName>("A", "B"))
     before = saved_rows()
@@ -192,7 +192,8 @@ test "nor does refusing them anything else" with scenarios {
 
 // A page cancels a save that it has given up on, and the store keeps that without running the
 // mutation.
-test "nor does their canceling a save" with scenarios, test_tabs {
+test "a save that someone who is waiting cancels leaves nothing in the store"
+    with scenarios, test_tabs {
   play(() => {
     ((mal, mal_id), admin) = (invited("mal"), signed_in("admin"))
     tab = mal.open_tab("/account")

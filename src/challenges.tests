@@ -5,8 +5,8 @@ import ./helpers/game { Game, started }
 import ./helpers/league { League, new_league }
 import ./helpers/screens { let_screens_follow, rule, shown_scores, shown_seats }
 import ./main { play }
-import ./schedule { MatchDetails }
 import ./rosters
+import ./schedule { MatchDetails }
 
 with scenarios, test_tabs
 

@@ -1,15 +1,15 @@
 // Scenes in which the scorekeeper corrects who gave an answer.
 import test_tabs { BrowserTab, css }
 import server/scenarios { becomes_true, wait }
+import ./board
 import ./helpers/game { Game, started }
 import ./helpers/league { new_league, quizzer_id }
 import ./helpers/screens {
   choices, let_screens_follow, rule, score_sheet, shown_seats, stage, take_back,
 }
 import ./main { play, restart }
-import ./standings
-import ./board
 import ./rosters
+import ./standings
 
 with scenarios, test_tabs
 
@@ -65,7 +65,7 @@ test "a correction moves the marks and the bonus, on every screen" {
   })
 }
 
-test "the first name outlasts another correction and a restart, until it's corrected back" {
+test "the name that was first recorded outlasts another correction and a restart, until it's corrected back" {
   play(() => {
     desk = started(new_league(has_rebounds: true), "Abby+ Ben+ Ben+ Eli+").open_desk()
     original = story(desk)
@@ -178,7 +178,7 @@ test "a corrected rebound loses its bonus, and is still the entry that's taken b
   })
 }
 
-test "a canceled try isn't offered, though the answer before it is" {
+test "a canceled try isn't offered for correction, though the answer before it is" {
   play(() => {
     game = started(new_league(has_rebounds: true), "Abby+ Eli- Ben+")
     desk = game.open_desk()
@@ -233,7 +233,7 @@ test "a right answer that was thrown out doesn't block a correction, and stays o
   })
 }
 
-test "nor does a miss that was canceled when its rebound was thrown out" {
+test "a miss that was canceled when its rebound was thrown out doesn't block a correction" {
   play(() => {
     game = started(new_league(has_rebounds: true), "Faith- none Eli- none Eli- none Eli- Abby+")
     desk = game.open_desk()
@@ -245,7 +245,7 @@ test "nor does a miss that was canceled when its rebound was thrown out" {
   })
 }
 
-test "an answer to the replacement blocks the correction, until it's taken back" {
+test "a quizzer's answer to a replacement question blocks a correction to them, until it's taken back" {
   play(() => {
     game = started(new_league(has_rebounds: true), abby_has_five)
     desk = game.open_desk()
@@ -260,7 +260,7 @@ test "an answer to the replacement blocks the correction, until it's taken back"
   })
 }
 
-test "an answer that was overturned still counts, and so blocks the correction" {
+test "an answer that was overturned still counts, and so blocks a correction" {
   play(() => {
     game = started(new_league(has_rebounds: true), abby_has_five)
     desk = game.open_desk()
@@ -293,7 +293,7 @@ test "a rebound that a correction leaves to nobody says so, and no answer ends i
   })
 }
 
-test "a choice doesn't land on an answer that was recorded after the menu opened" {
+test "a correction doesn't land on an answer that was recorded after its menu opened" {
   play(() => {
     game = started(new_league(has_rebounds: true), "Abby+")
     desk = game.open_desk()
@@ -321,7 +321,7 @@ test "the desk waits for a correction, which is saved once whatever the network 
   })
 }
 
-test "typing a name in the menu doesn't work the desk's keys" {
+test "typing a name in the menu for a correction doesn't work the desk's keys" {
   play(() => {
     desk = started(new_league(has_rebounds: true), "Abby+").open_desk()
     open_menu(desk, "Abby", 1)

@@ -3,8 +3,8 @@ import server/scenarios
 import ./account { signed_in }
 import ./helpers/league { add_team, quizzer_id }
 import ./main { play }
-import ./teams { TeamDetails }
 import ./rosters
+import ./teams { TeamDetails }
 
 // Each of these is drawn as "Zoë Lee", or is that in another case.
 const doubles: List<Text> = [

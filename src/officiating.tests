@@ -87,9 +87,9 @@ test "of an answer and two challenges that are sent at once, just one is accepte
     racers = [game.press("Eli+"), game.press("challenge").by(league.cora), game.press("challenge")]
     simulate(only: [], () => {
       saved = send_at_once(racers)
-      expect saved.count(it => it) == 1
-      expect game.scores() == [20, if saved[0] { 20 } else { 0 }]
-      expect game.board().summary.has_open_challenge != saved[0]
+      summary = game.board().summary
+      expect saved.count(it => it) == 1 and summary.has_open_challenge != saved[0]
+      expect summary.sides.map(side => side.score) == [20, if saved[0] { 20 } else { 0 }]
     })
   })
 }
@@ -157,8 +157,8 @@ test "a challenge stays open through a restart, and passes to a new quizmaster" 
     game = started(league, "Abby+ challenge")
     restart()
     expect game.play("none") fails e and e.code == "challenge_is_open"
-    deleting = Server.schedule.delete(game.id, Seen.of(game.board().revision))
-    expect league.admin.send(deleting) fails e and e.message.contains("A challenge is open")
+    expect game.deletion(by: league.admin).send() fails e
+      and e.message.contains("A challenge is open")
 
     league.reschedule(game.id, MatchDetails {
       ..league.details,

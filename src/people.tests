@@ -8,9 +8,10 @@ import ./people
 import ./reset
 import ./roles { Role }
 
-// Returns someone whom the admin has invited, and their account's id.
-pub fn invited(name: Str, role: Role = :member) -> (TestClient, Text) {
-  (admin, since) = (signed_in("admin"), checkpoint())
+// Returns someone whom the admin has invited, and their account's id. Passing the admin as `by`
+// saves a sign-in, and a race with a shorter set-up is tried in more orders.
+pub fn invited(name: Str, role: Role = :member, by: TestClient? = none) -> (TestClient, Text) {
+  (admin, since) = (by else signed_in("admin"), checkpoint())
   admin.send(Server.people.invite(name, "{name}@example.com", role))
   anonymous().send(Server.reset.set_password(mailed_code(name, since), "a-password"))
   (signed_in(name), id_of(admin, name))

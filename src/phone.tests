@@ -9,8 +9,8 @@ import ./helpers/measuring {
 }
 import ./helpers/screens { rule, stage }
 import ./main { play }
-import ./teams { TeamDetails }
 import ./rosters
+import ./teams { TeamDetails }
 
 with scenarios, test_tabs
 
@@ -138,7 +138,7 @@ fn lengthen_names(league: League, ending: Str) {
   }
 }
 
-test "no seat moves, whatever happens in a match and whatever the names" {
+test "no seat on the phone moves, whatever happens in a match and whatever the names" {
   set_time_limit(5m)
   play(() => {
     league =
@@ -179,7 +179,7 @@ test "a long title, a bonus and a decided challenge leave three benches of four 
   })
 }
 
-test "so does any title and anything that happens, up to the result" {
+test "three benches of four stay in view on a phone, whatever the title and the play" {
   set_time_limit(3m)
   play(() => {
     var league = new_league(has_rebounds: true, has_rams: true, is_sam_both: each(false, true))

@@ -259,7 +259,7 @@ test "any match without rebounds is refereed and scored as it would be by hand" 
 }
 
 // Short benches run out of quizzers, and short matches go to tie-breakers.
-test "so is any match with rebounds" (
+test "any match with rebounds is refereed and scored as it would be by hand" (
   rounds: Rounds,
   has_three: Bool,
   has_short_benches: Bool,

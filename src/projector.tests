@@ -9,8 +9,8 @@ import ./helpers/measuring { inside_of, is_within, long_note, long_reason, plain
 import ./helpers/screens { shown_scores, shown_seats }
 import ./main { play }
 import ./people { invited }
-import ./schedule { MatchDetails }
 import ./rosters
+import ./schedule { MatchDetails }
 
 with scenarios, test_tabs
 
@@ -67,7 +67,7 @@ test "a long challenge that stands leaves every score, quizzer and bonus row on 
   })
 }
 
-test "so does a long challenge that's overturned, on a wall of another size" {
+test "a long challenge that's overturned leaves the whole match on projectors of other sizes" {
   play(() => {
     league = new_league()
     game = started(league, "Abby+ Ben+ Caleb+")
@@ -207,7 +207,7 @@ test "the projector has room for the whole match, whatever its names and remarks
   })
 }
 
-test "a match with short names keeps its full size of type, however long its title and remarks" {
+test "short names keep their full size on the projector, however long the title and remarks" {
   set_time_limit(5m)
   play(() => {
     bench_sizes = each<List<Size>>([1, 1], [4, 3], [5, 5, 5], [20, 20], [20, 20, 20])
@@ -245,7 +245,7 @@ test "the projector has room for a rebound, and short names keep their full size
   })
 }
 
-test "type that has shrunk for one ruling grows back for the next" {
+test "the projector's type that has shrunk for one ruling grows back for the next" {
   play(() => {
     (short, wide) = (cast_of([1, 1], plain_words, longest: 10), "W".repeat(100))
     hall = hall_for(Cast { ..short, coach: wide, quizmaster: wide })

@@ -7,8 +7,8 @@ import ./helpers/screens {
   choices, let_screens_follow, rule, score_sheet, shown_seats, stage, take_back,
 }
 import ./main { play }
-import ./standings
 import ./rosters
+import ./standings
 
 with scenarios, test_tabs
 

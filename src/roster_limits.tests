@@ -6,8 +6,8 @@ import ./helpers/game { Game, Press, send_at_once, started }
 import ./helpers/league { League, new_league, quizzer_id }
 import ./helpers/measuring { is_within, touch_phone }
 import ./main { play, restart }
-import ./standings
 import ./rosters
+import ./standings
 
 with scenarios, test_tabs
 

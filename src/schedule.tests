@@ -1,5 +1,6 @@
 import test_tabs { BrowserTab, css, role }
 import server/scenarios
+import ./helpers/game { scheduled }
 import ./helpers/league { add_team, day, new_league, set_coach }
 import ./helpers/screens { pick_person }
 import ./main { play }
@@ -153,11 +154,11 @@ test "nobody is an official of a match in which they coach, whichever they were 
 test "a team can be deleted once its matches have been" {
   play(() => {
     league = new_league()
-    (admin, id) = (league.admin, league.schedule())
+    (admin, game) = (league.admin, scheduled(league))
     details = admin.send(Server.teams.one(league.lions)).details
     deleting = Server.teams.delete(league.lions, Seen.of(details))
     expect admin.send(deleting) fails e and e.message.contains("is in a match")
-    admin.send(Server.schedule.delete(id, Seen.of(0)))
+    game.deletion(by: admin).send()
     admin.send(deleting)
   })
 }
@@ -165,10 +166,10 @@ test "a team can be deleted once its matches have been" {
 test "a match isn't edited or deleted from a screen that's out of date" {
   play(() => {
     league = new_league()
-    id = league.schedule()
-    league.reschedule(id, MatchDetails { ..league.details, room: "Gym" })
-    expect league.reschedule(id, league.details) fails e and e.code == "changed_elsewhere"
-    expect league.admin.send(Server.schedule.delete(id, Seen.of(0))) fails e
-      and e.code == "changed_elsewhere"
+    game = scheduled(league)
+    stale = game.deletion(by: league.admin)
+    league.reschedule(game.id, MatchDetails { ..league.details, room: "Gym" })
+    expect league.reschedule(game.id, league.details) fails e and e.code == "changed_elsewhere"
+    expect stale.send() fails e and e.code == "changed_elsewhere"
   })
 }

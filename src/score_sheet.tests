@@ -46,7 +46,7 @@ test "a long team name leaves each question's column and the totals to be read o
   })
 }
 
-test "so does any name of a team or a quizzer, which is shown whole" {
+test "any name is whole on a phone's score sheet, and leaves each column to be read" {
   set_time_limit(5m)
   play(() => {
     // ﷽ is one character, and about the widest that there is.

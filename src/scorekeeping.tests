@@ -5,8 +5,8 @@ import ./helpers/game { scheduled, started }
 import ./helpers/league { add_team, new_league, quizzer_id }
 import ./helpers/screens { rule, shown_scores, shown_seats }
 import ./main { play }
-import ./schedule { MatchDetails }
 import ./rosters
+import ./schedule { MatchDetails }
 
 with scenarios, test_tabs
 

@@ -4,13 +4,13 @@ import calls { Edit }
 import test_tabs
 import server/scenarios
 import ./account { signed_in }
+import ./board
 import ./helpers/game { Game }
 import ./helpers/screens { rule, shown_seats, stage }
 import ./main { play, restart }
 import ./matches
 import ./schedule { MatchDetails }
 import ./sheet { Phase }
-import ./board
 
 with scenarios, test_tabs
 
@@ -60,7 +60,7 @@ test "a match that was saved before there were rebounds goes on without them" {
   })
 }
 
-test "one that hadn't started can be given them, and keeps an open rebound through a restart" {
+test "a match scheduled before there were rebounds can have them, and keeps one through a restart" {
   play(() => {
     start_on(before_rebounds)
     game = saved_game(:scheduled)

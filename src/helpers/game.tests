@@ -106,6 +106,11 @@ pub fn Game.press(
   Press { person, call }
 }
 
+// An organizer's request to delete the match, as it is now.
+pub fn Game.deletion(self, by: TestClient) -> Press {
+  Press { person: by, call: Server.schedule.delete(@id, Seen.of(@board().revision)) }
+}
+
 fn answer_of(shown: Board, step: Str) -> Answer {
   if step.strip_suffix("+") is some(name) {
     return Answer { seat: seat_of(shown, name), ruling: :right }

@@ -29,8 +29,8 @@ pub fn new_league(
   is_sam_both: Bool = false,
 ) -> League {
   admin = signed_in("admin")
-  ((cora, cora_id), (cal, cal_id)) = (invited("cora"), invited("cal"))
-  ((quinn, quinn_id), (sam, sam_id)) = (invited("quinn"), invited("sam"))
+  ((cora, cora_id), (cal, cal_id)) = (invited("cora", by: admin), invited("cal", by: admin))
+  ((quinn, quinn_id), (sam, sam_id)) = (invited("quinn", by: admin), invited("sam", by: admin))
   (eagles, lions) = (add_team(admin, "Eagles", cora_id), add_team(admin, "Lions", cal_id))
   for name in ["Abby", "Ben", "Caleb", "Dina"] { cora.send(Server.rosters.add(eagles, name)) }
   for name in ["Eli", "Faith", "Gabe"] { cal.send(Server.rosters.add(lions, name)) }
