@@ -331,3 +331,34 @@ test "typing a name in the menu for a correction doesn't work the desk's keys" {
     expect story(desk) == "1 | Dina (Eagles) | Right +20 | first recorded as Abby"
   })
 }
+
+// Each of these would have Abby answer after retiring.
+test "a correction is refused for a retirement only if nothing else is wrong with it" {
+  play(() => {
+    game =
+      started(new_league(has_rebounds: true), "Ben+ Abby+ Abby+ Abby+ Abby+ Eli+ Ben+ challenge")
+    expect_refused(game, "1=Abby", "challenge_is_open")
+    game.play("stands")
+    expect_refused(game, "7=Abby", "was_challenged")
+    expect_refused(game, "6=Abby", "other_team")
+    expect game.play("1=Abby") fails e
+      and e.message == "That would retire that quizzer before a later answer of theirs."
+    expect game.scores() == [120, 20]
+  })
+}
+
+test "a correction can put out a quizzer whose third miss was canceled with its question" {
+  play(() => {
+    league = new_league(has_rebounds: true, has_rams: true)
+    desk = started(league, "Abby- none Abby- none Ben- none Abby- Eli- Hope+ challenge thrown_out")
+      .open_desk()
+    expect shown_seats(desk, 0)[0] == "Abby Eligible 0/2"
+    expect shown_seats(desk, 1)[0] == "Eli Eligible 0/0"
+
+    correct(desk, "Ben", 3, to: "Abby")
+    expect shown_seats(desk, 0)[..2] == ["Abby Out 0/3", "Ben Eligible 0/0"]
+    for name in ["Ben", "Eli"] { rule(desk, name, "Wrong") }
+    rule(desk, "Hope", "Right")
+    expect stage(desk) == "Question 5 of 20 | 0-0-10"
+  })
+}

@@ -210,3 +210,36 @@ test "no seat moves while the page is scrolled partway past the news" {
     after_each_event(game, phone, () => { expect phone.bounding_boxes(css(".pick")) == seats })
   })
 }
+
+// Twelve is the fewest quizzers who can reach 1000.
+test "no seat on the phone moves as a score reaches four digits" {
+  set_time_limit(2m)
+  play(() => {
+    var league = new_league(has_rebounds: true)
+    league.details.questions = 50
+    for number in 5..=12 {
+      league.cora.send(Server.rosters.add(league.eagles, "Kid {number}"))
+    }
+
+    game = started(league)
+    for turn in 0..44 { game.play("#{turn % 12}+") }
+    phone = touch_phone(league.sam, game)
+    expect stage(phone) == "Question 45 of 50 | 980-0"
+
+    seats = phone.bounding_boxes(css(".pick"))
+    game.play("#8+")
+    expect becomes_true(5s, () => stage(phone) == "Question 46 of 50 | 1000-0")
+    expect phone.bounding_boxes(css(".pick")) == seats
+  })
+}
+
+test "on a phone on its side, the form for a decision covers no bench, and can be reached" {
+  play(() => {
+    league = new_league(has_rebounds: true, is_sam_both: true)
+    phone = touch_phone(league.sam, started(league, "Abby+ challenge"), width: 667, height: 375)
+    form = phone.bounding_box(css(".decision"))
+    expect not phone.bounding_boxes(css(".bench")).any(bench => bench.overlaps(form))
+    for target in ["Overturn it", "Decide"] { phone.tap(target) }
+    expect stage(phone) == "Question 1 of 20 | Rebound for Lions | 0-0"
+  })
+}

@@ -190,6 +190,49 @@ test "the last question's rebound comes before the tie-breaker, which passes amo
   })
 }
 
+test "a tie-breaker's rebound that's overturned loses its bonus, and leads to another tie-breaker" {
+  play(() => {
+    var league = new_league(has_rebounds: true)
+    league.details.questions = 4
+    game = started(league, "Abby+ Eli+ Ben+ Faith+ Gabe- Caleb+")
+    expect game.scores() == [60, 40]
+    game.play("challenge overturned")
+    expect stage(game.open_desk()) == "Tie-breaker 2 | 40-40"
+    game.play("Gabe+ finish")
+    expect game.scores() == [40, 70]
+
+    teams = league.cal.send(Server.standings.between(none, none)).teams
+    expect teams.map(it => (copy it.name, it.won, it.points, it.bonuses, it.whole_bench))
+      == [("Eagles", 0, 40, 0, 0), ("Lions", 1, 70, 1, 1)]
+  })
+}
+
+test "a tie-breaker that's thrown out is asked again, in a column of its own" {
+  play(() => {
+    var league = new_league(has_rebounds: true)
+    league.details.questions = 1
+    desk = started(league, "none Abby+ challenge thrown_out").open_desk()
+    expect stage(desk) == "Tie-breaker 1 | 0-0"
+    rule(desk, "Ben", "Wrong")
+    rule(desk, "Eli", "Right")
+    expect stage(desk) == "Awaiting the result | 0-10"
+    expect score_sheet(desk) == [
+      "Quizzer|1|T1|T1|Total",
+      "Eagles||||0",
+      "Abby||||0",
+      "Ben|||✕|0",
+      "Caleb||||0",
+      "Dina||||0",
+      "Bench bonuses||||0",
+      "Lions|||10|10",
+      "Eli|||10|10",
+      "Faith||||0",
+      "Gabe||||0",
+      "Bench bonuses||||0",
+    ]
+  })
+}
+
 test "a question ends if nobody is left to take it, and a late arrival doesn't reopen it" {
   play(() => {
     league = new_league(has_rebounds: true)

@@ -1,9 +1,11 @@
 import test_tabs { css }
 import server/scenarios { TestClient, anonymous }
 import ./account { joined, signed_in }
-import ./helpers/league { add_team, quizzer_id, set_coach }
+import ./helpers/game { started }
+import ./helpers/league { League, add_team, new_league, quizzer_id, set_coach }
 import ./main { play }
 import ./people { invited }
+import ./standings
 
 with scenarios
 
@@ -111,5 +113,34 @@ test "a stranger can't read a roster, and only its present coach or an organizer
       expect cora.send(call) fails e and e.kind is :forbidden
       cal.send(call)
     }
+  })
+}
+
+test "a seat in any match keeps a quizzer on the roster, and one in play keeps their name too" {
+  play(() => {
+    league = new_league(has_rebounds: true)
+    League { admin, cora, eagles, .. } = league
+    (abby, dina) = (quizzer_id(cora, eagles, "Abby"), quizzer_id(cora, eagles, "Dina"))
+    first = started(league, "Abby+ finish")
+    cora.send(Server.rosters.set_playing(dina, eagles, false))
+    second = started(league)
+
+    renaming_abby = Server.rosters.rename(abby, eagles, Edit.of("Abby", "Abigail"))
+    expect cora.send(renaming_abby) fails e and e.message.contains("in a match that's under way")
+    _ = cora.send(Server.rosters.rename(dina, eagles, Edit.of("Dina", "Dinah")))
+    expect cora.send(Server.rosters.remove(dina, eagles, Seen.of("Dinah"))) fails e
+      and e.message.contains("has been in a match")
+
+    second.deletion(by: admin).send()
+    _ = cora.send(renaming_abby)
+    removing_abby = Server.rosters.remove(abby, eagles, Seen.of("Abigail"))
+    expect cora.send(removing_abby) fails e and e.message.contains("has been in a match")
+    expect first.board().benches[0].seats.map(seat => copy seat.name)
+      == ["Abigail", "Ben", "Caleb", "Dinah"]
+
+    first.deletion(by: admin).send()
+    cora.send(removing_abby)
+    table = cora.send(Server.standings.between(none, none))
+    expect table.teams.is_empty() and table.quizzers.is_empty()
   })
 }
