@@ -4,7 +4,12 @@ import server/scenarios { TestClient }
 import ./game { Game }
 
 // A page gives a finger larger controls than a mouse, so a narrow window isn't a phone.
-pub fn touch_phone(person: TestClient, game: Game, width: Int = 390, height: Int = 800) -> BrowserTab {
+pub fn touch_phone(
+  person: TestClient,
+  game: Game,
+  width: Int = 390,
+  height: Int = 800,
+) -> BrowserTab {
   person.open_tab("/", browser: "phone").close()
   phone = open_blank_tab(browser: "phone")
   phone.add_touch_screen()
