@@ -1,37 +1,64 @@
 // What a match refers to: its teams, and the quizzers in its seats. The screens and the standings
-// look these up, and panic if one is missing. `State.invariants` sees to it that none is.
+// look these up, and panic if one is missing. These invariants see to it that none is.
 part of state
 
-// What's true of all the saved rows.
-pub spec fn State.is_valid(self) -> Bool {
-  (every id: Text {
-    if @rosters.row(id) is some(stored) { stored.owner == id }
-  })
-    and every id: Text {
-      if @matches.row(id) is some(saved) { @has_all_of(saved.sheet) }
-    }
+fn invariants_on_references(before: State, after: State, edit checks: saved_state.Checks) {
+  State { teams, rosters, matches, .. } = after
+
+  checks.guard_rule(
+    "a match's teams exist",
+    matches.all_new_values(
+      before.matches,
+      saved => saved.sheet.team_ids,
+      ids => ids.all(id => teams.has(id)),
+    )
+      and teams.all_changes(
+        before.teams,
+        (id, _, _) => teams.has(id) or matches.count_by(it => it.team, id) == 0,
+      ),
+  )
+
+  has_rivals = checks.keeps_rule(
+    "a match has two or three different teams",
+    matches.all_new_values(
+      before.matches,
+      saved => saved.sheet.team_ids,
+      ids => 2 <= ids.size <= 3 and every i in 0..ids.size {
+        every j in 0..i { ids[i] != ids[j] }
+      },
+    ),
+  )
+  proved require has_rivals
+
+  checks.guard_rule(
+    "a team owns its roster",
+    rosters.all_changes(before.rosters, (team_id, _, changed) => {
+      changed is none or changed?.owner == team_id
+    }),
+  )
+
+  checks.guard_rule(
+    "a seat is for a quizzer of the team on that side",
+    matches.all_new_values(
+      before.matches,
+      saved => (saved.sheet.team_ids, saved.sheet.seats),
+      ((team_ids, seats)) => after.are_on_rosters(team_ids, seats),
+    ),
+  )
+
+  checks.guard_rule(
+    "a quizzer who has been seated stays on the roster",
+    rosters.all_changes(before.rosters, (team_id, _, _) => {
+      after.keeps_seated_quizzers(before, team_id)
+    }),
+  )
+
+  // The prover can't follow the rules above through a start, so that tests the rows plainly too.
+  checks.guard_rule("the saved rows are valid", not is_start(before) or after.has_valid_rows())
 }
 
-pub spec fn State.has_all_of(self, played: Sheet) -> Bool {
-  (every team_id in played.team_ids { @teams.row(team_id) is not none })
-    and every seat in played.seats {
-      seat.side < played.team_ids.size and @lists(played.team_ids[seat.side], seat.quizzer_id)
-    }
-}
-
-// Whether a quizzer is on a team's roster.
-pub spec fn State.lists(self, team_id: Str, quizzer_id: Str) -> Bool {
-  stored = @rosters.row(team_id) else return false
-  roster = stored.read(private_rows.read_as(team_id)) else return false
-  roster.quizzers.any(quizzer => quizzer.id == quizzer_id)
-}
-
-// Whether a quizzer is on a team's roster under this name.
-pub spec fn State.lists_as(self, team_id: Str, quizzer_id: Str, name: Str) -> Bool {
-  stored = @rosters.row(team_id) else return false
-  roster = stored.read(private_rows.read_as(team_id)) else return false
-  roster.quizzers.any(quizzer => quizzer.id == quizzer_id and quizzer.name == name)
-}
+// A new release checks the saved rows as one change from an empty state.
+fn is_start(before: State) -> Bool { before.matches.size() == 0 and before.rosters.size() == 0 }
 
 pub proof fn new_state_is_valid() { claim State {}.is_valid() }
 
@@ -88,37 +115,4 @@ pub fn State.has_seated(self, team_id: Str, quizzer_id: Str) -> Bool {
     .all_with_key(it => it.team, team_id)
     .values()
     .any(saved => saved.sheet.is_seated(quizzer_id))
-}
-
-// Whether everyone on a team's roster who is in a match that's under way has the name that they had
-// `before`.
-fn State.keeps_names_in_play(self, before: State, team_id: Str) -> Bool {
-  stored = before.rosters.get(team_id) else return true
-  roster = stored.read(private_rows.read_as(team_id)) else return true
-  roster.quizzers.all(
-    quizzer => @has_name(team_id, quizzer) or not @is_in_play(team_id, quizzer.id)
-  )
-}
-
-fn State.has_name(self, team_id: Str, named: Quizzer) -> Bool {
-  claim result == @lists_as(team_id, named.id, named.name)
-
-  stored = @rosters.get(team_id) else return false
-  roster = stored.read(private_rows.read_as(team_id)) else return false
-  roster.quizzers.any(quizzer => quizzer.id == named.id and quizzer.name == named.name)
-}
-
-// Whether a quizzer has a seat in one of a team's matches that's under way.
-pub fn State.is_in_play(self, team_id: Str, quizzer_id: Str) -> Bool {
-  claim result == any id: Text {
-    @matches.row(id) is some(saved)
-      and saved.sheet.phase is :playing
-      and saved.sheet.team_ids.has(team_id)
-      and saved.sheet.is_seated(quizzer_id)
-  }
-
-  @matches
-    .all_with_key(it => it.team, team_id)
-    .values()
-    .any(saved => saved.sheet.phase is :playing and saved.sheet.is_seated(quizzer_id))
 }

@@ -30,84 +30,14 @@ pub State is saved_state.Stored {
     }
   }
 
-  // These run after every change too, and on all the rows when a new release starts.
+  // These run after every change too, and on all the rows when a new release starts. Each is in
+  // the file that it's named for.
   fn invariants(before: State, after: State, edit checks: saved_state.Checks) {
-    State { teams, rosters, matches, .. } = after
-
-    teams_exist = matches.all_new_values(
-      before.matches,
-      saved => saved.sheet.team_ids,
-      ids => ids.all(id => teams.has(id)),
-    )
-      and teams.all_changes(
-        before.teams,
-        (id, _, _) => teams.has(id) or matches.count_by(it => it.team, id) == 0,
-      )
-    checks.guard_rule("a match's teams exist", teams_exist)
-
-    has_rivals = matches.all_new_values(
-      before.matches,
-      saved => saved.sheet.team_ids,
-      ids => 2 <= ids.size <= 3 and every i in 0..ids.size {
-        every j in 0..i { ids[i] != ids[j] }
-      },
-    )
-    kept_has_rivals = checks.keeps_rule("a match has two or three different teams", has_rivals)
-    proved require kept_has_rivals
-
-    teams_own_rosters = rosters.all_changes(before.rosters, (team_id, _, changed) => {
-      changed is none or changed?.owner == team_id
-    })
-
-    checks.guard_rule("a team owns its roster", teams_own_rosters)
-
-    seats_on_rosters = matches.all_new_values(
-      before.matches,
-      saved => (saved.sheet.team_ids, saved.sheet.seats),
-      ((team_ids, seats)) => after.are_on_rosters(team_ids, seats),
-    )
-    checks.guard_rule("a seat is for a quizzer of the team on that side", seats_on_rosters)
-
-    seated_stay = rosters.all_changes(before.rosters, (team_id, _, _) => {
-      after.keeps_seated_quizzers(before, team_id)
-    })
-
-    checks.guard_rule("a quizzer who has been seated stays on the roster", seated_stay)
-
-    // The scorekeeper goes by names, so a retired quizzer could score under a teammate's. This is
-    // here because `rules` may not look inside a roster.
-    names_stay = rosters.all_changes(before.rosters, (team_id, _, _) => {
-      after.keeps_names_in_play(before, team_id)
-    })
-
-    kept_names_stay =
-      checks.keeps_rule("a quizzer keeps their name while their match is under way", names_stay)
-    proved require kept_names_stay
-
-    // The prover can't follow the rules above through a start, so that tests the rows plainly too.
-    is_start = before.matches.size() == 0 and before.rosters.size() == 0
-    checks.guard_rule("the saved rows are valid", not is_start or after.has_valid_rows())
+    invariants_on_references(before, after, edit checks)
+    invariants_on_renaming(before, after, edit checks)
     proved require if before.is_valid() and checks.have_passed() { after.is_valid() }
 
-    // Teams seldom change, so such a change tests every match.
-    is_impartial = if is_start or not teams.all_changes(before.teams, (_, _, _) => false) {
-      after.has_impartial_rows()
-    } else {
-      matches.all_changes(before.matches, (_, _, changed) => {
-        after.is_impartial(changed else return true)
-      })
-    }
-
-    checks.guard_rule(
-      "officials don't coach",
-      is_impartial,
-      message: "Nobody can be an official of a match in which they coach.",
-    )
-
-    // That check misses no change.
-    proved require if before.no_official_coaches() and is_impartial and checks.have_passed() {
-      after.no_official_coaches()
-    }
+    invariants_on_impartiality(before, after, edit checks)
   }
 }
 
@@ -289,34 +219,5 @@ fn is_organizer(tx: saved_state.Tx) -> Bool { tx.role >= Role.organizer.rank() }
 fn all_edits(before: State, after: State, rule: fn(Match, Match) -> Bool) -> Bool {
   after.matches.all_changes(before.matches, (_, old_match, new_match) => {
     rule(old_match else return true, new_match else return true)
-  })
-}
-
-spec fn State.no_official_coaches(self) -> Bool {
-  every id: Text {
-    if @matches.row(id) is some(saved) { @no_official_coaches_in(saved) }
-  }
-}
-
-// Once a match is over, its officials are free to coach.
-spec fn State.no_official_coaches_in(self, saved: Match) -> Bool {
-  saved.sheet.phase is :final or every team_id in saved.sheet.team_ids {
-    if @teams.row(team_id)?.coach_id is some(coach_id) {
-      saved.quizmaster_id != coach_id and saved.scorekeeper_id != coach_id
-    }
-  }
-}
-
-fn State.has_impartial_rows(self) -> Bool {
-  claim result == @no_official_coaches()
-
-  @matches.all().values().all(saved => @is_impartial(saved))
-}
-
-fn State.is_impartial(self, saved: Match) -> Bool {
-  claim result == @no_official_coaches_in(saved)
-
-  saved.sheet.phase is :final or [saved.quizmaster_id, saved.scorekeeper_id].all(official => {
-    not @coaches_in(official else return true, saved)
   })
 }

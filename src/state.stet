@@ -1,7 +1,10 @@
 // What the server saves. Rows are held in memory, and each change is synced to a log on disk before
 // the reply is sent. rules.stet says how they may change.
+part impartiality
 part references
+part renaming
 part rules
+part state_specs
 
 import time
 import unicode
