@@ -65,9 +65,7 @@ pub proof fn new_state_is_valid() { claim State {}.is_valid() }
 fn State.is_on_roster(self, team_id: Str, quizzer_id: Str) -> Bool {
   claim result == @lists(team_id, quizzer_id)
 
-  stored = @rosters.get(team_id) else return false
-  roster = stored.read(private_rows.read_as(team_id)) else return false
-  roster.quizzers.any(quizzer => quizzer.id == quizzer_id)
+  @any_quizzer(team_id, quizzer => quizzer.id == quizzer_id)
 }
 
 // Whether each seat is for a quizzer of the team on that side.
@@ -95,11 +93,9 @@ fn State.keeps_seated_quizzers(self, before: State, team_id: Str) -> Bool {
     }
   }
 
-  stored = before.rosters.get(team_id) else return true
-  roster = stored.read(private_rows.read_as(team_id)) else return true
-  roster.quizzers.all(
-    quizzer => @is_on_roster(team_id, quizzer.id) or not @has_seated(team_id, quizzer.id)
-  )
+  not before.any_quizzer(team_id, quizzer => {
+    not @is_on_roster(team_id, quizzer.id) and @has_seated(team_id, quizzer.id)
+  })
 }
 
 // Whether a quizzer has a seat in any of a team's matches.
@@ -111,8 +107,16 @@ pub fn State.has_seated(self, team_id: Str, quizzer_id: Str) -> Bool {
       and saved.sheet.is_seated(quizzer_id)
   }
 
-  @matches
-    .all_with_key(it => it.team, team_id)
-    .values()
-    .any(saved => saved.sheet.is_seated(quizzer_id))
+  @any_match(team_id, played => played.is_seated(quizzer_id))
+}
+
+// This is the invariants' one way into a roster. A team that has no roster has no quizzers.
+fn State.any_quizzer(self, team_id: Str, test: fn(Quizzer) -> Bool) -> Bool {
+  stored = @rosters.get(team_id) else return false
+  roster = stored.read(private_rows.read_as(team_id)) else return false
+  roster.quizzers.any(test)
+}
+
+fn State.any_match(self, team_id: Str, test: fn(Sheet) -> Bool) -> Bool {
+  @matches.all_with_key(it => it.team, team_id).values().any(saved => test(saved.sheet))
 }

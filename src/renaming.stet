@@ -17,19 +17,15 @@ fn invariants_on_renaming(before: State, after: State, edit checks: saved_state.
 // Whether everyone on a team's roster who is in a match that's under way has the name that they had
 // `before`.
 fn State.keeps_names_in_play(self, before: State, team_id: Str) -> Bool {
-  stored = before.rosters.get(team_id) else return true
-  roster = stored.read(private_rows.read_as(team_id)) else return true
-  roster.quizzers.all(
-    quizzer => @has_name(team_id, quizzer) or not @is_in_play(team_id, quizzer.id)
-  )
+  not before.any_quizzer(team_id, quizzer => {
+    not @has_name(team_id, quizzer) and @is_in_play(team_id, quizzer.id)
+  })
 }
 
 fn State.has_name(self, team_id: Str, named: Quizzer) -> Bool {
   claim result == @lists_as(team_id, named.id, named.name)
 
-  stored = @rosters.get(team_id) else return false
-  roster = stored.read(private_rows.read_as(team_id)) else return false
-  roster.quizzers.any(quizzer => quizzer.id == named.id and quizzer.name == named.name)
+  @any_quizzer(team_id, quizzer => quizzer.id == named.id and quizzer.name == named.name)
 }
 
 // Whether a quizzer has a seat in one of a team's matches that's under way.
@@ -41,8 +37,5 @@ pub fn State.is_in_play(self, team_id: Str, quizzer_id: Str) -> Bool {
       and saved.sheet.is_seated(quizzer_id)
   }
 
-  @matches
-    .all_with_key(it => it.team, team_id)
-    .values()
-    .any(saved => saved.sheet.phase is :playing and saved.sheet.is_seated(quizzer_id))
+  @any_match(team_id, played => played.phase is :playing and played.is_seated(quizzer_id))
 }
