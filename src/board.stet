@@ -103,18 +103,6 @@ pub fn seated_names(db: State, member: Member, played: Sheet) -> List<Text> {
   })
 }
 
-// Nothing calls this. It proves that a match's screen and the standings find the team and the
-// quizzer for each seat of any saved match.
-pub fn finds_every_seat(db: State, member: Member, id: Str) -> Bool {
-  proved require db.is_valid()
-  claim never panics
-  claim succeeds and result
-
-  saved = db.matches.get(id) else return true
-  for seat in saved.sheet.seats { _ = access.team(db, member, saved.sheet.team_ids[seat.side]) }
-  seated_names(db, member, saved.sheet).size == saved.sheet.seats.size
-}
-
 fn bench(db: State, member: Member, played: Sheet, side: Size, names: [Text]) -> Bench {
   (team_id, tally) = (played.team_ids[side], played.tally(side))
   var seats = List<BenchSeat>()

@@ -2,7 +2,7 @@
 import ./move_specs { is_thrown_out, moves_answer }
 import ./plays { Answer, Play, Ruling, first_try, leads_to_rebound }
 import ./scoring { Seat, count }
-import ./scoring_proofs { members_right, rebounds_right }
+import ./scoring_specs { members_right, rebounds_right }
 import ./sheet { Sheet, count_asked }
 
 // What `seat` gains in answers that count as `ruling`, if the one at `position` is among these

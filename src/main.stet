@@ -16,13 +16,17 @@ import server/saved_state
 import server/store
 import ./access
 import ./doorway { Doorway }
-import ./move_proofs  // so that it's proved
 import ./officiating_specs { has_same_play, is_on_screen }
 import ./people
-import ./privacy         // so that it's proved
-import ./rebound_proofs  // so that it's proved
 import ./routes
 import ./state { Match, MatchIndexes, database }
+
+// Nothing uses these, so they're imported to have them proved.
+import ./board_proofs
+import ./move_proofs
+import ./privacy_proofs
+import ./rebound_proofs
+import ./sheet_proofs
 
 // A roster can only be read through access.roster, which takes a member who has been let in. The
 // invariants look inside one too, but can only refuse a change.

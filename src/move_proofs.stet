@@ -2,7 +2,8 @@
 // Each takes a real step on any sheet at all, and is proved to return true for every team and seat.
 import ./plays { Answer, Play, Remark, Verdict }
 import ./scoring { Seat, count, status, tally }
-import ./scoring_proofs { members_right }
+import ./scoring_proofs
+import ./scoring_specs { members_right }
 import ./sheet { Sheet }
 
 // A right answer gains 20 for its team, or 10 on a rebound, and 10 more if it's the first from a

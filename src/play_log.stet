@@ -1,4 +1,6 @@
 // The story of a match: what each play did, for the page to tell.
+part play_log_proofs
+
 import ../share/rulebook { points_for_bonus, points_for_rebound, points_for_right }
 import ./account
 import ./plays { Answer, Challenge, Decision, Play, Ruling, leads_to_rebound }
@@ -79,29 +81,6 @@ fn effect_of(played: Sheet, position: Size, answer: Answer) -> Effect {
     bonus: if scoring.earns_bonus(played.seats, earlier, answer) { points_for_bonus } else { 0 },
     status: scoring.status(earlier + [Play { answer }], answer.seat),
   }
-}
-
-// The points and the bonus beside a play are just what it added to its team's score, and the points
-// are only what the answer itself is worth.
-pub proof fn shows_what_was_gained(played: Sheet, position: Size, answer: Answer) {
-  require position < played.plays.size and played.plays[position].outcome() == answer
-
-  spec side = played.seats[answer.seat].side
-  spec shown = effect_of(played, position, answer)
-  claim shown.points + shown.bonus
-    == scoring.tally(played.seats, played.plays[..position + 1], side).score()
-      - scoring.tally(played.seats, played.plays[..position], side).score()
-
-  spec worth = if leads_to_rebound(played.plays[..position]) { 10 } else { 20 }
-  claim shown.points == if answer.ruling is :right { worth } else { 0 }
-
-  scoring_proofs.each_play_scores(
-    played.seats,
-    played.plays[..position],
-    played.plays[position],
-    played.plays[..position + 1],
-    side,
-  )
 }
 
 fn logged_challenge(db: State, challenge: Challenge) -> LoggedChallenge {

@@ -3,7 +3,8 @@
 import ./move_specs { can_record, has_missed }
 import ./plays { Answer, Play, Ruling, Verdict, first_try }
 import ./scoring { Seat, count }
-import ./scoring_proofs { counts_as, members_right }
+import ./scoring_proofs
+import ./scoring_specs { counts_as, members_right }
 import ./sheet { Sheet, count_asked }
 
 // Of any two answers under one question's number, with no replacement in between, the teams differ

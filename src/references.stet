@@ -60,8 +60,6 @@ fn invariants_on_references(before: State, after: State, edit checks: saved_stat
 // A new release checks the saved rows as one change from an empty state.
 fn is_start(before: State) -> Bool { before.matches.size() == 0 and before.rosters.size() == 0 }
 
-pub proof fn new_state_is_valid() { claim State {}.is_valid() }
-
 fn State.is_on_roster(self, team_id: Str, quizzer_id: Str) -> Bool {
   claim result == @lists(team_id, quizzer_id)
 

@@ -4,7 +4,7 @@ import ../share/rulebook {
   wrongs_to_go_out,
 }
 import ./plays { Answer, Play, Ruling, first_try, leads_to_rebound }
-import ./scoring_proofs { answers, counts_as, members_right, rebounds_right }
+import ./scoring_specs { answers, counts_as, members_right, rebounds_right }
 
 // A quizzer's place in a match. `side` is their team's position among the match's teams.
 pub data Seat { quizzer_id: Text, side: Size }

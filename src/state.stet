@@ -4,6 +4,7 @@ part impartiality
 part references
 part renaming
 part rules
+part state_proofs
 part state_specs
 
 import time
