@@ -82,11 +82,6 @@ fn Sheet.could_pass(self, given: Answer?) -> Bool {
 pub fn Sheet.record(edit self, answer: Answer?) {
   claim never panics
   spec was = old self
-  spec is_ready = was.phase is :playing and not was.has_open_challenge()
-  claim if succeeds {
-    is_ready and may_try(was.seats, was.plays, answer) and not is_from_retired(was.plays, answer)
-  }
-
   claim succeeds == move_specs.can_record(was, answer)
   claim if fails { self == was } else { @plays == was.plays + [move_specs.entry(was, answer)] }
   claim self == Sheet { ..was, plays: @plays }

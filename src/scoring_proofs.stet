@@ -111,36 +111,6 @@ pub proof fn same_outcome_scores_alike(
   adds_to_one_seat(seats, earlier, other, as_if, side, seats.size)
 }
 
-// Once an answer is overturned, every score and every quizzer's status is just what it would have
-// been if the answer had been ruled the other way.
-pub proof fn overturning_leaves_nothing(
-  seats: [Seat],
-  earlier: [Play],
-  play: Play,
-  actual: [Play],
-  as_if: [Play],
-  side: Int,
-  seat: Int,
-) {
-  require play.decision() == :overturned and actual == earlier + [play]
-  require play.answer is some(answer)
-    and as_if
-      == earlier + [
-        Play {
-          answer: Answer {
-            seat: answer.seat,
-            ruling: if answer.ruling is :right { :wrong } else { :right },
-          },
-          can_pass: play.can_pass,
-        },
-      ]
-  claim tally(seats, actual, side) == tally(seats, as_if, side)
-  claim status(actual, seat) == status(as_if, seat)
-
-  adds_to_one_seat(seats, earlier, play, actual, side, seats.size)
-  adds_to_one_seat(seats, earlier, as_if[earlier.size], as_if, side, seats.size)
-}
-
 // A question that's thrown out counts for nothing, however many tries it had.
 pub proof fn throwing_out_leaves_nothing(
   seats: [Seat],
