@@ -1,6 +1,6 @@
 // What a correction does to the marks and the scores, and the harm that it must never do.
 import ./move_specs { is_thrown_out, moves_answer }
-import ./plays { Answer, Play, Ruling, first_try, leads_to_rebound }
+import ./plays { Answer, Play, Ruling, first_try, is_canceled, leads_to_rebound }
 import ./scoring { Seat, count }
 import ./scoring_specs { members_right, rebounds_right }
 import ./sheet { Sheet, count_asked }
@@ -34,6 +34,33 @@ pub proof fn one_mark_moves(
     prove first_try(now[..end - 1]) == first_try(was[..end - 1])
     one_mark_moves(was, now, position, to, end - 1, seat, ruling)
     one_mark_moves(was, now, position, to, first_try(was[..end - 1]), seat, ruling)
+  }
+}
+
+// The same of every point, quizzer and ruling at once. Nor is any try canceled or brought back.
+pub proof fn moves_only_that_mark(was: [Play], now: [Play], position: Size, to: Size) {
+  require moves_answer(was, now, position, to)
+  require was[position].challenge is none and not is_thrown_out(was, position)
+  claim every end in 0..=was.size {
+    every seat: Int {
+      every ruling: Ruling {
+        count(now[..end], seat, ruling)
+          == count(was[..end], seat, ruling) + gain(was[..end], position, to, seat, ruling)
+      }
+    }
+  }
+
+  claim every at in 0..was.size { is_canceled(now, at) == is_canceled(was, at) }
+
+  prove every end in 0..=was.size {
+    every seat: Int {
+      every ruling: Ruling {
+        count(now[..end], seat, ruling)
+          == count(was[..end], seat, ruling) + gain(was[..end], position, to, seat, ruling)
+      }
+    }
+  } by {
+    one_mark_moves(was, now, position, to, end, seat, ruling)
   }
 }
 
@@ -112,16 +139,7 @@ pub fn correcting_back_undoes_it(was: Sheet, position: Size, to: Size) -> Bool {
   var now = copy was
   now.correct(position, to) catch _ { return true }
   slip = was.plays[position].answer else return false
-  prove every end in 0..=was.plays.size {
-    every ruling: Ruling {
-      count(now.plays[..end], slip.seat, ruling)
-        == count(was.plays[..end], slip.seat, ruling)
-          + gain(was.plays[..end], position, to, slip.seat, ruling)
-    }
-  } by {
-    one_mark_moves(was.plays, now.plays, position, to, end, slip.seat, ruling)
-  }
-
+  proof moves_only_that_mark(was.plays, now.plays, position, to)
   now.correct(position, slip.seat) catch _ { return false }
   now == was or was.plays[position].first_seat is not none
 }

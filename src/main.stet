@@ -26,7 +26,6 @@ import ./board_proofs
 import ./move_proofs
 import ./privacy_proofs
 import ./rebound_proofs
-import ./sheet_proofs
 
 // A roster can only be read through access.roster, which takes a member who has been let in. The
 // invariants look inside one too, but can only refuse a change.

@@ -121,6 +121,9 @@ pub fn Sheet.why_no_corrections(self) -> Refusal? {
 }
 
 fn Sheet.why_not_correct(self, position: Size, seat: Size) -> Refusal? {
+  claim never panics
+  claim (result is none) == move_specs.can_correct(self, position, seat)
+
   if @why_no_corrections() is some(reason) { return reason }
   play = @plays.get(position) else return :no_such_entry
   given = play.answer else return :nobody_answered
@@ -128,11 +131,35 @@ fn Sheet.why_not_correct(self, position: Size, seat: Size) -> Refusal? {
   if is_canceled(@plays, position) { return :was_canceled }
   if seat >= @seats.size { return :not_seated }
   if @seats[seat].side != @seats[given.seat].side { return :other_team }
-  if seat == given.seat { :same_quizzer } else { none }
+  if seat == given.seat { return :same_quizzer }
+
+  // The teammate mustn't be left with an answer that counts after retiring.
+  var corrected = copy @plays
+  corrected[position] = play.corrected_to(seat)
+  proof correction_proofs.moves_only_that_mark(@plays, corrected, position, seat)
+  too_late = first_answer_when_retired(corrected, seat, from: position) else return none
+  if too_late == position { :retired_by_then } else { :retires_too_soon }
 }
 
-// Gives the answer at `position` to the quizzer in `seat`, unless they'd then have an answer that
-// counts after retiring.
+// The first of a quizzer's answers, at `from` or later, that they gave when they were retired. A
+// canceled try doesn't count.
+fn first_answer_when_retired(plays: [Play], seat: Size, from: Size) -> Size? {
+  claim never panics
+  claim (result is none) == every i in from..plays.size {
+    if plays[i].answer?.seat == seat and not is_canceled(plays, i) {
+      scoring.status(plays[..i], seat) is :eligible
+    }
+  }
+
+  for at in from..plays.size {
+    if plays[at].answer?.seat != seat or is_canceled(plays, at) { continue }
+    if scoring.status(plays[..at], seat) != :eligible { return at }
+  }
+
+  none
+}
+
+// Gives the answer at `position` to the quizzer in `seat`.
 pub fn Sheet.correct(edit self, position: Size, seat: Size) {
   claim never panics
   spec was = old self
@@ -141,42 +168,8 @@ pub fn Sheet.correct(edit self, position: Size, seat: Size) {
   claim self == Sheet { ..was, plays: @plays }
 
   check(@why_not_correct(position, seat))
-  var corrected = copy @plays
-  corrected[position] = @plays[position].corrected_to(seat)
-  prove every end in 0..=corrected.size {
-    every other: Int {
-      every ruling: plays.Ruling {
-        scoring.count(corrected[..end], other, ruling)
-          == scoring.count(@plays[..end], other, ruling)
-            + correction_proofs.gain(@plays[..end], position, seat, other, ruling)
-      }
-    }
-  } by {
-    correction_proofs.one_mark_moves(@plays, corrected, position, seat, end, other, ruling)
-  }
-
-  prove every at in 0..corrected.size { is_canceled(corrected, at) == is_canceled(@plays, at) }
-  for at in position..corrected.size {
-    invariant every i in position..at {
-      if corrected[i].answer?.seat == seat and not move_specs.is_thrown_out(@plays, i) {
-        scoring.status(corrected[..i], seat) is :eligible
-      }
-    }
-
-    if corrected[at].answer?.seat != seat or is_canceled(@plays, at) { continue }
-    if scoring.status(corrected[..at], seat) != :eligible {
-      check(if at == position { :retired_by_then } else { :retires_too_soon })
-    }
-  }
-
-  // The corrected plays are still a valid sheet.
-  prove every at in 0..=corrected.size { first_try(corrected[..at]) == first_try(@plays[..at]) }
-  prove every at in 0..corrected.size { may_try(@seats, corrected[..at], corrected[at].answer) }
-  prove every at in 0..corrected.size {
-    not is_from_retired(corrected[..at], corrected[at].answer) or is_canceled(@plays, at)
-  }
-
-  @plays = corrected
+  @plays[position] = @plays[position].corrected_to(seat)
+  proof correction_keeps_sheet_valid(was, @plays, position, seat)
 }
 
 // ## Challenges

@@ -1,6 +1,7 @@
 // A match's score sheet, and what it says about where the match stands. moves.stet has the ways to
 // change one.
 part moves
+part sheet_proofs
 
 import calls
 import ../share/rulebook { max_bench, max_plays, max_questions }

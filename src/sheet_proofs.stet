@@ -1,7 +1,6 @@
-// What's proved about every score sheet, however it came to be.
-import ./plays { Play, first_try, is_canceled, leads_to_rebound }
-import ./scoring
-import ./sheet { Sheet }
+// What's proved about every score sheet, however it came to be. It's a part so that it can see what
+// the `where` on a Sheet calls.
+part of sheet
 
 // Whatever was challenged or taken back, no quizzer ever has more than four right answers or three
 // wrong ones, and nobody is retired both ways.
@@ -28,4 +27,17 @@ proof fn stays_within_limits(sheet: Sheet, seat: Int, end: Int) {
     if not is_canceled(sheet.plays, end - 1) { stays_within_limits(sheet, seat, end - 1) }
     stays_within_limits(sheet, seat, first_try(sheet.plays[..end - 1]))
   }
+}
+
+// The plays that an allowed correction leaves still meet the `where` on a Sheet.
+proof fn correction_keeps_sheet_valid(was: Sheet, now: [Play], position: Size, seat: Size) {
+  require move_specs.can_correct(was, position, seat)
+  require move_specs.moves_answer(was.plays, now, position, seat)
+  claim every at in 0..now.size { may_try(was.seats, now[..at], now[at].answer) }
+  claim every at in 0..now.size {
+    not is_from_retired(now[..at], now[at].answer) or is_canceled(now, at)
+  }
+
+  correction_proofs.moves_only_that_mark(was.plays, now, position, seat)
+  prove every at in 0..=now.size { first_try(now[..at]) == first_try(was.plays[..at]) }
 }
