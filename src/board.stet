@@ -78,6 +78,8 @@ export query of_match(user: User, db: State, id: Text) -> Board {
 // Before a match starts, its benches show who would be seated.
 fn sheet_to_show(db: State, member: Member, saved: Match) -> Sheet {
   if saved.sheet.phase != :scheduled { return saved.sheet }
+
+  // allow(slow-guard): a sheet has at most 60 seats.
   Sheet { ..saved.sheet, phase: :playing, seats: officiating.lineup(db, member, saved) }
 }
 

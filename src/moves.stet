@@ -1,5 +1,8 @@
 // The steps of a match, and when each is refused. access.stet says who may take them. The page
 // asks the `why_not` functions too, so it offers only what would be accepted.
+//
+// A step that edits the seats or the plays checks the `where` on a Sheet again, which goes over the
+// whole sheet. A proof doesn't remove that check, and each `allow(slow-guard)` says why it's cheap.
 part of sheet
 
 fn check(refusal: Refusal?) {
@@ -32,6 +35,8 @@ pub fn Sheet.start(edit self, seats: [Seat]) {
   }
 
   @phase = :playing
+
+  // allow(slow-guard): a sheet has at most 60 seats.
   @seats.extend(seats)
 }
 
@@ -99,6 +104,7 @@ pub fn Sheet.why_not_take_back(self) -> Refusal? {
   if latest.challenge is none { none } else { :already_decided }
 }
 
+// allow(slow-guard): a sheet has at most 200 plays.
 pub fn Sheet.take_back(edit self) {
   claim never panics
   spec was = old self
@@ -160,6 +166,7 @@ fn first_answer_when_retired(plays: [Play], seat: Size, from: Size) -> Size? {
 }
 
 // Gives the answer at `position` to the quizzer in `seat`.
+// allow(slow-guard): a sheet has at most 200 plays.
 pub fn Sheet.correct(edit self, position: Size, seat: Size) {
   claim never panics
   spec was = old self
@@ -179,6 +186,7 @@ pub fn Sheet.why_not_challenge(self) -> Refusal? {
   if @plays.last()?.answer is none { :no_ruling } else { none }
 }
 
+// allow(slow-guard): a sheet has at most 200 plays.
 pub fn Sheet.challenge(edit self, coach_id: Str, reason: plays.Remark) {
   claim never panics
   spec was = old self
@@ -195,6 +203,7 @@ pub fn Sheet.why_not_decide(self) -> Refusal? {
   if @plays.last() is some(latest) and latest.is_under_challenge() { none } else { :no_challenge }
 }
 
+// allow(slow-guard): a sheet has at most 200 plays.
 pub fn Sheet.decide(edit self, verdict: Verdict) {
   claim never panics
   spec was = old self

@@ -1,4 +1,4 @@
-// The reasons why a score sheet refuses a step, in the words that the person is shown.
+// The reasons why a match refuses a step or a change, in the words that the person is shown.
 
 pub table Refusal   | message: Str {
   not_started       | "This match hasn't started yet."

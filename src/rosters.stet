@@ -140,5 +140,6 @@ fn save(edit db: State, team_id: Str, take quizzers: List<Quizzer>) {
     )
   }
 
+  // allow(slow-guard): a roster has at most 200 quizzers.
   db.rosters.put(team_id, Private(team_id, Roster { quizzers }))
 }

@@ -5,6 +5,7 @@ import server/backend { Staff, Tx }
 import ../share/rulebook { usual_questions }
 import ./access
 import ./people
+import ./refusals { Refusal }
 import ./sheet { Questions, Sheet }
 import ./state { Match, MatchTitle, Room, State }
 
@@ -77,7 +78,7 @@ export mutation update(
 // The sheet that a match has once it's been given these details.
 fn sheet_for(db: State, details: MatchDetails, saved: Sheet) -> Sheet {
   if saved.phase is :scheduled { return blank_sheet(db, details) }
-  if saved.phase is :final { fail calls.invalid("This match's result is final.") }
+  if saved.phase is :final { fail calls.invalid(Refusal.is_final.message) }
   if details.team_ids != saved.team_ids or details.questions != saved.questions {
     fail calls.invalid("This match has started, so its teams and questions can't change.")
   }
@@ -111,9 +112,7 @@ export mutation delete(_: Staff, edit db: State, edit tx: Tx, id: Text, revision
 
   saved = access.match_to_arrange(db, access.author(tx), id)
   revision.check_unchanged(saved.revision)
-  if saved.sheet.has_open_challenge() {
-    fail calls.invalid("A challenge is open, and the quizmaster has to decide it first.")
-  }
+  if saved.sheet.has_open_challenge() { fail calls.invalid(Refusal.challenge_is_open.message) }
 
   db.remove_match(id)
 }
