@@ -1,4 +1,5 @@
 @import "stet/look";
+@import "./desk_phone.css";
 
 /* The build works out the page's colors from this one. */
 @palette { color: #3f3a9e; gray: warm }

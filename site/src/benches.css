@@ -71,28 +71,3 @@ i.on { border-color: var(--mark); background: var(--mark) }
   .marks { gap: 0.5em; font-size: 0.75em }
   .earned { margin: 0 }
 }
-
-/* On the scorekeeper's phone, the benches share one row. No seat may move under their thumb, so a
-   score keeps room for all that it could reach, and a seat's size doesn't depend on its marks or on
-   the bonus rows. */
-@media (width < 48rem) {
-  :global(.at-desk) .benches { flex-wrap: nowrap; gap: 0.3em }
-  :global(.at-desk) .banner { flex-flow: row wrap; align-items: center; gap: 0 0.3em; padding: 0.25em 0.5em }
-  :global(.at-desk) h2 { font-size: 1.05em }
-  :global(.at-desk) .score { min-width: 3.1ch; margin-inline-start: auto; font-size: 1.25em; text-align: end }
-  :global(.at-desk) .bench:has(li:nth-child(12)) .score { min-width: 4.1ch }
-  :global(.at-desk) li { flex: none }
-  :global(.at-desk) .seat { display: grid; grid-template: auto 1em / minmax(0, 1fr); gap: 0.1em; align-content: center; min-width: 0; min-height: 2.75rem; padding: 0.25em 0.5em }
-  :global(.at-desk) .name { font-size: 1em; line-height: 1.2 }
-  :global(.at-desk) .marks { grid-area: 2 / 1; gap: 0.5em; font-size: min(0.7em, 6.5cqi) }
-  :global(.at-desk) .standing { grid-area: 2 / 1; justify-self: end; font-size: 0.75em; line-height: 1 }
-  :global(.at-desk) .standing > :global(svg) { display: none }
-  :global(.at-desk) .meter { gap: 0 0.5em; padding: 0.3em 0.4em; font-size: 0.8em; line-height: 1.2 }
-}
-
-/* A third of a phone has room for a quizzer's marks, or for how they retired, but not for both. */
-@media (width < 32rem) {
-  :global(.at-desk) .three :is(.eligible .standing, .seat:not(.eligible) .marks) { display: none }
-  :global(.at-desk) .three .marks { font-size: min(0.7em, 9cqi) }
-  :global(.at-desk) .three .standing { justify-self: start }
-}

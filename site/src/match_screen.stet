@@ -28,6 +28,7 @@ view MatchScreen(id: Text) at "/matches/{id}" in Shell {
 
   <div class="stack screen" on.keydown={@desk.press(event)}>
     <title>"{@board.summary.title}: {teams_line(@board.summary)}"</title>
+    // site/desk_phone.css lays out all that's in here when it's the scorekeeper's phone.
     <div class="stack match" class.at-desk={@desk.is_staffed}>
       <header class="row">
         <hgroup>

@@ -6,13 +6,23 @@ import ./benches { Benches }
 import ./layout { Layout }
 import ./match_status { MatchStatus }
 
+// The room that each part takes, in ems, if no name takes a second line. A bench has a name, its
+// standing and its marks side by side, and the margins are the screen's padding and the gaps.
+const bench_width = 25
+const margins_width = 4
+const seat_height = 3
+
+// All but the seats, rounded up: 1.9 for the title, 8.4 for the news with a decided challenge, 5.8
+// for a score, 2.7 for the bonus row, and 3.5 for the margins.
+const height_without_seats = 23
+
 view ProjectorScreen(id: Text) at "/matches/{id}/projector" in Layout {
   live shown = await Server.board.of_match(id)
   live longest_bench = @shown.benches.map(bench => bench.seats.size).max() else 0
 
-  // The type's full size is as large as will fit if no name takes a second line.
-  live ems_wide = 4 + @shown.benches.size * 25
-  live ems_high = 23 + @longest_bench * 3
+  // The type's full size is as large as will give each part that room.
+  live ems_wide = margins_width + @shown.benches.size * bench_width
+  live ems_high = height_without_seats + @longest_bench * seat_height
 
   <title>{@shown.summary.title}</title>
 

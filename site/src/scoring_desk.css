@@ -27,10 +27,4 @@
 .right:enabled { background: #18793e }
 .wrong:enabled { background: #c2352b }
 
-@media (width < 48rem) {
-  .desk { bottom: 4.25rem; grid-template-columns: 1fr 1fr; padding: 0.5rem; gap: 0.375rem }
-  .prompt { grid-column: 1 / -1; font-size: 1rem; line-height: 1.2; text-align: center }
-  .desk button:not(.ruling) { height: 2.25rem }
-  :global(.at-desk:has(.decision)) .desk { display: none }
-}
 @media print { .desk { display: none } }
