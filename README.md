@@ -43,18 +43,18 @@ The server is proved to keep the four rules of SPEC.md:
 4. **Overturning an answer reverses any bonus or retirement that it caused.** Each score and retirement is then what it would be had the ruling gone the other way.
 
 These are proved too:
-- **Who may change what.** Only the people whom NOTES.md names can change a team, a roster or a match, and a final result is never edited. This covers requests that are added later (src/rules.stet).
+- **Who may change what.** Only the people whom NOTES.md names can change a team, a roster or a match, and a final result is never edited, though an organizer can delete it. This covers requests that are added later (src/rules.stet).
 - **Screens that are out of date.** No request from one changes an answer, a challenge or a result, or deletes a match (src/main.stet).
-- **Each of today's steps of a match** is accepted exactly when the rules allow it, and changes nothing else in the league (src/officiating.stet).
+- **Each of today's steps of a match** is accepted exactly when the rules allow it, and changes nothing but that match (src/officiating.stet).
 - **The scoring.** Answers, rebounds and bonuses earn the points above, no team tries a question twice, and a question that's thrown out counts for nothing. A correction changes no ruling, and no other team's score.
 - **Rosters** keep to their limits, and nobody who is seated is removed, or is renamed during the match.
 - **Privacy.** Someone who is waiting to be let in gets the same refusal whatever the league holds. That covers the requests that are listed in src/privacy_proofs.stet, and Stet's library guards the organizers' own.
 
-The proofs take it as given who is signed in and what role they have, and that the disk gives back what was saved. Most don't rule out a request that crashes, which then saves nothing.
+`stet prove --list-claims` gives every claim exactly. The proofs take it as given who is signed in and what role they have, and that the disk gives back what was saved. Most don't rule out a request that crashes, which then saves nothing.
 
 A few rules are checked on every save instead: no official coaches in their own unfinished match, no two teams share a name, no quizzer has two seats, and only an organizer sets someone else's name.
 
-**Everything else is only tested.** That includes the screens, accounts and roles, the standings' totals and ranking, which names look alike, the words of each refusal, and opening data from earlier releases. The tests compare random matches and seasons with scoring by hand, look for leaks in every route, and play scenes with several people at once, lost replies and crashes. Chromium measures the projector and the scorekeeper's phone, with touch emulated and not on a real phone.
+**These are only tested:** the screens, accounts and roles, the standings' totals and ranking, saving a team's or a match's details as they were sent, which names look alike, the words of each refusal, and opening data from earlier releases. The tests compare random matches and seasons with scoring by hand, look for leaks in every route, and play scenes with several people at once, lost replies and crashes. Chromium measures the projector and the scorekeeper's phone, with touch emulated and not on a real phone.
 
 ## Limits
 - Two answers that were swapped between teammates can't be corrected if either correction alone would have a retired quizzer answer.

@@ -1,6 +1,6 @@
-// These tests break each rule in `State.rules` on purpose. The mutations never do, so nothing else
-// would notice if a rule were weakened or removed. Each names the rule that it expects to break,
-// since a change that two rules refuse would otherwise hide the loss of one.
+// These tests break each of the State's rules and invariants on purpose. The mutations never do, so
+// nothing else would notice if one were weakened or removed. Each names the rule that it expects to
+// break, since a change that two rules refuse would otherwise hide the loss of one.
 
 import ./helpers/league { day }
 import ./helpers/sheets { decided, right, seven_seats, sheet_after, wrong }
