@@ -69,6 +69,7 @@ pub fn lineup(db: State, member: Member, scheduled: Match) -> List<Seat> {
 
   var seats = List<Seat>()
   for side, team_id in scheduled.sheet.team_ids {
+    // The seats so far are for just those who play for the earlier teams.
     invariant every seat: Seat {
       seats.has(seat) == (seat.side < side and plays_for(db, team_ids[seat.side], seat.quizzer_id))
     }
